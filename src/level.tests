@@ -1,0 +1,59 @@
+fn parse(text: Str) -> Level { Level.parse(drawings(text)[0]) }
+
+fn at(row: Int, column: Int) -> Tile { Tile { row, column } }
+
+test "each kind of tile goes in its bitmap" {
+  level = parse("S*E\n#=.\n#.#")
+  expect level.grid == Grid { width: 3, height: 3 }
+  expect level.start == at(0, 0)
+  expect level.grid.tiles(level.gems) == [at(0, 1)]
+  expect level.grid.tiles(level.exits) == [at(0, 2)]
+  expect level.grid.tiles(level.open).size == 6
+}
+
+test "walls, platforms and the bottom edge are floors" {
+  level = parse("S*E\n#=.\n#.#")
+  expect level.grid.tiles(level.ledges) == [at(0, 0), at(0, 1), at(1, 2), at(2, 1)]
+}
+
+test "a row may end anywhere in a word" {
+  width = each(3, 63, 64, 65, 128, 129)
+  level = parse("SE{".".repeat(width - 3)}*")
+  expect level.grid.tiles(level.gems) == [at(0, width - 1)]
+  expect level.open.sum(word => word.count_ones()) == width
+  expect level.ledges == level.open
+}
+
+test "empty lines and comments separate levels" {
+  found = drawings("\u{feff}; one\r\nSE\r\n##\r\n\r\n\r\nES\n; three\nS.E")
+  expect found.map(each => (each.first_line, each.rows.size)) == [(2, 2), (6, 1), (8, 1)]
+  expect found.map(each => Level.parse(each).grid.width) == [2, 2, 3]
+  expect drawings("\n; nothing\n").is_empty()
+}
+
+test "a malformed level is refused, at the tile that's wrong" {
+  expect parse("SE\n# ") fails Malformed { tile: Tile { row: 1, column: 1 }, flaw: :unknown_tile }
+  expect parse("SE{".".repeat(70)}?") fails Malformed {
+    tile: Tile { row: 0, column: 72 },
+    flaw: :unknown_tile,
+  }
+
+  expect parse("SE\n#") fails Malformed { tile: Tile { row: 1, column: 1 }, flaw: :uneven_row }
+  expect parse("SE\n###") fails Malformed { tile: Tile { row: 1, column: 2 }, flaw: :uneven_row }
+  expect parse("SE\n.S") fails Malformed { tile: Tile { row: 1, column: 1 }, flaw: :second_start }
+  expect parse(".E") fails Malformed { flaw: :no_start, .. }
+  expect parse("S.") fails Malformed { flaw: :no_exit, .. }
+}
+
+test "any other byte is refused" {
+  byte = u8(each(0..256))
+  row: List<u8> = ['S', byte, 'E']
+  is_accepted = {
+    _ = Level.parse(Drawing { first_line: 1, rows: [row] })
+    true
+  } catch _ {
+    false
+  }
+
+  expect is_accepted == ".#=*E".bytes.has(byte)
+}

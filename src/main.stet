@@ -1,0 +1,69 @@
+// The command line of `ledges`. This is the only module that reads or prints.
+import cli
+import io
+import printf
+import system
+import ./level { Level }
+
+// Checks platform-game levels for gems that can't be reached and pits that can't be escaped.
+data Options { command: Command }
+
+type Command =
+  | check(files: List<cli.FileOrDash>)  // check the levels in files, or on standard input
+
+Options is cli.Cli { command as "COMMAND" }
+
+// A run exits with the highest code that it met.
+table Outcome | exit_code: u8 {
+  passed      | 0
+  bad_input   | 2
+  output_lost | 3
+}
+
+type Run { outcome: Outcome = :passed }
+
+fn Run.note(edit self, outcome: Outcome) {
+  if outcome.exit_code > @outcome.exit_code { @outcome = outcome }
+}
+
+fn Run.complain(edit self, outcome: Outcome, message: Str) {
+  Log.line("ledges: {system.unquoted_line(message)}")
+  @note(outcome)
+}
+
+// Reads standard input if there's no path.
+fn Run.check_file(edit self, name: Str, path: Path?) {
+  text = io.reader_or_stdin(path).read_all() catch e { return @complain(:bad_input, "{e}") }
+  drawings = level.drawings(text)
+  if drawings.is_empty() { @complain(:bad_input, "{name}: there's no level in it") }
+  for drawing in drawings { @check_level(name, drawing) }
+}
+
+fn Run.check_level(edit self, name: Str, drawing: level.Drawing) {
+  parsed = Level.parse(drawing) catch e {
+    place = "{name}:{drawing.first_line + e.tile.row}:{e.tile.column + 1}"
+    return @complain(:bad_input, "{place}: {e.flaw.message}")
+  }
+
+  io.write_stdout("{name}:{parsed.first_line}: {parsed.grid.width} x {parsed.grid.height}\n")
+}
+
+fn Run.check_files(edit self, files: [cli.FileOrDash]) {
+  if files.is_empty() { @check_file("stdin", none) }
+  for file in files {
+    name = if file.file() is none { "stdin" } else { printf.replace_control_chars(file.text()) }
+    @check_file(name, file.path())
+  }
+}
+
+fn main() -> u8 {
+  options = cli.read<Options>("ledges") catch e { return cli.report(e) }
+  var run = Run {}
+  match options.command {
+    :check(files) => run.check_files(files)
+  } catch e {
+    run.complain(:output_lost, "the output is incomplete: {e}")
+  }
+
+  run.outcome.exit_code
+}
