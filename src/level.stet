@@ -1,14 +1,7 @@
 // Reads tile maps into bitmaps.
 import masks
 import ./grid { Bitmap, Grid, Tile, word_bits }
-
-pub const air: u8 = '.'
-pub const wall: u8 = '#'
-pub const platform: u8 = '='
-pub const gem: u8 = '*'
-pub const start: u8 = 'S'
-pub const exit: u8 = 'E'
-const comment: u8 = ';'
+import ./symbols
 
 // The text of one level. Lines count from 1.
 pub data Drawing { first_line: Int, rows: List<[u8]> } where rows.size > 0
@@ -37,7 +30,7 @@ pub data Malformed { tile: Tile, flaw: Flaw }
 pub fn drawings(file: [u8]) -> List<Drawing> {
   var found = List<Drawing>(), is_in_level = false
   for index, line in (file.strip_prefix("\u{feff}") else file).lines() {
-    is_row = not line.is_empty() and line[0] != comment
+    is_row = not line.is_empty() and line[0] != symbols.comment
     if is_row and is_in_level {
       found[found.size - 1].rows.push(line)
     } else if is_row {
@@ -94,7 +87,7 @@ data Classified { open: u64, floors: u64, gems: u64, starts: u64, exits: u64, un
 fn classify(text: [u8]) -> Classified {
   if text.size >= word_bits { return classify_whole(text) }
 
-  var padded = [wall; word_bits]
+  var padded = [symbols.wall; word_bits]
   padded[..text.size].copy_from(text)
   classify_whole(padded)
 }
@@ -102,11 +95,11 @@ fn classify(text: [u8]) -> Classified {
 simd fn classify_whole(text: [u8]) -> Classified {
   require text.size >= word_bits
 
-  walls = masks.bitmask_x64(k => text[k] == wall)
-  platforms = masks.bitmask_x64(k => text[k] == platform)
-  gems = masks.bitmask_x64(k => text[k] == gem)
-  starts = masks.bitmask_x64(k => text[k] == start)
-  exits = masks.bitmask_x64(k => text[k] == exit)
-  known = masks.bitmask_x64(k => text[k] == air) | walls | platforms | gems | starts | exits
+  walls = masks.bitmask_x64(k => text[k] == symbols.wall)
+  platforms = masks.bitmask_x64(k => text[k] == symbols.platform)
+  gems = masks.bitmask_x64(k => text[k] == symbols.gem)
+  starts = masks.bitmask_x64(k => text[k] == symbols.start)
+  exits = masks.bitmask_x64(k => text[k] == symbols.exit)
+  known = masks.bitmask_x64(k => text[k] == symbols.air) | walls | platforms | gems | starts | exits
   Classified { open: ~walls, floors: walls | platforms, gems, starts, exits, unknown: ~known }
 }

@@ -1,0 +1,83 @@
+import ./level
+import ./plain_search { Place, World }
+import ./random_maps
+
+fn parse(text: Str) -> Level { Level.parse(level.drawings(text)[0]) }
+
+fn places(parsed: Level, bitmap: [u64]) -> Set<Place> {
+  found = parsed.grid.tiles(bitmap)
+  expect found.size == bitmap.sum(word => word.count_ones())  // Nothing is in the border.
+  Set.of(found.map(tile => (tile.row, tile.column)))
+}
+
+// Says whether the exit can be reached, and checks that the answer is the same wherever the level
+// lies across a word boundary, and when it's mirrored.
+fn reaches_exit(rows: [Str], jump_height: JumpHeight = 3) -> Bool {
+  var answers = Set<Bool>()
+  for padding in 50..=64 {
+    for drawn in [rows.map(row => copy row.bytes), rows.map(row => row.bytes.reversed())] {
+      parsed = parse(drawn.map(row => "#".repeat(padding) + row.utf8_lossy()).join("\n"))
+      exit = parsed.grid.tiles(parsed.exits)[0]
+      answers.add(parsed.grid.has(from_start(parsed, jump_height), exit))
+    }
+  }
+
+  expect answers.size == 1
+  answers.has(true)
+}
+
+test "walking stops at a wall, and at a gap" {
+  expect reaches_exit(["S...E"])
+  expect not reaches_exit(["S.#.E"])
+  expect not reaches_exit(["S...E", "##.##", "##.##"], jump_height: 1)
+}
+
+test "a jump climbs as many rows as its height" {
+  expect reaches_exit([".E", ".#", ".#", "S#"])
+  expect not reaches_exit([".E", ".#", ".#", ".#", "S#"])
+  expect reaches_exit([".E", ".#", ".#", ".#", "S#"], jump_height: 4)
+}
+
+test "a jump of three clears a gap of five, and no more" {
+  for gap in [5, 6] {
+    sky = ".".repeat(gap + 2)
+    pit = "#{".".repeat(gap)}#"
+    expect reaches_exit([sky, sky, sky, "S{".".repeat(gap)}E", pit, pit, pit, pit]) == (gap == 5)
+  }
+}
+
+test "a platform lets the player up, and not down" {
+  expect reaches_exit(["E", ".", "=", ".", "S"])
+  expect not reaches_exit(["E", ".", ".", ".", "S"])
+  expect not reaches_exit(["S", "=", "E"])
+}
+
+test "a fall drifts one column for each row" {
+  expect reaches_exit(["S...", "....", "..E.", "....", "....", "....", "...."])
+  expect not reaches_exit(["S...", "....", "...E", "....", "....", "....", "...."])
+}
+
+test "nobody squeezes between two corners" {
+  expect not reaches_exit(["#E", "S#"])
+  expect not reaches_exit(["S#", "#E"])
+}
+
+// The start is a ledge of one tile, over a drop that's too deep to jump from the bottom to the
+// exit.
+test "the highest jump drifts a whole word, and no further" {
+  distance = each(64, 65)
+  air = ".".repeat(distance)
+  var rows: List<Text> = ["{air}E"]
+  rows.grow_by(63, "{air}.")
+  rows.extend(["S{air}", "#{air}"])
+  expect reaches_exit(rows.map(row => row[..]), jump_height: 64) == (distance == 64)
+}
+
+type TestedHeight = Int where 1 <= it <= 5
+
+test "the flood from the start matches the plain search" (seed: u64, jump_height: TestedHeight) {
+  text = random_maps.scattered(seed)
+  parsed = parse(text)
+  expected = World.new(text, jump_height).reachable_from_start()
+  expect places(parsed, from_start(parsed, jump_height)) == expected
+}

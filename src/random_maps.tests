@@ -1,0 +1,32 @@
+// Random maps for comparing the floods with the plain search.
+import random
+
+// Scatters runs of tiles. Each map has its own density and length of run, and most widths are at or
+// near a word boundary.
+pub fn scattered(seed: u64) -> Text {
+  var rng = random.new(seed)
+  width = [2, 9, 63, 64, 65, 70, 128, 131][rng.below(8)]
+  height = 1 + rng.below(8)
+  solid_percent = 10 + rng.below(40)
+  longest_run = [1, 3, 8, 100][rng.below(4)]
+  var tiles = List<u8>()
+  while tiles.size < width * height {
+    solid: u8 = if rng.below(4) == 0 { '=' } else { '#' }
+    tiles.grow_by(
+      1 + rng.below(longest_run),
+      if rng.below(100) < solid_percent { solid } else { '.' },
+    )
+  }
+
+  tiles.truncate(width * height)
+  for _ in 0..tiles.size / 10 { tiles[rng.below(tiles.size)] = '*' }
+
+  // Starting by the first word boundary makes even a small flood cross it.
+  start = rng.below(height) * width + min(60 + rng.below(8), width - 1)
+  for _ in 0..=rng.below(3) {
+    tiles[(start + 1 + rng.below(tiles.size - 1)) % tiles.size] = 'E'
+  }
+
+  tiles[start] = 'S'
+  tiles.chunks(width).map(row => row.utf8_lossy()).join("\n")
+}
