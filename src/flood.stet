@@ -33,6 +33,29 @@ pub fn from_start(level: Level, jump_height: JumpHeight) -> Bitmap {
   take flood.reached
 }
 
+// Returns every tile from which a player who isn't in the middle of a jump can get to an exit. It
+// makes each move backward, so the drift is undone first, and then the rise or the fall.
+pub fn to_exits(level: Level, jump_height: JumpHeight) -> Bitmap {
+  stride = level.grid.stride()
+  var flood = Flood.new(level)
+  for at, exits in level.exits { flood.enter_word(level, at, exits) }
+  while flood.next() is some((at, tiles)) {
+    beside = Window.of(at, tiles).drifted(level)
+    flood.enter(level, beside.within(level.ledges))
+    flood.enter(level, beside.moved(-stride).within(level.open).outside(level.ledges))
+
+    var jumping = beside
+    for _ in 0..jump_height {
+      below = jumping.moved(stride).within(level.open)
+      if below.is_empty() { break }
+      flood.enter(level, below.within(level.ledges))
+      jumping = below.drifted(level)
+    }
+  }
+
+  take flood.reached
+}
+
 // `reached` has either all of a ledge or none of it. A word that has tiles which are reached and
 // not yet explored is in `waiting`.
 type Flood { reached: Bitmap, explored: Bitmap, waiting: Deque<Int> }
@@ -91,6 +114,15 @@ inline fn Window.within(self, bitmap: [u64]) -> Window {
     left: @left & bitmap[@at - 1],
     middle: @middle & bitmap[@at],
     right: @right & bitmap[@at + 1],
+  }
+}
+
+inline fn Window.outside(self, bitmap: [u64]) -> Window {
+  Window {
+    at: @at,
+    left: @left & ~bitmap[@at - 1],
+    middle: @middle & ~bitmap[@at],
+    right: @right & ~bitmap[@at + 1],
   }
 }
 

@@ -10,8 +10,8 @@ fn places(parsed: Level, bitmap: [u64]) -> Set<Place> {
   Set.of(found.map(tile => (tile.row, tile.column)))
 }
 
-// Says whether the exit can be reached, and checks that the answer is the same wherever the level
-// lies across a word boundary, and when it's mirrored.
+// Says whether the exit can be reached. It checks that both floods give that answer, wherever the
+// level lies across a word boundary, and when it's mirrored.
 fn reaches_exit(rows: [Str], jump_height: JumpHeight = 3) -> Bool {
   var answers = Set<Bool>()
   for padding in 50..=64 {
@@ -19,6 +19,7 @@ fn reaches_exit(rows: [Str], jump_height: JumpHeight = 3) -> Bool {
       parsed = parse(drawn.map(row => "#".repeat(padding) + row.utf8_lossy()).join("\n"))
       exit = parsed.grid.tiles(parsed.exits)[0]
       answers.add(parsed.grid.has(from_start(parsed, jump_height), exit))
+      answers.add(parsed.grid.has(to_exits(parsed, jump_height), parsed.start))
     }
   }
 
@@ -80,4 +81,21 @@ test "the flood from the start matches the plain search" (seed: u64, jump_height
   parsed = parse(text)
   expected = World.new(text, jump_height).reachable_from_start()
   expect places(parsed, from_start(parsed, jump_height)) == expected
+}
+
+// A search from every tile would be slow, so this tries some, in the air as well as on ledges.
+test "the flood from the exits matches the plain search" (
+  seed: u64,
+  jump_height: TestedHeight,
+  picks: [u16; 12],
+) {
+  text = random_maps.scattered(seed)
+  parsed = parse(text)
+  world = World.new(text, jump_height)
+  escapes = places(parsed, to_exits(parsed, jump_height))
+  open = parsed.grid.tiles(parsed.open)
+  for pick in picks {
+    tile = open[Int(pick) % open.size]
+    expect escapes.has((tile.row, tile.column)) == world.can_escape((tile.row, tile.column))
+  }
 }

@@ -71,3 +71,16 @@ pub fn World.reachable(self, from: Place) -> Set<Place> {
 }
 
 pub fn World.reachable_from_start(self) -> Set<Place> { @reachable(@find('S')[0]) }
+
+pub fn World.can_escape(self, from: Place) -> Bool { @reachable(from).has_any(Set.of(@find('E'))) }
+
+pub fn World.unreachable_gems(self) -> List<Place> {
+  reached = @reachable_from_start()
+  @find('*').filter(gem => not reached.has(gem))
+}
+
+// This searches forward from each place in turn, so it doesn't depend on reversing any move.
+pub fn World.traps(self) -> List<Place> {
+  standing = @reachable_from_start().filter(place => @has_floor(place))
+  standing.keys().filter(place => not @can_escape(place)).sorted()
+}

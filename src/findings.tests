@@ -1,0 +1,77 @@
+import ./level
+import ./plain_search { Place, World }
+import ./random_maps
+
+data Listed { gems: List<Place>, traps: List<Place>, reaches_exit: Bool, passes: Bool }
+
+fn check(text: Str, jump_height: JumpHeight = 3) -> Listed {
+  parsed = Level.parse(level.drawings(text)[0])
+  findings = Findings.of(parsed, jump_height)
+  Listed {
+    gems: parsed.grid.tiles(findings.unreachable_gems).map(tile => (tile.row, tile.column)),
+    traps: parsed.grid.tiles(findings.traps).map(tile => (tile.row, tile.column)),
+    reaches_exit: findings.reaches_exit,
+    passes: findings.passes(),
+  }
+}
+
+test "a pit is a trap only if it's deeper than a jump" {
+  text = ".....\n.....\nS...E\n#..##\n#..##\n#..##\n#*.##"
+  expect check(text)
+    == Listed { gems: [], traps: [(6, 1), (6, 2)], reaches_exit: true, passes: false }
+  expect check(text, jump_height: 4)
+    == Listed { gems: [], traps: [], reaches_exit: true, passes: true }
+}
+
+test "a low ceiling shortens a jump" {
+  expect check(".....\nS...E\n#..##\n#..##\n#..##\n#*.##")
+    == Listed { gems: [], traps: [(1, 0), (5, 1), (5, 2)], reaches_exit: false, passes: false }
+}
+
+test "a sealed room isn't a trap, but its gem can't be reached" {
+  expect check("S*E#.*") == Listed { gems: [(0, 5)], traps: [], reaches_exit: true, passes: false }
+}
+
+test "the player may walk past the exit, to a gem or into a pit" {
+  expect check("SE*.\n###.\n###.", jump_height: 1)
+    == Listed { gems: [], traps: [(2, 3)], reaches_exit: true, passes: false }
+}
+
+test "one exit that can be reached is enough" { expect check("SE#E").passes }
+
+test "with no way to an exit, every ledge that's reached is a trap" {
+  expect check("S.#E")
+    == Listed { gems: [], traps: [(0, 0), (0, 1)], reaches_exit: false, passes: false }
+}
+
+test "an exit that can only be touched while falling doesn't save the floor below it" {
+  expect check("S\nE\n.\n.", jump_height: 1)
+    == Listed { gems: [], traps: [(3, 0)], reaches_exit: true, passes: false }
+}
+
+type TestedHeight = Int where 1 <= it <= 5
+
+test "the gems and traps match the plain search exactly" (seed: u64, jump_height: TestedHeight) {
+  set_time_limit(120s)
+  text = random_maps.scattered(seed)
+  world = World.new(text, jump_height)
+  gems = world.unreachable_gems()
+  traps = world.traps()
+  reaches_exit = world.can_escape(world.find('S')[0])
+  passes = reaches_exit and gems.is_empty() and traps.is_empty()
+  expect check(text, jump_height) == Listed { gems, traps, reaches_exit, passes }
+}
+
+// Seven tiles are each air, a wall or a platform, and a word boundary runs between two columns.
+test "every map of three by three matches the plain search" {
+  set_time_limit(120s)
+  start = each(0, 4, 7)
+  exit = each(0, 2, 7)
+  for number in 0..3.pow(7) {
+    var tiles = List.filled_by(7, i => ".#=".bytes[number / 3.pow(i) % 3])
+    tiles.insert(start, 'S')
+    tiles.insert(exit, 'E')
+    text = tiles.chunks(3).map(row => "#".repeat(62) + row.utf8_lossy()).join("\n")
+    expect check(text, jump_height: 1).traps == World.new(text, 1).traps()
+  }
+}
