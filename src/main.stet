@@ -3,24 +3,31 @@ import cli
 import io
 import printf
 import system
+import ./findings { Findings }
+import ./flood { JumpHeight }
 import ./level { Level }
+import ./report
 
 // Checks platform-game levels for gems that can't be reached and pits that can't be escaped.
-data Options { command: Command }
+data Options {
+  jump: JumpHeight = 3,  // how many rows a jump rises
+  command: Command,
+}
 
 type Command =
   | check(files: List<cli.FileOrDash>)  // check the levels in files, or on standard input
 
-Options is cli.Cli { command as "COMMAND" }
+Options is cli.Cli { jump as "-j --jump ROWS", command as "COMMAND" }
 
 // A run exits with the highest code that it met.
 table Outcome | exit_code: u8 {
   passed      | 0
+  failed      | 1
   bad_input   | 2
   output_lost | 3
 }
 
-type Run { outcome: Outcome = :passed }
+type Run { jump_height: JumpHeight, outcome: Outcome = :passed }
 
 fn Run.note(edit self, outcome: Outcome) {
   if outcome.exit_code > @outcome.exit_code { @outcome = outcome }
@@ -41,11 +48,13 @@ fn Run.check_file(edit self, name: Str, path: Path?) {
 
 fn Run.check_level(edit self, name: Str, drawing: level.Drawing) {
   parsed = Level.parse(drawing) catch e {
-    place = "{name}:{drawing.first_line + e.tile.row}:{e.tile.column + 1}"
+    place = report.place(name, drawing.first_line, e.tile)
     return @complain(:bad_input, "{place}: {e.flaw.message}")
   }
 
-  io.write_stdout("{name}:{parsed.first_line}: {parsed.grid.width} x {parsed.grid.height}\n")
+  found = Findings.of(parsed, @jump_height)
+  if not found.passes() { @note(:failed) }
+  io.write_stdout(report.describe(name, parsed, found))
 }
 
 fn Run.check_files(edit self, files: [cli.FileOrDash]) {
@@ -58,7 +67,7 @@ fn Run.check_files(edit self, files: [cli.FileOrDash]) {
 
 fn main() -> u8 {
   options = cli.read<Options>("ledges") catch e { return cli.report(e) }
-  var run = Run {}
+  var run = Run { jump_height: options.jump }
   match options.command {
     :check(files) => run.check_files(files)
   } catch e {

@@ -1,5 +1,7 @@
 // These tests run the real main on a simulated machine.
-import server/scenarios { CommandResult, run_command }
+import server/scenarios { CommandResult, run_command, start_command }
+import ./plain_search { Place, World }
+import ./random_maps
 
 fn with_tool(scene: fn()) {
   scenarios.run(main, autostart: false, files: [("good", "S*E\n"), ("bad", "\nSE\n#?\n")], scene)
@@ -7,9 +9,60 @@ fn with_tool(scene: fn()) {
 
 test "levels come from files or standard input" with scenarios {
   with_tool(() => {
-    expect run_command("check good") == CommandResult { stdout: "good:1: 3 x 1\n" }
-    expect run_command("check", input: "SE") == CommandResult { stdout: "stdin:1: 2 x 1\n" }
-    expect run_command("check -", input: "SE") == CommandResult { stdout: "stdin:1: 2 x 1\n" }
+    verdict = "1: ok: 3 x 1, 1 of 1 gem reachable, 0 traps\n"
+    expect run_command("check good") == CommandResult { stdout: "good:{verdict}" }
+    expect run_command("check", input: "S*E") == CommandResult { stdout: "stdin:{verdict}" }
+    expect run_command("check -", input: "S*E") == CommandResult { stdout: "stdin:{verdict}" }
+  })
+}
+
+test "each problem is given with its line and column, and one failed level fails the run"
+    with scenarios {
+  with_tool(() => {
+    result = run_command("check --jump 1", input: "; pit\nSE...#*\n##..###\n##..###\n\nS#E\n\nSE")
+    expect result.exit_code == 1 and result.stderr == ""
+    expect result.stdout.lines() == [
+      "stdin:2:7: unreachable gem",
+      "stdin:4:3: trap, 2 tiles wide",
+      "stdin:2: FAILED: 7 x 3, 0 of 1 gem reachable, 1 trap",
+      "stdin:6:1: no exit can be reached from the start",
+      "stdin:6:1: trap, 1 tile wide",
+      "stdin:6: FAILED: 3 x 1, 0 of 0 gems reachable, 1 trap",
+      "stdin:8: ok: 2 x 1, 0 of 0 gems reachable, 0 traps",
+    ]
+  })
+}
+
+test "a jump is three rows high, unless another height is given" with scenarios {
+  with_tool(() => {
+    expect run_command("check", input: ".E\n.#\n.#\nS#").exit_code == 0
+    expect run_command("check", input: ".E\n.#\n.#\n.#\nS#").exit_code == 1
+    expect run_command("check -j 4", input: ".E\n.#\n.#\n.#\nS#").exit_code == 0
+    expect run_command("check -j 0 good").exit_code == 2
+    expect run_command("check -j 65 good").exit_code == 2
+  })
+}
+
+test "the printed gems and traps are the plain search's" (seed: u64) with scenarios {
+  set_time_limit(120s)
+  text = random_maps.scattered(seed)
+  world = World.new(text, 3)
+  with_tool(() => {
+    result = run_command("check", input: text)
+    var gems = List<Place>(), traps = List<Place>()
+    for line in result.stdout.lines() {
+      ["stdin", row, column, problem] = line.split(':').list() else continue
+      place = ((row.to_int() else 0) - 1, (column.to_int() else 0) - 1)
+      if problem == " unreachable gem" { gems.push(place) }
+      if problem.words().list() is ["trap,", width, ..] {
+        for offset in 0..(width.to_int() else 0) { traps.push((place.0, place.1 + offset)) }
+      }
+    }
+
+    expect gems == world.unreachable_gems()
+    expect traps == world.traps()
+    passes = gems.is_empty() and traps.is_empty() and world.can_escape(world.find('S')[0])
+    expect result.exit_code == if passes { 0 } else { 1 }
   })
 }
 
@@ -23,5 +76,33 @@ test "bad input is reported, and the other levels are still checked" with scenar
       "ledges: \"missing\": no such file or folder",
       "ledges: stdin: there's no level in it",
     ]
+  })
+}
+
+test "a damaged map is either checked or refused" (position: u8, new_byte: u8?) with scenarios {
+  var input = copy "; one\r\nS.*E\r\n#=.#\r\n\nES\n".bytes
+  index = Int(position) % input.size
+  if new_byte is some(byte) { input[index] = byte } else { input.truncate(index) }
+  with_tool(() => {
+    scenarios.write_file("damaged", input)
+    result = run_command("check damaged")
+    expected = if result.stderr != "" {
+      2
+    } else if result.stdout.contains("FAILED") {
+      1
+    } else {
+      0
+    }
+
+    expect result.exit_code == expected
+    expect result.stderr.lines().all(line => line.starts_with("ledges: damaged:"))
+  })
+}
+
+test "a report that can't be written doesn't pass" with scenarios {
+  with_tool(() => {
+    process = start_command("check good")
+    process.close_output()
+    expect process.wait_for_exit(1m) == 3
   })
 }

@@ -20,7 +20,11 @@ expect_text() {
 
 printf 'S*E\n' > good
 expect_exit 0 "$PROGRAM" check good
-expect_text out 'good:1: 3 x 1'
+expect_text out 'good:1: ok'
+
+printf 'SE#*\n' > sealed
+expect_exit 1 "$PROGRAM" check good sealed
+expect_text out 'sealed:1:4: unreachable gem'
 
 expect_exit 2 "$PROGRAM" check missing
 expect_text err 'no such file or folder'
