@@ -6,18 +6,23 @@ import system
 import ./findings { Findings }
 import ./flood { JumpHeight }
 import ./level { Level }
+import ./marked_map
 import ./report
 
 // Checks platform-game levels for gems that can't be reached and pits that can't be escaped.
 data Options {
-  jump: JumpHeight = 3,  // how many rows a jump rises
+  jump: JumpHeight = 3,                  // how many rows a jump rises
+  map: marked_map.Panels = :all,         // which panels of the marked map to print
+  columns: marked_map.PanelWidth = 100,  // how many tiles wide a panel is
   command: Command,
 }
 
 type Command =
   | check(files: List<cli.FileOrDash>)  // check the levels in files, or on standard input
 
-Options is cli.Cli { jump as "-j --jump ROWS", command as "COMMAND" }
+Options is cli.Cli {
+  jump as "-j --jump ROWS", map as "-m --map", columns as "-c --columns", command as "COMMAND"
+}
 
 // A run exits with the highest code that it met.
 table Outcome | exit_code: u8 {
@@ -27,7 +32,7 @@ table Outcome | exit_code: u8 {
   output_lost | 3
 }
 
-type Run { jump_height: JumpHeight, outcome: Outcome = :passed }
+type Run { jump_height: JumpHeight, style: marked_map.Style, outcome: Outcome = :passed }
 
 fn Run.note(edit self, outcome: Outcome) {
   if outcome.exit_code > @outcome.exit_code { @outcome = outcome }
@@ -54,6 +59,7 @@ fn Run.check_level(edit self, name: Str, drawing: level.Drawing) {
 
   found = Findings.of(parsed, @jump_height)
   if not found.passes() { @note(:failed) }
+  marked_map.draw(drawing, parsed, found, @style, panel => io.write_stdout(panel))
   io.write_stdout(report.describe(name, parsed, found))
 }
 
@@ -67,7 +73,8 @@ fn Run.check_files(edit self, files: [cli.FileOrDash]) {
 
 fn main() -> u8 {
   options = cli.read<Options>("ledges") catch e { return cli.report(e) }
-  var run = Run { jump_height: options.jump }
+  style = marked_map.Style { panels: options.map, panel_width: options.columns }
+  var run = Run { jump_height: options.jump, style }
   match options.command {
     :check(files) => run.check_files(files)
   } catch e {

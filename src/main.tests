@@ -10,16 +10,20 @@ fn with_tool(scene: fn()) {
 test "levels come from files or standard input" with scenarios {
   with_tool(() => {
     verdict = "1: ok: 3 x 1, 1 of 1 gem reachable, 0 traps\n"
-    expect run_command("check good") == CommandResult { stdout: "good:{verdict}" }
-    expect run_command("check", input: "S*E") == CommandResult { stdout: "stdin:{verdict}" }
-    expect run_command("check -", input: "S*E") == CommandResult { stdout: "stdin:{verdict}" }
+    expect run_command("check -m off good") == CommandResult { stdout: "good:{verdict}" }
+    expect run_command("check -m off", input: "S*E") == CommandResult { stdout: "stdin:{verdict}" }
+    expect run_command("check -m off -", input: "S*E")
+      == CommandResult { stdout: "stdin:{verdict}" }
   })
 }
 
 test "each problem is given with its line and column, and one failed level fails the run"
     with scenarios {
   with_tool(() => {
-    result = run_command("check --jump 1", input: "; pit\nSE...#*\n##..###\n##..###\n\nS#E\n\nSE")
+    result = run_command(
+      "check --map off --jump 1",
+      input: "; pit\nSE...#*\n##..###\n##..###\n\nS#E\n\nSE",
+    )
     expect result.exit_code == 1 and result.stderr == ""
     expect result.stdout.lines() == [
       "stdin:2:7: unreachable gem",
@@ -30,6 +34,15 @@ test "each problem is given with its line and column, and one failed level fails
       "stdin:6: FAILED: 3 x 1, 0 of 0 gems reachable, 1 trap",
       "stdin:8: ok: 2 x 1, 0 of 0 gems reachable, 0 traps",
     ]
+  })
+}
+
+test "the marked map comes before the verdict" with scenarios {
+  with_tool(() => {
+    lines =
+      run_command("check --columns 10", input: "S*........#E").stdout.lines().map(line => copy line)
+    expect lines[..6] == ["   1", "1 |s$XXXXXXXX|", "", "   11", "1 |#E|", ""]
+    expect lines.last() == "stdin:1: FAILED: 12 x 1, 1 of 1 gem reachable, 1 trap"
   })
 }
 
