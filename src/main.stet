@@ -5,6 +5,7 @@ import printf
 import system
 import ./findings { Findings }
 import ./flood { JumpHeight }
+import ./generate
 import ./level { Level }
 import ./marked_map
 import ./report
@@ -19,6 +20,23 @@ data Options {
 
 type Command =
   | check(files: List<cli.FileOrDash>)  // check the levels in files, or on standard input
+  | generate(Batch)                     // make up levels, and print them
+
+// A made-up level is held in memory, at a byte for each tile.
+const max_made_up_tiles = 1_000_000_000
+
+data Batch {
+  seed: Int = 1,                 // the first level's seed, which each later one adds 1 to
+  count: Count = 1,              // how many levels to make
+  width: generate.Width = 100,   // in tiles
+  height: generate.Height = 16,  // in tiles
+  flaws: generate.Percent = 15,  // the chance that a pit, chasm, tower or hut is flawed
+  check: Bool,                   // check the levels, instead of printing them
+} where width <= max_made_up_tiles / height, "a made-up level can have at most a billion tiles"
+
+type Count = Int where it >= 1
+
+Batch is cli.Cli { count as "-n --count", flaws as "--flaws PERCENT" }
 
 Options is cli.Cli {
   jump as "-j --jump ROWS", map as "-m --map", columns as "-c --columns", command as "COMMAND"
@@ -46,6 +64,10 @@ fn Run.complain(edit self, outcome: Outcome, message: Str) {
 // Reads standard input if there's no path.
 fn Run.check_file(edit self, name: Str, path: Path?) {
   text = io.reader_or_stdin(path).read_all() catch e { return @complain(:bad_input, "{e}") }
+  @check_text(name, text)
+}
+
+fn Run.check_text(edit self, name: Str, text: [u8]) {
   drawings = level.drawings(text)
   if drawings.is_empty() { @complain(:bad_input, "{name}: there's no level in it") }
   for drawing in drawings { @check_level(name, drawing) }
@@ -71,12 +93,22 @@ fn Run.check_files(edit self, files: [cli.FileOrDash]) {
   }
 }
 
+fn Run.make_up(edit self, batch: Batch) {
+  plan = generate.Plan { width: batch.width, height: batch.height, flaw_percent: batch.flaws }
+  for index in 0..batch.count {
+    seed = i128(batch.seed) + index
+    text = concat(["; seed {seed}\n", generate.level(seed, plan)])
+    if batch.check { @check_text("seed-{seed}", text) } else { io.write_stdout(text) }
+  }
+}
+
 fn main() -> u8 {
   options = cli.read<Options>("ledges") catch e { return cli.report(e) }
   style = marked_map.Style { panels: options.map, panel_width: options.columns }
   var run = Run { jump_height: options.jump, style }
   match options.command {
     :check(files) => run.check_files(files)
+    :generate(batch) => run.make_up(batch)
   } catch e {
     run.complain(:output_lost, "the output is incomplete: {e}")
   }

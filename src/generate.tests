@@ -1,0 +1,41 @@
+import ./findings { Findings }
+import ./level as reader { Level }
+import ./plain_search { World }
+
+fn parsed(seed: u32, plan: Plan) -> Level { Level.parse(reader.drawings(level(seed, plan))[0]) }
+
+test "a level with no flaws has the size that was asked for, and passes" (
+  seed: u32,
+  extra_width: u8,
+  extra_height: u8,
+) {
+  plan = Plan {
+    width: 8 + 4 * Int(extra_width),
+    height: 12 + Int(extra_height) / 8,
+    flaw_percent: 0,
+  }
+
+  made = parsed(seed, plan)
+  expect (made.grid.width, made.grid.height) == (plan.width, plan.height)
+  expect Findings.of(made, jump).passes()
+}
+
+test "flaws make both traps and unreachable gems, and leave a way to the exit" {
+  made = parsed(u32(each(0..10)), Plan { width: 1000, height: each(12, 40), flaw_percent: 100 })
+  findings = Findings.of(made, jump)
+  expect findings.reaches_exit
+  expect not made.grid.tiles(findings.traps).is_empty()
+  expect not made.grid.tiles(findings.unreachable_gems).is_empty()
+}
+
+test "a made-up level's gems and traps match the plain search" {
+  set_time_limit(120s)
+  seed = u32(each(0..8))
+  plan = Plan { width: 200, height: 16, flaw_percent: 50 }
+  made = parsed(seed, plan)
+  findings = Findings.of(made, jump)
+  world = World.new(level(seed, plan).utf8_lossy(), jump)
+  expect made.grid.tiles(findings.traps).map(tile => (tile.row, tile.column)) == world.traps()
+  expect made.grid.tiles(findings.unreachable_gems).map(tile => (tile.row, tile.column))
+    == world.unreachable_gems()
+}
