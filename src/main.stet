@@ -22,8 +22,8 @@ type Command =
   | check(files: List<cli.FileOrDash>)  // check the levels in files, or on standard input
   | generate(Batch)                     // make up levels, and print them
 
-// A made-up level is held in memory, at a byte for each tile.
-const max_made_up_tiles = 1_000_000_000
+// A made-up level's text, with its line ends, has to fit in one list.
+const max_list_size = 1 << 48
 
 data Batch {
   seed: Int = 1,                 // the first level's seed, which each later one adds 1 to
@@ -32,7 +32,7 @@ data Batch {
   height: generate.Height = 16,  // in tiles
   flaws: generate.Percent = 15,  // the chance that a pit, chasm, tower or hut is flawed
   check: Bool,                   // check the levels, instead of printing them
-} where width <= max_made_up_tiles / height, "a made-up level can have at most a billion tiles"
+} where width < max_list_size / height, "a level of that size can't be held in memory"
 
 type Count = Int where it >= 1
 

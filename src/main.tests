@@ -46,6 +46,13 @@ test "the marked map comes before the verdict" with scenarios {
   })
 }
 
+test "large counts are grouped by commas" with scenarios {
+  with_tool(() => {
+    expect run_command("check -m off", input: "SE" + "*".repeat(1000)).stdout
+      == "stdin:1: ok: 1002 x 1, 1,000 of 1,000 gems reachable, 0 traps\n"
+  })
+}
+
 test "a jump is three rows high, unless another height is given" with scenarios {
   with_tool(() => {
     expect run_command("check", input: ".E\n.#\n.#\nS#").exit_code == 0
@@ -140,7 +147,7 @@ test "each level of a batch can be made again from its own seed" with scenarios 
 }
 
 test "a level that can't be made is refused" with scenarios {
-  options = each("--width 7", "--height 11", "--flaws 101", "-n 0", "--width 62500001")
+  options = each("--width 7", "--height 11", "--flaws 101", "-n 0", "--width {Int.max_value()}")
   with_tool(() => {
     expect run_command("generate {options}") is CommandResult { exit_code: 2, stdout: "", .. }
   })

@@ -30,7 +30,9 @@ pub fn describe(file: Str, level: Level, findings: Findings) -> Text {
   verdict = if findings.passes() { "ok" } else { "FAILED" }
   gem_count = level.gems.sum(word => word.count_ones())
   text.add("{file}:{level.first_line}: {verdict}: {level.grid.width} x {level.grid.height}, ")
-  text.add("{gem_count - lost_gems.size} of {gem_count.with_noun("gem", "gems")} reachable, ")
+  text.add(
+    "{(gem_count - lost_gems.size).with_commas()} of {gem_count.with_noun("gem", "gems")} reachable, "
+  )
   text.add("{traps.size.with_noun("trap", "traps")}\n")
   text
 }
