@@ -1,0 +1,137 @@
+#!/usr/bin/env python3
+"""Runs the built program, $PROGRAM, on levels that are thousands of tiles wide."""
+import os
+import re
+import subprocess
+import time
+
+WIDTH = 5000
+
+
+def run(*arguments, text=""):
+    result = subprocess.run(
+        [os.environ["PROGRAM"], *arguments], input=text, capture_output=True, text=True, timeout=50
+    )
+    assert result.stderr == "", result.stderr
+    return result.returncode, result.stdout
+
+
+def check_in_seconds(text, *options):
+    began = time.monotonic()
+    result = run("check", *options, text=text)
+    seconds = time.monotonic() - began
+    assert seconds < 10, f"it took {seconds:.1f} s"
+    return result
+
+
+def search(starts, neighbors):
+    seen, waiting = set(starts), list(starts)
+    while waiting:
+        for found in neighbors(waiting.pop()):
+            if found not in seen:
+                seen.add(found)
+                waiting.append(found)
+    return seen
+
+
+def plain_search(rows, jump):
+    """Returns the unreachable gems and the traps. It lists every move, a tile at a time, and
+    follows that list backward from the exits. A player is a row, a column, and the rows left of
+    a jump."""
+
+    def tile(row, column):
+        return rows[row][column] if 0 <= row < len(rows) and 0 <= column < len(rows[0]) else "#"
+
+    def find(symbol):
+        return {(r, c) for r, text in enumerate(rows) for c, it in enumerate(text) if it == symbol}
+
+    sources = {}
+
+    def moves(player):
+        row, column, lift = player
+        if lift > 0:
+            found = [(row, column, 0)]
+            if tile(row - 1, column) != "#":
+                found += [(row - 1, column + step, lift - 1) for step in (-1, 0, 1)]
+        elif tile(row + 1, column) in "#=":
+            found = [(row, column, jump), (row, column - 1, 0), (row, column + 1, 0)]
+        else:
+            found = [(row + 1, column + step, 0) for step in (-1, 0, 1)]
+        found = [move for move in found if tile(*move[:2]) != "#"]
+        for move in found:
+            sources.setdefault(move, []).append(player)
+        return found
+
+    reached = search([(*start, 0) for start in find("S")], moves)
+    at_exits = [player for player in reached if tile(*player[:2]) == "E"]
+    escapes = search(at_exits, lambda player: sources.get(player, []))
+    traps = {(r, c) for r, c, lift in reached - escapes if lift == 0 and tile(r + 1, c) in "#="}
+    return find("*") - {player[:2] for player in reached}, traps
+
+
+def reported(report):
+    gems = re.findall(r":(\d+):(\d+): unreachable gem", report)
+    traps = re.findall(r":(\d+):(\d+): trap, ([\d,]+) ", report)
+    return (
+        {(int(line) - 1, int(column) - 1) for line, column in gems},
+        {
+            (int(line) - 1, int(column) - 1 + offset)
+            for line, column, width in traps
+            for offset in range(int(width.replace(",", "")))
+        },
+    )
+
+
+def wide_levels_match_the_plain_search():
+    for jump in (2, 3, 6):
+        _, text = run("generate", f"--seed={jump}", f"--width={WIDTH}", "--flaws=50")
+        rows = text.splitlines()[1:]
+        code, report = run("check", f"--jump={jump}", text="\n".join(rows))
+        assert code == 1
+        assert reported(report) == plain_search(rows, jump), f"with a jump of {jump}"
+
+
+def dozens_of_wide_levels_take_seconds():
+    _, text = run("generate", "--count=60", "--width=8000", "--height=40", "--flaws=0")
+    code, report = check_in_seconds(text)
+    assert code == 0 and report.count(": ok: 8000 x 40") == 60
+
+
+def check_two_dozen(rows):
+    code, report = check_in_seconds(("\n".join(rows) + "\n\n") * 24)
+    assert code == 0 and report.count(": ok: ") == 24
+
+
+def levels_that_wind_up_and_down_take_seconds():
+    # The only route climbs and drops through the whole height, every four columns.
+    shafts = [
+        ("=" if row % 2 else ".") + ("." if row == 0 else "#") + "." + ("." if row == 99 else "#")
+        for row in range(100)
+    ]
+    rows = [row * (WIDTH // 4) for row in shafts]
+    rows[-1] = "S" + rows[-1][1:-1] + "E"
+    check_two_dozen(rows)
+
+
+def levels_that_wind_from_side_to_side_take_seconds():
+    # The only route crosses the whole width on each floor, over a hurdle every four columns.
+    ceiling = "#" * (WIDTH - 1) + "="
+    rows = []
+    for floor in range(25):
+        rows += [ceiling[::-1] if floor % 2 else ceiling, "." * WIDTH, "..#." * (WIDTH // 4)]
+    rows[1] = rows[1][:-1] + "E"
+    rows[-1] = "S" + rows[-1][1:]
+    check_two_dozen(rows)
+
+
+def one_ledge_may_be_millions_of_tiles_long():
+    half = "." * 5_000_000
+    code, report = check_in_seconds(f"*{half}S{half}E#*", "--map=off")
+    assert code == 1 and reported(report) == ({(0, 2 * len(half) + 4)}, set())
+
+
+wide_levels_match_the_plain_search()
+dozens_of_wide_levels_take_seconds()
+levels_that_wind_up_and_down_take_seconds()
+levels_that_wind_from_side_to_side_take_seconds()
+one_ledge_may_be_millions_of_tiles_long()
