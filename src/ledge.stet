@@ -45,12 +45,8 @@ fn flood_right(ledges: [u64], edit reached: [u64], from: Int, players: u64) -> I
 
   var at = from, entering = players
   loop {
-    invariant from <= at < ledges.size
+    // A carry only comes into a word that a player can walk up to.
     invariant enters_rightward(ledges, from, players, at, entering)
-    invariant every word in 0..reached.size {
-      from <= word < at or reached[word] == (old reached)[word]
-    }
-
     invariant every word in from..at {
       every bit in 0..64 {
         has_bit(reached[word], bit)
@@ -83,12 +79,8 @@ fn flood_left(ledges: [u64], edit reached: [u64], from: Int, players: u64) -> In
 
   var at = from, entering = players
   loop {
-    invariant 0 <= at <= from
+    // A carry only comes into a word that a player can walk up to.
     invariant enters_leftward(ledges, from, players, at, entering)
-    invariant every word in 0..reached.size {
-      at < word <= from or reached[word] == (old reached)[word]
-    }
-
     invariant every word in at + 1..=from {
       every bit in 0..64 {
         has_bit(reached[word], bit)

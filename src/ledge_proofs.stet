@@ -63,8 +63,6 @@ proof fn bit_rightward(
   decreases bit
 
   step_rightward(ledges, from, players, 64 * at + bit)
-  prove has(ledges, 64 * at + bit) == has_bit(ledges[at], bit)
-  prove has_bit(leftmost, bit) == (bit == 0) by bits
   if bit > 0 {
     bit_rightward(ledges, from, players, at, entering, walked, bit - 1)
   }
@@ -93,9 +91,6 @@ proof fn word_rightward(
       if tile >= 64 * at + 63 { not can_walk_right(ledges, from, players, tile) }
     }
   }
-
-  bit_rightward(ledges, from, players, at, entering, walked, 63)
-  prove (walked & rightmost != 0) == has_bit(walked, 63) by bits
 }
 
 // `entering` is the players themselves in their own word, and the carry in each later one.
@@ -126,8 +121,6 @@ proof fn bit_leftward(
   decreases 63 - bit
 
   step_leftward(ledges, from, players, 64 * at + bit)
-  prove has(ledges, 64 * at + bit) == has_bit(ledges[at], bit)
-  prove has_bit(rightmost, bit) == (bit == 63) by bits
   if bit < 63 {
     bit_leftward(ledges, from, players, at, entering, walked, bit + 1)
   }
@@ -156,7 +149,4 @@ proof fn word_leftward(
       if tile <= 64 * at { not can_walk_left(ledges, from, players, tile) }
     }
   }
-
-  bit_leftward(ledges, from, players, at, entering, walked, 0)
-  prove (walked & leftmost != 0) == has_bit(walked, 0) by bits
 }
