@@ -47,6 +47,11 @@ test "a jump of three clears a gap of five, and no more" {
   }
 }
 
+test "a jump can turn in the air, to get around an overhang" {
+  expect reaches_exit([".E", ".#", "..", ".S", ".#"])
+  expect not reaches_exit([".E", ".#", "..", ".S", ".#"], jump_height: 2)
+}
+
 test "a platform lets the player up, and not down" {
   expect reaches_exit(["E", ".", "=", ".", "S"])
   expect not reaches_exit(["E", ".", ".", ".", "S"])
