@@ -19,3 +19,17 @@ compare them with the real game.
 5. A level passes only if it was read in full, its exit and all its gems can be reached, and it has
    no trap. A malformed map is refused, and never guessed at.
 6. Dozens of levels, each thousands of tiles wide, are checked in seconds, however they wind.
+
+## Other rules that a user would notice
+- With several exits, reaching any one is enough, and the others aren't reported.
+- If no exit can be reached, every tile that the player can stand on is a trap.
+- Trap tiles that are side by side in a row are reported, and counted, as one trap.
+- A gem in a trap counts as reachable. The level still fails, because of the trap.
+- The start may be in midair, and then the player begins by falling.
+- Lines may end in LF or CR LF. A space isn't a tile, so a line of spaces is refused.
+- A malformed level or an unreadable file gets one message, and the other levels are still checked.
+  A file with no level in it is bad input. The run exits with the highest code that it met.
+- The same seed and options always make the same level, and each level of a batch has the next seed.
+- Levels are made up for a jump of 3, whatever `--jump` says. With `--flaws 0` they all pass at that
+  height. A flaw may turn out harmless, if a neighboring section gives another way in or out.
+- A file or a made-up level is held in memory whole. If memory runs out, the exit code is 102.

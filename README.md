@@ -1,3 +1,84 @@
 # ledges
 
-Checks platform-game levels for gems that can't be reached and pits that can't be escaped.
+Checks platform-game levels for gems that can't be reached and pits that can't be escaped. Each row
+is a bitmask, and one addition sends a carry along a whole ledge. One flood goes forward from the
+start, and another goes backward from the exit.
+
+    stet build -o tmp/ledges
+    tmp/ledges check levels/keep.txt
+
+```text
+    1         11        21        31        41
+ 2 |                 .......                      |
+ 3 |            ........*....                     |
+ 4 |           ...............                    |
+ 5 |          .........===........................|
+ 6 |..............................................|
+ 7 |.......*.......===..............*.............|
+ 8 |...........................................E..|
+ 9 |.S...........................#################|
+10 |######....################...####     ########|
+11 |######....################...####  !  ########|
+12 |##########################...#################|
+13 |##########################X$X#################|
+14 |##############################################|
+
+. reachable   * gem   ! unreachable gem   X trap   $ gem in a trap   s start in a trap
+levels/keep.txt:11:36: unreachable gem
+levels/keep.txt:13:27: trap, 3 tiles wide
+levels/keep.txt:2: FAILED: 46 x 13, 4 of 5 gems reachable, 1 trap
+```
+
+The dots show where the player can go, and other air is blank. With no file, or with `-`, `check`
+reads standard input. `generate` makes levels up:
+
+    tmp/ledges generate --seed 2 --width 300 --check --map problems
+    tmp/ledges generate --count 60 --width 8000 --height 40 | tmp/ledges check --map off
+
+That last line takes about a tenth of a second. `tmp/ledges generate --help` lists its options.
+
+| Option | What it sets |
+|-|-|
+| `--jump ROWS` | How high a jump is, from 1 to 64. It's 3 by default. |
+| `--map all`, `problems` or `off` | Which panels of the marked map are printed |
+| `--columns N` | How wide a panel is. It's 100 by default. |
+
+It exits with 0 if every level passes, 1 if one fails, 2 for a bad option or for input that's
+malformed or can't be read, and 3 if the output couldn't be written.
+
+## Maps
+| Tile | Meaning |
+|-|-|
+| `.` | Air |
+| `#` | A wall |
+| `=` | A platform, which can be stood on, and entered from below or the side, but not from above |
+| `*` | A gem |
+| `S` | The start. A level has exactly one. |
+| `E` | An exit. A level has at least one. |
+
+A level's rows are all the same width. A file may have many levels, with empty lines or comments
+between them. A comment is a line that begins with `;`.
+
+## Movement
+The player fills one tile, and can be in any tile but a wall. The map's four edges are walls. A
+player is *standing* if there's a wall or a platform just below.
+- **Walk.** A standing player may step one tile left or right, even off the ledge.
+- **Jump.** A standing player may rise a row at a time, up to the jump's height, and may stop at
+  any row. After each row, they may drift one tile left or right.
+- **Fall.** A player who's neither standing nor jumping drops a row, and then may drift one tile.
+
+So a jump of 3 climbs a wall of 3, and under open sky it clears a gap of 5. A gem or an exit is
+reached by being in its tile, even in midair. A *trap* is a tile where the player can come to stand,
+and from which no exit can be reached.
+
+## What's proved, and what's tested
+**Proved,** for rows of any length (src/ledge.stet): the carries reach a tile exactly when there's
+unbroken ledge between it and a player. So they cross every word boundary that the ledge does, in
+both directions, and never pass a wall or a gap. They always finish, and can't panic.
+
+**Only tested:** everything else, which includes finding the ledges in the map's text, jumps, falls,
+the two floods, the report and the made-up levels. The gems and traps are compared with a plain
+tile-by-tile search on random maps, on thousands of tiny maps across a word boundary, and on levels
+5,000 tiles wide. test/large.py also times dozens of wide and winding levels.
+
+**Checked at run time:** any index or sum that isn't proved, so that a slip there stops the program.
