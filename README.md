@@ -72,14 +72,12 @@ reached by being in its tile, even in midair. A *trap* is a tile where the playe
 and from which no exit can be reached.
 
 ## What's proved, and what's tested
-**Proved,** for rows of any length (src/ledge.stet): the carries reach a tile exactly when there's
-unbroken ledge between it and a player. So they cross every word boundary that the ledge does, in
-both directions, and never pass a wall or a gap. They finish without a panic, provided that the
-bitmap has its empty border.
+**Proved,** within one word (src/ledge.stet): a carry reaches a tile exactly when it's ledge, and has
+a player or follows a tile that the carry reached.
 
 **Only tested:** everything else, which includes finding the ledges in the map's text, jumps, falls,
 the two floods, the report and the made-up levels. The gems and traps are compared with a plain
 tile-by-tile search on random maps, on thousands of tiny maps across a word boundary, and on levels
 5,000 tiles wide. test/large.py also times dozens of wide and winding levels.
 
-**Checked at run time:** that border, and any index or sum that isn't proved.
+**Checked at run time:** any index or sum that isn't proved.

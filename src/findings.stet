@@ -12,10 +12,16 @@ pub data Findings {
 
 pub fn Findings.of(level: Level, jump_height: JumpHeight) -> Findings {
   reached = flood.from_start(level, jump_height)
-  escapes = flood.to_exits(level, jump_height)
+
+  // No move leads out of the tiles that are reached, so the way to an exit lies among them.
+  escapes = flood.to_exits(level, reached, jump_height)
+  floors = level.solid[level.grid.stride()..]
+  var traps = level.grid.empty_bitmap()
+  for at, floor in floors { traps[at] = reached[at] & floor & ~escapes[at] }
+
   Findings {
     unreachable_gems: List.filled_by(reached.size, at => level.gems[at] & ~reached[at]),
-    traps: List.filled_by(reached.size, at => level.ledges[at] & reached[at] & ~escapes[at]),
+    traps,
     reaches_exit: level.grid.has(escapes, level.start),
     reached,
   }

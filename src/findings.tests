@@ -60,6 +60,37 @@ test "the gems and traps match the plain search exactly" (seed: u64, jump_height
   reaches_exit = world.can_escape(world.find('S')[0])
   passes = reaches_exit and gems.is_empty() and traps.is_empty()
   expect check(text, jump_height) == Listed { gems, traps, reaches_exit, passes }
+  expect world.traps_by_listed_moves() == traps
+}
+
+type Offset = Int where 0 <= it < 140
+
+// The first two strips share columns 448 to 511, and the second patch begins at row 64.
+test "a map's findings are the same wherever strips and patches meet in it" (
+  seed: u64,
+  jump_height: JumpHeight,
+  offset: Offset,
+) {
+  set_time_limit(120s)
+  text = random_maps.scattered(seed)
+  (top, left) = (56 + offset % 9, 380 + offset)
+  alone = check(text, jump_height)
+  expect check(random_maps.walled_in(text, left, top), jump_height) == Listed {
+    ..alone,
+    gems: alone.gems.map(((row, column)) => (row + top, column + left)),
+    traps: alone.traps.map(((row, column)) => (row + top, column + left)),
+  }
+}
+
+test "a wide or a tall cave's gems and traps match the plain search" {
+  set_time_limit(120s)
+  seed = each(0..16)
+  text = random_maps.cave(u64(seed))
+  jump_height = [2, 3, 6, 9][seed % 4]
+  world = World.new(text, jump_height)
+  found = check(text, jump_height)
+  expect found.gems == world.unreachable_gems()
+  expect found.traps == world.traps_by_listed_moves()
 }
 
 // Seven tiles are each air, a wall or a platform, and a word boundary runs between two columns.

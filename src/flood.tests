@@ -1,3 +1,4 @@
+import ./grid { Tile }
 import ./level
 import ./plain_search { Place, World }
 import ./random_maps
@@ -19,7 +20,7 @@ fn reaches_exit(rows: [Str], jump_height: JumpHeight = 3) -> Bool {
       parsed = parse(drawn.map(row => "#".repeat(padding) + row.utf8_lossy()).join("\n"))
       exit = parsed.grid.tiles(parsed.exits)[0]
       answers.add(parsed.grid.has(from_start(parsed, jump_height), exit))
-      answers.add(parsed.grid.has(to_exits(parsed, jump_height), parsed.start))
+      answers.add(parsed.grid.has(to_exits(parsed, parsed.open, jump_height), parsed.start))
     }
   }
 
@@ -79,6 +80,27 @@ test "the highest jump drifts a whole word, and no further" {
   expect reaches_exit(rows.map(row => row[..]), jump_height: 64) == (distance == 64)
 }
 
+test "the highest jump is made from any column where two strips meet" {
+  column = each(383, 384, 447, 448, 449, 511, 512, 513)
+  drift = each(-64, 64)
+  var rows = List.filled(66, List.filled(640, u8('.')))
+  rows[0][column + drift] = 'E'
+  rows[64][column] = 'S'
+  rows[65][column] = '#'
+  rows.push(List.filled(640, u8('.')))
+  parsed = parse(rows.map(row => row.utf8_lossy()).join("\n"))
+  expect parsed.grid.has(from_start(parsed, 64), Tile { row: 0, column: column + drift })
+  expect parsed.grid.has(to_exits(parsed, parsed.open, 64), parsed.start)
+}
+
+test "a ledge is walked through any number of strips, up to a wall" {
+  wall = each(447, 448, 511, 512, 896, 959, 960, 1499)
+  row = "SE{".".repeat(wall - 2)}#{".".repeat(1499 - wall)}"
+  parsed = parse(each(row, row.bytes.reversed().utf8_lossy()))
+  expect places(parsed, from_start(parsed, 1)).size == wall
+  expect places(parsed, to_exits(parsed, parsed.open, 1)).size == wall
+}
+
 type TestedHeight = Int where 1 <= it <= 5
 
 test "the flood from the start matches the plain search" (seed: u64, jump_height: TestedHeight) {
@@ -97,7 +119,7 @@ test "the flood from the exits matches the plain search" (
   text = random_maps.scattered(seed)
   parsed = parse(text)
   world = World.new(text, jump_height)
-  escapes = places(parsed, to_exits(parsed, jump_height))
+  escapes = places(parsed, to_exits(parsed, parsed.open, jump_height))
   open = parsed.grid.tiles(parsed.open)
   for pick in picks {
     tile = open[Int(pick) % open.size]

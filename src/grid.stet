@@ -1,8 +1,9 @@
 // How a level's tiles are laid out as bits.
 //
 // Each row is a bitmask of one or more words, with its leftmost tile in the lowest bit. The rows
-// share one list, in which a border of zero words surrounds them. So every word of a row has a
-// neighbor on all sides, and the edges of the map stop the player just as walls do.
+// share one list, with a border row above them and one below. Spare words follow, so that a whole
+// block can be read starting at any word of any of those rows.
+import ./block
 
 pub const word_bits = 64
 
@@ -14,13 +15,15 @@ pub type Bitmap = List<u64>
 
 pub data Grid { width: Size, height: Size }
 
-// Returns the distance from a word to the one below it. Each row begins with a word of the border.
-pub fn Grid.stride(self) -> Int { @width.ceil_div(word_bits) + 1 }
+// Returns the distance from a word to the one below it.
+pub fn Grid.stride(self) -> Int { @width.ceil_div(word_bits) }
 
-pub fn Grid.empty_bitmap(self) -> Bitmap { List.filled((@height + 2) * @stride() + 1, u64(0)) }
+pub fn Grid.bitmap_size(self) -> Int { (@height + 2) * @stride() + block.size }
+
+pub fn Grid.empty_bitmap(self) -> Bitmap { List.filled(@bitmap_size(), u64(0)) }
 
 pub fn Grid.word_of(self, tile: Tile) -> Int {
-  (tile.row + 1) * @stride() + 1 + tile.column / word_bits
+  (tile.row + 1) * @stride() + tile.column / word_bits
 }
 
 pub fn Tile.bit(self) -> u64 { u64(1) << (@column % word_bits) }

@@ -1,14 +1,14 @@
 const full = u64.max_value()
 
-// Floods a row, with a border added at each end, from players in its word `at`.
+const leftmost: u64 = 1
+const rightmost: u64 = 1 << 63
+
+// Floods a row of up to a block's size, from players in its word `at`.
 fn flooded(row: [u64], at: Int, players: u64) -> List<u64> {
-  var ledges: List<u64> = [0]
-  ledges.extend(row)
-  ledges.push(0)
-  var reached = List.filled(ledges.size, u64(0))
-  (first, last) = flood(ledges, edit reached, at + 1, players)
-  expect reached[..first].all(word => word == 0) and reached[last + 1..].all(word => word == 0)
-  copy reached[1..=row.size]
+  ledges = Block.of(k => row.get(k) else 0)
+  reached = flood(ledges, Block.of(k => if k == at { players } else { 0 }))
+  expect reached.words[row.size..].all(word => word == 0)
+  copy reached.words[..row.size]
 }
 
 // The plain version, which walks each player a tile at a time.
@@ -38,11 +38,11 @@ test "several players may share a ledge" {
 
 test "a player who isn't on a ledge goes nowhere" { expect flooded([0b101], 0, 0b010) == [0] }
 
-test "a carry crosses any number of words, in both directions" {
-  row = [rightmost, full, full, full, leftmost]
-  expect flooded(row, each(1..=3), 1 << 20) == row
+test "a carry crosses all the words of a block, in both directions" {
+  row = [rightmost, full, full, full, full, full, full, leftmost]
+  expect flooded(row, each(1..=6), 1 << 20) == row
   expect flooded(row, 0, rightmost) == row
-  expect flooded(row, 4, leftmost) == row
+  expect flooded(row, 7, leftmost) == row
 }
 
 test "a gap of one tile stops a carry, on either side of a word boundary" {
@@ -64,7 +64,7 @@ fn Word.bits(self) -> u64 {
   }
 }
 
-test "it agrees with walking a tile at a time" (words: [Word; 4], players: u64, lone: Bit) {
+test "it agrees with walking a tile at a time" (words: [Word; 8], players: u64, lone: Bit) {
   row = words.map(word => word.bits())
   for at in 0..row.size {
     expect flooded(row, at, players) == walked_by_tiles(row, at, players)

@@ -10,8 +10,8 @@ pub data Level {
   grid: Grid,
   first_line: Int,
   start: Tile,
-  open: Bitmap,    // The player can be in these tiles, which are all but the walls.
-  ledges: Bitmap,  // The player can stand in these, which are open and have a floor below them.
+  open: Bitmap,   // The player can be in these tiles, which are all but the walls.
+  solid: Bitmap,  // The player can stand on top of these: walls, platforms and the bottom border.
   gems: Bitmap,
   exits: Bitmap,
 }
@@ -52,7 +52,7 @@ pub fn Level.parse(drawing: Drawing) -> Level {
     fail Malformed { tile: Tile { row, column }, flaw: :uneven_row }
   }
 
-  var open = grid.empty_bitmap(), ledges = grid.empty_bitmap()
+  var open = grid.empty_bitmap(), solid = grid.empty_bitmap()
   var gems = grid.empty_bitmap(), exits = grid.empty_bitmap(), starts = grid.empty_bitmap()
   for row, text in drawing.rows {
     for column in 0..grid.width by word_bits {
@@ -64,12 +64,11 @@ pub fn Level.parse(drawing: Drawing) -> Level {
       }
 
       (open[at], gems[at], exits[at], starts[at]) = (word.open, word.gems, word.exits, word.starts)
-      ledges[at - grid.stride()] = open[at - grid.stride()] & word.floors
-
-      // The bottom edge of the map is a floor.
-      if row == grid.height - 1 { ledges[at] = word.open }
+      solid[at] = word.floors
     }
   }
+
+  solid[grid.word_of(Tile { row: grid.height, column: 0 })..].fill(u64.max_value())
 
   corner = Tile { row: 0, column: 0 }
   start_tiles = grid.tiles(starts)
@@ -77,7 +76,7 @@ pub fn Level.parse(drawing: Drawing) -> Level {
   if start_tiles.get(1) is some(tile) { fail Malformed { tile, flaw: :second_start } }
   if exits.all(word => word == 0) { fail Malformed { tile: corner, flaw: :no_exit } }
 
-  Level { grid, first_line: drawing.first_line, start: first, open, ledges, gems, exits }
+  Level { grid, first_line: drawing.first_line, start: first, open, solid, gems, exits }
 }
 
 // One word of a row, with a mask for each kind of tile.

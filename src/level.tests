@@ -1,5 +1,9 @@
 fn parse(text: Str) -> Level { Level.parse(drawings(text)[0]) }
 
+fn Level.ledges(self) -> Bitmap {
+  List.filled_by(@open.size, word => @open[word] & (@solid.get(word + @grid.stride()) else 0))
+}
+
 fn at(row: Int, column: Int) -> Tile { Tile { row, column } }
 
 test "each kind of tile goes in its bitmap" {
@@ -13,7 +17,7 @@ test "each kind of tile goes in its bitmap" {
 
 test "walls, platforms and the bottom edge are floors" {
   level = parse("S*E\n#=.\n#.#")
-  expect level.grid.tiles(level.ledges) == [at(0, 0), at(0, 1), at(1, 2), at(2, 1)]
+  expect level.grid.tiles(level.ledges()) == [at(0, 0), at(0, 1), at(1, 2), at(2, 1)]
 }
 
 test "a row may end anywhere in a word" {
@@ -21,7 +25,7 @@ test "a row may end anywhere in a word" {
   level = parse("SE{".".repeat(width - 3)}*")
   expect level.grid.tiles(level.gems) == [at(0, width - 1)]
   expect level.open.sum(word => word.count_ones()) == width
-  expect level.ledges == level.open
+  expect level.ledges() == level.open
 }
 
 test "empty lines and comments separate levels" {

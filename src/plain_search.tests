@@ -84,3 +84,32 @@ pub fn World.traps(self) -> List<Place> {
   standing = @reachable_from_start().filter(place => @has_floor(place))
   standing.keys().filter(place => not @can_escape(place)).sorted()
 }
+
+// Gives the same answer as `traps`, and is quick enough for a large map. It lists every move that
+// can be made from the start, and follows that list backward from the exits.
+pub fn World.traps_by_listed_moves(self) -> List<Place> {
+  (row, column) = @find('S')[0]
+  first = Player { row, column, lift: 0 }
+  var sources = Map<Player, List<Player>>(), waiting: List<Player> = [first]
+  sources[first] = []
+  while waiting.pop() is some(player) {
+    for move in @moves(player) {
+      if not sources.has(move) { waiting.push(move) }
+      sources.get_or_insert(move, []).push(player)
+    }
+  }
+
+  waiting = sources.keys().filter(player => @tile(player.row, player.column) == 'E')
+  var escapes = Set.of(waiting)
+  while waiting.pop() is some(player) {
+    for source in sources.get(player) else panic("every source was reached") {
+      if not escapes.has(source) {
+        escapes.add(source)
+        waiting.push(source)
+      }
+    }
+  }
+
+  stuck = sources.keys().filter(player => player.lift == 0 and not escapes.has(player))
+  stuck.map(player => (player.row, player.column)).filter(place => @has_floor(place)).sorted()
+}

@@ -30,3 +30,26 @@ pub fn scattered(seed: u64) -> Text {
   tiles[start] = 'S'
   tiles.chunks(width).map(row => row.utf8_lossy()).join("\n")
 }
+
+// Puts `left` columns and `top` rows of wall before a map.
+pub fn walled_in(text: Str, left: Int, top: Int) -> Text {
+  rows = text.lines().map(row => "#".repeat(left) + row)
+  "{"#".repeat(rows[0].size)}\n".repeat(top) + rows.join("\n")
+}
+
+// A cave of short ledges and walls, which is mostly open, and spans several strips or patches.
+pub fn cave(seed: u64) -> Text {
+  var rng = random.new(seed)
+  (width, height) = [(513, 9), (1030, 7), (20, 135), (70, 66)][rng.below(4)]
+  var tiles = List.filled(width * height, u8('.'))
+  for _ in 0..tiles.size / (12 + rng.below(24)) {
+    at = rng.below(tiles.size)
+    tiles[at..].first_items(1 + rng.below(9)).fill(if rng.below(2) == 0 { '=' } else { '#' })
+    tiles[rng.below(tiles.size)] = '*'
+  }
+
+  start = rng.below(tiles.size)
+  tiles[(start + 1 + rng.below(tiles.size - 1)) % tiles.size] = 'E'
+  tiles[start] = 'S'
+  tiles.chunks(width).map(row => row.utf8_lossy()).join("\n")
+}
