@@ -1,5 +1,6 @@
 // These tests run the real main on a simulated machine.
 import server/scenarios { CommandResult, run_command, start_command }
+import ./plain_check
 import ./plain_search { Place, World }
 import ./random_maps
 
@@ -83,6 +84,22 @@ test "the printed gems and traps are the plain search's" (seed: u64) with scenar
     expect traps == world.traps()
     passes = gems.is_empty() and traps.is_empty() and world.can_escape(world.find('S')[0])
     expect result.exit_code == if passes { 0 } else { 1 }
+  })
+}
+
+test "all that's printed is what the plain version prints" (seed: u64, style: u16) with scenarios {
+  set_time_limit(120s)
+  file = random_maps.file(seed)
+  options = plain_check.Options {
+    jump: 1 + Int(style) % 7,
+    map: ["all", "problems", "off"][Int(style) % 3],
+    columns: 10 + Int(style) % 131,
+  }
+
+  with_tool(() => {
+    scenarios.write_file("levels", file)
+    expect run_command("check {options.arguments()} levels")
+      == plain_check.check("levels", file, options)
   })
 }
 

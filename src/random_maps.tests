@@ -53,3 +53,23 @@ pub fn cave(seed: u64) -> Text {
   tiles[start] = 'S'
   tiles.chunks(width).map(row => row.utf8_lossy()).join("\n")
 }
+
+// A file of a few levels, with any kind of separator and line ending. Some have a few bytes
+// damaged.
+pub fn file(seed: u64) -> List<u8> {
+  var rng = random.new(seed)
+  var text = if rng.below(4) == 0 { "\u{feff}" } else { "" }
+  for _ in 0..=rng.below(3) {
+    text.add(["\n", "; a level\n", ";\n\n", "\n".repeat(95)][rng.below(4)])
+    text.add(scattered(u64(rng.below(1 << 40))) + "\n")
+  }
+
+  if rng.below(3) == 0 { text = text.replace("\n", "\r\n") }
+  var bytes = text.into_bytes()
+  bytes.truncate(bytes.size - rng.below(3))
+  for _ in 0..[0, 0, 1, 4][rng.below(4)] {
+    bytes[rng.below(bytes.size)] = "\n\r;SE? .".bytes[rng.below(8)]
+  }
+
+  bytes
+}

@@ -1,0 +1,147 @@
+// The plain version of `ledges check`, which the whole program's output is compared with. It holds
+// the text whole, works a character at a time, and has to share no code with the program.
+import server/scenarios { CommandResult }
+import ./plain_search { Place, World }
+
+pub data Options { jump: Int = 3, map: Text = "all", columns: Int = 100 }
+
+pub fn Options.arguments(self) -> Text { "--jump {@jump} --map {@map} --columns {@columns}" }
+
+data Drawing { first_line: Int, rows: List<[u8]> }
+
+// Returns what checking a file should print, and its exit code.
+pub fn check(name: Str, file: [u8], options: Options) -> CommandResult {
+  var stdout = "", stderr = "", has_failed = false
+  found = drawings(file)
+  if found.is_empty() { stderr = "ledges: {name}: there's no level in it\n" }
+  for drawing in found {
+    if flaw(drawing.rows) is some((tile, message)) {
+      stderr.add("ledges: {place(name, drawing, tile)}: {message}\n")
+      continue
+    }
+
+    world = World { rows: drawing.rows.map(row => copy row), jump_height: options.jump }
+    report = describe(name, drawing, world)
+    stdout.add(draw(world, drawing.first_line, options) + report)
+    if report.contains(": FAILED: ") { has_failed = true }
+  }
+
+  CommandResult {
+    stdout,
+    stderr,
+    exit_code: if stderr != "" { 2 } else if has_failed { 1 } else { 0 },
+  }
+}
+
+fn drawings(file: [u8]) -> List<Drawing> {
+  var found = List<Drawing>(), is_in_level = false
+  for index, line in (file.strip_prefix("\u{feff}") else file).lines() {
+    is_row = not line.is_empty() and line[0] != ';'
+    if is_row and is_in_level {
+      found[found.size - 1].rows.push(line)
+    } else if is_row {
+      found.push(Drawing { first_line: index + 1, rows: [line] })
+    }
+
+    is_in_level = is_row
+  }
+
+  found
+}
+
+fn flaw(rows: [[u8]]) -> (Place, Text)? {
+  if rows.find_where(row => row.size != rows[0].size) is some(row) {
+    return ((row, min(rows[row].size, rows[0].size)), "this row isn't as wide as the level's first")
+  }
+
+  for row, tiles in rows {
+    if tiles.find_where(tile => not ".#=*SE".bytes.has(tile)) is some(column) {
+      return ((row, column), "a tile has to be one of . # = * S E")
+    }
+  }
+
+  world = World { rows: rows.map(row => copy row), jump_height: 1 }
+  if world.find('S').is_empty() { return ((0, 0), "this level has no start (S)") }
+  if world.find('S').get(1) is some(second) { return (second, "this level already has a start") }
+  if world.find('E').is_empty() { return ((0, 0), "this level has no exit (E)") }
+  none
+}
+
+fn place(name: Str, drawing: Drawing, tile: Place) -> Text {
+  "{name}:{drawing.first_line + tile.0}:{tile.1 + 1}"
+}
+
+fn describe(name: Str, drawing: Drawing, world: World) -> Text {
+  var text = ""
+  start = world.find('S')[0]
+  if not world.can_escape(start) {
+    text.add("{place(name, drawing, start)}: no exit can be reached from the start\n")
+  }
+
+  lost_gems = world.unreachable_gems()
+  for gem in lost_gems { text.add("{place(name, drawing, gem)}: unreachable gem\n") }
+
+  trapped = Set.of(world.traps_by_listed_moves())
+  traps = trapped.keys().filter(((row, column)) => not trapped.has((row, column - 1)))
+  for (row, column) in traps {
+    var width = 1
+    while trapped.has((row, column + width)) { width += 1 }
+    text.add("{place(name, drawing, (row, column))}: trap, {width.with_noun("tile")} wide\n")
+  }
+
+  gems = world.find('*').size
+  text
+    + "{name}:{drawing.first_line}: {if text == "" { "ok" } else { "FAILED" }}: "
+    + "{world.rows[0].size} x {world.rows.size}, "
+    + "{(gems - lost_gems.size).with_commas()} of {gems.with_noun("gem")} reachable, "
+    + "{traps.size.with_noun("trap")}\n"
+}
+
+fn marked_rows(world: World) -> List<List<u8>> {
+  var rows = copy world.rows
+  reached = world.reachable_from_start()
+  for (row, column) in world.find('.') {
+    if not reached.has((row, column)) { rows[row][column] = ' ' }
+  }
+
+  for (row, column) in world.unreachable_gems() { rows[row][column] = '!' }
+  for (row, column) in world.traps_by_listed_moves() {
+    rows[row][column] = match rows[row][column] {
+      '*' => '$'
+      'S' => 's'
+      else => 'X'
+    }
+  }
+
+  rows
+}
+
+fn draw(world: World, first_line: Int, options: Options) -> Text {
+  if options.map == "off" { return "" }
+
+  var text = ""
+  rows = marked_rows(world)
+  gutter = "{first_line + rows.size - 1}".size
+  for from in 0..rows[0].size by options.columns {
+    parts = rows.map(row => row[from..].first_items(options.columns))
+    has_problem = parts.any(part => part.any(tile => "!X$s".bytes.has(tile)))
+    if options.map == "problems" and not has_problem { continue }
+
+    var ruler = ""
+    for offset in 0..parts[0].size by 10 {
+      if offset == 0 or ruler.size < offset {
+        ruler = ruler.pad_end(offset) + "{from + offset + 1}"
+      }
+    }
+
+    text.add("{" ".repeat(gutter + 2)}{ruler}\n")
+    for row, part in parts {
+      text.add("{"{first_line + row}".pad_start(gutter)} |{part.utf8_lossy()}|\n")
+    }
+
+    text.add("\n")
+  }
+
+  if text == "" { return "" }
+  text + ". reachable   * gem   ! unreachable gem   X trap   $ gem in a trap   s start in a trap\n"
+}
