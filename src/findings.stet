@@ -1,32 +1,53 @@
 // Compares the two floods of a level, to find what's wrong with it.
+import ./block { Block }
 import ./flood { JumpHeight }
-import ./grid { Bitmap }
+import ./grid { Bitmap, Grid, Stretch, Tile }
 import ./level { Level }
 
-pub data Findings {
+pub data Floods {
   reached: Bitmap,
-  unreachable_gems: Bitmap,
   traps: Bitmap,  // The player can come to stand on these, and then can't get to an exit.
   reaches_exit: Bool,
 }
 
-pub fn Findings.of(level: Level, jump_height: JumpHeight) -> Findings {
+pub simd fn Floods.of(level: Level, jump_height: JumpHeight) -> Floods {
   reached = flood.from_start(level, jump_height)
 
   // No move leads out of the tiles that are reached, so the way to an exit lies among them.
-  escapes = flood.to_exits(level, reached, jump_height)
-  floors = level.solid[level.grid.stride()..]
-  var traps = level.grid.empty_bitmap()
-  for at, floor in floors { traps[at] = reached[at] & floor & ~escapes[at] }
+  var escapes = flood.to_exits(level, reached, jump_height)
+  reaches_exit = level.grid.has(escapes, level.start)
 
+  // The traps take the place of the escapes, to save a bitmap.
+  floors = level.solid[level.grid.stride()..]
+  edit traps = escapes[..floors.size]
+  above_floors = reached[..floors.size]
+  for at, edit word in traps { word = above_floors[at] & floors[at] & ~word }
+  Floods { reached, traps: escapes, reaches_exit }
+}
+
+// All that a level's report says. The lists are in reading order.
+pub data Findings {
+  grid: Grid,
+  start: Tile,
+  reaches_exit: Bool,
+  gem_count: Int,
+  unreachable_gems: List<Tile>,
+  traps: List<Stretch>,
+}
+
+pub simd fn Findings.of(level: Level, floods: Floods) -> Findings {
   Findings {
-    unreachable_gems: List.filled_by(reached.size, at => level.gems[at] & ~reached[at]),
-    traps,
-    reaches_exit: level.grid.has(escapes, level.start),
-    reached,
+    grid: level.grid,
+    start: level.start,
+    reaches_exit: floods.reaches_exit,
+    gem_count: Int(level.gems.sum(word => word.count_ones())),
+    unreachable_gems: level.grid.tiles_by_block(
+      at => Block.load(level.gems, at).outside(Block.load(floods.reached, at))
+    ),
+    traps: level.grid.stretches(floods.traps),
   }
 }
 
 pub fn Findings.passes(self) -> Bool {
-  @reaches_exit and @unreachable_gems.all(word => word == 0) and @traps.all(word => word == 0)
+  @reaches_exit and @unreachable_gems.is_empty() and @traps.is_empty()
 }

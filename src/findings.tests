@@ -6,10 +6,12 @@ data Listed { gems: List<Place>, traps: List<Place>, reaches_exit: Bool, passes:
 
 fn check(text: Str, jump_height: JumpHeight = 3) -> Listed {
   parsed = Level.parse(level.drawings(text)[0])
-  findings = Findings.of(parsed, jump_height)
+  findings = Findings.of(parsed, Floods.of(parsed, jump_height))
   Listed {
-    gems: parsed.grid.tiles(findings.unreachable_gems).map(tile => (tile.row, tile.column)),
-    traps: parsed.grid.tiles(findings.traps).map(tile => (tile.row, tile.column)),
+    gems: findings.unreachable_gems.map(tile => (tile.row, tile.column)),
+    traps: findings.traps.flat_map(
+      trap => List.filled_by(trap.width, n => (trap.first.row, trap.first.column + n))
+    ),
     reaches_exit: findings.reaches_exit,
     passes: findings.passes(),
   }

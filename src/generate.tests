@@ -1,4 +1,4 @@
-import ./findings { Findings }
+import ./findings { Findings, Floods }
 import ./level as reader { Level }
 import ./plain_search { World }
 
@@ -17,15 +17,15 @@ test "a level with no flaws has the size that was asked for, and passes" (
 
   made = parsed(seed, plan)
   expect (made.grid.width, made.grid.height) == (plan.width, plan.height)
-  expect Findings.of(made, jump).passes()
+  expect Findings.of(made, Floods.of(made, jump)).passes()
 }
 
 test "flaws make both traps and unreachable gems, and leave a way to the exit" {
   made = parsed(u32(each(0..10)), Plan { width: 1000, height: each(12, 40), flaw_percent: 100 })
-  findings = Findings.of(made, jump)
+  findings = Findings.of(made, Floods.of(made, jump))
   expect findings.reaches_exit
-  expect not made.grid.tiles(findings.traps).is_empty()
-  expect not made.grid.tiles(findings.unreachable_gems).is_empty()
+  expect not findings.traps.is_empty()
+  expect not findings.unreachable_gems.is_empty()
 }
 
 test "a made-up level's gems and traps match the plain search" {
@@ -33,9 +33,9 @@ test "a made-up level's gems and traps match the plain search" {
   seed = u32(each(0..8))
   plan = Plan { width: 200, height: 16, flaw_percent: 50 }
   made = parsed(seed, plan)
-  findings = Findings.of(made, jump)
+  floods = Floods.of(made, jump)
+  findings = Findings.of(made, floods)
   world = World.new(level(seed, plan).utf8_lossy(), jump)
-  expect made.grid.tiles(findings.traps).map(tile => (tile.row, tile.column)) == world.traps()
-  expect made.grid.tiles(findings.unreachable_gems).map(tile => (tile.row, tile.column))
-    == world.unreachable_gems()
+  expect made.grid.tiles(floods.traps).map(tile => (tile.row, tile.column)) == world.traps()
+  expect findings.unreachable_gems.map(tile => (tile.row, tile.column)) == world.unreachable_gems()
 }

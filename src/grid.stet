@@ -3,7 +3,7 @@
 // Each row is a bitmask of one or more words, with its leftmost tile in the lowest bit. The rows
 // share one list, with a border row above them and one below. Spare words follow, so that a whole
 // block can be read starting at any word of any of those rows.
-import ./block
+import ./block { Block }
 
 pub const word_bits = 64
 
@@ -34,16 +34,66 @@ pub fn Grid.has(self, bitmap: [u64], tile: Tile) -> Bool {
 
 // Lists a bitmap's tiles in reading order.
 pub fn Grid.tiles(self, bitmap: [u64]) -> List<Tile> {
+  @tiles_by_block(at => Block.load(bitmap, at))
+}
+
+// Does the same for a bitmap that's worked out a block at a time.
+pub inline fn Grid.tiles_by_block(self, block_at: fn(Int) -> Block) -> List<Tile> {
   var tiles = List<Tile>()
-  for row in 0..@height {
-    for column in 0..@width by word_bits {
-      var remaining = bitmap[@word_of(Tile { row, column })]
-      while remaining != 0 {
-        tiles.push(Tile { row, column: column + remaining.trailing_zeros() })
-        remaining &= remaining - 1
-      }
+  @each_occupied_word(block_at, (first, word) => {
+    var remaining = word
+    while remaining != 0 {
+      tiles.push(Tile { ..first, column: first.column + remaining.trailing_zeros() })
+      remaining &= remaining - 1
     }
-  }
+  })
 
   tiles
+}
+
+// Tiles that are side by side in a row.
+pub data Stretch { first: Tile, width: Int }
+
+// Groups a bitmap's tiles, in reading order.
+pub inline fn Grid.stretches(self, bitmap: [u64]) -> List<Stretch> {
+  var found = List<Stretch>()
+  @each_occupied_word(
+    at => Block.load(bitmap, at),
+    (first, word) => {
+      var starts = word & ~(word <<% 1), ends = word & ~(word >> 1)
+      while starts != 0 {
+        tile = Tile { ..first, column: first.column + starts.trailing_zeros() }
+        width = ends.trailing_zeros() - starts.trailing_zeros() + 1
+        if edit found.last() is some(last) and last.next_tile() == tile {
+          last.width += width
+        } else {
+          found.push(Stretch { first: tile, width })
+        }
+
+        (starts, ends) = (starts & (starts - 1), ends & (ends - 1))
+      }
+    },
+  )
+
+  found
+}
+
+fn Stretch.next_tile(self) -> Tile { Tile { ..@first, column: @first.column + @width } }
+
+// Passes `visit` each word that isn't zero, with the tile of its lowest bit. The bitmap's bottom
+// border has to be empty.
+inline fn Grid.each_occupied_word(self, block_at: fn(Int) -> Block, visit: fn(Tile, u64)) {
+  stride = @stride()
+  for at in stride..(@height + 1) * stride by block.size {
+    found = block_at(at)
+    var occupied = found.occupied()
+    while occupied != 0 {
+      k = occupied.trailing_zeros()
+      visit(
+        Tile { row: (at + k) / stride - 1, column: (at + k) % stride * word_bits },
+        found.words[k],
+      )
+      occupied &= occupied - 1
+    }
+  }
 }

@@ -8,7 +8,6 @@ pub data Drawing { first_line: Int, rows: List<[u8]> } where rows.size > 0
 
 pub data Level {
   grid: Grid,
-  first_line: Int,
   start: Tile,
   open: Bitmap,   // The player can be in these tiles, which are all but the walls.
   solid: Bitmap,  // The player can stand on top of these: walls, platforms and the bottom border.
@@ -76,7 +75,7 @@ pub fn Level.parse(drawing: Drawing) -> Level {
   if start_tiles.get(1) is some(tile) { fail Malformed { tile, flaw: :second_start } }
   if exits.all(word => word == 0) { fail Malformed { tile: corner, flaw: :no_exit } }
 
-  Level { grid, first_line: drawing.first_line, start: first, open, solid, gems, exits }
+  Level { grid, start: first, open, solid, gems, exits }
 }
 
 // One word of a row, with a mask for each kind of tile.

@@ -3,11 +3,11 @@ import cli
 import io
 import printf
 import system
-import ./findings { Findings }
+import ./findings { Findings, Floods }
 import ./flood { JumpHeight }
 import ./generate
 import ./level { Level }
-import ./marked_map
+import ./marked_map { MarkedMap }
 import ./report
 
 // Checks platform-game levels for gems that can't be reached and pits that can't be escaped.
@@ -74,15 +74,19 @@ fn Run.check_text(edit self, name: Str, text: [u8]) {
 }
 
 fn Run.check_level(edit self, name: Str, drawing: level.Drawing) {
+  origin = report.Origin { file: name, first_line: drawing.first_line }
   parsed = Level.parse(drawing) catch e {
-    place = report.place(name, drawing.first_line, e.tile)
-    return @complain(:bad_input, "{place}: {e.flaw.message}")
+    return @complain(:bad_input, "{origin.place(e.tile)}: {e.flaw.message}")
   }
 
-  found = Findings.of(parsed, @jump_height)
+  floods = Floods.of(parsed, @jump_height)
+  found = Findings.of(parsed, floods)
   if not found.passes() { @note(:failed) }
-  marked_map.draw(drawing, parsed, found, @style, panel => io.write_stdout(panel))
-  io.write_stdout(report.describe(name, parsed, found))
+  if @style.panels is not :off {
+    MarkedMap.of(parsed, floods).draw(origin.first_line, @style, panels => io.write_stdout(panels))
+  }
+
+  io.write_stdout(report.describe(origin, found))
 }
 
 fn Run.check_files(edit self, files: [cli.FileOrDash]) {

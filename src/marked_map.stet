@@ -1,16 +1,15 @@
 // Draws a level with its findings marked on it, in panels that are narrow enough for a terminal.
-import ./findings { Findings }
-import ./grid { Tile, word_bits }
-import ./level { Drawing, Level }
-import ./symbols
+//
+// The map is drawn from bitmaps, so that the level's text needn't be kept.
+import ./findings { Floods }
+import ./grid { Bitmap, Grid, Tile, word_bits }
+import ./level { Level }
 
-// Air that the player can reach stays as it was drawn, so the dots show where they can go.
-const unreached_air: u8 = ' '
-const unreachable_gem: u8 = '!'
-const trap: u8 = 'X'
-const gem_in_trap: u8 = '$'
-const start_in_trap: u8 = 's'
-const problem_marks = ascii_set("!X$s")
+// Each tile has a code of four bits, which is its symbol's position here. Air that the player can
+// reach stays as it was drawn, so the dots show where they can go. The last eight are problems.
+const symbols: [u8; 16] = [
+  ' ', '.', '#', '=', '*', 'E', 'S', '?', '!', 'X', '$', 's', '?', '?', '?', '?',
+]
 
 const legend =
   ". reachable   * gem   ! unreachable gem   X trap   $ gem in a trap   s start in a trap"
@@ -21,80 +20,219 @@ pub type Panels = all | problems | off
 pub type PanelWidth = Int where it >= ruler_step
 pub data Style { panels: Panels, panel_width: PanelWidth }
 
-// Passes `print` each panel that the style asks for, and then a legend if there were any.
-pub fn draw<E>(
-  drawing: Drawing,
-  level: Level,
-  findings: Findings,
-  style: Style,
-  print: fn([u8]) fails E,
+// There's a bitmap for each bit of the tiles' codes. The one for 8 has the problems.
+pub type MarkedMap { grid: Grid, ones: Bitmap, twos: Bitmap, fours: Bitmap, eights: Bitmap }
+
+// Turns the level's own bitmaps into the codes.
+pub simd fn MarkedMap.of(take level: Level, take floods: Floods) -> MarkedMap {
+  Level { grid, start, open, solid, gems, exits } = take level
+  Floods { reached, traps, .. } = take floods
+  is_start_trapped = grid.has(traps, start)
+  var map = MarkedMap { grid, ones: reached, twos: solid, fours: gems, eights: traps }
+  encode(open, edit map.ones, edit map.twos, edit map.fours, edit map.eights)
+  for at, tiles in exits {
+    if tiles != 0 { map.set(at, tiles, symbol: 'E') }
+  }
+
+  map.set(grid.word_of(start), start.bit(), symbol: if is_start_trapped { 's' } else { 'S' })
+  map
+}
+
+// Replaces four bitmaps with the codes' bits, lowest first. It draws exits and the start as air.
+inline fn encode(
+  open: [u64],
+  edit reached: [u64],
+  edit solid: [u64],
+  edit gems: [u64],
+  edit traps: [u64],
 ) {
+  require reached.size == open.size, solid.size == open.size
+  require gems.size == open.size, traps.size == open.size
+
+  for at in 0..open.size {
+    (gem, trap) = (gems[at], traps[at])
+    (reached[at], solid[at], gems[at], traps[at]) = (
+      (reached[at] | (open[at] & solid[at])) & ~gem,  // . = X
+      (solid[at] & ~trap) | (gem & trap),             // # = $
+      gem & reached[at] & ~trap,                      // *
+      trap | (gem & ~reached[at]),                    // ! X $
+    )
+  }
+}
+
+inline fn MarkedMap.set(edit self, at: Int, tiles: u64, symbol: u8) {
+  code = symbols.find(symbol) else panic("a map has no such symbol")
+  set_bits(edit @ones[at], tiles, code & 1 != 0)
+  set_bits(edit @twos[at], tiles, code & 2 != 0)
+  set_bits(edit @fours[at], tiles, code & 4 != 0)
+  set_bits(edit @eights[at], tiles, code & 8 != 0)
+}
+
+inline fn set_bits(edit word: u64, bits: u64, is_set: Bool) {
+  word = if is_set { word | bits } else { word & ~bits }
+}
+
+// Passes `print` the panels that the style asks for, and then a legend if there were any. Rows and
+// columns are labeled with their numbers in the file, as in the report.
+pub fn MarkedMap.draw<E>(self, first_line: Int, style: Style, print: fn([u8]) fails E) {
   if style.panels is :off { return }
 
-  rows = marked_rows(drawing, level, findings)
-  var has_drawn = false
-  for from in 0..level.grid.width by style.panel_width {
-    width = min(style.panel_width, level.grid.width - from)
-    parts = rows.map(row => row[from..from + width])
-    if style.panels is :all or parts.any(part => part.find_in(problem_marks) is not none) {
-      print(panel(parts, level.first_line, from + 1))
-      has_drawn = true
+  var canvas = Canvas.new(first_line, @grid.height), has_drawn = false
+  for from in 0..@grid.width by style.panel_width {
+    width = min(style.panel_width, @grid.width - from)
+    if style.panels is :problems and not @has_problem(from, width) { continue }
+    if canvas.used >= batch_bytes { print(canvas.bytes[..replace(edit canvas.used, 0)]) }
+    canvas.add_panel(self, from, width)
+    has_drawn = true
+  }
+
+  if has_drawn {
+    canvas.add("{legend}\n")
+    print(canvas.bytes[..canvas.used])
+  }
+}
+
+fn MarkedMap.has_problem(self, from: Int, width: Int) -> Bool {
+  for offset in 0..width by word_bits {
+    var found: u64 = 0, at = @grid.word_of(Tile { row: 0, column: from + offset })
+    stride = @grid.stride()
+    for _ in 0..@grid.height {
+      found |= bits_from(@eights, at, from % word_bits)
+      at += stride
     }
+
+    if found != 0 and offset + found.trailing_zeros() < width { return true }
   }
 
-  if has_drawn { print("{legend}\n") }
+  false
 }
 
-fn marked_rows(drawing: Drawing, level: Level, findings: Findings) -> List<List<u8>> {
-  var rows = drawing.rows.map(text => copy text)
-  for row, edit text in rows {
-    first_word = level.grid.word_of(Tile { row, column: 0 })
-    blank_unreached_air(edit text, findings.reached[first_word..])
-  }
-
-  for tile in level.grid.tiles(findings.unreachable_gems) {
-    rows[tile.row][tile.column] = unreachable_gem
-  }
-
-  for tile in level.grid.tiles(findings.traps) {
-    edit symbol = rows[tile.row][tile.column]
-    symbol = match symbol {
-      symbols.gem => gem_in_trap
-      symbols.start => start_in_trap
-      else => trap
-    }
-  }
-
-  rows
+// Returns 64 bits, beginning `shift` bits into the word `at`.
+inline fn bits_from(bitmap: [u64], at: Int, shift: Int) -> u64 {
+  (bitmap[at] >> shift) | ((bitmap[at + 1] <<% 1) <<% (word_bits - 1 - shift))
 }
 
-fn blank_unreached_air(edit text: [u8], reached: [u64]) {
-  for column, edit symbol in text {
-    is_reached = (reached[column / word_bits] >> (column % word_bits)) & 1 == 1
-    symbol = if (symbol == symbols.air) & (not is_reached) { unreached_air } else { symbol }
+// Panels are printed once there's this much of them, which fills a pipe and stays in the cache.
+const batch_bytes = 1 << 16
+
+// This many bytes hold any joint, since a line's number has at most 19 digits.
+const joint_copy = 32
+
+// Rows are written in whole vectors, which run on past their ends. So `bytes` has room to spare
+// after the `used` ones. A joint ends a line and labels the next, and there's one for each row.
+type Canvas { bytes: List<u8> = [], used: Int = 0, gutter: Int, joints: List<u8> }
+
+fn Canvas.new(first_line: Int, height: Int) -> Canvas {
+  gutter = "{first_line + height - 1}".size
+  var joints = ""
+  for line in first_line..first_line + height {
+    joints.add("|\n")
+    for _ in u64(line).ilog10() + 1..gutter { joints.push(' ') }
+    joints.add("{line} |")
+  }
+
+  Canvas { gutter, joints: (joints + " ".repeat(joint_copy)).into_bytes() }
+}
+
+fn Canvas.add(edit self, text: [u8]) {
+  @bytes.grow_to(@used + text.size, 0)
+  @bytes[@used..@used + text.size].copy_from(text)
+  @used += text.size
+}
+
+fn Canvas.add_panel(edit self, map: MarkedMap, from: Int, width: Int) {
+  joint_size = @gutter + 4
+  @add(ruler(@gutter + 2, from + 1, width))
+  @add(copy @joints[1..joint_size])
+
+  // The last row's joint is overwritten.
+  rows_size = map.grid.height * (width + joint_size)
+  @bytes.grow_to(@used + rows_size + word_bits + joint_copy, 0)
+  map.draw_rows(from, width, @joints[joint_size..], joint_size, edit @bytes[@used..])
+  @used += rows_size - joint_size
+  @add("|\n\n")
+}
+
+// Writes each row's part of a panel, and a joint after it. It goes down the panel once for each 64
+// columns, which makes for long and simple loops.
+simd fn MarkedMap.draw_rows(
+  self,
+  from: Size,
+  width: Size,
+  joints: [u8],
+  joint_size: Size,
+  edit out: [u8],
+) {
+  // The last columns come first, so that the others overwrite what runs on into the next line.
+  line_size = width + joint_size
+  last = (width - 1) / word_bits * word_bits
+  var written = last, joint = 0
+  @each_row_from(from + last, drawn => {
+    edit line = out[written..][..word_bits + joint_copy]
+    for k in 0..word_bits { line[k] = drawn[k] }
+    line[width - last..][..joint_copy].copy_from(joints[joint..][..joint_copy])
+    (written, joint) = (written + line_size, joint + joint_size)
+  })
+
+  for offset in 0..last by word_bits {
+    written = offset
+    @each_row_from(from + offset, drawn => {
+      edit line = out[written..][..word_bits]
+      for k in 0..word_bits { line[k] = drawn[k] }
+      written += line_size
+    })
   }
 }
 
-// Labels the rows and columns with their numbers in the file, as the report does.
-fn panel(parts: [[u8]], first_line: Int, first_column: Int) -> List<u8> {
-  gutter = "{first_line + parts.size - 1}".size
-  var out = concat([" ".repeat(gutter + 2), ruler(first_column, parts[0].size), "\n"])
-  for row, part in parts {
-    out.extend("{first_line + row}".pad_start(gutter))
-    out.extend(" |")
-    out.extend(part)
-    out.extend("|\n")
+// Passes `visit` the symbols of 64 tiles in each row.
+inline fn MarkedMap.each_row_from(self, column: Size, visit: fn([u8; word_bits])) {
+  (stride, shift) = (@grid.stride(), column % word_bits)
+  first = @grid.word_of(Tile { row: 0, column })
+  size = @grid.height * stride
+  (ones, twos) = (@ones[first..][..size + 1], @twos[first..][..size + 1])
+  (fours, eights) = (@fours[first..][..size + 1], @eights[first..][..size + 1])
+  for at in 0..size by stride {
+    visit(
+      symbols_of(
+        bits_from(ones, at, shift),
+        bits_from(twos, at, shift),
+        bits_from(fours, at, shift),
+        bits_from(eights, at, shift),
+      )
+    )
+  }
+}
+
+inline fn symbols_of(ones: u64, twos: u64, fours: u64, eights: u64) -> [u8; word_bits] {
+  var codes = [u8(0); word_bits], drawn = [u8(0); word_bits]
+  for k in 0..word_bits {
+    codes[k] = if (ones >> k) & 1 == 1 { 1 } else { 0 }
   }
 
-  out.push('\n')
-  out
+  for k in 0..word_bits {
+    codes[k] = if (twos >> k) & 1 == 1 { codes[k] +% 2 } else { codes[k] }
+  }
+
+  for k in 0..word_bits {
+    codes[k] = if (fours >> k) & 1 == 1 { codes[k] +% 4 } else { codes[k] }
+  }
+
+  for k in 0..word_bits {
+    codes[k] = if (eights >> k) & 1 == 1 { codes[k] +% 8 } else { codes[k] }
+  }
+
+  for k in 0..word_bits { drawn[k] = symbols[Int(codes[k] & 15)] }
+  drawn
 }
 
 // Each number begins above the column that it names.
-fn ruler(first_column: Int, width: Int) -> Text {
-  var text = ""
+fn ruler(indent: Int, first_column: Int, width: Int) -> List<u8> {
+  var text = List.filled(indent, u8(' '))
+  text.reserve(width + ruler_step)
   for offset in 0..width by ruler_step {
-    if offset == 0 or text.size < offset { text = text.pad_end(offset) + "{first_column + offset}" }
+    if offset > 0 and text.size >= indent + offset { continue }
+    text.grow_to(indent + offset, ' ')
+    text.extend_number(first_column + offset, 10)
   }
 
   text

@@ -7,7 +7,8 @@ fn drawn(text: Str, panels: Panels, panel_width: PanelWidth) -> Text {
   parsed = Level.parse(drawing)
   var out = List<u8>()
   style = Style { panels, panel_width }
-  draw(drawing, parsed, Findings.of(parsed, 1), style, piece => out.extend(piece))
+  floods = Floods.of(parsed, 1)
+  MarkedMap.of(parsed, floods).draw(drawing.first_line, style, piece => out.extend(piece))
   out.utf8_lossy()
 }
 

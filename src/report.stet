@@ -1,57 +1,49 @@
 // Words a level's findings. Places are given as FILE:LINE:COLUMN, so that an editor can go to them.
 import ./findings { Findings }
 import ./grid { Tile }
-import ./level { Level }
 
-pub fn place(file: Str, first_line: Int, tile: Tile) -> Text {
-  "{file}:{first_line + tile.row}:{tile.column + 1}"
-}
+// Where a level is: its file's name, and the line of its top row, counting from 1.
+pub data Origin { file: Str, first_line: Int }
 
-// Returns a line for each problem, and then one with the verdict.
-pub fn describe(file: Str, level: Level, findings: Findings) -> Text {
+pub fn Origin.place(self, tile: Tile) -> Text {
   var text = ""
-  if not findings.reaches_exit {
-    text.add(
-      "{place(file, level.first_line, level.start)}: no exit can be reached from the start\n"
-    )
-  }
-
-  lost_gems = level.grid.tiles(findings.unreachable_gems)
-  for gem in lost_gems {
-    text.add("{place(file, level.first_line, gem)}: unreachable gem\n")
-  }
-
-  traps = stretches(level.grid.tiles(findings.traps))
-  for trap in traps {
-    width = trap.width.with_noun("tile", "tiles")
-    text.add("{place(file, level.first_line, trap.first)}: trap, {width} wide\n")
-  }
-
-  verdict = if findings.passes() { "ok" } else { "FAILED" }
-  gem_count = level.gems.sum(word => word.count_ones())
-  text.add("{file}:{level.first_line}: {verdict}: {level.grid.width} x {level.grid.height}, ")
-  text.add(
-    "{(gem_count - lost_gems.size).with_commas()} of {gem_count.with_noun("gem", "gems")} reachable, "
-  )
-  text.add("{traps.size.with_noun("trap", "traps")}\n")
+  @add_place(edit text, tile)
   text
 }
 
-// Tiles that are side by side in a row.
-type Stretch { first: Tile, width: Int }
+fn Origin.add_place(self, edit text: Text, tile: Tile) {
+  text.add("{@file}:{@first_line + tile.row}:{tile.column + 1}")
+}
 
-// Groups tiles that are in reading order.
-fn stretches(tiles: [Tile]) -> List<Stretch> {
-  var found = List<Stretch>()
-  for tile in tiles {
-    if edit found.last() is some(last) and last.next_tile() == tile {
-      last.width += 1
+// Returns a line for each problem, and then one with the verdict.
+pub fn describe(origin: Origin, findings: Findings) -> Text {
+  var text = ""
+  if not findings.reaches_exit {
+    origin.add_place(edit text, findings.start)
+    text.add(": no exit can be reached from the start\n")
+  }
+
+  for gem in findings.unreachable_gems {
+    origin.add_place(edit text, gem)
+    text.add(": unreachable gem\n")
+  }
+
+  for trap in findings.traps {
+    origin.add_place(edit text, trap.first)
+
+    // A level with no way out has thousands of traps, and `with_noun` allocates.
+    if 1 < trap.width < 1000 {
+      text.add(": trap, {trap.width} tiles wide\n")
     } else {
-      found.push(Stretch { first: tile, width: 1 })
+      text.add(": trap, {trap.width.with_noun("tile")} wide\n")
     }
   }
 
-  found
+  verdict = if findings.passes() { "ok" } else { "FAILED" }
+  reachable = findings.gem_count - findings.unreachable_gems.size
+  text.add("{origin.file}:{origin.first_line}: {verdict}: ")
+  text.add("{findings.grid.width} x {findings.grid.height}, ")
+  text.add("{reachable.with_commas()} of {findings.gem_count.with_noun("gem")} reachable, ")
+  text.add("{findings.traps.size.with_noun("trap")}\n")
+  text
 }
-
-fn Stretch.next_tile(self) -> Tile { Tile { ..@first, column: @first.column + @width } }
