@@ -32,4 +32,6 @@ compare them with the real game.
 - The same seed and options always make the same level, and each level of a batch has the next seed.
 - Levels are made up for a jump of 3, whatever `--jump` says. With `--flaws 0` they all pass at that
   height. A flaw may turn out harmless, if a neighboring section gives another way in or out.
-- A file or a made-up level is held in memory whole. If memory runs out, the exit code is 102.
+- A long file is checked as it's read. If a read fails partway, or the file changes, the message
+  comes after any levels that were already reported, and the rest of that file is left out.
+- Each level is held in memory whole. If memory runs out, the exit code is 102.

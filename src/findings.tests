@@ -1,11 +1,11 @@
-import ./level
 import ./plain_search { Place, World }
 import ./random_maps
+import ./sample_levels { parse }
 
 data Listed { gems: List<Place>, traps: List<Place>, reaches_exit: Bool, passes: Bool }
 
 fn check(text: Str, jump_height: JumpHeight = 3) -> Listed {
-  parsed = Level.parse(level.drawings(text)[0])
+  parsed = parse(text)
   findings = Findings.of(parsed, Floods.of(parsed, jump_height))
   Listed {
     gems: findings.unreachable_gems.map(tile => (tile.row, tile.column)),

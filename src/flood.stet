@@ -45,10 +45,10 @@ pub simd fn from_start(level: Level, jump_height: JumpHeight) -> Bitmap {
 pub simd fn to_exits(level: Level, among: [u64], jump_height: JumpHeight) -> Bitmap {
   terrain = Terrain { open: among, solid: level.solid, stride: level.grid.stride() }
   var reached = level.grid.empty_bitmap(), to_do = Agenda.new(level.grid)
-  for exit in level.grid.tiles(level.exits) {
-    at = level.grid.word_of(exit)
-    reached[at] |= among[at] & exit.bit()
-    to_do.add_tile(exit)
+  for exits in level.exits {
+    at = level.grid.word_of(exits.first)
+    reached[at] = among[at] & exits.tiles
+    to_do.add_tile(exits.first)
   }
 
   var jumpers: Jumpers = [Block.empty(); word_bits]

@@ -1,9 +1,7 @@
 import ./grid { Tile }
-import ./level
 import ./plain_search { Place, World }
 import ./random_maps
-
-fn parse(text: Str) -> Level { Level.parse(level.drawings(text)[0]) }
+import ./sample_levels { exit_tiles, parse }
 
 fn places(parsed: Level, bitmap: [u64]) -> Set<Place> {
   found = parsed.grid.tiles(bitmap)
@@ -18,7 +16,7 @@ fn reaches_exit(rows: [Str], jump_height: JumpHeight = 3) -> Bool {
   for padding in 50..=64 {
     for drawn in [rows.map(row => copy row.bytes), rows.map(row => row.bytes.reversed())] {
       parsed = parse(drawn.map(row => "#".repeat(padding) + row.utf8_lossy()).join("\n"))
-      exit = parsed.grid.tiles(parsed.exits)[0]
+      exit = exit_tiles(parsed)[0]
       answers.add(parsed.grid.has(from_start(parsed, jump_height), exit))
       answers.add(parsed.grid.has(to_exits(parsed, parsed.open, jump_height), parsed.start))
     }

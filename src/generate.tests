@@ -1,8 +1,9 @@
 import ./findings { Findings, Floods }
-import ./level as reader { Level }
+import ./level as levels { Level }
 import ./plain_search { World }
+import ./sample_levels
 
-fn parsed(seed: u32, plan: Plan) -> Level { Level.parse(reader.drawings(level(seed, plan))[0]) }
+fn parsed(seed: u32, plan: Plan) -> Level { sample_levels.parse(level(seed, plan)) }
 
 test "a level with no flaws has the size that was asked for, and passes" (
   seed: u32,

@@ -28,6 +28,11 @@ pub fn Grid.word_of(self, tile: Tile) -> Int {
 
 pub fn Tile.bit(self) -> u64 { u64(1) << (@column % word_bits) }
 
+// Returns the first tile in a word's bits, given the tile of its lowest bit.
+pub inline fn Tile.lowest_of(self, bits: u64) -> Tile {
+  Tile { ..self, column: @column + bits.trailing_zeros() }
+}
+
 pub fn Grid.has(self, bitmap: [u64], tile: Tile) -> Bool {
   bitmap[@word_of(tile)] & tile.bit() != 0
 }
@@ -43,7 +48,7 @@ pub inline fn Grid.tiles_by_block(self, block_at: fn(Int) -> Block) -> List<Tile
   @each_occupied_word(block_at, (first, word) => {
     var remaining = word
     while remaining != 0 {
-      tiles.push(Tile { ..first, column: first.column + remaining.trailing_zeros() })
+      tiles.push(first.lowest_of(remaining))
       remaining &= remaining - 1
     }
   })
@@ -62,7 +67,7 @@ pub inline fn Grid.stretches(self, bitmap: [u64]) -> List<Stretch> {
     (first, word) => {
       var starts = word & ~(word <<% 1), ends = word & ~(word >> 1)
       while starts != 0 {
-        tile = Tile { ..first, column: first.column + starts.trailing_zeros() }
+        tile = first.lowest_of(starts)
         width = ends.trailing_zeros() - starts.trailing_zeros() + 1
         if edit found.last() is some(last) and last.next_tile() == tile {
           last.width += width

@@ -1,4 +1,4 @@
-fn parse(text: Str) -> Level { Level.parse(drawings(text)[0]) }
+import ./sample_levels { exit_tiles, parse }
 
 fn Level.ledges(self) -> Bitmap {
   List.filled_by(@open.size, word => @open[word] & (@solid.get(word + @grid.stride()) else 0))
@@ -11,7 +11,7 @@ test "each kind of tile goes in its bitmap" {
   expect level.grid == Grid { width: 3, height: 3 }
   expect level.start == at(0, 0)
   expect level.grid.tiles(level.gems) == [at(0, 1)]
-  expect level.grid.tiles(level.exits) == [at(0, 2)]
+  expect exit_tiles(level) == [at(0, 2)]
   expect level.grid.tiles(level.open).size == 6
 }
 
@@ -26,13 +26,6 @@ test "a row may end anywhere in a word" {
   expect level.grid.tiles(level.gems) == [at(0, width - 1)]
   expect level.open.sum(word => word.count_ones()) == width
   expect level.ledges() == level.open
-}
-
-test "empty lines and comments separate levels" {
-  found = drawings("\u{feff}; one\r\nSE\r\n##\r\n\r\n\r\nES\n; three\nS.E")
-  expect found.map(each => (each.first_line, each.rows.size)) == [(2, 2), (6, 1), (8, 1)]
-  expect found.map(each => Level.parse(each).grid.width) == [2, 2, 3]
-  expect drawings("\n; nothing\n").is_empty()
 }
 
 test "a malformed level is refused, at the tile that's wrong" {
@@ -53,11 +46,22 @@ test "any other byte is refused" {
   byte = u8(each(0..256))
   row: List<u8> = ['S', byte, 'E']
   is_accepted = {
-    _ = Level.parse(Drawing { first_line: 1, rows: [row] })
+    var draft = Draft.new(row.size)
+    draft.add_row(row)
+    _ = draft.finish()
     true
   } catch _ {
     false
   }
 
   expect is_accepted == ".#=*E".bytes.has(byte)
+}
+
+test "of several flaws, an uneven row is given first, and then an unknown tile" {
+  expect parse("SS?\n...\n..") fails Malformed {
+    tile: Tile { row: 2, column: 2 },
+    flaw: :uneven_row,
+  }
+
+  expect parse("SS.\n.??") fails Malformed { tile: Tile { row: 1, column: 1 }, flaw: :unknown_tile }
 }

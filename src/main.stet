@@ -1,4 +1,4 @@
-// The command line of `ledges`. This is the only module that reads or prints.
+// The command line of `ledges`. This is the only module that prints.
 import cli
 import io
 import printf
@@ -6,8 +6,10 @@ import system
 import ./findings { Findings, Floods }
 import ./flood { JumpHeight }
 import ./generate
+import ./input
 import ./level { Level }
 import ./marked_map { MarkedMap }
+import ./parser
 import ./report
 
 // Checks platform-game levels for gems that can't be reached and pits that can't be escaped.
@@ -63,22 +65,38 @@ fn Run.complain(edit self, outcome: Outcome, message: Str) {
 
 // Reads standard input if there's no path.
 fn Run.check_file(edit self, name: Str, path: Path?) {
-  text = io.reader_or_stdin(path).read_all() catch e { return @complain(:bad_input, "{e}") }
-  @check_text(name, text)
-}
+  var reader = io.reader_or_stdin(path) catch e { return @complain(:bad_input, "{e}") }
+  var lines_before = 0, has_level = false
+  loop {
+    (piece, has_ended) = input.read_piece(
+      edit reader,
+      input.piece_bytes,
+      lines_before == 0,
+    ) catch e {
+      return @complain(:bad_input, "{e}")
+    }
 
-fn Run.check_text(edit self, name: Str, text: [u8]) {
-  drawings = level.drawings(text)
-  if drawings.is_empty() { @complain(:bad_input, "{name}: there's no level in it") }
-  for drawing in drawings { @check_level(name, drawing) }
-}
-
-fn Run.check_level(edit self, name: Str, drawing: level.Drawing) {
-  origin = report.Origin { file: name, first_line: drawing.first_line }
-  parsed = Level.parse(drawing) catch e {
-    return @complain(:bad_input, "{origin.place(e.tile)}: {e.flaw.message}")
+    has_level = has_level or not piece.entries.is_empty()
+    line_count = piece.line_count
+    @check_piece(name, lines_before, piece)
+    lines_before += line_count
+    if has_ended { break }
   }
 
+  if not has_level { @complain(:bad_input, "{name}: there's no level in it") }
+}
+
+fn Run.check_piece(edit self, name: Str, lines_before: Int, take piece: parser.Piece) {
+  for entry in take piece.entries {
+    origin = report.Origin { file: name, first_line: lines_before + entry.lines_before + 1 }
+    match take entry.parsed {
+      :sound(level) => @check_level(origin, level)
+      :malformed(e) => @complain(:bad_input, "{origin.place(e.tile)}: {e.flaw.message}")
+    }
+  }
+}
+
+fn Run.check_level(edit self, origin: report.Origin, take parsed: Level) {
   floods = Floods.of(parsed, @jump_height)
   found = Findings.of(parsed, floods)
   if not found.passes() { @note(:failed) }
@@ -102,7 +120,11 @@ fn Run.make_up(edit self, batch: Batch) {
   for index in 0..batch.count {
     seed = i128(batch.seed) + index
     text = concat(["; seed {seed}\n", generate.level(seed, plan)])
-    if batch.check { @check_text("seed-{seed}", text) } else { io.write_stdout(text) }
+    if batch.check {
+      @check_piece("seed-{seed}", 0, parser.parse(text))
+    } else {
+      io.write_stdout(text)
+    }
   }
 }
 

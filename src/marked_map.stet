@@ -30,10 +30,7 @@ pub simd fn MarkedMap.of(take level: Level, take floods: Floods) -> MarkedMap {
   is_start_trapped = grid.has(traps, start)
   var map = MarkedMap { grid, ones: reached, twos: solid, fours: gems, eights: traps }
   encode(open, edit map.ones, edit map.twos, edit map.fours, edit map.eights)
-  for at, tiles in exits {
-    if tiles != 0 { map.set(at, tiles, symbol: 'E') }
-  }
-
+  for word in exits { map.set(grid.word_of(word.first), word.tiles, symbol: 'E') }
   map.set(grid.word_of(start), start.bit(), symbol: if is_start_trapped { 's' } else { 'S' })
   map
 }

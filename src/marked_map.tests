@@ -1,14 +1,15 @@
-import ./level
+import ./parser
 import ./plain_search { World }
 import ./random_maps
+import ./sample_levels { parse }
 
 fn drawn(text: Str, panels: Panels, panel_width: PanelWidth) -> Text {
-  drawing = level.drawings(text)[0]
-  parsed = Level.parse(drawing)
+  first_line = parser.parse(text).entries[0].lines_before + 1
+  parsed = parse(text)
   var out = List<u8>()
   style = Style { panels, panel_width }
   floods = Floods.of(parsed, 1)
-  MarkedMap.of(parsed, floods).draw(drawing.first_line, style, piece => out.extend(piece))
+  MarkedMap.of(parsed, floods).draw(first_line, style, piece => out.extend(piece))
   out.utf8_lossy()
 }
 
