@@ -1,12 +1,91 @@
-// Reads files a piece at a time, so that a long one is never held whole.
+// Deals out the input in pieces, so that cores can share it and a long file is never held whole.
 import io
+import ./cuts
 import ./parser { Parser, Piece }
 
 // A piece ends with the first level that takes it past this many bytes.
-pub const piece_bytes = 256 * 1024
+const usual_piece_bytes = 256 * 1024
+
+// Standard input has no path.
+pub data Input { name: Text, path: Path? }
+
+// One piece of an input. Pieces are numbered from 0, straight through all the inputs.
+pub data Job { label: Label, content: Content }
+pub data Label { name: Text, number: Int, is_first: Bool, is_last: Bool }
+
+// A part of a regular file is left for the core that gets it to read. A stream has to be read in
+// turn.
+pub type Content = unread(io.Reader) | parsed(Piece) | unreadable(io.Error)
+
+pub fn Content.piece(take self, is_first: Bool) -> Piece {
+  match take self {
+    :unread(part) => {
+      var reader = part
+      read_piece(edit reader, Int.max_value(), is_first).0
+    }
+    :parsed(piece) => piece
+    :unreadable(e) => fail e
+  }
+}
+
+type Progress = unopened | in_file(io.Stat, at: Int) | in_stream(io.Reader)
+
+pub type Source {
+  inputs: List<Input>,
+  piece_bytes: Int,
+  finished: Int = 0,
+  dealt: Int = 0,
+  progress: Progress = :unopened,
+}
+
+pub fn Source.new(take inputs: List<Input>, piece_bytes: Int = usual_piece_bytes) -> Source {
+  Source { inputs, piece_bytes }
+}
+
+pub fn Source.next(edit self) -> Job? {
+  input = copy try @inputs.get(@finished)
+  is_first = @progress is :unopened
+  content = @next_content(input.path) catch e { :unreadable(e) }
+  is_last = @progress is :unopened
+  if is_last { @finished += 1 }
+  @dealt += 1
+  Job { label: Label { name: input.name, number: @dealt - 1, is_first, is_last }, content }
+}
+
+// Leaves the progress at `:unopened` if the input has ended or failed.
+fn Source.next_content(edit self, path: Path?) -> Content {
+  match replace(edit @progress, :unopened) {
+    :unopened => {
+      file = io.open(path else return @next_of_stream(io.stdin(), is_first: true))
+      stat = file.stat()
+      if stat.kind is :file and stat.size > 0 { return @next_of_file(file, stat, from: 0) }
+      @next_of_stream(file.into_reader(), is_first: true)
+    }
+    :in_file(stat, at) => {
+      // An open file has one owner, so it's opened again for each piece.
+      file = io.open(path else panic("standard input is a stream"))
+      if file.stat() != stat { fail file.error(:changed) }
+      @next_of_file(file, stat, from: at)
+    }
+    :in_stream(reader) => @next_of_stream(reader, is_first: false)
+  }
+}
+
+fn Source.next_of_file(edit self, take file: io.File, stat: io.Stat, from: Int) -> Content {
+  to = cuts.next(from, @piece_bytes, stat.size, (at, edit buffer) => file.read_at(at, edit buffer))
+  if to < stat.size { @progress = :in_file(stat, to) }
+  :unread(file.into_reader(at: from, max_bytes: to - from))
+}
+
+fn Source.next_of_stream(edit self, take stream: io.Reader, is_first: Bool) -> Content {
+  var reader = stream
+  (piece, has_ended) = read_piece(edit reader, @piece_bytes, is_first)
+  if not has_ended { @progress = :in_stream(reader) }
+  :parsed(piece)
+}
 
 // Reads at least `enough` bytes, and on to the end of a level. Also says if the input has ended.
-pub fn read_piece(edit reader: io.Reader, enough: Int, is_at_file_start: Bool) -> (Piece, Bool) {
+fn read_piece(edit reader: io.Reader, enough: Int, is_at_file_start: Bool) -> (Piece, Bool) {
   var parser = Parser.new(is_at_file_start), taken = 0, has_ended = false
   loop {
     while parser.take_line(reader.buffered()) is some(size) {

@@ -1,16 +1,15 @@
 // The command line of `ledges`. This is the only module that prints.
 import cli
+import cores
 import io
 import printf
 import system
-import ./findings { Findings, Floods }
+import ./check { Checked, Settings }
 import ./flood { JumpHeight }
 import ./generate
-import ./input
-import ./level { Level }
-import ./marked_map { MarkedMap }
-import ./parser
-import ./report
+import ./input { Input, Source }
+import ./line_counts { Ledger, LineCounts }
+import ./marked_map
 
 // Checks platform-game levels for gems that can't be reached and pits that can't be escaped.
 data Options {
@@ -52,92 +51,101 @@ table Outcome | exit_code: u8 {
   output_lost | 3
 }
 
-type Run { jump_height: JumpHeight, style: marked_map.Style, outcome: Outcome = :passed }
+// `input` is about the input that's being printed.
+type Run { outcome: Outcome = :passed, input: Seen = :no_level }
+type Seen = no_level | levels | read_failure
 
 fn Run.note(edit self, outcome: Outcome) {
   if outcome.exit_code > @outcome.exit_code { @outcome = outcome }
 }
 
-fn Run.complain(edit self, outcome: Outcome, message: Str) {
-  Log.line("ledges: {system.unquoted_line(message)}")
-  @note(outcome)
+fn Run.refuse(edit self, message: Str) {
+  complain(message)
+  @note(:bad_input)
 }
 
-// Reads standard input if there's no path.
-fn Run.check_file(edit self, name: Str, path: Path?) {
-  var reader = io.reader_or_stdin(path) catch e { return @complain(:bad_input, "{e}") }
-  var lines_before = 0, has_level = false
-  loop {
-    (piece, has_ended) = input.read_piece(
-      edit reader,
-      input.piece_bytes,
-      lines_before == 0,
-    ) catch e {
-      return @complain(:bad_input, "{e}")
-    }
+fn complain(message: Str) { Log.line("ledges: {system.unquoted_line(message)}") }
 
-    has_level = has_level or not piece.entries.is_empty()
-    line_count = piece.line_count
-    @check_piece(name, lines_before, piece)
-    lines_before += line_count
-    if has_ended { break }
-  }
-
-  if not has_level { @complain(:bad_input, "{name}: there's no level in it") }
-}
-
-fn Run.check_piece(edit self, name: Str, lines_before: Int, take piece: parser.Piece) {
-  for entry in take piece.entries {
-    origin = report.Origin { file: name, first_line: lines_before + entry.lines_before + 1 }
-    match take entry.parsed {
-      :sound(level) => @check_level(origin, level)
-      :malformed(e) => @complain(:bad_input, "{origin.place(e.tile)}: {e.flaw.message}")
+fn Run.print(edit self, checked: Checked) {
+  if checked.has_failed_level { @note(:failed) }
+  for part in checked.parts {
+    match part {
+      :page(text) => io.write_stdout(text)
+      :complaint(message) => @refuse(message)
     }
   }
 }
 
-fn Run.check_level(edit self, origin: report.Origin, take parsed: Level) {
-  floods = Floods.of(parsed, @jump_height)
-  found = Findings.of(parsed, floods)
-  if not found.passes() { @note(:failed) }
-  if @style.panels is not :off {
-    MarkedMap.of(parsed, floods).draw(origin.first_line, @style, panels => io.write_stdout(panels))
+// The pieces come in order. Those after one that couldn't be read are left out, since their lines
+// can't be numbered.
+fn Run.print_piece(edit self, done: check.Done) {
+  if done.label.is_first { @input = :no_level }
+  if @input is :read_failure { return }
+
+  match done.result {
+    :checked(checked) => {
+      if checked.has_level { @input = :levels }
+      @print(checked)
+    }
+    :unreadable(e) => {
+      @input = :read_failure
+      @refuse("{e}")
+    }
   }
 
-  io.write_stdout(report.describe(origin, found))
-}
-
-fn Run.check_files(edit self, files: [cli.FileOrDash]) {
-  if files.is_empty() { @check_file("stdin", none) }
-  for file in files {
-    name = if file.file() is none { "stdin" } else { printf.replace_control_chars(file.text()) }
-    @check_file(name, file.path())
+  if done.label.is_last and @input is :no_level {
+    @refuse("{done.label.name}: there's no level in it")
   }
 }
 
-fn Run.make_up(edit self, batch: Batch) {
+fn input_of(file: cli.FileOrDash) -> Input {
+  name = if file.file() is none { "stdin" } else { printf.replace_control_chars(file.text()) }
+  Input { name, path: file.path() }
+}
+
+fn check_files(files: [cli.FileOrDash], settings: Settings) -> Outcome {
+  var inputs = files.map(input_of)
+  if files.is_empty() { inputs.push(Input { name: "stdin", path: none }) }
+  with LineCounts = Ledger.new() {
+    (run, _) = cores.fold_stream(
+      Source.new(inputs),
+      Source.next,
+      :in_order,
+      Run {},
+      job => check.run(job, settings),
+      (edit run, take done) => run.print_piece(done),
+    )
+    run.outcome
+  }
+}
+
+fn make_up(batch: Batch, settings: Settings) -> Outcome {
+  var run = Run {}
   plan = generate.Plan { width: batch.width, height: batch.height, flaw_percent: batch.flaws }
   for index in 0..batch.count {
     seed = i128(batch.seed) + index
     text = concat(["; seed {seed}\n", generate.level(seed, plan)])
     if batch.check {
-      @check_piece("seed-{seed}", 0, parser.parse(text))
+      run.print(check.text("seed-{seed}", text, settings))
     } else {
       io.write_stdout(text)
     }
   }
+
+  run.outcome
 }
 
 fn main() -> u8 {
   options = cli.read<Options>("ledges") catch e { return cli.report(e) }
   style = marked_map.Style { panels: options.map, panel_width: options.columns }
-  var run = Run { jump_height: options.jump, style }
-  match options.command {
-    :check(files) => run.check_files(files)
-    :generate(batch) => run.make_up(batch)
+  settings = Settings { jump_height: options.jump, style }
+  outcome = match options.command {
+    :check(files) => check_files(files, settings)
+    :generate(batch) => make_up(batch, settings)
   } catch e {
-    run.complain(:output_lost, "the output is incomplete: {e}")
+    complain("the output is incomplete: {e}")
+    :output_lost
   }
 
-  run.outcome.exit_code
+  outcome.exit_code
 }

@@ -103,6 +103,25 @@ test "all that's printed is what the plain version prints" (seed: u64, style: u1
   })
 }
 
+// Long comments make a file of many pieces that's still quick to check.
+test "long files and streams are printed in order, with the right lines" with scenarios {
+  set_time_limit(120s)
+  filler = "\n;{"-".repeat(70_000)}\n".bytes.repeat(2)
+  files =
+    [0, 6].map(first => List.filled_by(6, n => random_maps.file(u64(first + n)) + filler).flatten())
+  options = plain_check.Options {}
+  (first, second) =
+    (plain_check.check("a", files[0], options), plain_check.check("stdin", files[1], options))
+  with_tool(() => {
+    scenarios.write_file("a", files[0])
+    expect run_command("check a - a", input: files[1].utf8_lossy()) == CommandResult {
+      stdout: first.stdout + second.stdout + first.stdout,
+      stderr: first.stderr + second.stderr + first.stderr,
+      exit_code: max(first.exit_code, second.exit_code),
+    }
+  })
+}
+
 test "bad input is reported, and the other levels are still checked" with scenarios {
   with_tool(() => {
     result = run_command("check bad missing - good", input: "; empty\n")

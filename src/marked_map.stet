@@ -4,6 +4,7 @@
 import ./findings { Floods }
 import ./grid { Bitmap, Grid, Tile, word_bits }
 import ./level { Level }
+import ./printout { Printout }
 
 // Each tile has a code of four bits, which is its symbol's position here. Air that the player can
 // reach stays as it was drawn, so the dots show where they can go. The last eight are problems.
@@ -69,24 +70,21 @@ inline fn set_bits(edit word: u64, bits: u64, is_set: Bool) {
   word = if is_set { word | bits } else { word & ~bits }
 }
 
-// Passes `print` the panels that the style asks for, and then a legend if there were any. Rows and
-// columns are labeled with their numbers in the file, as in the report.
-pub fn MarkedMap.draw<E>(self, first_line: Int, style: Style, print: fn([u8]) fails E) {
+// Adds the panels that the style asks for, and then a legend if there were any. Rows and columns
+// are labeled with their numbers in the file, as in the report.
+pub fn MarkedMap.draw(self, first_line: Int, style: Style, edit out: Printout) {
   if style.panels is :off { return }
 
-  var canvas = Canvas.new(first_line, @grid.height), has_drawn = false
+  joints = Joints.new(first_line, @grid.height)
+  var has_drawn = false
   for from in 0..@grid.width by style.panel_width {
     width = min(style.panel_width, @grid.width - from)
     if style.panels is :problems and not @has_problem(from, width) { continue }
-    if canvas.used >= batch_bytes { print(canvas.bytes[..replace(edit canvas.used, 0)]) }
-    canvas.add_panel(self, from, width)
+    @draw_panel(from, width, joints, edit out)
     has_drawn = true
   }
 
-  if has_drawn {
-    canvas.add("{legend}\n")
-    print(canvas.bytes[..canvas.used])
-  }
+  if has_drawn { out.add("{legend}\n") }
 }
 
 fn MarkedMap.has_problem(self, from: Int, width: Int) -> Bool {
@@ -109,45 +107,38 @@ inline fn bits_from(bitmap: [u64], at: Int, shift: Int) -> u64 {
   (bitmap[at] >> shift) | ((bitmap[at + 1] <<% 1) <<% (word_bits - 1 - shift))
 }
 
-// Panels are printed once there's this much of them, which fills a pipe and stays in the cache.
-const batch_bytes = 1 << 16
+// A joint ends one line and labels the next, as in "|\n 9 |". `text` has one for each row, and each
+// is `size` bytes. Spaces follow, so that `joint_copy` bytes can be read after the last.
+type Joints { text: List<u8>, size: Size }
 
 // This many bytes hold any joint, since a line's number has at most 19 digits.
 const joint_copy = 32
 
-// Rows are written in whole vectors, which run on past their ends. So `bytes` has room to spare
-// after the `used` ones. A joint ends a line and labels the next, and there's one for each row.
-type Canvas { bytes: List<u8> = [], used: Int = 0, gutter: Int, joints: List<u8> }
-
-fn Canvas.new(first_line: Int, height: Int) -> Canvas {
+fn Joints.new(first_line: Int, height: Int) -> Joints {
   gutter = "{first_line + height - 1}".size
-  var joints = ""
+  var text = ""
   for line in first_line..first_line + height {
-    joints.add("|\n")
-    for _ in u64(line).ilog10() + 1..gutter { joints.push(' ') }
-    joints.add("{line} |")
+    text.add("|\n")
+    for _ in u64(line).ilog10() + 1..gutter { text.push(' ') }
+    text.add("{line} |")
   }
 
-  Canvas { gutter, joints: (joints + " ".repeat(joint_copy)).into_bytes() }
+  text.add(" ".repeat(joint_copy))
+  Joints { text: text.into_bytes(), size: gutter + 4 }
 }
 
-fn Canvas.add(edit self, text: [u8]) {
-  @bytes.grow_to(@used + text.size, 0)
-  @bytes[@used..@used + text.size].copy_from(text)
-  @used += text.size
-}
+fn MarkedMap.draw_panel(self, from: Int, width: Int, joints: Joints, edit out: Printout) {
+  var heading = ruler(joints.size - 2, from + 1, width)
+  heading.extend(joints.text[1..joints.size])
+  rows_size = @grid.height * (width + joints.size) - joints.size
+  ending = "|\n\n"
 
-fn Canvas.add_panel(edit self, map: MarkedMap, from: Int, width: Int) {
-  joint_size = @gutter + 4
-  @add(ruler(@gutter + 2, from + 1, width))
-  @add(copy @joints[1..joint_size])
-
-  // The last row's joint is overwritten.
-  rows_size = map.grid.height * (width + joint_size)
-  @bytes.grow_to(@used + rows_size + word_bits + joint_copy, 0)
-  map.draw_rows(from, width, @joints[joint_size..], joint_size, edit @bytes[@used..])
-  @used += rows_size - joint_size
-  @add("|\n\n")
+  // Rows are written in whole vectors, which run on past their ends.
+  out.add_in_place(heading.size + rows_size + ending.size, word_bits + joint_copy, (edit panel) => {
+    panel[..heading.size].copy_from(heading)
+    @draw_rows(from, width, joints.text[joints.size..], joints.size, edit panel[heading.size..])
+    panel[heading.size + rows_size..][..ending.size].copy_from(ending)
+  })
 }
 
 // Writes each row's part of a panel, and a joint after it. It goes down the panel once for each 64
@@ -225,7 +216,7 @@ inline fn symbols_of(ones: u64, twos: u64, fours: u64, eights: u64) -> [u8; word
 // Each number begins above the column that it names.
 fn ruler(indent: Int, first_column: Int, width: Int) -> List<u8> {
   var text = List.filled(indent, u8(' '))
-  text.reserve(width + ruler_step)
+  text.reserve(width + 2 * joint_copy)
   for offset in 0..width by ruler_step {
     if offset > 0 and text.size >= indent + offset { continue }
     text.grow_to(indent + offset, ' ')

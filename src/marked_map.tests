@@ -6,11 +6,14 @@ import ./sample_levels { parse }
 fn drawn(text: Str, panels: Panels, panel_width: PanelWidth) -> Text {
   first_line = parser.parse(text).entries[0].lines_before + 1
   parsed = parse(text)
-  var out = List<u8>()
+  var out = Printout.new()
   style = Style { panels, panel_width }
   floods = Floods.of(parsed, 1)
-  MarkedMap.of(parsed, floods).draw(first_line, style, piece => out.extend(piece))
-  out.utf8_lossy()
+  MarkedMap.of(parsed, floods).draw(first_line, style, edit out)
+  out.finish()
+    .filter_map(part => if part is :page(page) { some(copy page) } else { none })
+    .flatten()
+    .utf8_lossy()
 }
 
 const pit = """

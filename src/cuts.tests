@@ -1,0 +1,44 @@
+import ./random_maps
+
+// Returns the cut, and how many bytes were read to find it.
+fn search(file: [u8], from: Int, gap: Int) -> (Int, Int) {
+  var bytes_read = 0
+  cut = next(from, gap, file.size, (at, edit buffer) => {
+    found = file[min(at, file.size)..].first_items(buffer.size)
+    buffer[..found.size].copy_from(found)
+    bytes_read += found.size
+    found.size
+  })
+
+  (cut, bytes_read)
+}
+
+test "it finds the end of a large level, and reads little of it" {
+  ending = each("\n", "\r\n")
+  level = "{".".repeat(3000)}{ending}".repeat(each(20, 63, 64, 65))
+  (cut, bytes_read) = search("{level}{each("", "; next")}{ending}{level}", 0, 10_000)
+  expect cut == level.size
+  expect bytes_read < 10_000
+}
+
+test "a file is left whole if it's short, or has only one level" {
+  expect search("SE\n\nSE\n", 0, 7) == (7, 0)
+  expect search("SE\n".repeat(100), 0, 7).0 == 300
+  expect search(".".repeat(10_000), 0, 7).0 == 10_000
+}
+
+test "a cut is never inside a level, even a damaged one" (seed: u64, less_than_gap: u8) {
+  file = random_maps.file(seed)
+  var from = 0
+  while from < file.size {
+    (cut, _) = search(file, from, Int(less_than_gap) + 1)
+    expect from < cut <= file.size
+    if cut < file.size {
+      expect file[cut - 1] == '\n'
+      line = file[cut..].lines()[0]
+      expect line.is_empty() or line[0] == ';'
+    }
+
+    from = cut
+  }
+}

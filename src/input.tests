@@ -1,0 +1,59 @@
+import system { FakeDisk, FakeStdin }
+import ./parser { Entry }
+import ./random_maps
+
+with Fs, Disk, FileInfo, FileControl = FakeDisk.new()
+
+// Reads all of an input's pieces, and joins them into one.
+fn joined(path: Path?, piece_bytes: Int) -> Piece {
+  var source = Source.new([Input { name: "levels", path }], piece_bytes), whole = Piece {}
+  var has_ended = false
+  while source.next() is some(job) {
+    Job { label, content } = take job
+    expect not has_ended and label.is_first == (label.number == 0)
+    has_ended = label.is_last
+    piece = content.piece(label.is_first)
+    for entry in piece.entries {
+      whole.entries.push(Entry { ..entry, lines_before: whole.line_count + entry.lines_before })
+    }
+
+    whole.line_count += piece.line_count
+  }
+
+  expect has_ended
+  whole
+}
+
+test "a file's pieces join up into the whole" (seed: u64, less_than_size: u8) {
+  file = random_maps.file(seed)
+  io.save("levels", file)
+  expect joined("levels", Int(less_than_size) + 1) == parser.parse(file)
+}
+
+test "a stream's pieces join up into the whole" (seed: u64, less_than_size: u8) {
+  file = random_maps.file(seed)
+  with Stdin = FakeStdin.new(file) {
+    expect joined(none, Int(less_than_size) + 1) == parser.parse(file)
+  }
+}
+
+test "a file that changes between two pieces is given up" {
+  io.save("levels", "SE\n\n".repeat(10))
+  var source = Source.new([Input { name: "levels", path: "levels" }], piece_bytes: 8)
+  expect source.next() is some(Job { content: :unread(_), label: Label { is_last: false, .. } })
+  io.save("levels", "S.E\n\n".repeat(10))
+  expect source.next() is some(Job {
+    content: :unreadable(io.Error { reason: :changed, .. }),
+    label: Label { is_last: true, .. },
+  })
+
+  expect source.next() is none
+}
+
+test "a piece that's cut short after it was dealt isn't taken for a whole one" {
+  io.save("levels", "SE\n..\n..\n")
+  var source = Source.new([Input { name: "levels", path: "levels" }])
+  Job { content, .. } = source.next() else panic("there's one piece")
+  io.open_to_write("levels").resize(3)
+  expect content.piece(is_first: true) fails io.Error { .. }
+}
