@@ -78,7 +78,7 @@ fn word(levels: [Judged], name: Str, lines_before: Int, style: Style) -> Checked
       :flooded(findings, map) => {
         if not findings.passes() { has_failed_level = true }
         if map is some(marked) { marked.draw(origin.first_line, style, edit out) }
-        out.add(report.describe(origin, findings))
+        report.describe(origin, findings, edit out)
       }
       :malformed(e) => out.complain("{origin.place(e.tile)}: {e.flaw.message}")
     }

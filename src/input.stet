@@ -4,7 +4,7 @@ import ./cuts
 import ./parser { Parser, Piece }
 
 // A piece ends with the first level that takes it past this many bytes.
-const usual_piece_bytes = 256 * 1024
+const usual_piece_bytes = 64 * 1024
 
 // Standard input has no path.
 pub data Input { name: Text, path: Path? }
@@ -15,13 +15,13 @@ pub data Label { name: Text, number: Int, is_first: Bool, is_last: Bool }
 
 // A part of a regular file is left for the core that gets it to read. A stream has to be read in
 // turn.
-pub type Content = unread(io.Reader) | parsed(Piece) | unreadable(io.Error)
+pub type Content = unread(io.Reader, size: Int) | parsed(Piece) | unreadable(io.Error)
 
 pub fn Content.piece(take self, is_first: Bool) -> Piece {
   match take self {
-    :unread(part) => {
+    :unread(part, size) => {
       var reader = part
-      read_piece(edit reader, Int.max_value(), is_first).0
+      read_piece(edit reader, Int.max_value(), Parser.new(is_first, size)).0
     }
     :parsed(piece) => piece
     :unreadable(e) => fail e
@@ -74,19 +74,19 @@ fn Source.next_content(edit self, path: Path?) -> Content {
 fn Source.next_of_file(edit self, take file: io.File, stat: io.Stat, from: Int) -> Content {
   to = cuts.next(from, @piece_bytes, stat.size, (at, edit buffer) => file.read_at(at, edit buffer))
   if to < stat.size { @progress = :in_file(stat, to) }
-  :unread(file.into_reader(at: from, max_bytes: to - from))
+  :unread(file.into_reader(at: from, max_bytes: to - from), to - from)
 }
 
 fn Source.next_of_stream(edit self, take stream: io.Reader, is_first: Bool) -> Content {
   var reader = stream
-  (piece, has_ended) = read_piece(edit reader, @piece_bytes, is_first)
+  (piece, has_ended) = read_piece(edit reader, @piece_bytes, Parser.new(is_first))
   if not has_ended { @progress = :in_stream(reader) }
   :parsed(piece)
 }
 
 // Reads at least `enough` bytes, and on to the end of a level. Also says if the input has ended.
-fn read_piece(edit reader: io.Reader, enough: Int, is_at_file_start: Bool) -> (Piece, Bool) {
-  var parser = Parser.new(is_at_file_start), taken = 0, has_ended = false
+fn read_piece(edit reader: io.Reader, enough: Int, take parser: Parser) -> (Piece, Bool) {
+  var taken = 0, has_ended = false
   loop {
     while parser.take_line(reader.buffered()) is some(size) {
       reader.skip(size)

@@ -40,7 +40,7 @@ test "a stream's pieces join up into the whole" (seed: u64, less_than_size: u8) 
 test "a file that changes between two pieces is given up" {
   io.save("levels", "SE\n\n".repeat(10))
   var source = Source.new([Input { name: "levels", path: "levels" }], piece_bytes: 8)
-  expect source.next() is some(Job { content: :unread(_), label: Label { is_last: false, .. } })
+  expect source.next() is some(Job { content: :unread(_, _), label: Label { is_last: false, .. } })
   io.save("levels", "S.E\n\n".repeat(10))
   expect source.next() is some(Job {
     content: :unreadable(io.Error { reason: :changed, .. }),

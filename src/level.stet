@@ -29,6 +29,7 @@ pub data Malformed { tile: Tile, flaw: Flaw }
 // long row can't ask for more memory than the text has tiles.
 pub type Draft {
   pub readonly width: Size,
+  likely_height: Size,  // Room is made for this many rows, once the level turns out to be large.
   height: Size = 0,
   open: Bitmap = [],
   solid: Bitmap = [],
@@ -42,7 +43,10 @@ pub type Draft {
   uneven_row: Tile? = none,
 }
 
-pub fn Draft.new(width: Size) -> Draft { Draft { width } }
+pub fn Draft.new(width: Size, likely_height: Size = 0) -> Draft { Draft { width, likely_height } }
+
+// Bitmaps of this many words or more are costly to move as they grow.
+const large_bitmap = 256
 
 // Adds any line, which comes without its ending.
 pub fn Draft.add_row(edit self, text: [u8]) {
@@ -67,6 +71,13 @@ pub fn Draft.add_ordinary_row(edit self, text: [u8]) -> Bool {
 
   stride = @width.ceil_div(word_bits)
   (from, to) = ((@height + 1) * stride, (@height + 2) * stride)
+  if @open.size < large_bitmap <= to and @likely_height > @height {
+    more = Grid { width: @width, height: @likely_height }.bitmap_size() - @open.size
+    @open.reserve_exact(more)
+    @solid.reserve_exact(more)
+    @gems.reserve_exact(more)
+  }
+
   @open.grow_to(to, 0)
   @solid.grow_to(to, 0)
   @gems.grow_to(to, 0)
@@ -104,7 +115,7 @@ pub fn Draft.finish(take self) -> Level {
   if @exits.is_empty() { fail Malformed { tile: corner, flaw: :no_exit } }
 
   grid = Grid { width: @width, height: @height }
-  Level {
+  var level = Level {
     grid,
     start,
     open: with_bottom_border(take @open, grid, 0),
@@ -112,6 +123,14 @@ pub fn Draft.finish(take self) -> Level {
     gems: with_bottom_border(take @gems, grid, 0),
     exits: take @exits,
   }
+
+  if grid.bitmap_size() >= large_bitmap and @likely_height > 2 * @height {
+    level.open.shrink_to_fit()
+    level.solid.shrink_to_fit()
+    level.gems.shrink_to_fit()
+  }
+
+  level
 }
 
 // The border replaces any row that `add_ordinary_row` refused.

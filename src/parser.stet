@@ -13,12 +13,16 @@ pub data Piece { entries: List<Entry> = [], line_count: Int = 0 }
 
 pub type Parser {
   is_at_file_start: Bool,
+  bytes_left: Int,
   piece: Piece = Piece {},
   draft: Draft? = none,
   lines_before_draft: Int = 0,
 }
 
-pub fn Parser.new(is_at_file_start: Bool) -> Parser { Parser { is_at_file_start } }
+// `size` is the piece's, or 0 if that isn't known. It only saves moving bitmaps as they grow.
+pub fn Parser.new(is_at_file_start: Bool, size: Int = 0) -> Parser {
+  Parser { is_at_file_start, bytes_left: size }
+}
 
 pub fn Parser.is_between_levels(self) -> Bool { @draft is none }
 
@@ -29,12 +33,14 @@ pub fn Parser.take_line(edit self, text: [u8]) -> Int? {
   if edit @draft is some(draft) and ending_at(text, draft.width) is some(ending) {
     if draft.add_ordinary_row(text) {
       @piece.line_count += 1
+      @bytes_left -= draft.width + ending
       return draft.width + ending
     }
   }
 
   end = try text.find('\n')
   @add_line(text[..end].strip_suffix("\r") else text[..end])
+  @bytes_left -= end + 1
   end + 1
 }
 
@@ -67,7 +73,8 @@ fn Parser.add_line(edit self, text: [u8]) {
   } else if edit @draft is some(draft) {
     draft.add_row(line)
   } else {
-    var draft = Draft.new(line.size)
+    // A piece is mostly its last level.
+    var draft = Draft.new(line.size, likely_height: max(@bytes_left + 1, 0) / (line.size + 1))
     draft.add_row(line)
     (@draft, @lines_before_draft) = (draft, @piece.line_count)
   }
@@ -83,7 +90,7 @@ fn Parser.end_level(edit self) {
 
 // Parses a whole file that's in memory.
 pub fn parse(file: [u8]) -> Piece {
-  var parser = Parser.new(is_at_file_start: true), at = 0
+  var parser = Parser.new(is_at_file_start: true, file.size), at = 0
   while parser.take_line(file[at..]) is some(size) { at += size }
   parser.finish(file[at..])
 }

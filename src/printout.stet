@@ -11,14 +11,13 @@ pub type Printout { parts: List<Part> = [], page: List<u8> = [] }
 pub fn Printout.new() -> Printout { Printout {} }
 
 pub fn Printout.add(edit self, text: [u8]) {
-  if @page.size + text.size > page_bytes { @turn_page() }
+  @make_room(text.size)
   @page.extend(text)
 }
 
 // Adds `size` bytes, which `write` fills in. It may scribble on `margin` more bytes after those.
 pub inline fn Printout.add_in_place(edit self, size: Size, margin: Size, write: fn(edit [u8])) {
-  if @page.size + size + margin > page_bytes { @turn_page() }
-  @page.reserve_exact(max(page_bytes - @page.size, size + margin))
+  @make_room(size + margin)
   from = @page.size
   @page.grow_by(size + margin, 0)
   write(edit @page[from..])
@@ -28,6 +27,12 @@ pub inline fn Printout.add_in_place(edit self, size: Size, margin: Size, write: 
 pub fn Printout.complain(edit self, take message: Text) {
   @turn_page()
   @parts.push(:complaint(message))
+}
+
+// A short page stays small, and anything larger than a page gets one to itself.
+fn Printout.make_room(edit self, size: Size) {
+  if @page.size + size > page_bytes { @turn_page() }
+  if @page.size + size > page_bytes / 32 { @page.reserve_exact(max(page_bytes - @page.size, size)) }
 }
 
 fn Printout.turn_page(edit self) {

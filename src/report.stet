@@ -1,6 +1,7 @@
 // Words a level's findings. Places are given as FILE:LINE:COLUMN, so that an editor can go to them.
 import ./findings { Findings }
 import ./grid { Tile }
+import ./printout { Printout }
 
 // Where a level is: its file's name, and the line of its top row, counting from 1.
 pub data Origin { file: Str, first_line: Int }
@@ -15,8 +16,8 @@ fn Origin.add_place(self, edit text: Text, tile: Tile) {
   text.add("{@file}:{@first_line + tile.row}:{tile.column + 1}")
 }
 
-// Returns a line for each problem, and then one with the verdict.
-pub fn describe(origin: Origin, findings: Findings) -> Text {
+// Adds a line for each problem, and then one with the verdict.
+pub fn describe(origin: Origin, findings: Findings, edit out: Printout) {
   var text = ""
   if not findings.reaches_exit {
     origin.add_place(edit text, findings.start)
@@ -26,6 +27,7 @@ pub fn describe(origin: Origin, findings: Findings) -> Text {
   for gem in findings.unreachable_gems {
     origin.add_place(edit text, gem)
     text.add(": unreachable gem\n")
+    pass_on(edit text, edit out)
   }
 
   for trap in findings.traps {
@@ -37,6 +39,8 @@ pub fn describe(origin: Origin, findings: Findings) -> Text {
     } else {
       text.add(": trap, {trap.width.with_noun("tile")} wide\n")
     }
+
+    pass_on(edit text, edit out)
   }
 
   verdict = if findings.passes() { "ok" } else { "FAILED" }
@@ -45,5 +49,12 @@ pub fn describe(origin: Origin, findings: Findings) -> Text {
   text.add("{findings.grid.width} x {findings.grid.height}, ")
   text.add("{reachable.with_commas()} of {findings.gem_count.with_noun("gem")} reachable, ")
   text.add("{findings.traps.size.with_noun("trap")}\n")
-  text
+  out.add(text)
+}
+
+// Keeps a long report from being held twice.
+inline fn pass_on(edit text: Text, edit out: Printout) {
+  if text.size < 4096 { return }
+  out.add(text)
+  text.clear()
 }
