@@ -1,5 +1,6 @@
 // Splits text into levels, which empty lines and comments separate. It takes the text as it's read,
 // and keeps none of it.
+import ./grid { word_bits }
 import ./level { Draft, Level, Malformed }
 import ./symbols
 
@@ -73,8 +74,10 @@ fn Parser.add_line(edit self, text: [u8]) {
   } else if edit @draft is some(draft) {
     draft.add_row(line)
   } else {
-    // A piece is mostly its last level.
-    var draft = Draft.new(line.size, likely_height: max(@bytes_left + 1, 0) / (line.size + 1))
+    // A piece is mostly its last level. A narrow row takes a whole word, so it's counted as one, or
+    // a wrong guess could ask for many times the text's size.
+    likely_height = max(@bytes_left + 1, 0) / max(line.size + 1, word_bits)
+    var draft = Draft.new(line.size, likely_height)
     draft.add_row(line)
     (@draft, @lines_before_draft) = (draft, @piece.line_count)
   }

@@ -45,3 +45,11 @@ test "it makes no difference how the text arrives" (seed: u64, step: u8) {
 
   expect parser.finish(file[at..]) == parse(file)
 }
+
+test "a level is the same whatever size its piece was said to be" {
+  row = "S.E{".".repeat(each(0, 200))}\n"
+  text = row + row.replace("S", "*").repeat(300)
+  var parser = Parser.new(is_at_file_start: true, size: each(0, 100, 30_000, 10_000_000)), at = 0
+  while parser.take_line(text.bytes[at..]) is some(size) { at += size }
+  expect parser.finish([]) == parse(text)
+}
