@@ -1,7 +1,7 @@
 // Holds what a core has to print, until its turn comes.
 
-// A page this large fills a pipe. Pages of one size also reuse each other's memory.
-const page_bytes = 1 << 16
+// Smaller pages are slower to write to a file, and larger ones take more memory.
+const page_bytes = 1 << 17
 
 // A page is for standard output, and a complaint for standard error.
 pub type Part = page(List<u8>) | complaint(Text)
@@ -32,7 +32,7 @@ pub fn Printout.complain(edit self, take message: Text) {
 // A short page stays small, and anything larger than a page gets one to itself.
 fn Printout.make_room(edit self, size: Size) {
   if @page.size + size > page_bytes { @turn_page() }
-  if @page.size + size > page_bytes / 32 { @page.reserve_exact(max(page_bytes - @page.size, size)) }
+  if @page.size + size > page_bytes / 64 { @page.reserve_exact(max(page_bytes - @page.size, size)) }
 }
 
 fn Printout.turn_page(edit self) {
