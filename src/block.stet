@@ -8,6 +8,11 @@ pub data Block { words: [u64; size] }
 // Has a bit for each word of a block, with the leftmost word's lowest.
 pub type WordSet = u8
 
+// Tiles are numbered straight through the words.
+pub spec fn Block.has(self, tile: Int) -> Bool {
+  0 <= tile < 64 * size and has_bit(@words[tile / 64], tile % 64)
+}
+
 pub inline fn Block.of(word: fn(Int) -> u64) -> Block {
   var words = [u64(0); size]
   for k in 0..size { words[k] = word(k) }
@@ -50,9 +55,28 @@ pub inline fn Block.is_empty(self) -> Bool { @occupied() == 0 }
 
 // Adds the tiles that are one step to the left or right, except beyond the block's ends.
 pub inline fn Block.widened(self) -> Block {
+  claim every tile in 0..64 * size {
+    result.has(tile) == (@has(tile - 1) or @has(tile) or @has(tile + 1))
+  } by {
+    cases tile / 64
+  }
+
   before = Block.of(k => if k > 0 { @words[k - 1] } else { 0 })
   after = Block.of(k => if k < size - 1 { @words[k + 1] } else { 0 })
-  rightward = Block.of(k => (@words[k] <<% 1) | (before.words[k] >> 63))
-  leftward = Block.of(k => (@words[k] >> 1) | (after.words[k] <<% 63))
-  @union(rightward).union(leftward)
+  Block.of(k => widened_word(before.words[k], @words[k], after.words[k]))
+}
+
+inline fn widened_word(before: u64, word: u64, after: u64) -> u64 {
+  claim every bit in 0..64 {
+    has_bit(result, bit)
+      == (has_bit(word, bit - 1)
+        or has_bit(word, bit)
+        or has_bit(word, bit + 1)
+        or (bit == 0 and has_bit(before, 63))
+        or (bit == 63 and has_bit(after, 0)))
+  } by bits
+
+  rightward = (word <<% 1) | (before >> 63)
+  leftward = (word >> 1) | (after <<% 63)
+  word | rightward | leftward
 }

@@ -15,22 +15,36 @@ import ./block { Block }
 
 // Returns every ledge of a block that has one of the players on it.
 pub inline fn flood(ledges: Block, players: Block) -> Block {
+  claim never panics
+  claim every tile in 0..64 * block.size { result.has(tile) == can_walk(ledges, players, tile) }
+
   var walked = walk(ledges, players)
   loop {
+    invariant is_partway(walked, ledges, players)
+
     // An addition carried out of its word exactly if the walk got to the word's last tile. Carrying
     // into the next word is the same as adding a player on its first tile.
     entering = walked.widened()
-    if entering.within(ledges).outside(walked).is_empty() { return walked }
-    walked = walk(ledges, entering)
+    missed = entering.within(ledges).outside(walked)
+    if missed.is_empty() {
+      proof finished(walked, entering, missed, ledges, players)
+      return walked
+    }
+
+    further = walk(ledges, entering)
+    proof goes_on(walked, entering, further, ledges, players)
+    walked = further
   }
 }
 
 // Walks both ways, within each word.
 inline fn walk(ledges: Block, players: Block) -> Block {
-  Block.of(
-    k => walk_right(ledges.words[k], players.words[k])
-      | walk_left(ledges.words[k], players.words[k])
-  )
+  claim is_partway(result, ledges, players)
+
+  right = Block.of(k => walk_right(ledges.words[k], players.words[k]))
+  left = Block.of(k => walk_left(ledges.words[k], players.words[k]))
+  proof walks_are_sound(right, left, ledges, players)
+  right.union(left)
 }
 
 // Returns the tiles of one word that the players can walk to by going right.
