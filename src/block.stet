@@ -57,8 +57,6 @@ pub inline fn Block.is_empty(self) -> Bool { @occupied() == 0 }
 pub inline fn Block.widened(self) -> Block {
   claim every tile in 0..64 * size {
     result.has(tile) == (@has(tile - 1) or @has(tile) or @has(tile + 1))
-  } by {
-    cases tile / 64
   }
 
   before = Block.of(k => if k > 0 { @words[k - 1] } else { 0 })

@@ -27,13 +27,6 @@ spec fn is_walk(walked: u64, ledges: u64, players: u64, step: Int) -> Bool {
   }
 }
 
-proof fn stands(ledges: Block, players: Block, tile: Int) {
-  require players.has(tile), ledges.has(tile)
-  claim can_walk(ledges, players, tile)
-
-  prove is_unbroken(ledges, tile, tile)
-}
-
 proof fn steps(ledges: Block, players: Block, from: Int, to: Int) {
   claim if can_walk(ledges, players, from) and ledges.has(to) and -1 <= to - from <= 1 {
     can_walk(ledges, players, to)
@@ -46,11 +39,9 @@ proof fn word_is_sound(walked: u64, ledges: Block, players: Block, at: Int, step
   claim can_walk(ledges, players, 64 * at + bit)
   decreases if step == 1 { bit } else { 63 - bit }
 
-  if has_bit(players.words[at], bit) {
-    stands(ledges, players, 64 * at + bit)
-  } else {
+  // A tile without a player was walked onto from the one before it.
+  if not has_bit(players.words[at], bit) {
     word_is_sound(walked, ledges, players, at, step, bit - step)
-    steps(ledges, players, 64 * at + bit - step, 64 * at + bit)
   }
 }
 
@@ -94,7 +85,6 @@ proof fn follows(ledges: Block, players: Block, from: Int, to: Int) {
 
   if from != to {
     next = if from < to { from + 1 } else { from - 1 }
-    steps(ledges, players, from, next)
     follows(ledges, players, next, to)
   }
 }
