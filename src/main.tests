@@ -1,5 +1,7 @@
 // These tests run the real main on a simulated machine.
+import system { FakeLog }
 import server/scenarios { CommandResult, run_command, start_command }
+import ./input { Label }
 import ./plain_check
 import ./plain_search { Place, World }
 import ./random_maps
@@ -133,6 +135,25 @@ test "bad input is reported, and the other levels are still checked" with scenar
       "ledges: stdin: there's no level in it",
     ]
   })
+}
+
+test "an input gets one message if it can't be read, and the rest of it is left out"
+    with Log = FakeLog.new() {
+  var run = Run {}
+  lost = check.Result.unreadable(io.Error { path: "a", reason: :other })
+  malformed = check.Result.checked(Checked {
+    parts: [:complaint("a flaw")],
+    has_level: true,
+    has_failed_level: false,
+  })
+
+  for number, result in [lost, malformed, lost, malformed] {
+    label = Label { name: "a", number, is_first: number is 0 | 3, is_last: number >= 2 }
+    run.print_piece(check.Done { label, result })
+    expect Log.line.calls.size == if number < 3 { 1 } else { 2 }
+  }
+
+  expect run.outcome is :bad_input
 }
 
 test "a damaged map is either checked or refused" (position: u8, new_byte: u8?) with scenarios {

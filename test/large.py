@@ -1,6 +1,7 @@
 #!/usr/bin/env python3
 """Runs the built program, $PROGRAM, on levels that are thousands of tiles wide."""
 import os
+import random
 import re
 import subprocess
 import time
@@ -91,6 +92,50 @@ def wide_levels_match_the_plain_search():
         assert reported(report) == plain_search(rows, jump), f"with a jump of {jump}"
 
 
+def a_large_cave_matches_the_plain_search():
+    rng = random.Random(1)
+    rows = [["."] * 1100 for _ in range(140)]
+    for _ in range(9000):
+        row, column, length = rng.choice(rows), rng.randrange(1090), rng.randint(1, 10)
+        row[column : column + length] = rng.choice("##=") * length
+        rng.choice(rows)[rng.randrange(1100)] = "*"
+    rows[3][5], rows[130][1000] = "S", "E"
+    rows = ["".join(row) for row in rows]
+    for jump in (2, 4):
+        _, report = run("check", f"--jump={jump}", "--map=off", text="\n".join(rows))
+        gems, traps = plain_search(rows, jump)
+        assert gems and traps and "no exit" not in report
+        assert reported(report) == (gems, traps), f"with a jump of {jump}"
+
+
+def write_long_file(name):
+    """Writes levels of many sizes. Returns what checking each alone, on the same lines, prints."""
+    rng = random.Random(2)
+    text, expected = "", ""
+    for seed in range(60):
+        size = [f"--width={rng.choice([8, 300, WIDTH])}", f"--height={rng.randint(12, 90)}"]
+        _, level = run("generate", f"--seed={seed}", *size)
+        expected += run("check", text="\n" * text.count("\n") + level)[1]
+        text += level
+    with open(name, "w") as file:
+        file.write(text)
+    return expected
+
+
+def cores_share_a_long_file_and_print_it_in_order():
+    expected = write_long_file("stdin")  # With this name, a file is reported as a pipe is.
+    assert run("check", "stdin", "stdin", "stdin") == (1, expected * 3)
+    with open("stdin") as file:
+        assert run("check", text=file.read()) == (1, expected)
+
+    # The cores all stop if nobody reads on.
+    command = [os.environ["PROGRAM"], "check", *["stdin"] * 50]
+    process = subprocess.Popen(command, stdout=subprocess.PIPE, stderr=subprocess.DEVNULL)
+    process.stdout.read(1_000_000)
+    process.stdout.close()
+    assert process.wait(timeout=50) == 3
+
+
 def dozens_of_wide_levels_take_seconds():
     _, text = run("generate", "--count=60", "--width=8000", "--height=40", "--flaws=0")
     code, report = check_in_seconds(text)
@@ -131,6 +176,8 @@ def one_ledge_may_be_millions_of_tiles_long():
 
 
 wide_levels_match_the_plain_search()
+a_large_cave_matches_the_plain_search()
+cores_share_a_long_file_and_print_it_in_order()
 dozens_of_wide_levels_take_seconds()
 levels_that_wind_up_and_down_take_seconds()
 levels_that_wind_from_side_to_side_take_seconds()
