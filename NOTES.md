@@ -29,9 +29,11 @@ compare them with the real game.
 - Lines may end in LF or CR LF. A space isn't a tile, so a line of spaces is refused.
 - A malformed level or an unreadable file gets one message, and the other levels are still checked.
   A file with no level in it is bad input. The run exits with the highest code that it met.
+- Levels are printed in the order of the input, and the output is the same on any number of cores.
 - The same seed and options always make the same level, and each level of a batch has the next seed.
 - Levels are made up for a jump of 3, whatever `--jump` says. With `--flaws 0` they all pass at that
   height. A flaw may turn out harmless, if a neighboring section gives another way in or out.
 - A long file is checked as it's read. If a read fails partway, or the file changes, the message
   comes after any levels that were already reported, and the rest of that file is left out.
-- Each level is held in memory whole. If memory runs out, the exit code is 102.
+- Each level is held in memory whole, and so is its marked map until it's printed.
+  If memory runs out, the exit code is 102.

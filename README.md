@@ -35,7 +35,7 @@ reads standard input. `generate` makes levels up:
     tmp/ledges generate --seed 2 --width 300 --check --map problems
     tmp/ledges generate --count 60 --width 8000 --height 40 | tmp/ledges check --map off
 
-That last line takes about a tenth of a second. `tmp/ledges generate --help` lists its options.
+That last line takes under a tenth of a second. `tmp/ledges generate --help` lists its options.
 
 | Option | What it sets |
 |-|-|
@@ -71,13 +71,35 @@ So a jump of 3 climbs a wall of 3, and under open sky it clears a gap of 5. A ge
 reached by being in its tile, even in midair. A *trap* is a tile where the player can come to stand,
 and from which no exit can be reached.
 
-## What's proved, and what's tested
-**Proved,** within one word (src/ledge.stet): a carry reaches a tile exactly when it's ledge, and has
-a player or follows a tile that the carry reached.
+## Speed
+`check` reads, floods and draws levels on all cores, and prints them in order. It cuts a long file
+between levels, and never holds one whole. `STET_CORES=1` keeps it to one core, and to less memory.
 
-**Only tested:** everything else, which includes finding the ledges in the map's text, jumps, falls,
-the two floods, the report and the made-up levels. The gems and traps are compared with a plain
-tile-by-tile search on random maps, on thousands of tiny maps across a word boundary, and on levels
-5,000 tiles wide. test/large.py also times dozens of wide and winding levels.
+    python3 bench/make_load.py tmp/ledges tmp/load
+    python3 bench/time_load.py tmp/load tmp/ledges
+
+That times 3,000 side-scrollers and caves, which are 1.5 GB of text, as many files and as one. On
+four shared cores with AVX-512, and a jump of 3 or 6:
+
+| Output, to /dev/null | Time | Memory |
+|-|-|-|
+| Reports alone | 0.3 to 0.8 s | 11 to 19 MB |
+| With the marked maps | 0.4 to 0.9 s | 20 to 24 MB |
+
+The times vary that much with the machine's other work. Writing the maps to a file or a pipe takes
+about 1.5 times as long, and so does a processor that has only AVX2.
+
+## What's proved, and what's tested
+**Proved,** within a block of 512 tiles of a row (src/ledge.stet): the carries reach a tile exactly
+when there's unbroken ledge between it and a player. So they cross every word boundary in the block
+that the ledge does, in both directions, and never pass a wall or a gap. They don't panic.
+
+**Only tested:** everything else. That includes that the carries finish, following a ledge from one
+block to the next, finding the ledges in the map's text, jumps, falls, the two floods, cutting a file
+into pieces, the report and the made-up levels.
+- The gems and traps are compared with a plain tile-by-tile search on random maps, on thousands of
+  tiny maps across a word boundary, on caves that span several blocks, and on levels 5,000 tiles wide.
+- All that `check` prints is compared with a plain version, on random files and damaged ones.
+- test/large.py has the cores share a long file, and times dozens of wide and winding levels.
 
 **Checked at run time:** any index or sum that isn't proved.
