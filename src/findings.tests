@@ -95,6 +95,21 @@ test "a wide or a tall cave's gems and traps match the plain search" {
   expect found.traps == world.traps_by_listed_moves()
 }
 
+// Each map lies across a side of the word that the first two strips share.
+test "the gems and traps match the plain search for a jump of every height" {
+  set_time_limit(120s)
+  jump_height = each(1..=64)
+  for seed in 3 * jump_height..3 * jump_height + 3 {
+    drawn = random_maps.airy(u64(seed), jump_height)
+    left = [448, 512][seed % 2] - drawn.lines()[0].size / 2
+    text = random_maps.walled_in(drawn, left, top: seed % 5)
+    world = World.new(text, jump_height)
+    found = check(text, jump_height)
+    expect found.gems == world.unreachable_gems()
+    expect found.traps == world.traps_by_listed_moves()
+  }
+}
+
 // Seven tiles are each air, a wall or a platform, and a word boundary runs between two columns.
 test "every map of three by three matches the plain search" {
   set_time_limit(120s)

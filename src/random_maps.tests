@@ -73,3 +73,33 @@ pub fn file(seed: u64) -> List<u8> {
 
   bytes
 }
+
+// A tall, open map whose few ledges are about a jump apart, so that a jump's last row matters.
+pub fn airy(seed: u64, jump_height: Int) -> Text {
+  var rng = random.new(seed)
+  width = [5, 24, jump_height + 20][rng.below(3)]
+  height = jump_height + 3 + rng.below(jump_height)
+  var rows = List.filled(height, List.filled(width, u8('.')))
+  for _ in 0..=rng.below(3) {
+    var row = height - rng.below(2) * rng.below(jump_height)
+    loop {
+      row -= max(jump_height - 1 + rng.below(3), 1)
+      if row < 0 { break }
+      solid: u8 = if rng.below(2) == 0 { '=' } else { '#' }
+      rows[row][rng.below(width)..].first_items(1 + rng.below(width)).fill(solid)
+    }
+  }
+
+  // Upright walls make pits, and have to be drifted around.
+  for _ in 0..rng.below(4) {
+    column = rng.below(width)
+    for edit row in rows[rng.below(height)..].first_items(jump_height + rng.below(2)) {
+      row[column] = '#'
+    }
+  }
+
+  for edit row in rows { row[rng.below(width)] = '*' }
+  rows[rng.below(height - 1)][rng.below(width)] = 'E'
+  rows[height - 1][rng.below(width)] = 'S'
+  rows.map(row => row.utf8_lossy()).join("\n")
+}
