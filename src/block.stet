@@ -31,18 +31,28 @@ pub inline fn Block.add_to(self, edit bitmap: [u64], at: Int) {
   for k in 0..size { words[k] |= @words[k] }
 }
 
-pub inline fn Block.union(self, other: Block) -> Block { Block.of(k => @words[k] | other.words[k]) }
+pub inline fn Block.union(self, other: Block) -> Block {
+  claim every tile in 0..64 * size { result.has(tile) == (@has(tile) or other.has(tile)) }
+
+  Block.of(k => @words[k] | other.words[k])
+}
 
 pub inline fn Block.within(self, other: Block) -> Block {
+  claim every tile in 0..64 * size { result.has(tile) == (@has(tile) and other.has(tile)) }
+
   Block.of(k => @words[k] & other.words[k])
 }
 
 pub inline fn Block.outside(self, other: Block) -> Block {
+  claim every tile in 0..64 * size { result.has(tile) == (@has(tile) and not other.has(tile)) }
+
   Block.of(k => @words[k] & ~other.words[k])
 }
 
 // Returns the words that have any tiles.
 pub inline fn Block.occupied(self) -> WordSet {
+  claim every k in 0..size { has_bit(result, k) == (@words[k] != 0) } by bits
+
   var found: WordSet = 0
   for k in 0..size {
     found |= if @words[k] != 0 { u8(1) << k } else { 0 }
@@ -51,7 +61,29 @@ pub inline fn Block.occupied(self) -> WordSet {
   found
 }
 
-pub inline fn Block.is_empty(self) -> Bool { @occupied() == 0 }
+pub inline fn Block.is_empty(self) -> Bool {
+  claim result == every tile in 0..64 * size { not @has(tile) }
+
+  proof occupied_words(self)
+  @occupied() == 0
+}
+
+// A word isn't zero exactly if it has a tile.
+pub proof fn occupied_words(tiles: Block) {
+  claim every k in 0..size {
+    if tiles.words[k] != 0 { tiles.has(64 * k + tiles.words[k].trailing_zeros()) }
+  } by {
+    lowest_bit(tiles.words[k])
+  }
+
+  claim every tile in 0..64 * size {
+    if tiles.has(tile) { tiles.words[tile / 64] != 0 }
+  }
+}
+
+pub proof fn lowest_bit(word: u64) {
+  claim if word != 0 { has_bit(word, word.trailing_zeros()) } by bits
+}
 
 // Adds the tiles that are one step to the left or right, except beyond the block's ends.
 pub inline fn Block.widened(self) -> Block {

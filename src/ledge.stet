@@ -16,11 +16,13 @@ import ./block { Block }
 // Returns every ledge of a block that has one of the players on it.
 pub inline fn flood(ledges: Block, players: Block) -> Block {
   claim never panics
+  claim terminates
   claim every tile in 0..64 * block.size { result.has(tile) == can_walk(ledges, players, tile) }
 
   var walked = walk(ledges, players)
   loop {
     invariant is_partway(walked, ledges, players)
+    decreases unwalked_before(walked, 64 * block.size)
 
     // An addition carried out of its word exactly if the walk got to the word's last tile. Carrying
     // into the next word is the same as adding a player on its first tile.
@@ -33,6 +35,7 @@ pub inline fn flood(ledges: Block, players: Block) -> Block {
 
     further = walk(ledges, entering)
     proof goes_on(walked, entering, further, ledges, players)
+    proof gains(walked, entering, missed, further, ledges, players)
     walked = further
   }
 }

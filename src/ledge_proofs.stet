@@ -151,3 +151,51 @@ proof fn finished(walked: Block, entering: Block, missed: Block, ledges: Block, 
     }
   }
 }
+
+spec fn unwalked_before(walked: Block, end: Int) -> Int {
+  claim result >= 0
+
+  if end <= 0 {
+    0
+  } else {
+    unwalked_before(walked, end - 1) + Int(not walked.has(end - 1))
+  }
+}
+
+proof fn fewer_are_unwalked(walked: Block, further: Block, end: Int) {
+  require every tile in 0..end {
+    if walked.has(tile) { further.has(tile) }
+  }
+
+  claim unwalked_before(further, end) <= unwalked_before(walked, end)
+  claim if (any tile in 0..end { further.has(tile) and not walked.has(tile) }) {
+    unwalked_before(further, end) < unwalked_before(walked, end)
+  }
+
+  if end > 0 { fewer_are_unwalked(walked, further, end - 1) }
+}
+
+// Each further walk covers a tile that was missed, so the walks come to an end.
+proof fn gains(
+  walked: Block,
+  entering: Block,
+  missed: Block,
+  further: Block,
+  ledges: Block,
+  players: Block,
+) {
+  require is_partway(walked, ledges, players), is_widened(entering, walked)
+  require is_partway(further, ledges, entering)
+  require any tile in 0..64 * block.size { missed.has(tile) }
+  require every tile in 0..64 * block.size {
+    missed.has(tile) == (entering.has(tile) and ledges.has(tile) and not walked.has(tile))
+  }
+
+  claim unwalked_before(further, 64 * block.size) < unwalked_before(walked, 64 * block.size)
+
+  prove every tile in 0..64 * block.size {
+    if walked.has(tile) { ledges.has(tile) }
+  }
+
+  fewer_are_unwalked(walked, further, 64 * block.size)
+}
