@@ -13,6 +13,25 @@ pub data Tile { row: Int, column: Int }
 // A set of tiles, laid out as its level's Grid says.
 pub type Bitmap = List<u64>
 
+// A tile as claims speak of it, which may be any distance outside the map.
+pub spec data Spot { row: Int, column: Int }
+
+pub spec fn Spot.moved(self, rows: Int, columns: Int) -> Spot {
+  Spot { row: @row + rows, column: @column + columns }
+}
+
+pub spec fn Tile.spot(self) -> Spot { Spot { row: @row, column: @column } }
+
+// What a bitmap means. `stride` is the number of words in a row.
+pub spec fn has_tile(bitmap: [u64], stride: Int, spot: Spot) -> Bool {
+  opaque
+
+  claim if result { 0 <= spot.column < word_bits * stride and spot.row >= -1 }
+
+  word = bitmap.get((spot.row + 1) * stride + spot.column / word_bits) else 0
+  0 <= spot.column < word_bits * stride and has_bit(word, spot.column % word_bits)
+}
+
 pub data Grid { width: Size, height: Size }
 
 // Returns the distance from a word to the one below it.
@@ -30,7 +49,19 @@ pub fn Tile.bit(self) -> u64 { u64(1) << (@column % word_bits) }
 
 // Returns the first tile in a word's bits, given the tile of its lowest bit.
 pub inline fn Tile.lowest_of(self, bits: u64) -> Tile {
+  claim result.row == @row
+  claim if bits != 0 { has_bit(bits, result.column - @column) }
+
+  proof block.lowest_bit(bits)
   Tile { ..self, column: @column + bits.trailing_zeros() }
+}
+
+pub inline fn without_lowest(bits: u64) -> u64 {
+  claim every bit in 0..word_bits {
+    has_bit(result, bit) == (has_bit(bits, bit) and bit != bits.trailing_zeros())
+  } by bits
+
+  bits & (bits -% 1)
 }
 
 pub fn Grid.has(self, bitmap: [u64], tile: Tile) -> Bool {
@@ -101,4 +132,8 @@ inline fn Grid.each_occupied_word(self, block_at: fn(Int) -> Block, visit: fn(Ti
       occupied &= occupied - 1
     }
   }
+}
+
+pub proof fn rows_are_apart(stride: Int, upper: Int, lower: Int) {
+  claim if stride >= 0 and upper < lower { (upper + 1) * stride + stride <= (lower + 1) * stride }
 }

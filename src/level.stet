@@ -1,19 +1,66 @@
 // Reads a tile map into bitmaps, a row at a time.
+part level_proofs
+
 import masks
-import ./grid { Bitmap, Grid, Tile, word_bits }
+import ./block
+import ./grid { Bitmap, Grid, Spot, Tile, has_tile, rows_are_apart, without_lowest, word_bits }
 import ./symbols
 
-pub data Level {
-  grid: Grid,
-  start: Tile,
-  open: Bitmap,   // The player can be in these tiles, which are all but the walls.
-  solid: Bitmap,  // The player can stand on top of these: walls, platforms and the bottom border.
-  gems: Bitmap,
-  exits: List<Exits>,
+pub type Level {
+  pub readonly grid: Grid,
+  pub readonly start: Tile,
+  pub readonly open: Bitmap,   // The player can be in these tiles, which are all but the walls.
+  pub readonly solid: Bitmap,  // These can be stood on: walls, platforms and the bottom border.
+  pub readonly gems: Bitmap,
+  pub readonly exits: List<Exits>,
+}
+  claim @open.size == (@grid.height + 2) * @grid.stride() + block.size
+  claim @solid.size == @open.size and @gems.size == @open.size
+  claim is_enclosed(@grid, @open, @solid)
+  claim has_tile(@open, @grid.stride(), @start.spot())
+  claim every spot: Spot {
+    if has_tile(@gems, @grid.stride(), spot) { has_tile(@open, @grid.stride(), spot) }
+  }
+  claim every word in @exits { word.is_in(@grid) }
+
+Level is Equal
+
+// Gives up a level's lists, so that they can be reused.
+pub data Parts { open: Bitmap, solid: Bitmap, gems: Bitmap, exits: List<Exits> }
+
+pub fn Level.into_parts(take self) -> Parts {
+  Level { open, solid, gems, exits, .. } = take self
+  Parts { open, solid, gems, exits }
+}
+
+// The open tiles are all on the map, and there's always somewhere to fall to or something to stand
+// on.
+pub spec fn is_enclosed(grid: Grid, open: [u64], solid: [u64]) -> Bool {
+  every spot: Spot {
+    if has_tile(open, grid.stride(), spot) {
+      0 <= spot.row < grid.height
+        and (has_tile(solid, grid.stride(), spot.moved(1, 0))
+          or has_tile(open, grid.stride(), spot.moved(1, 0)))
+    }
+  }
 }
 
 // The exits in one word of a row. `first` is the tile of the word's lowest bit.
 pub data Exits { first: Tile, tiles: u64 }
+
+pub spec fn Exits.has(self, spot: Spot) -> Bool {
+  spot.row == @first.row and has_bit(@tiles, spot.column - @first.column)
+}
+
+pub spec fn Exits.is_in(self, grid: Grid) -> Bool {
+  0 <= @first.row < grid.height
+    and 0 <= @first.column < grid.width
+    and @first.column % word_bits == 0
+}
+
+pub spec fn has_exit(exits: [Exits], spot: Spot) -> Bool {
+  any word in exits { word.has(spot) }
+}
 
 pub table Flaw | message: Str {
   unknown_tile | "a tile has to be one of . # = * S E"
@@ -34,22 +81,38 @@ pub type Draft {
   open: Bitmap = [],
   solid: Bitmap = [],
   gems: Bitmap = [],
+  rare: RareTiles = RareTiles {},
+  pub readonly uneven_row: Tile? = none,  // This is the first, and no row is added after it.
+  pub readonly rows: ProofOnly<List<List<u8>>> = proof_only([]),
+}
+  claim @rows.size == @height and every row in @rows { row.size == @width }
+  claim holds_rows(@open, :open, @rows, @width) and holds_rows(@solid, :solid, @rows, @width)
+  claim holds_rows(@gems, :gems, @rows, @width)
+  claim @rare.are_in(@rows, @width, Spot { row: @height, column: 0 })
+
+type RareTiles {
   exits: List<Exits> = [],
 
   // Each of these is the first of its kind.
   start: Tile? = none,
   second_start: Tile? = none,
   unknown_tile: Tile? = none,
-  uneven_row: Tile? = none,
 }
 
-pub fn Draft.new(width: Size, likely_height: Size = 0) -> Draft { Draft { width, likely_height } }
+pub fn Draft.new(width: Size, likely_height: Size = 0) -> Draft {
+  claim result.width == width and result.rows == [] and result.uneven_row is none
+
+  Draft { width, likely_height }
+}
 
 // Bitmaps of this many words or more are costly to move as they grow.
 const large_bitmap = 256
 
 // Adds any line, which comes without its ending.
 pub fn Draft.add_row(edit self, text: [u8]) {
+  claim (@uneven_row is none) == (old @uneven_row is none and text.size == @width)
+  claim if @uneven_row is none { @rows == old @rows + [text] }
+
   if @uneven_row is not none { return }
   if text.size != @width {
     @uneven_row = Tile { row: @height, column: min(text.size, @width) }
@@ -57,7 +120,10 @@ pub fn Draft.add_row(edit self, text: [u8]) {
   }
 
   if not @add_ordinary_row(text) {
-    @note_rare_tiles(text)
+    proof adds_rows(@open, @solid, @gems, @rows, text)
+    proof ignores_later_rows(@rare, @rows, text)
+    @rows = proof_only(@rows + [text])
+    @rare.note_row(text, @height, @rows)
     @height += 1
   }
 }
@@ -66,6 +132,14 @@ pub fn Draft.add_row(edit self, text: [u8]) {
 // returns false, and leaves what it made of the row in the bitmaps, for the next one to overwrite.
 pub fn Draft.add_ordinary_row(edit self, text: [u8]) -> Bool {
   require text.size >= @width
+  claim @uneven_row == old @uneven_row
+  claim result == (@uneven_row is none and every column in 0..@width { is_ordinary(text[column]) })
+  claim @rows == if result { old @rows + [text[..@width]] } else { old @rows }
+  claim if not result and @uneven_row is none {
+    holds_next_row(@open, :open, @height, text[..@width])
+      and holds_next_row(@solid, :solid, @height, text[..@width])
+      and holds_next_row(@gems, :gems, @height, text[..@width])
+  }
 
   if @uneven_row is not none { return false }
 
@@ -81,39 +155,83 @@ pub fn Draft.add_ordinary_row(edit self, text: [u8]) -> Bool {
   @open.grow_to(to, 0)
   @solid.grow_to(to, 0)
   @gems.grow_to(to, 0)
-  is_ordinary =
+  is_plain =
     classify_row(text, @width, edit @open[from..to], edit @solid[from..to], edit @gems[from..to])
-  @height += Int(is_ordinary)
-  is_ordinary
+  proof writes_row(old @open, @open, :open, @rows, text[..@width])
+  proof writes_row(old @solid, @solid, :solid, @rows, text[..@width])
+  proof writes_row(old @gems, @gems, :gems, @rows, text[..@width])
+  proof adds_rows(@open, @solid, @gems, @rows, text[..@width])
+  proof ignores_later_rows(@rare, @rows, text[..@width])
+  @rows = proof_only(if is_plain { @rows + [text[..@width]] } else { @rows })
+  @height += Int(is_plain)
+  is_plain
 }
 
-simd fn Draft.note_rare_tiles(edit self, text: [u8]) {
-  for column in 0..text.size by word_bits {
-    word = word_from(text, column)
-    first = Tile { row: @height, column }
-    exits = matching(word, symbols.exit)
-    if exits != 0 { @exits.push(Exits { first, tiles: exits }) }
+simd fn RareTiles.note_row(edit self, text: [u8], row: Size, rows: ProofOnly<List<List<u8>>>) {
+  proved require row < rows.size and rows[row] == text
+  proved require @are_in(rows, text.size, Spot { row, column: 0 })
+  claim @are_in(rows, text.size, Spot { row: row + 1, column: 0 })
 
-    var starts = matching(word, symbols.start)
-    unknown = classify(word).rare & ~exits & ~starts
-    if unknown != 0 and @unknown_tile is none { @unknown_tile = first.lowest_of(unknown) }
-    if starts != 0 and @start is none {
-      @start = first.lowest_of(starts)
-      starts &= starts - 1
-    }
+  for at in 0..text.size.ceil_div(word_bits) {
+    invariant @are_in(rows, text.size, Spot { row, column: at * word_bits })
 
-    if starts != 0 and @second_start is none { @second_start = first.lowest_of(starts) }
+    first = Tile { row, column: at * word_bits }
+    @note_word(word_from(text, first.column), first, rows, proof_only(text.size))
   }
 }
 
+inline fn RareTiles.note_word(
+  edit self,
+  word: WordText,
+  first: Tile,
+  rows: ProofOnly<List<List<u8>>>,
+  width: ProofOnly<Size>,
+) {
+  proved require 0 <= first.row < rows.size
+    and 0 <= first.column < width
+    and first.column % word_bits == 0
+  proved require every k in 0..word_bits { word[k] == symbol_at(rows, first.spot().moved(0, k)) }
+  proved require @are_in(rows, width, first.spot())
+  claim @are_in(rows, width, first.spot().moved(0, word_bits))
+
+  spec end = first.spot().moved(0, word_bits)
+  prove uncovers(rows, first.spot(), word)
+  exits = matching(word, symbols.exit)
+  if exits != 0 { @exits.push(Exits { first, tiles: exits }) }
+  prove are_the_exits(@exits, rows, width, end)
+
+  var starts = matching(word, symbols.start)
+  unknown = classify(word).rare & ~exits & ~starts
+  if unknown != 0 and @unknown_tile is none { @unknown_tile = first.lowest_of(unknown) }
+  prove every k in 0..word_bits { has_bit(unknown, k) == not is_known(word[k]) }
+  prove is_the_unknown(@unknown_tile, rows, end)
+  prove every spot: Spot {
+    (symbol_before(rows, end, spot) == 'S')
+      == (symbol_before(rows, first.spot(), spot) == 'S'
+        or (spot.row == first.row and has_bit(starts, spot.column - first.column)))
+  }
+
+  if starts != 0 and @start is none {
+    @start = first.lowest_of(starts)
+    starts = without_lowest(starts)
+  }
+
+  if starts != 0 and @second_start is none { @second_start = first.lowest_of(starts) }
+  prove are_the_starts(@start, @second_start, rows, end)
+}
+
 pub fn Draft.finish(take self) -> Level {
+  claim succeeds == (old @uneven_row is none and is_well_formed(old @rows))
+  claim if succeeds { result.is_drawn_by(old @rows) }
+
   corner = Tile { row: 0, column: 0 }
   if @uneven_row is some(tile) { fail Malformed { tile, flaw: :uneven_row } }
-  if @unknown_tile is some(tile) { fail Malformed { tile, flaw: :unknown_tile } }
-  start = @start else fail Malformed { tile: corner, flaw: :no_start }
-  if @second_start is some(tile) { fail Malformed { tile, flaw: :second_start } }
-  if @exits.is_empty() { fail Malformed { tile: corner, flaw: :no_exit } }
+  if @rare.unknown_tile is some(tile) { fail Malformed { tile, flaw: :unknown_tile } }
+  start = @rare.start else fail Malformed { tile: corner, flaw: :no_start }
+  if @rare.second_start is some(tile) { fail Malformed { tile, flaw: :second_start } }
+  if @rare.exits.is_empty() { fail Malformed { tile: corner, flaw: :no_exit } }
 
+  proof has_some_exit(@rare.exits, @rows, @width)
   grid = Grid { width: @width, height: @height }
   var level = Level {
     grid,
@@ -121,7 +239,7 @@ pub fn Draft.finish(take self) -> Level {
     open: with_bottom_border(take @open, grid, 0),
     solid: with_bottom_border(take @solid, grid, u64.max_value()),
     gems: with_bottom_border(take @gems, grid, 0),
-    exits: take @exits,
+    exits: take @rare.exits,
   }
 
   if grid.bitmap_size() >= large_bitmap and @likely_height > 2 * @height {
@@ -135,6 +253,24 @@ pub fn Draft.finish(take self) -> Level {
 
 // The border replaces any row that `add_ordinary_row` refused.
 fn with_bottom_border(take rows: Bitmap, grid: Grid, border: u64) -> Bitmap {
+  proved require rows.size >= (grid.height + 1) * grid.stride()
+  claim result.size == grid.bitmap_size()
+  claim every spot: Spot {
+    if spot.row < grid.height {
+      has_tile(result, grid.stride(), spot) == has_tile(rows, grid.stride(), spot)
+    }
+  }
+
+  claim every spot: Spot {
+    if spot.row >= grid.height and border == 0 { not has_tile(result, grid.stride(), spot) }
+  }
+
+  claim every spot: Spot {
+    if spot.row == grid.height and 0 <= spot.column < grid.width and border == u64.max_value() {
+      has_tile(result, grid.stride(), spot)
+    }
+  }
+
   var bitmap = rows
   bitmap.truncate(grid.word_of(Tile { row: grid.height, column: 0 }))
   bitmap.grow_to(grid.bitmap_size(), border)
@@ -151,10 +287,18 @@ simd fn classify_row(
 ) -> Bool {
   require width <= text.size, open.size == width.ceil_div(word_bits)
   require solid.size == open.size, gems.size == open.size
+  claim holds_row(open, :open, text[..width]) and holds_row(solid, :solid, text[..width])
+  claim holds_row(gems, :gems, text[..width])
+  claim result == every column in 0..width { is_ordinary(text[column]) }
 
   var rare: u64 = 0
   whole_words = width / word_bits
   for at in 0..whole_words {
+    invariant every k in 0..at { holds_word(open[k], :open, text[..width], k) }
+    invariant every k in 0..at { holds_word(solid[k], :solid, text[..width], k) }
+    invariant every k in 0..at { holds_word(gems[k], :gems, text[..width], k) }
+    invariant (rare == 0) == every column in 0..at * word_bits { is_ordinary(text[column]) }
+
     word = classify(whole_word(text[at * word_bits..]))
     (open[at], solid[at], gems[at]) = (word.open, word.solid, word.gems)
     rare |= word.rare
@@ -177,6 +321,7 @@ type WordText = [u8; word_bits]
 
 inline fn whole_word(text: [u8]) -> WordText {
   require text.size >= word_bits
+  claim every k in 0..word_bits { result[k] == text[k] }
 
   var word = [u8(0); word_bits]
   for k in 0..word_bits { word[k] = text[k] }
@@ -185,6 +330,8 @@ inline fn whole_word(text: [u8]) -> WordText {
 
 // If the text ends too soon, walls fill the rest of the word.
 inline fn word_from(text: [u8], column: Int) -> WordText {
+  claim every k in 0..word_bits { result[k] == (text.get(column + k) else symbols.wall) }
+
   rest = text[column..]
   if rest.size >= word_bits { return whole_word(rest) }
 
@@ -197,10 +344,19 @@ inline fn word_from(text: [u8], column: Int) -> WordText {
 data Classified { open: u64, solid: u64, gems: u64, rare: u64 }
 
 inline fn classify(word: WordText) -> Classified {
+  claim every k in 0..word_bits { has_bit(result.open, k) == Layer.open.has(word[k]) }
+  claim every k in 0..word_bits { has_bit(result.solid, k) == Layer.solid.has(word[k]) }
+  claim every k in 0..word_bits { has_bit(result.gems, k) == Layer.gems.has(word[k]) }
+  claim every k in 0..word_bits { has_bit(result.rare, k) == not is_ordinary(word[k]) }
+
   walls = matching(word, symbols.wall)
   solid = walls | matching(word, symbols.platform)
   gems = matching(word, symbols.gem)
   Classified { open: ~walls, solid, gems, rare: ~(solid | gems | matching(word, symbols.air)) }
 }
 
-inline fn matching(word: WordText, symbol: u8) -> u64 { masks.bitmask_x64(k => word[k] == symbol) }
+inline fn matching(word: WordText, symbol: u8) -> u64 {
+  claim every k in 0..word_bits { has_bit(result, k) == (word[k] == symbol) }
+
+  masks.bitmask_x64(k => word[k] == symbol)
+}

@@ -3,7 +3,7 @@
 // The map is drawn from bitmaps, so that the level's text needn't be kept.
 import ./findings { Floods }
 import ./grid { Bitmap, Grid, Tile, word_bits }
-import ./level { Level }
+import ./level { Level, Parts }
 import ./printout { Printout }
 
 // Each tile has a code of four bits, which is its symbol's position here. Air that the player can
@@ -26,7 +26,8 @@ pub type MarkedMap { grid: Grid, ones: Bitmap, twos: Bitmap, fours: Bitmap, eigh
 
 // Turns the level's own bitmaps into the codes.
 pub simd fn MarkedMap.of(take level: Level, take floods: Floods) -> MarkedMap {
-  Level { grid, start, open, solid, gems, exits } = take level
+  (grid, start) = (level.grid, level.start)
+  Parts { open, solid, gems, exits } = level.into_parts()
   Floods { reached, traps, .. } = take floods
   is_start_trapped = grid.has(traps, start)
   var map = MarkedMap { grid, ones: reached, twos: solid, fours: gems, eights: traps }

@@ -1,0 +1,193 @@
+// What level.stet's claims mean, and their lemmas. The symbols are spelled out here, as README.md
+// gives them, so that a slip in symbols.stet can't change both sides.
+part of level
+
+pub type Layer = open | solid | gems
+
+pub spec fn Layer.has(self, symbol: u8) -> Bool {
+  match self {
+    :open => symbol != '#'
+    :solid => symbol == '#' or symbol == '='
+    :gems => symbol == '*'
+  }
+}
+
+spec fn is_ordinary(symbol: u8) -> Bool { symbol is '.' | '#' | '=' | '*' }
+
+// `word` is the row's word number `at`.
+spec fn holds_word(word: u64, layer: Layer, row: [u8], at: Int) -> Bool {
+  every bit in 0..word_bits {
+    has_bit(word, bit) == (row.get(word_bits * at + bit) is some(symbol) and layer.has(symbol))
+  }
+}
+
+spec fn holds_row(words: [u64], layer: Layer, row: [u8]) -> Bool {
+  every at in 0..words.size { holds_word(words[at], layer, row, at) }
+}
+
+// Outside the map, there's only wall.
+pub spec fn symbol_at(rows: [List<u8>], spot: Spot) -> u8 {
+  if is_on_map(rows, spot) { rows[spot.row][spot.column] } else { '#' }
+}
+
+pub spec fn is_on_map(rows: [List<u8>], spot: Spot) -> Bool {
+  0 <= spot.row < rows.size and 0 <= spot.column < rows[spot.row].size
+}
+
+spec fn is_known(symbol: u8) -> Bool { is_ordinary(symbol) or symbol is 'S' | 'E' }
+
+// Every tile is a known one, and there's one start and at least one exit.
+pub spec fn is_well_formed(rows: [List<u8>]) -> Bool {
+  (every spot: Spot { is_known(symbol_at(rows, spot)) })
+    and (any spot: Spot { symbol_at(rows, spot) == 'S' })
+    and (every a: Spot {
+      every b: Spot {
+        if symbol_at(rows, a) == 'S' and symbol_at(rows, b) == 'S' { a == b }
+      }
+    })
+    and (any spot: Spot { symbol_at(rows, spot) == 'E' })
+}
+
+// The level has just the tiles that the text does.
+pub spec fn Level.is_drawn_by(self, rows: [List<u8>]) -> Bool {
+  stride = @grid.stride()
+  rows.size == @grid.height
+    and (every row in rows { row.size == @grid.width })
+    and every spot: Spot {
+      symbol = symbol_at(rows, spot)
+      has_tile(@open, stride, spot) == (symbol != '#')
+        and has_tile(@gems, stride, spot) == (symbol == '*')
+        and has_exit(@exits, spot) == (symbol == 'E')
+        and (spot == @start.spot()) == (symbol == 'S')
+        and if symbol != '#' {
+          has_tile(@solid, stride, spot.moved(1, 0))
+            == (symbol_at(rows, spot.moved(1, 0)) is '#' | '=')
+        }
+    }
+}
+
+spec fn stride_of(width: Int) -> Int { (width + word_bits - 1) / word_bits }
+
+// The bitmap has these rows, and may have anything in the next.
+spec fn holds_rows(bitmap: [u64], layer: Layer, rows: [List<u8>], width: Int) -> Bool {
+  (rows.size == 0 or (rows.size + 1) * stride_of(width) <= bitmap.size) and every spot: Spot {
+    if spot.row < rows.size {
+      has_tile(bitmap, stride_of(width), spot)
+        == (is_on_map(rows, spot) and layer.has(symbol_at(rows, spot)))
+    }
+  }
+}
+
+spec fn holds_next_row(bitmap: [u64], layer: Layer, row: Int, text: [u8]) -> Bool {
+  (row + 2) * stride_of(text.size) <= bitmap.size and every spot: Spot {
+    if spot.row == row {
+      has_tile(bitmap, stride_of(text.size), spot)
+        == (text.get(spot.column) is some(symbol) and layer.has(symbol))
+    }
+  }
+}
+
+proof fn writes_row(before: [u64], after: [u64], layer: Layer, rows: [List<u8>], text: [u8]) {
+  spec stride = stride_of(text.size)
+  spec from = (rows.size + 1) * stride
+
+  require holds_rows(before, layer, rows, text.size)
+  require from + stride <= after.size, holds_row(after[from..from + stride], layer, text)
+  require every at in 0..from { after[at] == (before.get(at) else 0) }
+
+  claim holds_rows(after, layer, rows, text.size) and holds_next_row(after, layer, rows.size, text)
+
+  prove every spot: Spot {
+    if spot.row < rows.size {
+      has_tile(after, stride, spot) == has_tile(before, stride, spot)
+    }
+  } by {
+    rows_are_apart(stride, spot.row, rows.size)
+  }
+}
+
+proof fn adds_rows(open: [u64], solid: [u64], gems: [u64], rows: [List<u8>], text: [u8]) {
+  require holds_rows(open, :open, rows, text.size), holds_next_row(open, :open, rows.size, text)
+  require holds_rows(solid, :solid, rows, text.size), holds_next_row(solid, :solid, rows.size, text)
+  require holds_rows(gems, :gems, rows, text.size), holds_next_row(gems, :gems, rows.size, text)
+  claim holds_rows(open, :open, rows + [text], text.size)
+  claim holds_rows(solid, :solid, rows + [text], text.size)
+  claim holds_rows(gems, :gems, rows + [text], text.size)
+}
+
+// Gives the symbols that come before `end` in reading order, and wall for the others.
+spec fn symbol_before(rows: [List<u8>], end: Spot, spot: Spot) -> u8 {
+  opaque
+  is_before = spot.row < end.row or (spot.row == end.row and spot.column < end.column)
+  if is_before { symbol_at(rows, spot) } else { '#' }
+}
+
+// These are the rare tiles that come before `end`.
+spec fn RareTiles.are_in(self, rows: [List<u8>], width: Int, end: Spot) -> Bool {
+  are_the_exits(@exits, rows, width, end)
+    and is_the_unknown(@unknown_tile, rows, end)
+    and are_the_starts(@start, @second_start, rows, end)
+}
+
+spec fn are_the_exits(exits: [Exits], rows: [List<u8>], width: Int, end: Spot) -> Bool {
+  (every word in exits {
+    0 <= word.first.row < rows.size
+      and 0 <= word.first.column < width
+      and word.first.column % word_bits == 0
+      and word.tiles != 0
+  })
+    and every spot: Spot {
+      has_exit(exits, spot) == (symbol_before(rows, end, spot) == 'E')
+    }
+}
+
+spec fn is_the_unknown(unknown: Tile?, rows: [List<u8>], end: Spot) -> Bool {
+  match unknown {
+    some(tile) => not is_known(symbol_before(rows, end, tile.spot()))
+    none => every spot: Spot { is_known(symbol_before(rows, end, spot)) }
+  }
+}
+
+spec fn are_the_starts(start: Tile?, second: Tile?, rows: [List<u8>], end: Spot) -> Bool {
+  (if start is some(tile) { symbol_before(rows, end, tile.spot()) == 'S' }) and match second {
+    some(tile) =>
+      symbol_before(rows, end, tile.spot()) == 'S' and start is some(first) and first != tile
+    none => every spot: Spot {
+      if symbol_before(rows, end, spot) == 'S' { start is some(first) and first.spot() == spot }
+    }
+  }
+}
+
+// Going on by a word uncovers its symbols, and no others.
+spec fn uncovers(rows: [List<u8>], first: Spot, word: WordText) -> Bool {
+  every spot: Spot {
+    bit = spot.column - first.column
+    after = symbol_before(rows, first.moved(0, word_bits), spot)
+    if spot.row == first.row and 0 <= bit < word_bits {
+      after == word[bit] and symbol_before(rows, first, spot) == '#'
+    } else {
+      after == symbol_before(rows, first, spot)
+    }
+  }
+}
+
+proof fn has_some_exit(exits: [Exits], rows: [List<u8>], width: Int) {
+  require are_the_exits(exits, rows, width, Spot { row: rows.size, column: 0 })
+  claim if exits.size > 0 {
+    any spot: Spot { symbol_at(rows, spot) == 'E' }
+  }
+
+  if exits.first() is some(word) {
+    block.lowest_bit(word.tiles)
+    prove has_exit(exits, word.first.spot().moved(0, word.tiles.trailing_zeros()))
+    prove symbol_at(rows, word.first.spot().moved(0, word.tiles.trailing_zeros())) == 'E'
+  }
+}
+
+proof fn ignores_later_rows(rare: RareTiles, rows: [List<u8>], text: [u8]) {
+  require rare.are_in(rows, text.size, Spot { row: rows.size, column: 0 })
+  claim rare.are_in(rows + [text], text.size, Spot { row: rows.size, column: 0 })
+  claim if (every column in 0..text.size { is_ordinary(text[column]) }) {
+    rare.are_in(rows + [text], text.size, Spot { row: rows.size + 1, column: 0 })
+  }
+}
