@@ -1,12 +1,11 @@
 // Keeps track of the rows that a flood still has to move on from, and sweeps over them.
 //
-// A level is cut into upright strips, each a block wide, and a flood treats a strip's sides as
-// walls. That loses no move, since neighboring strips share a word, and no move drifts further than
-// a word. Each strip is cut into patches of 64 rows, so that a patch's pending rows fit in a word.
+// Each strip of a level is cut into patches of 64 rows, so that a patch's pending rows fit in a
+// word.
 import ./block { Block, WordSet }
 import ./grid { Grid, Tile, word_bits }
+import ./strips { Row, strip_spacing }
 
-const strip_spacing = block.size - 1
 const patch_rows = 64
 
 // The two kinds of sweep. Each makes its own move, and walks as well.
@@ -32,8 +31,7 @@ inline fn Pending.is_empty(self) -> Bool { @falls | @jumps == 0 }
 
 type Patch { pending: Pending = Pending {}, is_waiting: Bool = false }
 
-// Patches are numbered down each strip in turn. One that has pending rows is in `waiting`, unless
-// it's the one that's being flooded.
+// Patches are numbered down each strip in turn. One that has pending rows is in `waiting`.
 pub type Agenda {
   stride: Int,
   strip_count: Int,
@@ -59,13 +57,14 @@ pub fn Agenda.add_tile(edit self, tile: Tile) {
   word = tile.column / word_bits
   pending = Pending.everything(u64(1) << (tile.row % patch_rows))
   for strip in max(word - 1, 0) / strip_spacing..=min(word / strip_spacing, @strip_count - 1) {
-    @add(strip * @patches_per_strip + tile.row / patch_rows, pending)
+    @add(strip, tile.row / patch_rows, pending)
   }
 }
 
-inline fn Agenda.add(edit self, number: Int, more: Pending) {
+inline fn Agenda.add(edit self, strip: Int, depth: Int, more: Pending) {
   if more.is_empty() { return }
 
+  number = strip * @patches_per_strip + depth
   edit patch = @patches[number]
   patch.pending.walks |= more.walks
   patch.pending.falls |= more.falls
@@ -74,28 +73,19 @@ inline fn Agenda.add(edit self, number: Int, more: Pending) {
 }
 
 // Where a patch is. `depth` counts the patches above it.
-pub type Place { strip: Int, depth: Int, inside: Block }
+pub data PatchPlace { strip: Int, depth: Int }
 
-// Calls `flood` until no patch has pending rows.
-pub inline fn Agenda.work_through(edit self, flood: fn(edit Agenda, Place)) {
-  while @waiting.pop_front() is some(number) {
-    strip = number / @patches_per_strip
-    words_left = @stride - strip * strip_spacing
-    inside = Block.of(k => if k < words_left { u64.max_value() } else { 0 })
-    while not @patches[number].pending.is_empty() {
-      flood(edit self, Place { strip, depth: number % @patches_per_strip, inside })
+// Returns a patch that has pending rows. It keeps to one until that has none left.
+pub inline fn Agenda.next_place(edit self) -> PatchPlace? {
+  loop {
+    number = try @waiting.first()
+    if not @patches[number].pending.is_empty() {
+      return PatchPlace { strip: number / @patches_per_strip, depth: number % @patches_per_strip }
     }
 
     @patches[number].is_waiting = false
+    @waiting.pop_front()
   }
-}
-
-// One row of a strip.
-pub data Row {
-  at: Int,            // This is its first word.
-  inside: Block,      // The last strip may run on into the next row, and this leaves that part out.
-  is_pending: Bool,   // It has tiles that this sweep's move hasn't been made from.
-  is_unwalked: Bool,  // It has tiles that haven't been walked from. Only a fall is told so.
 }
 
 // What a sweep did in one row.
@@ -110,70 +100,105 @@ pub inline fn Visit.of(fresh: Block, going_on: Block) -> Visit {
   Visit { changed, needs_other_move: changed != 0, goes_on: not going_on.is_empty() }
 }
 
-// Visits each row of a patch that's pending for a move, and each row that someone goes on into.
-// If that's in the next patch, it sweeps that one too. Nobody may go on into the border.
-pub inline fn Agenda.sweep(
-  edit self,
-  place: Place,
+// Goes to each row of a patch that's pending for a move, and each row that someone goes on into. If
+// that's in the next patch, it sweeps that one too.
+pub type Sweep {
   move: Move,
   direction: Direction,
-  visit: fn(Row) -> Visit,
-) {
-  (first_row, last_row) = if direction is :down { (0, patch_rows - 1) } else { (patch_rows - 1, 0) }
-  var depth = place.depth, goes_on = false
-  loop {
-    number = place.strip * @patches_per_strip + depth
-    var (pending, unwalked) = @patches[number].pending.take_for(move)
-    if pending == 0 and not goes_on { return }
+  strip: Int,
+  depth: Int,
+  row: Int,  // This counts from the top of the patch.
+  stride: Int,
+  inside: Block,
 
-    top = (depth * patch_rows + 1) * @stride + place.strip * strip_spacing
-    var row = if goes_on { first_row } else { first_of(pending, direction) }
-    var for_other: RowSet = 0, for_left: RowSet = 0, for_right: RowSet = 0
-    loop {
-      bit = u64(1) << row
-      done = visit(Row {
-        at: top + row * @stride,
-        inside: place.inside,
-        is_pending: pending & bit != 0,
-        is_unwalked: unwalked & bit != 0,
-      })
+  // These were taken from the agenda.
+  pending: RowSet,
+  unwalked: RowSet,
 
-      pending &= ~bit
-      for_other |= u64(Int(done.needs_other_move)) << row
-      for_left |= u64(done.changed & 1) << row
-      for_right |= u64(done.changed >> (block.size - 1)) << row
-      goes_on = done.goes_on
-      if goes_on {
-        if row == last_row { break }
-        row += direction.rows
-      } else {
-        if pending == 0 { break }
-        row = first_of(pending, direction)
-      }
+  // These are added to it, once the sweep leaves the patch.
+  for_other: RowSet = 0,
+  for_left: RowSet = 0,
+  for_right: RowSet = 0,
+}
+
+// Returns none if the patch has no row that's pending for the move.
+pub inline fn Agenda.begin_sweep(
+  edit self,
+  place: PatchPlace,
+  move: Move,
+  direction: Direction,
+) -> Sweep? {
+  (pending, unwalked) = @take_rows(place.strip, place.depth, move)
+  if pending == 0 { return none }
+
+  words_left = @stride - place.strip * strip_spacing
+  Sweep {
+    move,
+    direction,
+    strip: place.strip,
+    depth: place.depth,
+    row: first_of(pending, direction),
+    stride: @stride,
+    inside: Block.of(k => if k < words_left { u64.max_value() } else { 0 }),
+    pending,
+    unwalked,
+  }
+}
+
+pub inline fn Sweep.current(self) -> Row {
+  Row {
+    strip: @strip,
+    number: @depth * patch_rows + @row,
+    stride: @stride,
+    inside: @inside,
+    is_pending: (@pending >> @row) & 1 == 1,
+    is_unwalked: (@unwalked >> @row) & 1 == 1,
+  }
+}
+
+// Notes what was done in the current row, and goes to the next. Returns false if there's none.
+pub inline fn Sweep.advance(edit self, edit agenda: Agenda, done: Visit) -> Bool {
+  @pending &= ~(u64(1) << @row)
+  @for_other |= u64(Int(done.needs_other_move)) << @row
+  @for_left |= u64(done.changed & 1) << @row
+  @for_right |= u64(done.changed >> (block.size - 1)) << @row
+  if not done.goes_on {
+    if @pending == 0 {
+      @hand_over(edit agenda)
+      return false
     }
 
-    @add(
-      number,
-      if move is :fall { Pending { jumps: for_other } } else { Pending { falls: for_other } },
-    )
-    if place.strip > 0 {
-      @add(number - @patches_per_strip, Pending.everything(for_left))
-    }
+    @row = first_of(@pending, @direction)
+  } else if 0 <= @row + @direction.rows < patch_rows {
+    @row += @direction.rows
+  } else {
+    @hand_over(edit agenda)
+    (@for_other, @for_left, @for_right) = (0, 0, 0)
+    (@depth, @row) = (@depth + @direction.rows, patch_rows - 1 - @row)
+    (@pending, @unwalked) = agenda.take_rows(@strip, @depth, @move)
+  }
 
-    if place.strip < @strip_count - 1 {
-      @add(number + @patches_per_strip, Pending.everything(for_right))
-    }
+  true
+}
 
-    if not goes_on { return }
-    depth += direction.rows
+inline fn Sweep.hand_over(self, edit agenda: Agenda) {
+  other = if @move is :fall { Pending { jumps: @for_other } } else { Pending { falls: @for_other } }
+  agenda.add(@strip, @depth, other)
+  if @strip > 0 {
+    agenda.add(@strip - 1, @depth, Pending.everything(@for_left))
+  }
+
+  if @strip < agenda.strip_count - 1 {
+    agenda.add(@strip + 1, @depth, Pending.everything(@for_right))
   }
 }
 
 // Removes the rows that a move's sweep sees to. Returns those for the move, and those for walks.
-inline fn Pending.take_for(edit self, move: Move) -> (RowSet, RowSet) {
+inline fn Agenda.take_rows(edit self, strip: Int, depth: Int, move: Move) -> (RowSet, RowSet) {
+  edit pending = @patches[strip * @patches_per_strip + depth].pending
   match move {
-    :fall => (replace(edit @falls, 0), replace(edit @walks, 0))
-    :jump => (replace(edit @jumps, 0), 0)
+    :fall => (replace(edit pending.falls, 0), replace(edit pending.walks, 0))
+    :jump => (replace(edit pending.jumps, 0), 0)
   }
 }
 
