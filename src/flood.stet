@@ -4,8 +4,9 @@
 // time. Those who are in midair are handed on from row to row, so one sweep follows a whole fall,
 // or climbs a whole ladder. Sweeping every row until nothing changes would be slow in a winding
 // level, so an Agenda keeps to the rows that have gained tiles.
-import ./agenda { Agenda, Direction, Move, PatchPlace, Visit }
+import ./agenda { Agenda, Move, PatchPlace, Visit }
 import ./block { Block }
+import ./course { Way, direction_of }
 import ./grid { Bitmap, word_bits }
 import ./ledge
 import ./level { Level }
@@ -44,16 +45,7 @@ pub simd fn to_exits(level: Level, among: [u64], jump_height: JumpHeight) -> Bit
   reached
 }
 
-type Way = forward | backward
-
 type Terrain { open: [u64], solid: [u64], jump_height: JumpHeight, way: Way }
-
-table direction_of(way: Way, move: Move) -> Direction {
-  :forward  | :fall => :down
-  :forward  | :jump => :up
-  :backward | :fall => :up
-  :backward | :jump => :down
-}
 
 inline fn Terrain.flood(self, edit reached: [u64], edit agenda: Agenda) {
   var jumpers: Jumpers = [Block.empty(); word_bits]
