@@ -153,6 +153,15 @@ pub data Visit {
 }
 
 pub inline fn Visit.of(fresh: Block, going_on: Block) -> Visit {
+  claim every tile in 0..word_bits * block.size {
+    if fresh.has(tile) {
+      has_bit(result.changed, tile / word_bits) and result.needs_other_move
+    }
+  }
+
+  claim result.goes_on == any tile in 0..word_bits * block.size { going_on.has(tile) }
+
+  proof block.occupied_words(fresh)
   changed = fresh.occupied()
   Visit { changed, needs_other_move: changed != 0, goes_on: not going_on.is_empty() }
 }

@@ -21,12 +21,25 @@ pub inline fn Block.of(word: fn(Int) -> u64) -> Block {
 
 pub inline fn Block.empty() -> Block { Block { words: [0; size] } }
 
+pub inline fn Block.full() -> Block {
+  claim every tile in 0..64 * size { result.has(tile) }
+
+  Block { words: [u64.max_value(); size] }
+}
+
 pub inline fn Block.load(bitmap: [u64], at: Int) -> Block {
+  claim 0 <= at <= bitmap.size - size and every k in 0..size { result.words[k] == bitmap[at + k] }
+
   words = bitmap[at..at + size]
   Block.of(k => words[k])
 }
 
 pub inline fn Block.add_to(self, edit bitmap: [u64], at: Int) {
+  claim every k in 0..bitmap.size {
+    bitmap[k]
+      == if at <= k < at + size { (old bitmap)[k] | @words[k - at] } else { (old bitmap)[k] }
+  }
+
   edit words = bitmap[at..at + size]
   for k in 0..size { words[k] |= @words[k] }
 }

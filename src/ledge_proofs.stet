@@ -3,11 +3,11 @@ part of ledge
 
 // The rule, a tile at a time: a player can walk to a tile if there's ledge all the way from their
 // own.
-spec fn can_walk(ledges: Block, players: Block, tile: Int) -> Bool {
+pub spec fn can_walk(ledges: Block, players: Block, tile: Int) -> Bool {
   any from in 0..64 * block.size { players.has(from) and is_unbroken(ledges, from, tile) }
 }
 
-spec fn is_unbroken(ledges: Block, from: Int, to: Int) -> Bool {
+pub spec fn is_unbroken(ledges: Block, from: Int, to: Int) -> Bool {
   every tile in min(from, to)..=max(from, to) { ledges.has(tile) }
 }
 
@@ -198,4 +198,23 @@ proof fn gains(
   }
 
   fewer_are_unwalked(walked, further, 64 * block.size)
+}
+
+// A tile is covered exactly if it's ledge, and has a player or a covered neighbor.
+pub proof fn is_whole(walked: Block, ledges: Block, players: Block) {
+  require every tile in 0..64 * block.size { walked.has(tile) == can_walk(ledges, players, tile) }
+  claim every tile in 0..64 * block.size {
+    walked.has(tile)
+      == (ledges.has(tile) and (players.has(tile) or walked.has(tile - 1) or walked.has(tile + 1)))
+  } by {
+    steps(ledges, players, tile - 1, tile)
+    steps(ledges, players, tile + 1, tile)
+    prove every from in 0..64 * block.size {
+      if players.has(from) and is_unbroken(ledges, from, tile) and from != tile {
+        walked.has(if from < tile { tile - 1 } else { tile + 1 })
+      }
+    } by {
+      prove is_unbroken(ledges, from, if from < tile { tile - 1 } else { tile + 1 })
+    }
+  }
 }

@@ -3,7 +3,7 @@
 // A flood treats a strip's sides as walls. That loses no move, since neighboring strips share a
 // word, and no move drifts further than a word.
 import ./block { Block }
-import ./grid { word_bits }
+import ./grid { Spot, has_tile, rows_are_apart, word_bits }
 
 pub const strip_spacing = block.size - 1
 
@@ -40,13 +40,66 @@ pub spec fn Row.is_placed(self) -> Bool {
   @number >= 0 and has_strip(@stride, @strip) and is_inside(@inside, @stride, @strip)
 }
 
+pub spec fn Row.spot(self, tile: Int) -> Spot {
+  Spot { row: @number, column: left_of(@strip) + tile }
+}
+
 inline fn Row.first_word(self) -> Int { (@number + 1) * @stride + @strip * strip_spacing }
 
 // Reads this row of a bitmap, or the one that's `rows_down` from it. What isn't `inside` is junk.
 pub inline fn Row.load(self, bitmap: [u64], rows_down: Int = 0) -> Block {
+  proved require @is_placed()
+  claim every tile in 0..word_bits * block.size {
+    (result.has(tile) and @inside.has(tile))
+      == has_tile(bitmap, @stride, @spot(tile).moved(rows_down, 0))
+  }
+
   Block.load(bitmap, @first_word() + rows_down * @stride)
 }
 
 pub inline fn Row.add(self, tiles: Block, edit bitmap: [u64]) {
+  proved require @is_placed()
+  proved require every tile in 0..word_bits * block.size {
+    if tiles.has(tile) { @inside.has(tile) }
+  }
+
+  claim every spot: Spot {
+    has_tile(bitmap, @stride, spot)
+      == (has_tile(old bitmap, @stride, spot)
+        or (spot.row == @number and tiles.has(spot.column - left_of(@strip))))
+  }
+
   tiles.add_to(edit bitmap, @first_word())
+  proof adds_only_to_row(self, tiles, old bitmap, bitmap)
+}
+
+// The last strip's block may cover words of the next rows, but it has no tile in those.
+proof fn adds_only_to_row(row: Row, tiles: Block, before: [u64], after: [u64]) {
+  spec at = (row.number + 1) * row.stride + row.strip * strip_spacing
+
+  require row.is_placed(), before.size == after.size, 0 <= at <= after.size - block.size
+  require every tile in 0..word_bits * block.size {
+    if tiles.has(tile) { row.inside.has(tile) }
+  }
+
+  require every k in 0..after.size {
+    after[k] == if at <= k < at + block.size { before[k] | tiles.words[k - at] } else { before[k] }
+  }
+
+  claim every spot: Spot {
+    has_tile(after, row.stride, spot)
+      == (has_tile(before, row.stride, spot)
+        or (spot.row == row.number and tiles.has(spot.column - left_of(row.strip))))
+  } by {
+    spec word = (spot.row + 1) * row.stride + spot.column / word_bits
+    spec tile = word_bits * (word - at) + spot.column % word_bits
+    rows_are_apart(row.stride, spot.row, row.number)
+    rows_are_apart(row.stride, row.number, spot.row)
+    if 0 <= spot.column < word_bits * row.stride {
+      prove has_tile(after, row.stride, spot)
+        == (has_tile(before, row.stride, spot) or tiles.has(tile))
+      prove if tiles.has(tile) { row.inside.has(tile) and spot.row == row.number }
+      prove if spot.row == row.number { tile == spot.column - left_of(row.strip) }
+    }
+  }
 }

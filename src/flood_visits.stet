@@ -1,0 +1,298 @@
+// What a visit to one row does. All four moves are proved to meet the same description.
+part of flood
+
+const strip_width = word_bits * block.size
+
+spec fn Terrain.course(self) -> Course {
+  world = rules.World { grid: @grid, open: @open, solid: @solid, jump_height: @jump_height }
+  Course { world, way: @way, seeds: @seeds }
+}
+
+// Those who are in midair, about to enter a row.
+spec data Flyers { arriving: Block, jumpers: List<Block> }
+
+// Someone at this tile flies on for just that many rows.
+spec fn Flyers.has(self, tile: Int, rows: Int) -> Bool {
+  if rows == 0 {
+    @arriving.has(tile)
+  } else {
+    @jumpers.get(rows - 1) is some(block) and block.has(tile)
+  }
+}
+
+// Nobody flies too far, and anyone could stop sooner. So if nobody's arriving, there's nobody at
+// all.
+spec fn Flyers.are_nested(self, longest: Int) -> Bool {
+  every tile in 0..strip_width {
+    every rows in 0..=word_bits {
+      if @has(tile, rows) {
+        rows < longest and every fewer in 0..rows { @has(tile, fewer) }
+      }
+    }
+  }
+}
+
+spec data State { reached: List<u64>, flyers: Flyers }
+
+spec fn falling(reached: [u64], arriving: Block) -> State {
+  State { reached, flyers: Flyers { arriving, jumpers: [] } }
+}
+
+spec fn jumping(reached: [u64], arriving: Block, jumpers: [Block]) -> State {
+  State { reached, flyers: Flyers { arriving, jumpers } }
+}
+
+spec fn has_row(course: Course, row: Row) -> Bool {
+  row.is_placed() and row.stride == course.world.grid.stride()
+}
+
+spec fn has_only_due(course: Course, reached: [u64]) -> Bool {
+  every spot: Spot {
+    if course.world.has(reached, spot) { course.world.is_open(spot) and course.is_due(spot) }
+  }
+}
+
+spec fn are_due(course: Course, row: Row, tiles: Block) -> Bool {
+  every tile in 0..strip_width {
+    if tiles.has(tile) { course.is_due(row.spot(tile)) }
+  }
+}
+
+spec fn can_visit(course: Course, move: Move, row: Row, state: State) -> Bool {
+  has_row(course, row)
+    and is_enclosed(course.world.grid, course.world.open, course.world.solid)
+    and has_only_due(course, state.reached)
+    and state.flyers.are_nested(course.longest(move))
+    and every tile in 0..strip_width {
+      if state.flyers.arriving.has(tile) and course.lands(move, row.spot(tile)) {
+        course.is_due(row.spot(tile))
+      }
+    }
+}
+
+spec data Change { course: Course, move: Move, row: Row, before: State, after: State, done: Visit }
+
+spec fn Change.had(self, spot: Spot) -> Bool { @course.world.has(@before.reached, spot) }
+spec fn Change.has(self, spot: Spot) -> Bool { @course.world.has(@after.reached, spot) }
+
+// It only adds tiles to its own row, and says what work those make.
+spec fn Change.is_reported(self) -> Bool {
+  every spot: Spot {
+    if @had(spot) {
+      @has(spot)
+    } else if @has(spot) {
+      spot.row == @row.number
+        and is_in_strip(@row.strip, spot.column)
+        and has_bit(@done.changed, (spot.column - left_of(@row.strip)) / word_bits)
+        and if @course.launches(@move.other(), spot) { @done.needs_other_move }
+    } else {
+      true
+    }
+  }
+}
+
+spec fn Change.lands_all(self) -> Bool {
+  every tile in 0..strip_width {
+    if @before.flyers.arriving.has(tile) and @course.lands(@move, @row.spot(tile)) {
+      @has(@row.spot(tile))
+    }
+  }
+}
+
+spec fn Change.walks_all(self) -> Bool {
+  every tile in 0..strip_width {
+    every next in 0..strip_width {
+      from = @row.spot(tile)
+      is_owed = not @had(from) or (@move is :fall and @row.is_unwalked)
+      if @has(from) and is_owed and @course.walks(from, @row.spot(next)) { @has(@row.spot(next)) }
+    }
+  }
+}
+
+spec fn Change.ahead(self, tile: Int) -> Spot { @course.next(@move, @row.spot(tile), 0) }
+
+// A flight can be dropped at a reached tile if it ends there, or if another is launched from there.
+spec fn stops_at_reached(course: Course, move: Move) -> Bool {
+  move is :fall or course.way is :backward
+}
+
+// Everyone who flies on, and everyone who's launched, gets to the next row.
+spec fn Change.carries_all(self) -> Bool {
+  every tile in 0..strip_width {
+    every next in 0..strip_width {
+      every rows in 0..@course.longest(@move) {
+        from = @row.spot(tile)
+        is_launched =
+          @has(from) and @course.launches(@move, from) and (@row.is_pending or not @had(from))
+        if @course.steps(@move, from, @ahead(next))
+            and (is_launched or @before.flyers.has(tile, rows + 1)) {
+          @after.flyers.has(next, rows) or (stops_at_reached(@course, @move) and @has(@ahead(next)))
+        }
+      }
+    }
+  }
+}
+
+spec fn Change.brings(self, tile: Int, next: Int, rows: Int) -> Bool {
+  from = @row.spot(tile)
+  @course.steps(@move, from, @ahead(next))
+    and ((@has(from) and @course.launches(@move, from)) or @before.flyers.has(tile, rows + 1))
+}
+
+// Nobody else does.
+spec fn Change.carries_no_more(self) -> Bool {
+  every next in 0..strip_width {
+    every rows in 0..=word_bits {
+      if @after.flyers.has(next, rows) {
+        @done.goes_on
+          and (@brings(next - 1, next, rows)
+            or @brings(next, next, rows)
+            or @brings(next + 1, next, rows))
+      }
+    }
+  }
+}
+
+spec fn Change.is_visit(self) -> Bool {
+  has_only_due(@course, @after.reached)
+    and @is_reported()
+    and @lands_all()
+    and @walks_all()
+    and @carries_all()
+    and @carries_no_more()
+    and @after.flyers.are_nested(@course.longest(@move))
+    and if @done.goes_on { 0 <= @ahead(0).row < @course.world.grid.height }
+}
+
+spec fn is_visit(
+  course: Course,
+  move: Move,
+  row: Row,
+  before: State,
+  after: State,
+  done: Visit,
+) -> Bool {
+  Change { course, move, row, before, after, done }.is_visit()
+}
+
+spec fn are_ledges(course: Course, row: Row, ledges: Block) -> Bool {
+  every tile in 0..strip_width { ledges.has(tile) == course.world.is_standing(row.spot(tile)) }
+}
+
+proof fn spreads_along(course: Course, row: Row, ledges: Block, from: Int, to: Int) {
+  require are_ledges(course, row, ledges),
+    ledge.is_unbroken(ledges, from, to),
+    course.is_due(row.spot(from))
+  claim course.is_due(row.spot(to))
+  decreases (to - from).abs()
+
+  if from != to {
+    next = if from < to { from + 1 } else { from - 1 }
+    spreads(course, row.spot(from), row.spot(next))
+    spreads_along(course, row, ledges, next, to)
+  }
+}
+
+// One step of a walk keeps to the tiles that are due.
+proof fn spreads_sideways(course: Course, row: Row) {
+  claim every tile in 0..strip_width {
+    every next in 0..strip_width {
+      if course.is_due(row.spot(tile)) and course.walks(row.spot(tile), row.spot(next)) {
+        course.is_due(row.spot(next))
+      }
+    }
+  } by {
+    if course.is_due(row.spot(tile)) and course.walks(row.spot(tile), row.spot(next)) {
+      spreads(course, row.spot(tile), row.spot(next))
+    }
+  }
+}
+
+spec fn sets_off(jumpers: [Block], leaving: Block, from: Block, tile: Int, rows: Int) -> Bool {
+  from.has(tile) and (leaving.has(tile) or (jumpers.get(rows) is some(block) and block.has(tile)))
+}
+
+spec fn drifts_to(jumpers: [Block], leaving: Block, from: Block, tile: Int, rows: Int) -> Bool {
+  sets_off(jumpers, leaving, from, tile - 1, rows)
+    or sets_off(jumpers, leaving, from, tile, rows)
+    or sets_off(jumpers, leaving, from, tile + 1, rows)
+}
+
+// Those who are `leaving` are just the ones who are launched, or have been before.
+spec fn Change.is_launch(self, leaving: Block) -> Bool {
+  every tile in 0..strip_width {
+    from = @row.spot(tile)
+    can_launch = @has(from) and @course.launches(@move, from)
+    if leaving.has(tile) {
+      can_launch
+    } else {
+      not can_launch or (@had(from) and not @row.is_pending)
+    }
+  }
+}
+
+// The two masks let through the steps that are allowed, other than those that can be dropped.
+spec fn Change.is_gate(self, from: Block, into: Block) -> Bool {
+  every tile in 0..strip_width {
+    every next in 0..strip_width {
+      steps = @course.steps(@move, @row.spot(tile), @ahead(next))
+      if from.has(tile) and into.has(next) {
+        steps == (-1 <= next - tile <= 1)
+      } else {
+        not steps or (stops_at_reached(@course, @move) and @has(@ahead(next)))
+      }
+    }
+  }
+}
+
+spec fn Flyers.come_from(
+  self,
+  jumpers: [Block],
+  leaving: Block,
+  from: Block,
+  into: Block,
+  longest: Int,
+) -> Bool {
+  every tile in 0..strip_width {
+    every rows in 0..=word_bits {
+      @has(tile, rows)
+        == (rows < longest and into.has(tile) and drifts_to(jumpers, leaving, from, tile, rows))
+    }
+  }
+}
+
+proof fn carries(change: Change, leaving: Block, from: Block, into: Block) {
+  spec longest = change.course.longest(change.move)
+
+  require change.is_launch(leaving), change.is_gate(from, into), longest <= word_bits
+  require change.after.flyers.come_from(change.before.flyers.jumpers, leaving, from, into, longest)
+  require change.after.flyers.are_nested(longest)
+  require every tile in 0..strip_width {
+    if change.after.flyers.arriving.has(tile) { change.done.goes_on }
+  }
+
+  claim change.carries_all()
+  claim change.carries_no_more()
+
+  prove every next in 0..strip_width {
+    every rows in 0..=word_bits {
+      if change.after.flyers.has(next, rows) { change.done.goes_on }
+    }
+  } by {
+    prove if change.after.flyers.has(next, rows) { change.after.flyers.has(next, 0) }
+  }
+}
+
+// Whoever goes on has an open tile to go into, so they stay on the map.
+proof fn stays_on_map(change: Change, going_on: Block) {
+  spec world = change.course.world
+
+  require is_enclosed(world.grid, world.open, world.solid)
+  require every tile in 0..strip_width {
+    if going_on.has(tile) { world.is_open(change.ahead(tile)) }
+  }
+
+  claim if (any tile in 0..strip_width { going_on.has(tile) }) {
+    0 <= change.ahead(0).row < world.grid.height
+  }
+}
