@@ -255,7 +255,7 @@ pub inline fn Sweep.current(self) -> Row {
 // Notes what was done in the current row, and goes to the next. Returns false if there's none.
 pub inline fn Sweep.advance(edit self, edit agenda: Agenda, done: Visit) -> Bool {
   proved require @is_of(agenda)
-  require not done.goes_on or 0 <= @depth * patch_rows + @row + @direction.rows < agenda.height
+  proved require if done.goes_on { 0 <= @row_number() + @direction.rows < agenda.height }
   claim @is_of(agenda)
   claim if done.goes_on {
     result and @row_number() == (old self).row_number() + @direction.rows

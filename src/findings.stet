@@ -2,6 +2,7 @@
 import ./block { Block }
 import ./flood { JumpHeight }
 import ./grid { Bitmap, Grid, Stretch, Tile }
+import ./rules
 import ./level { Level }
 
 pub data Floods {
@@ -14,6 +15,7 @@ pub simd fn Floods.of(level: Level, jump_height: JumpHeight) -> Floods {
   reached = flood.from_start(level, jump_height)
 
   // No move leads out of the tiles that are reached, so the way to an exit lies among them.
+  proof rules.reaches_region(level, jump_height, reached)
   var escapes = flood.to_exits(level, reached, jump_height)
   reaches_exit = level.grid.has(escapes, level.start)
 

@@ -4,16 +4,18 @@
 // time. Those who are in midair are handed on from row to row, so one sweep follows a whole fall,
 // or climbs a whole ladder. Sweeping every row until nothing changes would be slow in a winding
 // level, so an Agenda keeps to the rows that have gained tiles.
-part flood_visits
+part flood_visits, flood_sweeps, flood_ends
 
-import ./agenda { Agenda, Move, PatchPlace, Visit }
+import ./agenda { Agenda, Chore, Move, PatchPlace, Sweep, Visit }
 import ./block { Block }
-import ./course { Course, Way, direction_of, spreads }
-import ./grid { Bitmap, Grid, Spot, word_bits }
+import ./course {
+  Course, Way, direction_of, flight_is_move, move_is_walk_or_flight, spreads, stays_near,
+}
+import ./grid { Bitmap, Grid, Spot, has_tile, word_bits }
 import ./ledge
-import ./level { Level, is_enclosed }
-import ./rules
-import ./strips { Row, is_in_strip, left_of }
+import ./level { Level, has_exit, is_enclosed }
+import ./rules { can_escape, is_reachable, world_of }
+import ./strips { Row, has_strip, is_in_strip, left_of, strip_spacing }
 
 // How many rows a jump can rise. It drifts at most as many columns, so it fits in a strip.
 pub type JumpHeight = Int where 1 <= it <= word_bits
@@ -24,43 +26,73 @@ type Jumpers = [Block; word_bits]
 
 // Returns every tile that the player can get to from the start, standing or in the air.
 pub simd fn from_start(level: Level, jump_height: JumpHeight) -> Bitmap {
+  claim result.size == level.open.size
+  claim every spot: Spot {
+    has_tile(result, level.grid.stride(), spot) == is_reachable(level, jump_height, spot)
+  }
+
+  var reached = level.grid.empty_bitmap(), agenda = Agenda.new(level.grid)
+  level.grid.add_to_word(edit reached, level.start, level.start.bit())
+  agenda.add_tile(level.start)
+  prove every spot: Spot {
+    has_tile(reached, level.grid.stride(), spot) == (spot == level.start.spot())
+  }
+
   terrain = Terrain {
     open: level.open,
     solid: level.solid,
     jump_height,
     way: :forward,
     grid: proof_only(level.grid),
-    seeds: proof_only([]),
+    seeds: proof_only(reached),
   }
 
-  var reached = level.grid.empty_bitmap(), to_do = Agenda.new(level.grid)
-  reached[level.grid.word_of(level.start)] = level.start.bit()
-  to_do.add_tile(level.start)
-  terrain.flood(edit reached, edit to_do)
+  proof begins(terrain.course(), agenda)
+  terrain.flood(edit reached, edit agenda)
+  prove has_tile(terrain.seeds, level.grid.stride(), level.start.spot())
   reached
 }
 
 // Returns every tile from which a player who isn't in the middle of a jump can get to an exit,
-// without leaving `among`, which has no walls. It makes each move backward, so the drift is undone
+// if that tile is `among` those given. It makes each move backward, so the drift is undone
 // first, and then the rise or the fall.
 pub simd fn to_exits(level: Level, among: [u64], jump_height: JumpHeight) -> Bitmap {
+  spec world = world_of(level, jump_height)
+  proved require world.is_region(among)
+  claim result.size == level.open.size
+  claim every spot: Spot {
+    world.has(result, spot) == (world.has(among, spot) and can_escape(level, jump_height, spot))
+  }
+
+  var reached = level.grid.empty_bitmap(), agenda = Agenda.new(level.grid)
+  for at, exits in level.exits {
+    invariant are_pending(level.grid, reached, agenda)
+    invariant every spot: Spot {
+      world.has(reached, spot)
+        == (world.has(among, spot) and any k in 0..at { level.exits[k].has(spot) })
+    }
+
+    level.grid.add_to_word(
+      edit reached,
+      exits.first,
+      level.grid.word_with(among, exits.first) & exits.tiles,
+    )
+    agenda.add_tile(exits.first)
+  }
+
   terrain = Terrain {
     open: among,
     solid: level.solid,
     jump_height,
     way: :backward,
     grid: proof_only(level.grid),
-    seeds: proof_only([]),
+    seeds: proof_only(reached),
   }
 
-  var reached = level.grid.empty_bitmap(), to_do = Agenda.new(level.grid)
-  for exits in level.exits {
-    at = level.grid.word_of(exits.first)
-    reached[at] = among[at] & exits.tiles
-    to_do.add_tile(exits.first)
-  }
-
-  terrain.flood(edit reached, edit to_do)
+  proof rules.encloses_region(world, among)
+  proof begins(terrain.course(), agenda)
+  terrain.flood(edit reached, edit agenda)
+  proof escapes_are_due(level, jump_height, among, terrain.course())
   reached
 }
 
@@ -74,11 +106,27 @@ type Terrain {
 }
 
 inline fn Terrain.flood(self, edit reached: [u64], edit agenda: Agenda) {
+  proved require is_between_sweeps(@course(), reached, agenda)
+  claim every spot: Spot { @course().world.has(reached, spot) == @course().is_due(spot) }
+
   var jumpers: Jumpers = [Block.empty(); word_bits]
-  while agenda.next_place() is some(place) {
+  loop {
+    invariant is_between_sweeps(@course(), reached, agenda) and are_empty(jumpers)
+
+    spec held = agenda
+    next = agenda.next_place()
+    proof regroups(
+      Progress { course: @course(), reached, front: none },
+      Chores { agenda: held, sweep: none },
+      none,
+      Chores { agenda, sweep: none },
+    )
+    place = next else break
     @sweep(:fall, place, edit reached, edit agenda, edit jumpers)
     @sweep(:jump, place, edit reached, edit agenda, edit jumpers)
   }
+
+  proof is_complete(@course(), reached, agenda)
 }
 
 inline fn Terrain.sweep(
@@ -89,11 +137,44 @@ inline fn Terrain.sweep(
   edit agenda: Agenda,
   edit jumpers: Jumpers,
 ) {
-  var sweep = agenda.begin_sweep(place, move, direction_of(@way, move)) else return
+  proved require is_between_sweeps(@course(), reached, agenda) and are_empty(jumpers)
+  proved require agenda.has_patch(place.strip, place.depth)
+  claim is_between_sweeps(@course(), reached, agenda) and are_empty(jumpers)
+  claim agenda.has_patch(place.strip, place.depth)
+
+  begun = agenda.begin_sweep(place, move, direction_of(@way, move))
   var arriving = Block.empty()
+  proof begins_sweep(
+    @course(),
+    state_in(move, reached, arriving, jumpers),
+    old agenda,
+    agenda,
+    begun,
+  )
+  var sweep = copy begun else return
   loop {
-    done = @visit(move, sweep.current(), edit reached, edit arriving, edit jumpers)
-    if not sweep.advance(edit agenda, done) { return }
+    invariant sweep.is_of(agenda) and agenda.has_patch(place.strip, place.depth)
+    invariant sweep.move == move and sweep.direction == direction_of(@way, move)
+    invariant is_sweeping(@course(), state_in(move, reached, arriving, jumpers), agenda, sweep)
+    invariant move is :jump or are_empty(jumpers)
+
+    row = sweep.current()
+    spec before = state_in(move, reached, arriving, jumpers)
+    spec held = agenda
+    spec was = sweep
+    proof is_ready(@course(), row, before, agenda, sweep)
+    done = @visit(move, row, edit reached, edit arriving, edit jumpers)
+    has_next = sweep.advance(edit agenda, done)
+    spec after = state_in(move, reached, arriving, jumpers)
+    proof moves_on(
+      Change { course: @course(), move, row, before, after, done },
+      held,
+      was,
+      agenda,
+      sweep,
+      has_next,
+    )
+    if not has_next { return }
   }
 }
 
@@ -107,6 +188,17 @@ inline fn Terrain.visit(
   edit arriving: Block,
   edit jumpers: Jumpers,
 ) -> Visit {
+  proved require can_visit(@course(), move, row, state_in(move, reached, arriving, jumpers))
+  claim is_visit(
+    @course(),
+    move,
+    row,
+    state_in(move, old reached, old arriving, old jumpers),
+    state_in(move, reached, arriving, jumpers),
+    result,
+  )
+  claim if move is :fall { jumpers == old jumpers }
+
   match (@way, move) {
     (:forward, :fall) => @fall(row, edit reached, edit arriving)
     (:forward, :jump) => @jump(row, edit reached, edit arriving, edit jumpers)

@@ -42,6 +42,14 @@ spec fn jumping(reached: [u64], arriving: Block, jumpers: [Block]) -> State {
   State { reached, flyers: Flyers { arriving, jumpers } }
 }
 
+spec fn state_in(move: Move, reached: [u64], arriving: Block, jumpers: [Block]) -> State {
+  if move is :fall { falling(reached, arriving) } else { jumping(reached, arriving, jumpers) }
+}
+
+spec fn are_empty(jumpers: Jumpers) -> Bool {
+  Flyers { arriving: Block.empty(), jumpers }.are_nested(0)
+}
+
 spec fn has_row(course: Course, row: Row) -> Bool {
   row.is_placed() and row.stride == course.world.grid.stride()
 }

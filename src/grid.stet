@@ -39,13 +39,22 @@ pub fn Grid.stride(self) -> Int { @width.ceil_div(word_bits) }
 
 pub fn Grid.bitmap_size(self) -> Int { (@height + 2) * @stride() + block.size }
 
-pub fn Grid.empty_bitmap(self) -> Bitmap { List.filled(@bitmap_size(), u64(0)) }
+pub fn Grid.empty_bitmap(self) -> Bitmap {
+  claim result.size == (@height + 2) * @stride() + block.size
+  claim every spot: Spot { not has_tile(result, @stride(), spot) }
+
+  List.filled(@bitmap_size(), u64(0))
+}
 
 pub fn Grid.word_of(self, tile: Tile) -> Int {
   (tile.row + 1) * @stride() + tile.column / word_bits
 }
 
-pub fn Tile.bit(self) -> u64 { u64(1) << (@column % word_bits) }
+pub fn Tile.bit(self) -> u64 {
+  claim every bit in 0..word_bits { has_bit(result, bit) == (bit == @column % word_bits) } by bits
+
+  u64(1) << (@column % word_bits)
+}
 
 // Returns the first tile in a word's bits, given the tile of its lowest bit.
 pub inline fn Tile.lowest_of(self, bits: u64) -> Tile {
@@ -65,7 +74,39 @@ pub inline fn without_lowest(bits: u64) -> u64 {
 }
 
 pub fn Grid.has(self, bitmap: [u64], tile: Tile) -> Bool {
-  bitmap[@word_of(tile)] & tile.bit() != 0
+  claim if 0 <= tile.column < word_bits * @stride() {
+    result == has_tile(bitmap, @stride(), tile.spot())
+  }
+
+  @word_with(bitmap, tile) & tile.bit() != 0
+}
+
+// Returns the tiles of a bitmap that are in the same word as `tile`.
+pub inline fn Grid.word_with(self, bitmap: [u64], tile: Tile) -> u64 {
+  claim if 0 <= tile.column < word_bits * @stride() {
+    every bit in 0..word_bits {
+      has_bit(result, bit)
+        == has_tile(bitmap, @stride(), tile.spot().moved(0, bit - tile.column % word_bits))
+    }
+  }
+
+  bitmap[@word_of(tile)]
+}
+
+// Adds tiles to the word that `tile` is in.
+pub inline fn Grid.add_to_word(self, edit bitmap: [u64], tile: Tile, bits: u64) {
+  proved require 0 <= tile.column < word_bits * @stride()
+  claim every spot: Spot {
+    has_tile(bitmap, @stride(), spot)
+      == (has_tile(old bitmap, @stride(), spot)
+        or (spot.row == tile.row
+          and has_bit(bits, spot.column - tile.column / word_bits * word_bits)))
+  } by {
+    rows_are_apart(@stride(), spot.row, tile.row)
+    rows_are_apart(@stride(), tile.row, spot.row)
+  }
+
+  bitmap[@word_of(tile)] |= bits
 }
 
 // Lists a bitmap's tiles in reading order.

@@ -3,8 +3,13 @@
 part rules_proofs
 
 import ./grid { Grid, Spot, has_tile }
+import ./level { Level, has_exit, is_enclosed }
 
 pub spec data World { grid: Grid, open: List<u64>, solid: List<u64>, jump_height: Int }
+
+pub spec fn world_of(level: Level, jump_height: Int) -> World {
+  World { grid: level.grid, open: level.open, solid: level.solid, jump_height }
+}
 
 pub spec fn World.has(self, bitmap: [u64], spot: Spot) -> Bool {
   has_tile(bitmap, @grid.stride(), spot)
@@ -27,6 +32,7 @@ pub spec fn World.rises(self, from: Spot, to: Spot) -> Bool {
 }
 
 pub spec fn World.can_rise(self, from: Spot, to: Spot, rows: Int) -> Bool {
+  claim if result and rows >= 0 { to.row == from.row - rows }
   decreases rows
 
   if rows <= 0 { return from == to }
@@ -61,4 +67,14 @@ pub spec fn World.can_get(self, from: Spot, to: Spot) -> Bool {
   opaque
 
   any route: Route { @is_route(route.spots, from, to) }
+}
+
+pub spec fn is_reachable(level: Level, jump_height: Int, spot: Spot) -> Bool {
+  world_of(level, jump_height).can_get(level.start.spot(), spot)
+}
+
+pub spec fn can_escape(level: Level, jump_height: Int, spot: Spot) -> Bool {
+  any exit: Spot {
+    has_exit(level.exits, exit) and world_of(level, jump_height).can_get(spot, exit)
+  }
 }
