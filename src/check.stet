@@ -59,6 +59,12 @@ fn judge(take piece: Piece, settings: Settings) -> List<Judged> {
 }
 
 fn verdict(take parsed: Parsed, settings: Settings) -> Verdict {
+  claim match old parsed {
+    :sound(level) =>
+      result is :flooded(findings, _) and findings.are_of(level, settings.jump_height)
+    :malformed(e) => result is :malformed(reported) and reported == e
+  }
+
   match take parsed {
     :sound(level) => {
       floods = Floods.of(level, settings.jump_height)

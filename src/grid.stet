@@ -22,13 +22,17 @@ pub spec fn Spot.moved(self, rows: Int, columns: Int) -> Spot {
 
 pub spec fn Tile.spot(self) -> Spot { Spot { row: @row, column: @column } }
 
+spec fn word_at(stride: Int, spot: Spot) -> Int {
+  (spot.row + 1) * stride + spot.column / word_bits
+}
+
 // What a bitmap means. `stride` is the number of words in a row.
 pub spec fn has_tile(bitmap: [u64], stride: Int, spot: Spot) -> Bool {
   opaque
 
   claim if result { 0 <= spot.column < word_bits * stride and spot.row >= -1 }
 
-  word = bitmap.get((spot.row + 1) * stride + spot.column / word_bits) else 0
+  word = bitmap.get(word_at(stride, spot)) else 0
   0 <= spot.column < word_bits * stride and has_bit(word, spot.column % word_bits)
 }
 
@@ -109,21 +113,34 @@ pub inline fn Grid.add_to_word(self, edit bitmap: [u64], tile: Tile, bits: u64) 
   bitmap[@word_of(tile)] |= bits
 }
 
-// Lists a bitmap's tiles in reading order.
-pub fn Grid.tiles(self, bitmap: [u64]) -> List<Tile> {
-  @tiles_by_block(at => Block.load(bitmap, at))
+// The bitmap has nothing in its borders.
+pub spec fn Grid.holds(self, bitmap: [u64]) -> Bool {
+  every spot: Spot {
+    if has_tile(bitmap, @stride(), spot) { 0 <= spot.row < @height }
+  }
 }
 
-// Does the same for a bitmap that's worked out a block at a time.
-pub inline fn Grid.tiles_by_block(self, block_at: fn(Int) -> Block) -> List<Tile> {
-  var tiles = List<Tile>()
-  @each_occupied_word(block_at, (first, word) => {
-    var remaining = word
-    while remaining != 0 {
-      tiles.push(first.lowest_of(remaining))
-      remaining &= remaining - 1
+pub spec fn is_listed(tiles: [Tile], spot: Spot) -> Bool {
+  any tile in tiles { tile.spot() == spot }
+}
+
+// Lists a bitmap's tiles in reading order, leaving out any that are `excluded`.
+pub inline fn Grid.tiles(self, bitmap: [u64], excluded: [u64]? = none) -> List<Tile> {
+  proved require @holds(bitmap)
+  claim every spot: Spot {
+    is_listed(result, spot) == is_kept(bitmap, excluded, @stride(), spot)
+  }
+
+  var tiles = List<Tile>(), at = @stride()
+  while @next_word(bitmap, excluded, edit at) is some(word) {
+    invariant at >= 0
+    invariant every spot: Spot {
+      is_listed(tiles, spot)
+        == (is_kept(bitmap, excluded, @stride(), spot) and word_at(@stride(), spot) < at)
     }
-  })
+
+    word.list_in(edit tiles)
+  }
 
   tiles
 }
@@ -131,49 +148,159 @@ pub inline fn Grid.tiles_by_block(self, block_at: fn(Int) -> Block) -> List<Tile
 // Tiles that are side by side in a row.
 pub data Stretch { first: Tile, width: Int }
 
+pub spec fn Stretch.has(self, spot: Spot) -> Bool {
+  spot.row == @first.row and 0 <= spot.column - @first.column < @width
+}
+
+pub spec fn is_in_stretch(stretches: [Stretch], spot: Spot) -> Bool {
+  any stretch in stretches { stretch.has(spot) }
+}
+
 // Groups a bitmap's tiles, in reading order.
 pub inline fn Grid.stretches(self, bitmap: [u64]) -> List<Stretch> {
-  var found = List<Stretch>()
-  @each_occupied_word(
-    at => Block.load(bitmap, at),
-    (first, word) => {
-      var starts = word & ~(word <<% 1), ends = word & ~(word >> 1)
-      while starts != 0 {
-        tile = first.lowest_of(starts)
-        width = ends.trailing_zeros() - starts.trailing_zeros() + 1
-        if edit found.last() is some(last) and last.next_tile() == tile {
-          last.width += width
-        } else {
-          found.push(Stretch { first: tile, width })
-        }
+  proved require @holds(bitmap)
+  claim every spot: Spot {
+    is_in_stretch(result, spot) == has_tile(bitmap, @stride(), spot)
+  }
 
-        (starts, ends) = (starts & (starts - 1), ends & (ends - 1))
-      }
-    },
-  )
+  claim every stretch in result { stretch.width > 0 }
+
+  var found = List<Stretch>(), at = @stride()
+  while @next_word(bitmap, none, edit at) is some(word) {
+    invariant at >= 0 and every stretch in found { stretch.width > 0 }
+    invariant every spot: Spot {
+      is_in_stretch(found, spot)
+        == (has_tile(bitmap, @stride(), spot) and word_at(@stride(), spot) < at)
+    }
+
+    word.group_in(edit found)
+  }
 
   found
 }
 
-fn Stretch.next_tile(self) -> Tile { Tile { ..@first, column: @first.column + @width } }
+// One word of a bitmap. `first` is the tile of its lowest bit.
+data Word { first: Tile, tiles: u64 }
 
-// Passes `visit` each word that isn't zero, with the tile of its lowest bit. The bitmap's bottom
-// border has to be empty.
-inline fn Grid.each_occupied_word(self, block_at: fn(Int) -> Block, visit: fn(Tile, u64)) {
-  stride = @stride()
-  for at in stride..(@height + 1) * stride by block.size {
-    found = block_at(at)
-    var occupied = found.occupied()
-    while occupied != 0 {
-      k = occupied.trailing_zeros()
-      visit(
-        Tile { row: (at + k) / stride - 1, column: (at + k) % stride * word_bits },
-        found.words[k],
-      )
-      occupied &= occupied - 1
+spec fn Word.has(self, spot: Spot) -> Bool {
+  spot.row == @first.row and has_bit(@tiles, spot.column - @first.column)
+}
+
+spec fn is_kept(bitmap: [u64], excluded: [u64]?, stride: Int, spot: Spot) -> Bool {
+  has_tile(bitmap, stride, spot) and not (excluded is some(other) and has_tile(other, stride, spot))
+}
+
+spec fn kept_word(bitmap: [u64], excluded: [u64]?, at: Int) -> u64 {
+  (bitmap.get(at) else 0) & ~(if excluded is some(other) { other.get(at) else 0 } else { 0 })
+}
+
+// Finds the first word from `at` on that has tiles which aren't excluded, and moves `at` past it.
+inline fn Grid.next_word(self, bitmap: [u64], excluded: [u64]?, edit at: Int) -> Word? {
+  proved require @holds(bitmap) and at >= 0
+  claim at >= old at
+  claim every spot: Spot {
+    is_left = is_kept(bitmap, excluded, @stride(), spot) and word_at(@stride(), spot) >= old at
+    if result is some(word) {
+      word.has(spot) == (is_left and word_at(@stride(), spot) < at)
+    } else {
+      not is_left
+    }
+  } by {
+    rows_are_apart(@stride(), spot.row, @height)
+    if result is some(word) {
+      rows_are_apart(@stride(), spot.row, word.first.row)
+      rows_are_apart(@stride(), word.first.row, spot.row)
     }
   }
+
+  stride = @stride()
+  while at < (@height + 1) * stride {
+    invariant at >= old at and every k in old at..at { kept_word(bitmap, excluded, k) == 0 }
+
+    var found = Block.load(bitmap, at)
+    if excluded is some(other) { found = found.outside(Block.load(other, at)) }
+    occupied = found.occupied()
+    if occupied != 0 {
+      k = occupied.trailing_zeros()
+      first = Tile { row: (at + k) / stride - 1, column: (at + k) % stride * word_bits }
+      at += k + 1
+      return Word { first, tiles: found.words[k] }
+    }
+
+    at += block.size
+  }
+
+  none
 }
+
+inline fn Word.list_in(self, edit tiles: List<Tile>) {
+  claim every spot: Spot {
+    is_listed(tiles, spot) == (is_listed(old tiles, spot) or @has(spot))
+  }
+
+  var rest = self
+  while rest.tiles != 0 {
+    invariant rest.first == @first
+    invariant every spot: Spot {
+      (is_listed(tiles, spot) or rest.has(spot)) == (is_listed(old tiles, spot) or @has(spot))
+    }
+
+    tiles.push(@first.lowest_of(rest.tiles))
+    rest.tiles = without_lowest(rest.tiles)
+  }
+}
+
+inline fn Word.group_in(self, edit found: List<Stretch>) {
+  proved require every stretch in found { stretch.width > 0 }
+  claim every spot: Spot {
+    is_in_stretch(found, spot) == (is_in_stretch(old found, spot) or @has(spot))
+  }
+
+  claim every stretch in found { stretch.width > 0 }
+
+  var rest = self
+  while rest.tiles != 0 {
+    invariant rest.first == @first and every stretch in found { stretch.width > 0 }
+    invariant every spot: Spot {
+      (is_in_stretch(found, spot) or rest.has(spot))
+        == (is_in_stretch(old found, spot) or @has(spot))
+    }
+
+    (width, others) = lowest_run(rest.tiles)
+    add_stretch(edit found, Stretch { first: @first.lowest_of(rest.tiles), width })
+    rest.tiles = others
+  }
+}
+
+// Returns the length of the lowest run of ones, and the bits without it, which a carry clears.
+inline fn lowest_run(bits: u64) -> (Int, u64) {
+  proved require bits != 0
+  claim result.0 > 0 and bits.trailing_zeros() + result.0 <= word_bits by bits
+  claim every bit in 0..word_bits {
+    has_bit(bits, bit) == (has_bit(result.1, bit) or 0 <= bit - bits.trailing_zeros() < result.0)
+  } by bits
+
+  carried = (bits | (bits - 1)) +% 1
+  (carried.trailing_zeros() - bits.trailing_zeros(), bits & carried)
+}
+
+// Joins the stretch to the last, if it follows on.
+inline fn add_stretch(edit found: List<Stretch>, next: Stretch) {
+  proved require next.width > 0 and every stretch in found { stretch.width > 0 }
+  claim every spot: Spot {
+    is_in_stretch(found, spot) == (is_in_stretch(old found, spot) or next.has(spot))
+  }
+
+  claim every stretch in found { stretch.width > 0 }
+
+  if edit found.last() is some(last) and last.next_tile() == next.first {
+    last.width += next.width
+  } else {
+    found.push(next)
+  }
+}
+
+fn Stretch.next_tile(self) -> Tile { Tile { ..@first, column: @first.column + @width } }
 
 pub proof fn rows_are_apart(stride: Int, upper: Int, lower: Int) {
   claim if stride >= 0 and upper < lower { (upper + 1) * stride + stride <= (lower + 1) * stride }

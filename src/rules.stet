@@ -78,3 +78,13 @@ pub spec fn can_escape(level: Level, jump_height: Int, spot: Spot) -> Bool {
     has_exit(level.exits, exit) and world_of(level, jump_height).can_get(spot, exit)
   }
 }
+
+pub spec fn is_lost_gem(level: Level, jump_height: Int, spot: Spot) -> Bool {
+  has_tile(level.gems, level.grid.stride(), spot) and not is_reachable(level, jump_height, spot)
+}
+
+pub spec fn is_trap(level: Level, jump_height: Int, spot: Spot) -> Bool {
+  is_reachable(level, jump_height, spot)
+    and world_of(level, jump_height).is_standing(spot)
+    and not can_escape(level, jump_height, spot)
+}
