@@ -53,9 +53,9 @@ pub spec fn World.is_move(self, from: Spot, to: Spot) -> Bool {
     and if @is_standing(from) { is_walk or is_jump } else { is_drift(from, to, 1) }
 }
 
-spec data Route { spots: List<Spot> }
+pub spec data Route { spots: List<Spot> }
 
-spec fn World.is_route(self, spots: [Spot], from: Spot, to: Spot) -> Bool {
+pub spec fn World.is_route(self, spots: [Spot], from: Spot, to: Spot) -> Bool {
   spots.size > 0
     and spots[0] == from
     and spots[spots.size - 1] == to
