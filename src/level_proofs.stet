@@ -12,7 +12,7 @@ pub spec fn Layer.has(self, symbol: u8) -> Bool {
   }
 }
 
-spec fn is_ordinary(symbol: u8) -> Bool { symbol is '.' | '#' | '=' | '*' }
+pub spec fn is_ordinary(symbol: u8) -> Bool { symbol is '.' | '#' | '=' | '*' }
 
 // `word` is the row's word number `at`.
 spec fn holds_word(word: u64, layer: Layer, row: [u8], at: Int) -> Bool {
