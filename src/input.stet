@@ -15,17 +15,26 @@ pub data Label { name: Text, number: Int, is_first: Bool, is_last: Bool }
 
 // A part of a regular file is left for the core that gets it to read. A stream has to be read in
 // turn.
-pub type Content = unread(io.Reader, size: Int) | parsed(Piece) | unreadable(io.Error)
+pub type Content = unread(Part) | parsed(Piece) | unreadable(io.Error)
+
+// `stat` is from before the cuts were found.
+pub type Part { file: io.File, stat: io.Stat, from: Size, size: Size }
 
 pub fn Content.piece(take self, is_first: Bool) -> Piece {
   match take self {
-    :unread(part, size) => {
-      var reader = part
-      read_piece(edit reader, Int.max_value(), Parser.new(is_first, size)).0
-    }
+    :unread(part) => part.read(is_first)
     :parsed(piece) => piece
     :unreadable(e) => fail e
   }
+}
+
+fn Part.read(self, is_first: Bool) -> Piece {
+  var reader = @file.reader(at: @from, max_bytes: @size)
+  (piece, _) = read_piece(edit reader, Int.max_value(), Parser.new(is_first, @size))
+
+  // If the file has changed since it was cut, this piece may have only part of a level.
+  if @file.stat() != @stat { fail @file.error(:changed) }
+  piece
 }
 
 type Progress = unopened | in_file(io.Stat, at: Int) | in_stream(io.Reader)
@@ -74,7 +83,7 @@ fn Source.next_content(edit self, path: Path?) -> Content {
 fn Source.next_of_file(edit self, take file: io.File, stat: io.Stat, from: Int) -> Content {
   to = cuts.next(from, @piece_bytes, stat.size, (at, edit buffer) => file.read_at(at, edit buffer))
   if to < stat.size { @progress = :in_file(stat, to) }
-  :unread(file.into_reader(at: from, max_bytes: to - from), to - from)
+  :unread(Part { file, stat, from, size: to - from })
 }
 
 fn Source.next_of_stream(edit self, take stream: io.Reader, is_first: Bool) -> Content {

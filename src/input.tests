@@ -40,7 +40,7 @@ test "a stream's pieces join up into the whole" (seed: u64, less_than_size: u8) 
 test "a file that changes between two pieces is given up" {
   io.save("levels", "SE\n\n".repeat(10))
   var source = Source.new([Input { name: "levels", path: "levels" }], piece_bytes: 8)
-  expect source.next() is some(Job { content: :unread(_, _), label: Label { is_last: false, .. } })
+  expect source.next() is some(Job { content: :unread(_), label: Label { is_last: false, .. } })
   io.save("levels", "S.E\n\n".repeat(10))
   expect source.next() is some(Job {
     content: :unreadable(io.Error { reason: :changed, .. }),
@@ -56,4 +56,24 @@ test "a piece that's cut short after it was dealt isn't taken for a whole one" {
   Job { content, .. } = source.next() else panic("there's one piece")
   io.open_to_write("levels").resize(3)
   expect content.piece(is_first: true) fails io.Error { .. }
+}
+
+// The cuts were between levels when they were found, but now the first is inside one. Its top half
+// would pass, and no later piece is left to notice.
+test "a file that's rewritten after its last piece was dealt is given up" {
+  io.save("levels", "SE\n..\n\nSE\n")
+  var source = Source.new([Input { name: "levels", path: "levels" }], piece_bytes: 1)
+  first = source.next() else panic("there are two pieces")
+  expect source.next() is some(Job { label: Label { is_last: true, .. }, .. })
+  io.open_to_write("levels").write_at(0, "SE\n..\n#?\nSE\n")
+  Job { content, .. } = take first
+  expect content.piece(is_first: true) fails io.Error { reason: :changed, .. }
+}
+
+test "a file that's still being written isn't taken for a whole one" {
+  io.save("levels", "SE\n..\n")
+  var source = Source.new([Input { name: "levels", path: "levels" }])
+  Job { content, .. } = source.next() else panic("there's one piece")
+  io.open_to_write("levels").add("#?\n")
+  expect content.piece(is_first: true) fails io.Error { reason: :changed, .. }
 }
