@@ -1,24 +1,31 @@
+import system { FakeDisk }
 import ./random_maps
+
+with Fs, Disk, FileInfo, FileControl = FakeDisk.new()
 
 // Returns the cut, and how many bytes were read to find it.
 fn search(file: [u8], from: Int, gap: Int) -> (Int, Int) {
-  var bytes_read = 0
-  cut = next(from, gap, file.size, (at, edit buffer) => {
-    found = file[min(at, file.size)..].first_items(buffer.size)
-    buffer[..found.size].copy_from(found)
-    bytes_read += found.size
-    found.size
-  })
+  Fs.files["levels"] = copy file
+  before = bytes_read()
+  cut = next(io.open("levels"), from, gap, file.size)
+  (cut, bytes_read() - before)
+}
 
-  (cut, bytes_read)
+fn bytes_read() -> Int {
+  Int(Disk.read_at.calls.sum(call => if call.result is :ok(count) { count } else { 0 }))
+    + Int(Disk.read_at_yielding.calls.sum(call => if call.result is :ok(count) {
+      count
+    } else {
+      0
+    }))
 }
 
 test "it finds the end of a large level, and reads little of it" {
   ending = each("\n", "\r\n")
   level = "{".".repeat(3000)}{ending}".repeat(each(20, 63, 64, 65))
-  (cut, bytes_read) = search("{level}{each("", "; next")}{ending}{level}", 0, 10_000)
+  (cut, read) = search("{level}{each("", "; next")}{ending}{level}", 0, 10_000)
   expect cut == level.size
-  expect bytes_read < 10_000
+  expect 0 < read < 10_000
 }
 
 test "a file is left whole if it's short, or has only one level" {

@@ -81,7 +81,7 @@ fn Source.next_content(edit self, path: Path?) -> Content {
 }
 
 fn Source.next_of_file(edit self, take file: io.File, stat: io.Stat, from: Int) -> Content {
-  to = cuts.next(from, @piece_bytes, stat.size, (at, edit buffer) => file.read_at(at, edit buffer))
+  to = cuts.next(file, from, @piece_bytes, stat.size)
   if to < stat.size { @progress = :in_file(stat, to) }
   :unread(Part { file, stat, from, size: to - from })
 }
