@@ -15,6 +15,11 @@ pub data Settings { jump_height: JumpHeight, style: Style }
 
 pub data Checked { parts: List<Part>, has_level: Bool, has_failed_level: Bool }
 
+// No level failed, and there's no complaint.
+pub spec fn Checked.is_clean(self) -> Bool {
+  not @has_failed_level and every part in @parts { part is :page(_) }
+}
+
 pub data Done { label: input.Label, result: Result }
 
 pub type Result = checked(Checked) | unreadable(io.Error)
@@ -77,6 +82,10 @@ fn verdict(take parsed: Parsed, settings: Settings) -> Verdict {
 }
 
 fn word(levels: [Judged], name: Str, lines_before: Int, style: Style) -> Checked {
+  claim result.has_failed_level == any judged in levels {
+    judged.verdict is :flooded(findings, _) and not findings.passes()
+  }
+
   var out = Printout.new(), has_failed_level = false
   for judged in levels {
     origin = Origin { file: name, first_line: lines_before + judged.lines_before + 1 }

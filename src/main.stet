@@ -53,6 +53,8 @@ table Outcome | exit_code: u8 {
 
 // `input` is about the input that's being printed.
 type Run { outcome: Outcome = :passed, input: Seen = :no_level }
+  claim if @input is :read_failure { @outcome is not :passed }
+
 type Seen = no_level | levels | read_failure
 
 fn Run.note(edit self, outcome: Outcome) {
@@ -67,8 +69,19 @@ fn Run.refuse(edit self, message: Str) {
 fn complain(message: Str) { Log.line("ledges: {system.unquoted_line(message)}") }
 
 fn Run.print(edit self, checked: Checked) {
+  claim @input == old @input and @outcome.exit_code >= old @outcome.exit_code
+  claim if succeeds {
+    (@outcome is :passed) == (old @outcome is :passed and checked.is_clean())
+  }
+
   if checked.has_failed_level { @note(:failed) }
-  for part in checked.parts {
+  for at, part in checked.parts {
+    invariant @input == old @input and @outcome.exit_code >= old @outcome.exit_code
+    invariant (@outcome is :passed)
+      == (old @outcome is :passed
+        and not checked.has_failed_level
+        and every k in 0..at { checked.parts[k] is :page(_) })
+
     match part {
       :page(text) => io.write_stdout(text)
       :complaint(message) => @refuse(message)
@@ -79,6 +92,12 @@ fn Run.print(edit self, checked: Checked) {
 // The pieces come in order. Those after one that couldn't be read are left out, since their lines
 // can't be numbered.
 fn Run.print_piece(edit self, done: check.Done) {
+  // Whatever order the pieces came in, one that's bad or unread can't be made up for by another.
+  claim @outcome.exit_code >= old @outcome.exit_code
+  claim if succeeds and @outcome is :passed {
+    done.result is :checked(checked) and checked.is_clean()
+  }
+
   if done.label.is_first { @input = :no_level }
   if @input is :read_failure { return }
 
@@ -88,8 +107,8 @@ fn Run.print_piece(edit self, done: check.Done) {
       @print(checked)
     }
     :unreadable(e) => {
-      @input = :read_failure
       @refuse("{e}")
+      @input = :read_failure
     }
   }
 

@@ -124,6 +124,29 @@ test "long files and streams are printed in order, with the right lines" with sc
   })
 }
 
+// The top half of each tall level would pass, and its bottom row has a gem that's walled in.
+test "whatever fails, and in whatever order cores finish, only whole levels are reported"
+    with scenarios {
+  set_time_limit(120s)
+  tall = "SE{".".repeat(98)}\n" + "{"#".repeat(100)}\n".repeat(350) + "*{"#".repeat(99)}\n"
+  file = "{tall}\nSE\n\n".repeat(5)
+  whole = plain_check.check("a", file, plain_check.Options { map: "off" })
+  with_tool(() => {
+    scenarios.write_file("a", file)
+    simulate(() => {
+      result = run_command("check -m off a")
+      expect whole.stdout.starts_with(result.stdout)
+      is_killed = result.exit_code == 137 and result.stderr == ""
+      if result != whole and not is_killed {
+        [message] = result.stderr.lines() else panic("a run that stops early gives one message")
+        is_output_lost = message.starts_with("ledges: the output is incomplete: ")
+        expect is_output_lost or message.starts_with(`ledges: "a": `)
+        expect result.exit_code == if is_output_lost { 3 } else { 2 }
+      }
+    })
+  })
+}
+
 test "bad input is reported, and the other levels are still checked" with scenarios {
   with_tool(() => {
     result = run_command("check bad missing - good", input: "; empty\n")

@@ -136,6 +136,53 @@ def cores_share_a_long_file_and_print_it_in_order():
     assert process.wait(timeout=50) == 3
 
 
+def run_on_cores(cores, *arguments, text=""):
+    """Returns the exit code, and the reports and messages in the order that they were printed."""
+    result = subprocess.run(
+        [os.environ["PROGRAM"], *arguments],
+        input=text,
+        stdout=subprocess.PIPE,
+        stderr=subprocess.STDOUT,
+        text=True,
+        timeout=50,
+        env={**os.environ, "STET_CORES": str(cores)},
+    )
+    return result.returncode, result.stdout
+
+
+def levels_decided_by_their_last_row(ending):
+    """Returns a file, and what checking it prints. Each level would pass without its last row. A
+    few are far larger than the rest, so that later pieces are finished before earlier ones."""
+    rng = random.Random(3)
+    lines, expected = [], ""
+    for number in range(400):
+        width, height = (4000, 900) if number % 130 == 0 else (rng.choice([3, 64, 999]), 40)
+        first, last = len(lines) + 1, len(lines) + height
+        corner = rng.choice("#*?")
+        lines += ["SE".ljust(width, "."), *["#" * width] * (height - 2), corner.ljust(width, "#")]
+        # A comment as wide as a row keeps to the pitch that the search for a cut follows.
+        lines.append(rng.choice(["", ";", ";" * width]))
+        verdict = f"{width} x {height}, 0 of"
+        expected += {
+            "#": f"stdin:{first}: ok: {verdict} 0 gems reachable, 0 traps\n",
+            "*": f"stdin:{last}:1: unreachable gem\n"
+            f"stdin:{first}: FAILED: {verdict} 1 gem reachable, 0 traps\n",
+            "?": f"ledges: stdin:{last}:1: a tile has to be one of . # = * S E\n",
+        }[corner]
+    return ending.join(lines), expected
+
+
+def any_number_of_cores_read_each_level_in_full():
+    missing = 'ledges: "missing": no such file or folder\n'
+    for ending in ("\n", "\r\n"):
+        text, expected = levels_decided_by_their_last_row(ending)
+        with open("stdin", "w", newline="") as file:
+            file.write(text)
+        for cores in (1, 2, 3, 4, 16):
+            found = run_on_cores(cores, "check", "--map=off", "stdin", "missing", "-", text=text)
+            assert found == (2, expected + missing + expected), f"on {cores} cores"
+
+
 def dozens_of_wide_levels_take_seconds():
     _, text = run("generate", "--count=60", "--width=8000", "--height=40", "--flaws=0")
     code, report = check_in_seconds(text)
@@ -178,6 +225,7 @@ def one_ledge_may_be_millions_of_tiles_long():
 wide_levels_match_the_plain_search()
 a_large_cave_matches_the_plain_search()
 cores_share_a_long_file_and_print_it_in_order()
+any_number_of_cores_read_each_level_in_full()
 dozens_of_wide_levels_take_seconds()
 levels_that_wind_up_and_down_take_seconds()
 levels_that_wind_from_side_to_side_take_seconds()
