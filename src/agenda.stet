@@ -175,6 +175,7 @@ pub type Sweep {
   depth: Int,
   row: Int,  // This counts from the top of the patch.
   pub readonly stride: Int,
+  top: Int,  // This is the patch's first word.
   inside: Block,
 
   // These were taken from the agenda.
@@ -190,6 +191,8 @@ pub type Sweep {
     and @depth >= 0
     and has_strip(@stride, @strip)
     and strips.is_inside(@inside, @stride, @strip)
+
+  claim @top == (@depth * patch_rows + 1) * @stride + @strip * strip_spacing
 
   // No pending row has been passed over.
   claim every row in 0..patch_rows {
@@ -225,6 +228,7 @@ pub inline fn Agenda.begin_sweep(
     depth: place.depth,
     row: first_of(pending, direction),
     stride: @stride,
+    top: (place.depth * patch_rows + 1) * @stride + place.strip * strip_spacing,
     inside: Block.of(k => if k < words_left { u64.max_value() } else { 0 }),
     pending,
     unwalked,
@@ -246,6 +250,7 @@ pub inline fn Sweep.current(self) -> Row {
     strip: @strip,
     number: @depth * patch_rows + @row,
     stride: @stride,
+    first_word: @top + @row * @stride,
     inside: @inside,
     is_pending: (@pending >> @row) & 1 == 1,
     is_unwalked: (@unwalked >> @row) & 1 == 1,
@@ -282,6 +287,7 @@ pub inline fn Sweep.advance(edit self, edit agenda: Agenda, done: Visit) -> Bool
     @hand_over(edit agenda)
     (@for_other, @for_left, @for_right) = (0, 0, 0)
     (@depth, @row) = (@depth + @direction.rows, patch_rows - 1 - @row)
+    @top += @direction.rows * patch_rows * @stride
     (@pending, @unwalked) = agenda.take_rows(@strip, @depth, @move)
   }
 

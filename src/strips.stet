@@ -31,20 +31,22 @@ pub data Row {
   strip: Int,
   number: Int,
   stride: Int,
+  first_word: Int,
   inside: Block,      // The last strip may run on into the next row, and this leaves that part out.
   is_pending: Bool,   // It has tiles that this sweep's move hasn't been made from.
   is_unwalked: Bool,  // It has tiles that haven't been walked from. Only a fall is told so.
 }
 
 pub spec fn Row.is_placed(self) -> Bool {
-  @number >= 0 and has_strip(@stride, @strip) and is_inside(@inside, @stride, @strip)
+  @first_word == (@number + 1) * @stride + @strip * strip_spacing
+    and @number >= 0
+    and has_strip(@stride, @strip)
+    and is_inside(@inside, @stride, @strip)
 }
 
 pub spec fn Row.spot(self, tile: Int) -> Spot {
   Spot { row: @number, column: left_of(@strip) + tile }
 }
-
-inline fn Row.first_word(self) -> Int { (@number + 1) * @stride + @strip * strip_spacing }
 
 // Reads this row of a bitmap, or the one that's `rows_down` from it. What isn't `inside` is junk.
 pub inline fn Row.load(self, bitmap: [u64], rows_down: Int = 0) -> Block {
@@ -54,7 +56,7 @@ pub inline fn Row.load(self, bitmap: [u64], rows_down: Int = 0) -> Block {
       == has_tile(bitmap, @stride, @spot(tile).moved(rows_down, 0))
   }
 
-  Block.load(bitmap, @first_word() + rows_down * @stride)
+  Block.load(bitmap, @first_word + rows_down * @stride)
 }
 
 pub inline fn Row.add(self, tiles: Block, edit bitmap: [u64]) {
@@ -69,13 +71,13 @@ pub inline fn Row.add(self, tiles: Block, edit bitmap: [u64]) {
         or (spot.row == @number and tiles.has(spot.column - left_of(@strip))))
   }
 
-  tiles.add_to(edit bitmap, @first_word())
+  tiles.add_to(edit bitmap, @first_word)
   proof adds_only_to_row(self, tiles, old bitmap, bitmap)
 }
 
 // The last strip's block may cover words of the next rows, but it has no tile in those.
 proof fn adds_only_to_row(row: Row, tiles: Block, before: [u64], after: [u64]) {
-  spec at = (row.number + 1) * row.stride + row.strip * strip_spacing
+  spec at = row.first_word
 
   require row.is_placed(), before.size == after.size, 0 <= at <= after.size - block.size
   require every tile in 0..word_bits * block.size {
