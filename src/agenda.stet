@@ -132,9 +132,6 @@ pub inline fn Agenda.next_place(edit self) -> PatchPlace? {
   }
 
   loop {
-    invariant @patches.size == old @patches.size
-    invariant every number, patch in @patches { patch.pending == (old @patches)[number].pending }
-
     number = try @waiting.first()
     if not @patches[number].pending.is_empty() {
       return PatchPlace { strip: number / @patches_per_strip, depth: number % @patches_per_strip }
@@ -161,7 +158,6 @@ pub inline fn Visit.of(fresh: Block, going_on: Block) -> Visit {
 
   claim result.goes_on == any tile in 0..word_bits * block.size { going_on.has(tile) }
 
-  proof block.occupied_words(fresh)
   changed = fresh.occupied()
   Visit { changed, needs_other_move: changed != 0, goes_on: not going_on.is_empty() }
 }
@@ -350,7 +346,6 @@ inline fn Agenda.take_rows(edit self, strip: Int, depth: Int, move: Move) -> (Ro
     }
   }
 
-  proof patches_are_apart(@patches_per_strip, strip, depth)
   edit pending = @patches[strip * @patches_per_strip + depth].pending
   match move {
     :fall => (replace(edit pending.falls, 0), replace(edit pending.walks, 0))

@@ -23,16 +23,6 @@ pub spec fn Agenda.has(self, chore: Chore) -> Bool {
     and patch.pending.has(chore.row % patch_rows, chore.duty)
 }
 
-proof fn patches_are_apart(per_strip: Int, strip: Int, depth: Int) {
-  require 0 <= depth < per_strip
-  claim every chore: Chore {
-    other = chore.row / patch_rows
-    if 0 <= other < per_strip and chore.strip * per_strip + other == strip * per_strip + depth {
-      chore.strip == strip and other == depth
-    }
-  }
-}
-
 spec fn taken(move: Move, pending: RowSet, unwalked: RowSet) -> Pending {
   if move is :fall {
     Pending { falls: pending, walks: unwalked }

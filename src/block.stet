@@ -77,7 +77,6 @@ pub inline fn Block.occupied(self) -> WordSet {
 pub inline fn Block.is_empty(self) -> Bool {
   claim result == every tile in 0..64 * size { not @has(tile) }
 
-  proof occupied_words(self)
   @occupied() == 0
 }
 
@@ -85,8 +84,6 @@ pub inline fn Block.is_empty(self) -> Bool {
 pub proof fn occupied_words(tiles: Block) {
   claim every k in 0..size {
     if tiles.words[k] != 0 { tiles.has(64 * k + tiles.words[k].trailing_zeros()) }
-  } by {
-    lowest_bit(tiles.words[k])
   }
 
   claim every tile in 0..64 * size {

@@ -124,7 +124,6 @@ pub proof fn flight_is_move(course: Course, move: Move, from: Spot, to: Spot, ro
   require course.is_flight(move, from, to, rows)
   claim course.leads(from, to)
 
-  stays_near(course, move, from, to, rows)
   flies_as_it_rises(course, from, to, rows)
 }
 
@@ -135,14 +134,12 @@ pub proof fn move_is_walk_or_flight(course: Course, from: Spot, to: Spot) {
     or course.is_flight(:jump, from, to, (from.row - to.row).abs())
 
   flies_as_it_rises(course, from, to, (from.row - to.row).abs())
-  prove course.flies(:fall, to, to, 0)
 }
 
 pub proof fn spreads(course: Course, from: Spot, to: Spot) {
   require course.is_due(from), course.leads(from, to) or course.walks(from, to)
   claim course.is_due(to)
 
-  prove course.leads(from, to)
   prove every seed: Spot {
     if course.way is :forward and course.world.can_get(seed, from) {
       course.world.can_get(seed, to)

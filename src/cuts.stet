@@ -85,12 +85,6 @@ fn end_of_pattern(file: io.File, from: Int, pitch: Int) -> Int {
   }
 
   while step > pitch {
-    invariant every contents: List<u8> {
-      if io.holds(file.name, contents) and pitch > 0 and is_line_start(contents, from) {
-        at >= from and step >= 0 and is_line_start(contents, at)
-      }
-    }
-
     step /= 2
     if begins_line(file, at + step) { at += step }
   }

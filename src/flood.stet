@@ -110,18 +110,10 @@ inline fn Terrain.flood(self, edit reached: [u64], edit agenda: Agenda) {
   claim every spot: Spot { @course().world.has(reached, spot) == @course().is_due(spot) }
 
   var jumpers: Jumpers = [Block.empty(); word_bits]
-  loop {
+  while agenda.next_place() is some(place) {
+    // All the work that's left is on the agenda, and nobody's in midair.
     invariant is_between_sweeps(@course(), reached, agenda) and are_empty(jumpers)
 
-    spec held = agenda
-    next = agenda.next_place()
-    proof regroups(
-      Progress { course: @course(), reached, front: none },
-      Chores { agenda: held, sweep: none },
-      none,
-      Chores { agenda, sweep: none },
-    )
-    place = next else break
     @sweep(:fall, place, edit reached, edit agenda, edit jumpers)
     @sweep(:jump, place, edit reached, edit agenda, edit jumpers)
   }
@@ -153,8 +145,7 @@ inline fn Terrain.sweep(
   )
   var sweep = copy begun else return
   loop {
-    invariant sweep.is_of(agenda) and agenda.has_patch(place.strip, place.depth)
-    invariant sweep.move == move and sweep.direction == direction_of(@way, move)
+    // All the work that's left is on the agenda, in the sweep's hands or in midair.
     invariant is_sweeping(@course(), state_in(move, reached, arriving, jumpers), agenda, sweep)
     invariant move is :jump or are_empty(jumpers)
 
@@ -312,7 +303,6 @@ inline fn Terrain.fall(self, row: Row, edit reached: [u64], edit arriving: Block
 
   prove has_only_due(@course(), reached)
   prove change.is_reported()
-  prove change.lands_all()
   prove change.walks_all()
   proof carries(change, players.outside(ledges), Block.full(), unreached)
   proof stays_on_map(change, arriving)
@@ -362,7 +352,6 @@ inline fn Terrain.jump(
 
   prove has_only_due(@course(), reached)
   prove change.is_reported()
-  prove change.lands_all()
   prove change.walks_all()
   proof carries(change, leaving, above, above)
   proof stays_on_map(change, rising)
@@ -461,7 +450,6 @@ inline fn Terrain.undo_fall(self, row: Row, edit reached: [u64], edit arriving: 
 
   prove has_only_due(@course(), reached)
   prove change.is_reported()
-  prove change.lands_all()
   prove change.walks_all()
   prove every tile in 0..strip_width {
     change.ahead(tile) == row.spot(tile).moved(-1, 0)
@@ -524,7 +512,6 @@ inline fn Terrain.undo_jump(
   prove change.is_reported()
   prove change.lands_all()
   prove change.walks_all()
-  prove every tile in 0..strip_width { change.ahead(tile) == row.spot(tile).moved(1, 0) }
   prove every tile in 0..strip_width {
     if passable.has(tile) { @course().world.is_open(change.ahead(tile)) }
   }

@@ -47,7 +47,6 @@ proof fn has_landed(progress: Progress, strip: Int, move: Move, from: Spot, to: 
     } by {
       next = course.next(move, from, drift)
       stays_near(course, move, next, to, rows - 1)
-      prove is_in_strip(strip, next.column)
 
       // If the flight was dropped here, a whole one was launched.
       if not progress.has_flown(strip, move, next, rows - 1) and rows > 1 {
@@ -72,7 +71,6 @@ proof fn misses_no_move(progress: Progress, from: Spot, to: Spot) {
   move_is_walk_or_flight(course, from, to)
   if course.walks(from, to) {
     strip = strip_for(course.world.grid.stride(), from.column, to.column, 1)
-    prove is_in_strip(strip, from.column) and is_in_strip(strip, to.column)
     prove progress.has_done(Chore { strip, row: from.row, duty: :walk }, from)
   } else {
     is_fall = course.is_flight(:fall, from, to, 1)
@@ -80,7 +78,6 @@ proof fn misses_no_move(progress: Progress, from: Spot, to: Spot) {
     rows = if is_fall { 1 } else { (from.row - to.row).abs() }
     strip = strip_for(course.world.grid.stride(), from.column, to.column, rows)
     stays_near(course, move, from, to, rows)
-    prove is_in_strip(strip, from.column)
     prove progress.has_done(Chore { strip, row: from.row, duty: :make(move) }, from)
     has_landed(progress, strip, move, from, to, rows)
   }
@@ -101,7 +98,6 @@ proof fn is_complete(course: Course, reached: [u64], agenda: Agenda) {
     if progress.has(from) and course.leads(from, to) { misses_no_move(progress, from, to) }
   }
 
-  prove course.world.is_sealed(reached, is_forward)
   prove every from: Spot {
     every to: Spot {
       if course.world.can_get(from, to) and progress.has(from) == is_forward {

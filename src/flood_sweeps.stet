@@ -183,7 +183,6 @@ proof fn regroups(earlier: Progress, held: Chores, front: Front?, chores: Chores
   claim Progress { ..earlier, front }.is_on_track(chores)
 
   later = Progress { ..earlier, front }
-  prove later.follows(earlier)
   prove every chore: Chore {
     every spot: Spot {
       if earlier.has_done(chore, spot) { later.has_done(chore, spot) }
@@ -191,8 +190,6 @@ proof fn regroups(earlier: Progress, held: Chores, front: Front?, chores: Chores
   } by {
     stays_done(earlier, later, chore, spot)
   }
-
-  prove later.owes_only(chores)
 }
 
 spec fn Change.front_before(self) -> Front {
@@ -233,23 +230,6 @@ proof fn is_carried(change: Change, spot: Spot, rows: Int) {
     }
   } by {
     prove change.course.next(change.move, spot, drift) == change.ahead(tile + drift)
-    prove if change.after.flyers.has(tile + drift, rows - 1) {
-      change.front_after().has(change.ahead(tile + drift), rows - 1)
-    }
-
-    carries_one(change, tile, tile + drift, rows - 1)
-  }
-}
-
-proof fn carries_one(change: Change, tile: Int, next: Int, rows: Int) {
-  require change.carries_all(),
-    0 <= tile < strip_width,
-    0 <= rows < change.course.longest(change.move)
-  require change.launches(change.row.spot(tile)) or change.before.flyers.has(tile, rows + 1)
-  claim if 0 <= next < strip_width
-      and change.course.steps(change.move, change.row.spot(tile), change.ahead(next)) {
-    change.after.flyers.has(next, rows)
-      or (stops_at_reached(change.course, change.move) and change.has(change.ahead(next)))
   }
 }
 
@@ -266,7 +246,6 @@ proof fn loses_nobody(change: Change) {
     }
   } by {
     if change.front_before().has(spot, rows) {
-      prove spot == change.row.spot(spot.column - left_of(change.row.strip))
       if rows > 0 { is_carried(change, spot, rows) }
     }
   }
@@ -299,8 +278,6 @@ proof fn does_chore(change: Change, chore: Chore, spot: Spot) {
   require covers(change.course, chore, spot), change.has(spot)
   require change.is_told(chore) or not change.had(spot), not change.raises(chore)
   claim change.later().has_done(chore, spot)
-
-  prove chore.strip == change.row.strip and spot.row == change.row.number
 
   left = left_of(chore.strip)
   match chore.duty {
@@ -337,10 +314,7 @@ proof fn lands_well(change: Change, tile: Int, next: Int, to: Spot, rows: Int) {
   from = change.row.spot(tile)
   if change.brings(tile, next, rows) {
     prove change.ahead(next) == course.next(change.move, from, next - tile)
-    prove course.flies(change.move, from, to, rows + 1)
-    if change.before.flyers.has(tile, rows + 1) {
-      prove change.front_before().has(from, rows + 1)
-    } else {
+    if change.before.flyers.has(tile, rows + 1) {} else {
       flight_is_move(course, change.move, from, to, rows + 1)
       spreads(course, from, to)
     }
@@ -371,10 +345,7 @@ proof fn stays_well_aimed(change: Change) {
         and course.flies(change.move, from, to, rows)
         and course.lands(change.move, to) {
       next = from.column - left_of(change.row.strip)
-      prove from == change.ahead(next)
       lands_well(change, next - 1, next, to, rows)
-      lands_well(change, next, next, to, rows)
-      lands_well(change, next + 1, next, to, rows)
     }
   }
 }
@@ -401,15 +372,12 @@ proof fn keeps_track(change: Change, held: Chores, chores: Chores) {
   } by {
     if covers(change.course, chore, spot) and change.has(spot) and not chores.has(chore) {
       if change.had(spot) and not change.is_told(chore) {
-        prove change.earlier().has_done(chore, spot)
         stays_done(change.earlier(), change.later(), chore, spot)
       } else {
         does_chore(change, chore, spot)
       }
     }
   }
-
-  prove change.later().owes_only(chores)
 }
 
 proof fn begins_sweep(course: Course, state: State, held: Agenda, agenda: Agenda, begun: Sweep?) {

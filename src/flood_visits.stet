@@ -286,8 +286,6 @@ proof fn carries(change: Change, leaving: Block, from: Block, into: Block) {
     every rows in 0..=word_bits {
       if change.after.flyers.has(next, rows) { change.done.goes_on }
     }
-  } by {
-    prove if change.after.flyers.has(next, rows) { change.after.flyers.has(next, 0) }
   }
 }
 

@@ -65,7 +65,6 @@ pub inline fn Tile.lowest_of(self, bits: u64) -> Tile {
   claim result.row == @row
   claim if bits != 0 { has_bit(bits, result.column - @column) }
 
-  proof block.lowest_bit(bits)
   Tile { ..self, column: @column + bits.trailing_zeros() }
 }
 
@@ -105,9 +104,6 @@ pub inline fn Grid.add_to_word(self, edit bitmap: [u64], tile: Tile, bits: u64) 
       == (has_tile(old bitmap, @stride(), spot)
         or (spot.row == tile.row
           and has_bit(bits, spot.column - tile.column / word_bits * word_bits)))
-  } by {
-    rows_are_apart(@stride(), spot.row, tile.row)
-    rows_are_apart(@stride(), tile.row, spot.row)
   }
 
   bitmap[@word_of(tile)] |= bits
@@ -133,7 +129,6 @@ pub inline fn Grid.tiles(self, bitmap: [u64], excluded: [u64]? = none) -> List<T
 
   var tiles = List<Tile>(), at = @stride()
   while @next_word(bitmap, excluded, edit at) is some(word) {
-    invariant at >= 0
     invariant every spot: Spot {
       is_listed(tiles, spot)
         == (is_kept(bitmap, excluded, @stride(), spot) and word_at(@stride(), spot) < at)
@@ -167,7 +162,6 @@ pub inline fn Grid.stretches(self, bitmap: [u64]) -> List<Stretch> {
 
   var found = List<Stretch>(), at = @stride()
   while @next_word(bitmap, none, edit at) is some(word) {
-    invariant at >= 0 and every stretch in found { stretch.width > 0 }
     invariant every spot: Spot {
       is_in_stretch(found, spot)
         == (has_tile(bitmap, @stride(), spot) and word_at(@stride(), spot) < at)
@@ -206,11 +200,7 @@ inline fn Grid.next_word(self, bitmap: [u64], excluded: [u64]?, edit at: Int) ->
       not is_left
     }
   } by {
-    rows_are_apart(@stride(), spot.row, @height)
-    if result is some(word) {
-      rows_are_apart(@stride(), spot.row, word.first.row)
-      rows_are_apart(@stride(), word.first.row, spot.row)
-    }
+    if result is some(word) { rows_are_apart(@stride(), word.first.row, spot.row) }
   }
 
   stride = @stride()
@@ -240,7 +230,6 @@ inline fn Word.list_in(self, edit tiles: List<Tile>) {
 
   var rest = self
   while rest.tiles != 0 {
-    invariant rest.first == @first
     invariant every spot: Spot {
       (is_listed(tiles, spot) or rest.has(spot)) == (is_listed(old tiles, spot) or @has(spot))
     }
@@ -260,7 +249,6 @@ inline fn Word.group_in(self, edit found: List<Stretch>) {
 
   var rest = self
   while rest.tiles != 0 {
-    invariant rest.first == @first and every stretch in found { stretch.width > 0 }
     invariant every spot: Spot {
       (is_in_stretch(found, spot) or rest.has(spot))
         == (is_in_stretch(old found, spot) or @has(spot))

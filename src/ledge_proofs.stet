@@ -193,10 +193,6 @@ proof fn gains(
 
   claim unwalked_before(further, 64 * block.size) < unwalked_before(walked, 64 * block.size)
 
-  prove every tile in 0..64 * block.size {
-    if walked.has(tile) { ledges.has(tile) }
-  }
-
   fewer_are_unwalked(walked, further, 64 * block.size)
 }
 
@@ -206,15 +202,5 @@ pub proof fn is_whole(walked: Block, ledges: Block, players: Block) {
   claim every tile in 0..64 * block.size {
     walked.has(tile)
       == (ledges.has(tile) and (players.has(tile) or walked.has(tile - 1) or walked.has(tile + 1)))
-  } by {
-    steps(ledges, players, tile - 1, tile)
-    steps(ledges, players, tile + 1, tile)
-    prove every from in 0..64 * block.size {
-      if players.has(from) and is_unbroken(ledges, from, tile) and from != tile {
-        walked.has(if from < tile { tile - 1 } else { tile + 1 })
-      }
-    } by {
-      prove is_unbroken(ledges, from, if from < tile { tile - 1 } else { tile + 1 })
-    }
   }
 }

@@ -120,7 +120,6 @@ pub fn Draft.add_row(edit self, text: [u8]) {
   }
 
   if not @add_ordinary_row(text) {
-    proof adds_rows(@open, @solid, @gems, @rows, text)
     proof ignores_later_rows(@rare, @rows, text)
     @rows = proof_only(@rows + [text])
     @rare.note_row(text, @height, @rows)
@@ -160,7 +159,6 @@ pub fn Draft.add_ordinary_row(edit self, text: [u8]) -> Bool {
   proof writes_row(old @open, @open, :open, @rows, text[..@width])
   proof writes_row(old @solid, @solid, :solid, @rows, text[..@width])
   proof writes_row(old @gems, @gems, :gems, @rows, text[..@width])
-  proof adds_rows(@open, @solid, @gems, @rows, text[..@width])
   proof ignores_later_rows(@rare, @rows, text[..@width])
   @rows = proof_only(if is_plain { @rows + [text[..@width]] } else { @rows })
   @height += Int(is_plain)
@@ -198,13 +196,10 @@ inline fn RareTiles.note_word(
   prove uncovers(rows, first.spot(), word)
   exits = matching(word, symbols.exit)
   if exits != 0 { @exits.push(Exits { first, tiles: exits }) }
-  prove are_the_exits(@exits, rows, width, end)
 
   var starts = matching(word, symbols.start)
   unknown = classify(word).rare & ~exits & ~starts
   if unknown != 0 and @unknown_tile is none { @unknown_tile = first.lowest_of(unknown) }
-  prove every k in 0..word_bits { has_bit(unknown, k) == not is_known(word[k]) }
-  prove is_the_unknown(@unknown_tile, rows, end)
   prove every spot: Spot {
     (symbol_before(rows, end, spot) == 'S')
       == (symbol_before(rows, first.spot(), spot) == 'S'

@@ -96,23 +96,6 @@ proof fn writes_row(before: [u64], after: [u64], layer: Layer, rows: [List<u8>],
   require every at in 0..from { after[at] == (before.get(at) else 0) }
 
   claim holds_rows(after, layer, rows, text.size) and holds_next_row(after, layer, rows.size, text)
-
-  prove every spot: Spot {
-    if spot.row < rows.size {
-      has_tile(after, stride, spot) == has_tile(before, stride, spot)
-    }
-  } by {
-    rows_are_apart(stride, spot.row, rows.size)
-  }
-}
-
-proof fn adds_rows(open: [u64], solid: [u64], gems: [u64], rows: [List<u8>], text: [u8]) {
-  require holds_rows(open, :open, rows, text.size), holds_next_row(open, :open, rows.size, text)
-  require holds_rows(solid, :solid, rows, text.size), holds_next_row(solid, :solid, rows.size, text)
-  require holds_rows(gems, :gems, rows, text.size), holds_next_row(gems, :gems, rows.size, text)
-  claim holds_rows(open, :open, rows + [text], text.size)
-  claim holds_rows(solid, :solid, rows + [text], text.size)
-  claim holds_rows(gems, :gems, rows + [text], text.size)
 }
 
 // Gives the symbols that come before `end` in reading order, and wall for the others.
@@ -178,9 +161,7 @@ proof fn has_some_exit(exits: [Exits], rows: [List<u8>], width: Int) {
   }
 
   if exits.first() is some(word) {
-    block.lowest_bit(word.tiles)
     prove has_exit(exits, word.first.spot().moved(0, word.tiles.trailing_zeros()))
-    prove symbol_at(rows, word.first.spot().moved(0, word.tiles.trailing_zeros())) == 'E'
   }
 }
 

@@ -75,13 +75,7 @@ fn Run.print(edit self, checked: Checked) {
   }
 
   if checked.has_failed_level { @note(:failed) }
-  for at, part in checked.parts {
-    invariant @input == old @input and @outcome.exit_code >= old @outcome.exit_code
-    invariant (@outcome is :passed)
-      == (old @outcome is :passed
-        and not checked.has_failed_level
-        and every k in 0..at { checked.parts[k] is :page(_) })
-
+  for part in checked.parts {
     match part {
       :page(text) => io.write_stdout(text)
       :complaint(message) => @refuse(message)

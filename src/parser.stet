@@ -61,7 +61,6 @@ pub fn Parser.take_line(edit self, text: [u8]) -> Int? {
   if edit @draft is some(draft) and ending_at(text, draft.width) is some(ending) {
     if draft.add_ordinary_row(text) {
       proof keeps_levels(@piece.entries, @lines, @lines_before_draft, text[..draft.width])
-      proof extends_draft(@lines, @lines_before_draft, old @draft, draft, text[..draft.width])
       @lines = proof_only(@lines + [text[..draft.width]])
       @piece.line_count += 1
       @bytes_left -= draft.width + ending
@@ -127,15 +126,12 @@ fn Parser.add_line(edit self, text: [u8]) {
     }
   } else if edit @draft is some(draft) {
     draft.add_row(line)
-    proof keeps_levels(@piece.entries, @lines, @lines_before_draft, line)
-    proof extends_draft(@lines, @lines_before_draft, old @draft, draft, line)
   } else {
     // A piece is mostly its last level. A narrow row takes a whole word, so it's counted as one, or
     // a wrong guess could ask for many times the text's size.
     likely_height = max(@bytes_left + 1, 0) / max(line.size + 1, word_bits)
     var draft = Draft.new(line.size, likely_height)
     draft.add_row(line)
-    proof keeps_levels(@piece.entries, @lines, @lines.size, line)
     (@draft, @lines_before_draft) = (draft, @piece.line_count)
   }
 

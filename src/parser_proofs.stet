@@ -70,33 +70,11 @@ spec fn is_drafted(lines: [List<u8>], from: Int, draft: Draft) -> Bool {
     and has_rows(draft, lines[from..])
 }
 
-proof fn stays_in(entry: Entry, lines: [List<u8>], line: [u8]) {
-  require entry.is_in(lines)
-  claim entry.is_in(lines + [line])
-
-  prove every end in entry.lines_before..lines.size {
-    (lines + [line])[entry.lines_before..end] == lines[entry.lines_before..end]
-  }
-}
-
 proof fn keeps_levels(entries: [Entry], lines: [List<u8>], end: Int, line: [u8]) {
   require are_levels_before(entries, lines, end), end <= lines.size
   claim are_levels_before(entries, lines + [line], end)
 
-  prove every entry in entries { entry.is_in(lines + [line]) } by { stays_in(entry, lines, line) }
-}
-
-proof fn extends_draft(lines: [List<u8>], from: Int, before: Draft?, draft: Draft, line: [u8]) {
-  require is_row(line)
-  require before is some(was)
-    and is_drafted(lines, from, was)
-    and draft.width == was.width
-    and (draft.uneven_row is none) == (was.uneven_row is none and line.size == was.width)
-    and if draft.uneven_row is none { draft.rows == was.rows + [line] }
-  claim is_drafted(lines + [line], from, draft)
-
-  prove (lines + [line])[from..] == lines[from..] + [line]
-  prove (lines[from..] + [line])[lines.size - from] == line
+  prove every entry in entries { entry.is_in(lines + [line]) }
 }
 
 proof fn ends_level(entries: [Entry], lines: [List<u8>], entry: Entry, line: [u8]) {
@@ -110,6 +88,4 @@ proof fn ends_level(entries: [Entry], lines: [List<u8>], entry: Entry, line: [u8
   claim are_levels_before(entries + [entry], lines + [line], lines.size + 1)
 
   keeps_levels(entries, lines, from, line)
-  prove (lines + [line])[from..lines.size] == lines[from..]
-  prove entry.is_in(lines + [line])
 }

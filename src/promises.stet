@@ -113,8 +113,6 @@ pub proof fn nobody_gets_stuck(
 
   decreases level.grid.height - spot.row
 
-  passes_only_if_sound(findings, level, jump_height)
-  prove not is_trap(level, jump_height, spot)
   if not world.is_standing(spot) {
     below = spot.moved(1, 0)
     rules.adds_last_move(world, level.start.spot(), spot, below)

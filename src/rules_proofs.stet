@@ -106,7 +106,6 @@ proof fn rises_within(world: World, among: [u64], from: Spot, to: Spot, rows: In
       rises_last(world, from, last.moved(-1, 0), rows)
       if world.can_rise(from, last, rows - 1) and world.rises(last, to) {
         prove last == last.moved(-1, 0).moved(1, 0)
-        prove world.is_move(from, to) and world.is_move(from, last.moved(-1, 0))
       }
     }
   }
@@ -142,28 +141,18 @@ pub proof fn gets_within(world: World, among: [u64], from: Spot, to: Spot) {
     }
   } by {
     prove every at in 0..route.spots.size { world.has(among, route.spots[at]) }
-    follows(world.within(among), route, from, to)
   }
 
   prove every route: Route {
     if world.has(among, to) and world.within(among).is_route(route.spots, from, to) {
       world.can_get(from, to) and world.has(among, from)
     }
-  } by {
-    follows(world, route, from, to)
-    prove if route.spots.size > 1 { world.within(among).is_move(route.spots[0], route.spots[1]) }
   }
 }
 
 pub proof fn encloses_region(world: World, among: [u64]) {
   require world.is_region(among), is_enclosed(world.grid, world.open, world.solid)
   claim is_enclosed(world.grid, among, world.solid)
-
-  prove every spot: Spot {
-    if world.has(among, spot) and not world.is_standing(spot) {
-      world.is_move(spot, spot.moved(1, 0))
-    }
-  }
 }
 
 // No move leads out of the tiles that can be reached.
@@ -185,12 +174,5 @@ pub proof fn reaches_region(level: Level, jump_height: Int, reached: [u64]) {
     if world.is_move(from, to) and world.has(reached, from) {
       adds_last_move(world, level.start.spot(), from, to)
     }
-  }
-
-  prove world.is_sealed(world.open, true)
-  prove every spot: Spot {
-    if world.has(reached, spot) { world.is_open(spot) }
-  } by {
-    keeps_side(world, world.open, true, level.start.spot(), spot)
   }
 }

@@ -93,15 +93,6 @@ proof fn adds_only_to_row(row: Row, tiles: Block, before: [u64], after: [u64]) {
       == (has_tile(before, row.stride, spot)
         or (spot.row == row.number and tiles.has(spot.column - left_of(row.strip))))
   } by {
-    spec word = (spot.row + 1) * row.stride + spot.column / word_bits
-    spec tile = word_bits * (word - at) + spot.column % word_bits
-    rows_are_apart(row.stride, spot.row, row.number)
     rows_are_apart(row.stride, row.number, spot.row)
-    if 0 <= spot.column < word_bits * row.stride {
-      prove has_tile(after, row.stride, spot)
-        == (has_tile(before, row.stride, spot) or tiles.has(tile))
-      prove if tiles.has(tile) { row.inside.has(tile) and spot.row == row.number }
-      prove if spot.row == row.number { tile == spot.column - left_of(row.strip) }
-    }
   }
 }
