@@ -90,16 +90,46 @@ The times vary that much with the machine's other work. Writing the maps to a fi
 about 1.5 times as long, and so does a processor that has only AVX2.
 
 ## What's proved, and what's tested
-**Proved,** within a block of 512 tiles of a row (src/ledge.stet): the carries reach a tile exactly
-when there's unbroken ledge between it and a player. So they cross every word boundary in the block
-that the ledge does, in both directions, and never pass a wall or a gap. They don't panic.
+src/rules.stet states the rules of movement a tile at a time. The proofs are against those, for a
+level of any size and a jump of any height from 1 to 64.
 
-**Only tested:** everything else. That includes that the carries finish, following a ledge from one
-block to the next, finding the ledges in the map's text, jumps, falls, the two floods, cutting a file
-into pieces, the report and the made-up levels.
-- The gems and traps are compared with a plain tile-by-tile search on random maps, on thousands of
-  tiny maps across a word boundary, on caves that span several blocks, and on levels 5,000 tiles wide.
-- All that `check` prints is compared with a plain version, on random files and damaged ones.
-- test/large.py has the cores share a long file, and times dozens of wide and winding levels.
+**Proved**
+- The gems and traps that are found are exactly those that the rules give, and so is whether an exit
+  can be reached. That covers walks, jumps and falls, both floods, and listing what they find
+  (src/flood.stet, src/findings.stet).
+- A level passes exactly when an exit and all its gems can be reached, and it has no trap. Then an
+  exit can still be reached from wherever the player gets to, even in midair (src/promises.stet).
+- A ledge is reached whole or not at all, however long it is, and nothing gets through a wall that
+  runs from the top of the map to the bottom (src/promises.stet).
+- In each block of 512 tiles, the carries reach a tile exactly when there's unbroken ledge between
+  it and a player, so they never pass a wall or a gap. They finish, and don't panic
+  (src/ledge.stet).
+- Each run of rows that the parser is given becomes one level, with just the tiles of its text. It's
+  refused exactly when it has an uneven row, an unknown tile, no exit, or other than one start
+  (src/parser.stet, src/level.stet).
+- A long file is only cut at the start of an empty line or a comment, provided that it doesn't
+  change meanwhile (src/cuts.stet).
+- Once a piece of the input has been printed with a failed level, a complaint or a failed read, no
+  later piece can make the run pass (src/main.stet).
 
-**Checked at run time:** any index or sum that isn't proved.
+Apart from the carries, those proofs are about calls that return. They don't show that a flood
+finishes, or that it doesn't panic.
+
+**Only tested**
+- That the floods finish, and how fast.
+- That every byte of the input gets to the parser, that every level gets from there to the report,
+  and that the pieces are printed in order, with the right line numbers.
+- All that's printed: the report's words and counts, the order of the gems and traps, joining a
+  trap's tiles into one, the messages about malformed levels, the marked map and the made-up levels.
+- That src/rules.stet says what "Movement" does above.
+
+| Tests | What they do |
+|-|-|
+| src/findings.tests, src/flood.tests | Compare with a plain search that shares no code with the program or its rules: on random maps, thousands of tiny ones, caves, and tall maps for each height of jump |
+| src/main.tests | Compare all that `check` prints with a plain version, on random files and damaged ones, and with reads and writes that fail |
+| test/large.py | Compare with a plain search on levels 5,000 tiles wide, check a long file with `STET_CORES` from 1 to 16, and time dozens of wide and winding levels |
+
+**Checked at run time**
+- That a named file's size and modification time are the same after each piece is read as they were
+  before the file was cut.
+- Any index or sum that isn't proved.
