@@ -77,3 +77,16 @@ test "a file that's still being written isn't taken for a whole one" {
   io.open_to_write("levels").add("#?\n")
   expect content.piece(is_first: true) fails io.Error { reason: :changed, .. }
 }
+
+// Has the next look at the file miss a change, as if that had come just after it.
+fn change_after_first_look(change: fn()) {
+  stat = io.open("levels").stat()
+  change()
+  Disk.stat_file.answer_next(:ok(stat))
+}
+
+test "a file that was empty when it was opened is given up, if it's being written" {
+  io.save("levels", "")
+  change_after_first_look(() => io.open_to_write("levels").add("SE\n..\n"))
+  expect joined("levels", usual_piece_bytes) fails io.Error { reason: :changed, .. }
+}

@@ -183,6 +183,28 @@ def any_number_of_cores_read_each_level_in_full():
             assert found == (2, expected + missing + expected), f"on {cores} cores"
 
 
+def a_redirected_file_that_grows_does_not_pass():
+    level = "SE".ljust(1000, ".") + "\n" + ("#" * 1000 + "\n") * 20
+    with open("growing", "w") as file:
+        file.write((level + "\n") * 500 + "SE.\n###\n")
+    with open("growing") as file:
+        process = subprocess.Popen(
+            [os.environ["PROGRAM"], "check"],
+            stdin=file,
+            stdout=subprocess.PIPE,
+            stderr=subprocess.PIPE,
+            env={**os.environ, "STET_CORES": "2"},
+        )
+
+    # The check has begun, and can't get far until its maps are read.
+    os.read(process.stdout.fileno(), 1)
+    with open("growing", "a") as file:
+        file.write("*##\n")  # This walls a gem into the last level.
+    report, message = process.communicate(timeout=50)
+    assert process.returncode == 2, report.splitlines()[-1]
+    assert message == b'ledges: "standard input": it has changed since it was read\n', message
+
+
 def dozens_of_wide_levels_take_seconds():
     _, text = run("generate", "--count=60", "--width=8000", "--height=40", "--flaws=0")
     code, report = check_in_seconds(text)
@@ -226,6 +248,7 @@ wide_levels_match_the_plain_search()
 a_large_cave_matches_the_plain_search()
 cores_share_a_long_file_and_print_it_in_order()
 any_number_of_cores_read_each_level_in_full()
+a_redirected_file_that_grows_does_not_pass()
 dozens_of_wide_levels_take_seconds()
 levels_that_wind_up_and_down_take_seconds()
 levels_that_wind_from_side_to_side_take_seconds()
