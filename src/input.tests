@@ -6,6 +6,11 @@ with Fs, Disk, FileInfo, FileControl = FakeDisk.new()
 
 // Reads all of an input's pieces, and joins them into one.
 fn joined(path: Path?, piece_bytes: Int) -> Piece {
+  joined_pausing(path, piece_bytes, _ => {})
+}
+
+// Between two pieces, it calls `pause` with the number of the one that was read.
+fn joined_pausing(path: Path?, piece_bytes: Int, pause: fn(Int)) -> Piece {
   var source = Source.new([Input { name: "levels", path }], piece_bytes), whole = Piece {}
   var has_ended = false
   while source.next() is some(job) {
@@ -18,6 +23,7 @@ fn joined(path: Path?, piece_bytes: Int) -> Piece {
     }
 
     whole.line_count += piece.line_count
+    if not has_ended { pause(label.number) }
   }
 
   expect has_ended
@@ -89,4 +95,55 @@ test "a file that was empty when it was opened is given up, if it's being writte
   io.save("levels", "")
   change_after_first_look(() => io.open_to_write("levels").add("SE\n..\n"))
   expect joined("levels", usual_piece_bytes) fails io.Error { reason: :changed, .. }
+}
+
+type Change = grows | shrinks | is_overwritten
+
+fn Change.make(self) {
+  Disk.time += 1_000_000_000  // A change that keeps both the size and the time can't be seen.
+  file = io.open_to_write("levels")
+  match self {
+    :grows => file.add("#?\n")
+    :shrinks => file.resize(file.size() / 2)
+    :is_overwritten => file.write_at(0, "?")
+  }
+}
+
+// Returns the path to give for the file, which is none if standard input comes from it.
+fn route_to_levels(is_redirected: Bool) -> Path? {
+  if not is_redirected { return "levels" }
+
+  file = io.open("levels")
+  Stdin.stat_file.answer_next(:ok(file.stat()))
+  Stdin.open_file.answer_next(:ok(file.into_handle()))
+  none
+}
+
+test "however a file is given, it's read in full unless it changes, and then it's given up" (
+  seed: u64,
+  less_than_size: u8,
+  change: Change,
+  is_redirected: Bool,
+  is_empty: Bool,
+  after_piece: u8?,
+) with Stdin = FakeStdin.new("") {
+  file = if is_empty { List<u8>() } else { random_maps.file(seed) }
+  if is_empty and change is :shrinks { return }
+  io.save("levels", file)
+  path = route_to_levels(is_redirected)
+  var has_changed = after_piece is none
+  if has_changed { change_after_first_look(() => change.make()) }
+
+  whole = joined_pausing(path, Int(less_than_size) + 1, number => {
+    expect not has_changed
+    if after_piece is some(drawn) and number == Int(drawn) % 4 {
+      change.make()
+      has_changed = true
+    }
+  }) catch e {
+    expect has_changed and e.reason is :changed | :busy
+    return
+  }
+
+  expect not has_changed and whole == parser.parse(file)
 }
