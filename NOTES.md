@@ -35,7 +35,8 @@ compare them with the real game.
   height. A flaw may turn out harmless, if a neighboring section gives another way in or out.
 - A long file is checked as it's read. If a read fails partway, or the file changes, the message
   comes after any levels that were already reported, and the rest of that file is left out.
-- A named file that changes while it's being read is bad input, even if it only grows. A change that
-  keeps its size and modification time isn't noticed, and nor is a change to standard input.
+- A file that changes while it's being read is bad input, even if it only grows, and whether it's
+  named or given by `< file`. A change that keeps its size and modification time isn't noticed. Nor
+  is one to standard input that another program has read part of, or that's open for writing too.
 - Each level is held in memory whole, and so is its marked map until it's printed.
   If memory runs out, the exit code is 102.

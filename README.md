@@ -127,9 +127,10 @@ finishes, or that it doesn't panic.
 |-|-|
 | src/findings.tests, src/flood.tests | Compare with a plain search that shares no code with the program or its rules: on random maps, thousands of tiny ones, caves, and tall maps for each height of jump |
 | src/main.tests | Compare all that `check` prints with a plain version, on random files and damaged ones, and with reads and writes that fail |
+| src/input.tests | Change a file, named or redirected, before and between its pieces |
 | test/large.py | Compare with a plain search on levels 5,000 tiles wide, check a long file with `STET_CORES` from 1 to 16, and time dozens of wide and winding levels |
 
 **Checked at run time**
-- That a named file's size and modification time are the same after each piece is read as they were
-  before the file was cut.
+- That a file's size and modification time are the same after each piece is read as they were when
+  it was opened. That includes a file given by `< file`.
 - Any index or sum that isn't proved.

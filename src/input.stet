@@ -17,8 +17,18 @@ pub data Label { name: Text, number: Int, is_first: Bool, is_last: Bool }
 // turn.
 pub type Content = unread(Part) | parsed(Piece) | unreadable(io.Error)
 
-// `stat` is from before the cuts were found.
-pub type Part { file: io.File, stat: io.Stat, from: Size, size: Size }
+pub type Part { opened: Opened, from: Size, size: Size }
+
+// `stat` is from before any of the file was read.
+type Opened { file: io.File, stat: io.Stat }
+
+fn Opened.of(take file: io.File) -> Opened { Opened { stat: file.stat(), file } }
+
+// A piece that was read from a changed file may have only part of a level. A pipe's time changes
+// whenever it's written to, so that says nothing.
+fn Opened.fail_if_changed(self) {
+  if @stat.kind is :file and @file.stat() != @stat { fail @file.error(:changed) }
+}
 
 pub fn Content.piece(take self, is_first: Bool) -> Piece {
   match take self {
@@ -29,15 +39,23 @@ pub fn Content.piece(take self, is_first: Bool) -> Piece {
 }
 
 fn Part.read(self, is_first: Bool) -> Piece {
-  var reader = @file.reader(at: @from, max_bytes: @size)
+  var reader = @opened.file.reader(at: @from, max_bytes: @size)
   (piece, _) = read_piece(edit reader, Int.max_value(), Parser.new(is_first, @size))
-
-  // If the file has changed since it was cut, this piece may have only part of a level.
-  if @file.stat() != @stat { fail @file.error(:changed) }
+  @opened.fail_if_changed()
   piece
 }
 
-type Progress = unopened | in_file(io.Stat, at: Int) | in_stream(io.Reader)
+// `opened` is what the reader reads. Standard input only has one if it's redirected from a file.
+type Stream { reader: io.Reader, opened: Opened? }
+
+fn Stream.of(take opened: Opened) -> Stream { Stream { reader: opened.file.reader(), opened } }
+
+fn Stream.stdin() -> Stream {
+  file = io.open_stdin() else return Stream { reader: io.stdin(), opened: none }
+  Stream.of(Opened.of(file))
+}
+
+type Progress = unopened | in_file(io.Stat, at: Int) | in_stream(Stream)
 
 pub type Source {
   inputs: List<Input>,
@@ -65,31 +83,34 @@ pub fn Source.next(edit self) -> Job? {
 fn Source.next_content(edit self, path: Path?) -> Content {
   match replace(edit @progress, :unopened) {
     :unopened => {
-      file = io.open(path else return @next_of_stream(io.stdin(), is_first: true))
-      stat = file.stat()
-      if stat.kind is :file and stat.size > 0 { return @next_of_file(file, stat, from: 0) }
-      @next_of_stream(file.into_reader(), is_first: true)
+      opened = Opened.of(io.open(path else return @next_of_stream(Stream.stdin(), is_first: true)))
+      if opened.stat.kind is :file and opened.stat.size > 0 {
+        return @next_of_file(opened, from: 0)
+      }
+
+      @next_of_stream(Stream.of(opened), is_first: true)
     }
     :in_file(stat, at) => {
       // An open file has one owner, so it's opened again for each piece.
-      file = io.open(path else panic("standard input is a stream"))
-      if file.stat() != stat { fail file.error(:changed) }
-      @next_of_file(file, stat, from: at)
+      opened = Opened { file: io.open(path else panic("standard input is a stream")), stat }
+      opened.fail_if_changed()
+      @next_of_file(opened, from: at)
     }
-    :in_stream(reader) => @next_of_stream(reader, is_first: false)
+    :in_stream(stream) => @next_of_stream(stream, is_first: false)
   }
 }
 
-fn Source.next_of_file(edit self, take file: io.File, stat: io.Stat, from: Int) -> Content {
-  to = cuts.next(file, from, @piece_bytes, stat.size)
-  if to < stat.size { @progress = :in_file(stat, to) }
-  :unread(Part { file, stat, from, size: to - from })
+fn Source.next_of_file(edit self, take opened: Opened, from: Int) -> Content {
+  to = cuts.next(opened.file, from, @piece_bytes, opened.stat.size)
+  if to < opened.stat.size { @progress = :in_file(opened.stat, to) }
+  :unread(Part { opened, from, size: to - from })
 }
 
-fn Source.next_of_stream(edit self, take stream: io.Reader, is_first: Bool) -> Content {
-  var reader = stream
-  (piece, has_ended) = read_piece(edit reader, @piece_bytes, Parser.new(is_first))
-  if not has_ended { @progress = :in_stream(reader) }
+fn Source.next_of_stream(edit self, take unread: Stream, is_first: Bool) -> Content {
+  var stream = unread
+  (piece, has_ended) = read_piece(edit stream.reader, @piece_bytes, Parser.new(is_first))
+  if stream.opened is some(opened) { opened.fail_if_changed() }
+  if not has_ended { @progress = :in_stream(stream) }
   :parsed(piece)
 }
 
