@@ -49,3 +49,8 @@ test "a cut is never inside a level, even a damaged one" (seed: u64, less_than_g
     from = cut
   }
 }
+
+test "a long file is cut, though its comments are as wide as its rows" {
+  level = ";{"-".repeat(4999)}\n" + "{".".repeat(5000)}\n".repeat(40)
+  expect search(level.repeat(100), 0, 10_000).0 == level.size
+}
