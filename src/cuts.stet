@@ -17,6 +17,11 @@ spec fn is_separator(contents: [u8], at: Int) -> Bool {
     or (contents.get(at) == '\r' and contents.get(at + 1) == '\n')
 }
 
+// The file could be cut somewhere from `from` up to but not including `to`.
+spec fn has_cut(contents: [u8], from: Int, to: Int) -> Bool {
+  any at in from..to { is_line_start(contents, at) and is_separator(contents, at) }
+}
+
 // Returns the start of an empty line or a comment that's at least `gap` bytes after `from`, or else
 // the file's `size`.
 pub fn next(file: io.File, from: Size, gap: Int, size: Int) -> Int {
@@ -25,6 +30,13 @@ pub fn next(file: io.File, from: Size, gap: Int, size: Int) -> Int {
   claim every contents: List<u8> {
     if succeeds and io.holds(file.name, contents) and result != size {
       result > from and is_line_start(contents, result) and is_separator(contents, result)
+    }
+  }
+
+  // Whatever is in the file, a piece ends within 8 MB of the first place where it could.
+  claim every contents: List<u8> {
+    if succeeds and io.holds(file.name, contents) {
+      not has_cut(contents, from + gap + 1, result - (8 << 20))
     }
   }
 
