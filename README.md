@@ -73,7 +73,8 @@ and from which no exit can be reached.
 
 ## Speed
 `check` reads, floods and draws levels on all cores, and prints them in order. It cuts a long file
-between levels, and never holds one whole. `STET_CORES=1` keeps it to one core, and to less memory.
+between levels, and holds only a few pieces of it for each core. `STET_CORES=1` keeps it to one
+core, and to less memory.
 
     python3 bench/make_load.py tmp/ledges tmp/load
     python3 bench/time_load.py tmp/load tmp/ledges
@@ -107,8 +108,9 @@ level of any size and a jump of any height from 1 to 64.
 - Each run of rows that the parser is given becomes one level, with just the tiles of its text. It's
   refused exactly when it has an uneven row, an unknown tile, no exit, or other than one start
   (src/parser.stet, src/level.stet).
-- A long file is only cut at the start of an empty line or a comment, provided that it doesn't
-  change meanwhile (src/cuts.stet).
+- A long file is only cut at the start of an empty line or a comment, and each cut comes within 8 MB
+  of the first such line that it could use. Both assume that the file doesn't change meanwhile
+  (src/cuts.stet).
 - Once a piece of the input has been printed with a failed level, a complaint or a failed read, no
   later piece can make the run pass (src/main.stet).
 

@@ -34,6 +34,12 @@ test "a file is left whole if it's short, or has only one level" {
   expect search(".".repeat(10_000), 0, 7).0 == 10_000
 }
 
+test "little is read of a file's last level, even if its last row has no ending" {
+  file = "{".".repeat(3000)}\n".repeat(60) + ".".repeat(3000) + each("", "\n")
+  (cut, read) = search(file, 0, 10_000)
+  expect cut == file.size and read < 10_000
+}
+
 test "a cut is never inside a level, even a damaged one" (seed: u64, less_than_gap: u8) {
   file = random_maps.file(seed)
   var from = 0
@@ -53,4 +59,10 @@ test "a cut is never inside a level, even a damaged one" (seed: u64, less_than_g
 test "a long file is cut, though its comments are as wide as its rows" {
   level = ";{"-".repeat(4999)}\n" + "{".".repeat(5000)}\n".repeat(40)
   expect search(level.repeat(100), 0, 10_000).0 == level.size
+}
+
+// The short row spoils the guess, so the level is read through.
+test "an empty line is found wherever it falls among the reads" {
+  level = "SE\r\n.\r\n{".".repeat(16_370 + each(0..20))}\r\n"
+  expect search("{level}\r\nSE\r\n", 0, 1).0 == level.size
 }
