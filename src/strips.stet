@@ -93,6 +93,7 @@ proof fn adds_only_to_row(row: Row, tiles: Block, before: [u64], after: [u64]) {
       == (has_tile(before, row.stride, spot)
         or (spot.row == row.number and tiles.has(spot.column - left_of(row.strip))))
   } by {
+    // No two rows share a word.
     rows_are_apart(row.stride, row.number, spot.row)
   }
 }
