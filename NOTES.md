@@ -10,6 +10,17 @@ compare them with the real game.
 - **Must one run collect every gem?** Here each gem is judged alone. Two gems on different one-way
   routes are both reachable.
 
+It leaves the map format to the builder too.
+- **Should a level say where it ends?** Here it has no end mark and no stated height. So if a file or
+  a pipe stops just after a row, as when its writer is killed or pauses, the rows so far are judged
+  as a whole level, and may pass. An end mark would catch that, but every map would need one.
+- **May a comment come inside a level?** Here it ends the level. If a row is commented out, the rows
+  above and below it are judged apart. The run is refused, unless both parts have a start and an
+  exit, but one part may still be reported as ok.
+- **Must a change be seen if it keeps a file's size and modification time?** Here it isn't, so a
+  file that's rewritten that way during a check may pass. Seeing it would take a second read of
+  every file, or refusing one whose permissions or links change as well.
+
 ## Rules that must always hold
 1. A gem is reported exactly when a tile-by-tile search from the start can't reach it.
 2. A tile is reported as a trap exactly when the player can come to stand on it, and a tile-by-tile
