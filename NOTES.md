@@ -1,37 +1,33 @@
 # Notes
 
 ## Open questions
-SPEC.md leaves the rules of movement to the builder. These choices change what's reported, so
-compare them with the real game.
-- **Does touching the exit end the level?** Here it doesn't. An exit is a door that the player may
-  walk past, so gems beyond it count as reachable, and pits beyond it count as traps.
-- **Is a hole in the bottom row a death?** Here nothing kills the player. All four edges of the map
-  are walls, so a hole that's too deep to jump out of is a trap.
-- **Must one run collect every gem?** Here each gem is judged alone. Two gems on different one-way
-  routes are both reachable.
-
-It leaves the map format to the builder too.
-- **Should a level say where it ends?** Here it has no end mark and no stated height. So if a file or
-  a pipe stops just after a row, as when its writer is killed or pauses, the rows so far are judged
-  as a whole level, and may pass. An end mark would catch that, but every map would need one.
-- **May a comment come inside a level?** Here it ends the level. If a row is commented out, the rows
-  above and below it are judged apart. The run is refused, unless both parts have a start and an
-  exit, but one part may still be reported as ok.
-- **Must a change be seen if it keeps a file's size and modification time?** Here it isn't, so a
-  file that's rewritten that way during a check may pass. Seeing it would take a second read of
-  every file, or refusing one whose permissions or links change as well.
+None.
 
 ## Rules that must always hold
-1. A gem is reported exactly when a tile-by-tile search from the start can't reach it.
-2. A tile is reported as a trap exactly when the player can come to stand on it, and a tile-by-tile
-   search from there finds no exit.
+1. A gem or a key is reported exactly when a tile-by-tile search from the start, which carries its
+   keys along, can't reach it.
+2. A tile is reported as a trap exactly when the player can come to stand on it holding keys with
+   which that search finds no exit from there. So in a level that passes, no order of picking up
+   keys leaves a player stuck.
 3. Walking covers the whole ledge, in both directions, however many words of the row it spans.
 4. Walking never leaks through a wall or over a gap.
-5. A level passes only if it was read in full, its exit and all its gems can be reached, and it has
-   no trap. A malformed map is refused, and never guessed at.
-6. Dozens of levels, each thousands of tiles wide, are checked in seconds, however they wind.
+5. A level passes only if it was read in full, its exit and all its gems and keys can be reached,
+   and it has no trap. A malformed map is refused, and never guessed at.
+6. Dozens of levels, each thousands of tiles wide, are checked in seconds, however they wind, and
+   even if they use all four letters.
+7. Keys and doors cost nothing in a well-formed level that has none: they add nothing to what's
+   printed, or to the time that it takes.
 
 ## Other rules that a user would notice
+- An exit doesn't end the level. The player may walk past it, so gems and keys beyond it count as
+  reachable, and pits beyond it count as traps.
+- Nothing kills the player. A hole in the bottom row that's too deep to jump out of is a trap.
+- Each gem is judged alone, and so is each key. Two on different one-way routes are both reachable.
+- A level has no end mark and no stated height. If a file or a pipe stops just after a row, the rows
+  so far are judged as a whole level, and may pass.
+- A comment ends a level. If a row is commented out, the rows above and below it are judged apart.
+- A door with no key of its letter is only reported if the level has no other flaw, and then only
+  the first in reading order.
 - With several exits, reaching any one is enough, and the others aren't reported.
 - If no exit can be reached, every tile that the player can stand on is a trap.
 - Trap tiles that are side by side in a row are reported, and counted, as one trap.
@@ -47,7 +43,8 @@ It leaves the map format to the builder too.
 - A long file is checked as it's read. If a read fails partway, or the file changes, the message
   comes after any levels that were already reported, and the rest of that file is left out.
 - A file that changes while it's being read is bad input, even if it only grows, and whether it's
-  named or given by `< file`. A change that keeps its size and modification time isn't noticed. Nor
-  is one to standard input that another program has read part of, or that's open for writing too.
+  named or given by `< file`. A change that keeps its size and modification time needn't be seen,
+  and isn't. Nor is one to standard input that another program has read part of, or that's open for
+  writing too.
 - Each level is held in memory whole, and so is its marked map until it's printed.
   If memory runs out, the exit code is 102.
