@@ -6,8 +6,9 @@ pub type Place = (Int, Int)
 
 pub data World { rows: List<List<u8>>, jump_height: Int }
 
-// `lift` is how many more rows the jump that's under way may rise.
-type Player { row: Int, column: Int, lift: Int }
+// `lift` is how many more rows the jump that's under way may rise. `keys` says which of a, b, c and
+// d are held.
+type Player { row: Int, column: Int, lift: Int, keys: [Bool; 4] = [false; 4] }
 
 pub fn World.new(text: Str, jump_height: Int) -> World {
   World { rows: text.lines().map(line => copy line.bytes), jump_height }
@@ -30,33 +31,55 @@ pub fn World.find(self, symbol: u8) -> List<Place> {
   places
 }
 
-pub fn World.has_floor(self, place: Place) -> Bool { @tile(place.0 + 1, place.1) is '#' | '=' }
-
-fn World.moves(self, player: Player) -> List<Player> {
-  Player { row, column, lift } = player
-  var moves = List<Player>()
-  if lift > 0 {
-    moves.push(Player { row, column, lift: 0 })
-    if @tile(row - 1, column) != '#' {
-      for step in -1..=1 {
-        moves.push(Player { row: row - 1, column: column + step, lift: lift - 1 })
-      }
-    }
-  } else if @has_floor((row, column)) {
-    moves.push(Player { row, column, lift: @jump_height })
-    for step in [-1, 1] { moves.push(Player { row, column: column + step, lift: 0 }) }
-  } else {
-    for step in -1..=1 {
-      moves.push(Player { row: row + 1, column: column + step, lift: 0 })
-    }
-  }
-
-  moves.filter(move => @tile(move.row, move.column) != '#')
+// Lists the places that have any of the symbols, in reading order.
+pub fn World.find_any(self, symbols: Str) -> List<Place> {
+  symbols.bytes.flat_map(symbol => @find(symbol)).sorted()
 }
 
-// Returns every place that a player who's let go at `from` can touch.
-pub fn World.reachable(self, from: Place) -> Set<Place> {
-  first = Player { row: from.0, column: from.1, lift: 0 }
+// A door is a wall or air, by the keys that the player holds.
+fn World.tile_for(self, player: Player, row: Int, column: Int) -> u8 {
+  tile = @tile(row, column)
+  if tile is not 'A'..='D' { return tile }
+  if player.keys[Int(tile - 'A')] { '.' } else { '#' }
+}
+
+fn World.has_floor(self, player: Player) -> Bool {
+  @tile_for(player, player.row + 1, player.column) is '#' | '='
+}
+
+// Goes to a neighboring tile, unless that's a wall, and picks up any key in it.
+fn World.step(self, player: Player, rows: Int, columns: Int) -> Player? {
+  var next = Player { ..player, row: player.row + rows, column: player.column + columns }
+  tile = @tile_for(player, next.row, next.column)
+  if tile == '#' { return none }
+  if tile is 'a'..='d' { next.keys[Int(tile - 'a')] = true }
+  next
+}
+
+fn World.step_and_drift(self, player: Player, rows: Int) -> List<Player> {
+  next = @step(player, rows, 0) else return []
+  [-1, 0, 1].filter_map(columns => @step(next, 0, columns))
+}
+
+fn World.moves(self, player: Player) -> List<Player> {
+  if player.lift > 0 {
+    var moves = @step_and_drift(Player { ..player, lift: player.lift - 1 }, -1)
+    moves.push(Player { ..player, lift: 0 })
+    moves
+  } else if @has_floor(player) {
+    var moves = [-1, 1].filter_map(columns => @step(player, 0, columns))
+    moves.push(Player { ..player, lift: @jump_height })
+    moves
+  } else {
+    @step_and_drift(player, 1)
+  }
+}
+
+fn let_go_at(place: Place) -> Player { Player { row: place.0, column: place.1, lift: 0 } }
+
+fn Player.place(self) -> Place { (@row, @column) }
+
+fn World.search(self, first: Player) -> Set<Player> {
   var seen = Set.of([first]), waiting: List<Player> = [first]
   while waiting.pop() is some(player) {
     for move in @moves(player) {
@@ -67,29 +90,49 @@ pub fn World.reachable(self, from: Place) -> Set<Place> {
     }
   }
 
-  Set.of(seen.map(player => (player.row, player.column)))
+  seen
 }
 
-pub fn World.reachable_from_start(self) -> Set<Place> { @reachable(@find('S')[0]) }
+fn World.start(self) -> Player { let_go_at(@find('S')[0]) }
 
-pub fn World.can_escape(self, from: Place) -> Bool { @reachable(from).has_any(Set.of(@find('E'))) }
+fn World.is_at_exit(self, player: Player) -> Bool { @tile(player.row, player.column) == 'E' }
 
-pub fn World.unreachable_gems(self) -> List<Place> {
+fn World.is_standing(self, player: Player) -> Bool { player.lift == 0 and @has_floor(player) }
+
+pub fn World.reachable_from_start(self) -> Set<Place> {
+  Set.of(@search(@start()).map(player => player.place()))
+}
+
+// Says whether a player who's let go at `from`, with no keys, can touch an exit.
+pub fn World.can_escape(self, from: Place) -> Bool {
+  @search(let_go_at(from)).any(player => @is_at_exit(player))
+}
+
+pub fn World.unreachable_gems(self) -> List<Place> { @unreachable("*") }
+
+pub fn World.unreachable_keys(self) -> List<Place> { @unreachable("abcd") }
+
+fn World.unreachable(self, symbols: Str) -> List<Place> {
+  places = @find_any(symbols)
+  if places.is_empty() { return [] }
   reached = @reachable_from_start()
-  @find('*').filter(gem => not reached.has(gem))
+  places.filter(place => not reached.has(place))
 }
 
-// This searches forward from each place in turn, so it doesn't depend on reversing any move.
+// This searches forward from each player in turn, so it doesn't depend on reversing any move.
 pub fn World.traps(self) -> List<Place> {
-  standing = @reachable_from_start().filter(place => @has_floor(place))
-  standing.keys().filter(place => not @can_escape(place)).sorted()
+  standing = @search(@start()).keys().filter(player => @is_standing(player))
+  stuck = standing.filter(player => not @search(player).any(later => @is_at_exit(later)))
+  Set.of(stuck.map(player => player.place())).keys().sorted()
 }
 
-// Gives the same answer as `traps`, and is quick enough for a large map. It lists every move that
-// can be made from the start, and follows that list backward from the exits.
-pub fn World.traps_by_listed_moves(self) -> List<Place> {
-  (row, column) = @find('S')[0]
-  first = Player { row, column, lift: 0 }
+// Gives the same answer as `traps`, and is quick enough for a large map.
+pub fn World.traps_by_listed_moves(self) -> List<Place> { @stuck_holding().keys().sorted() }
+
+// Gives each trap tile, and the letters of each set of keys with which one can be stuck on it. It
+// lists every move that can be made from the start, and follows that list backward from the exits.
+pub fn World.stuck_holding(self) -> Map<Place, List<Text>> {
+  first = @start()
   var sources = Map<Player, List<Player>>(), waiting: List<Player> = [first]
   sources[first] = []
   while waiting.pop() is some(player) {
@@ -99,7 +142,7 @@ pub fn World.traps_by_listed_moves(self) -> List<Place> {
     }
   }
 
-  waiting = sources.keys().filter(player => @tile(player.row, player.column) == 'E')
+  waiting = sources.keys().filter(player => @is_at_exit(player))
   var escapes = Set.of(waiting)
   while waiting.pop() is some(player) {
     for source in sources.get(player) else panic("every source was reached") {
@@ -110,6 +153,26 @@ pub fn World.traps_by_listed_moves(self) -> List<Place> {
     }
   }
 
-  stuck = sources.keys().filter(player => player.lift == 0 and not escapes.has(player))
-  stuck.map(player => (player.row, player.column)).filter(place => @has_floor(place)).sorted()
+  var stuck = Map<Place, List<Text>>()
+  for player, _ in sources {
+    if not @is_standing(player) or escapes.has(player) { continue }
+    letters = List.filled_by(4, n => if player.keys[n] { "abcd"[n..n + 1] } else { "" })
+    stuck.get_or_insert(player.place(), []).push(letters.join(""))
+  }
+
+  stuck
+}
+
+test "the search opens a door only with its key" {
+  expect World.new("S.a.A*E", 3).traps() == []
+  world = World.new("S.A.a*E", 3)
+  expect world.unreachable_keys() == [(0, 4)] and world.unreachable_gems() == [(0, 5)]
+  expect world.traps() == [(0, 0), (0, 1)]
+}
+
+test "the search carries a jump on past a key, and loses the floor that the key opens" {
+  world = World.new("#E#\n#A#\n#a#\n#S#\n#A#\n#.#\n#.#", 3)
+  expect world.can_escape((3, 1))
+  expect world.traps() == [(6, 1)]
+  expect world.stuck_holding().get((6, 1)) is some(["a"])
 }
