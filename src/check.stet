@@ -95,7 +95,7 @@ fn word(levels: [Judged], name: Str, lines_before: Int, style: Style) -> Checked
         if map is some(marked) { marked.draw(origin.first_line, style, edit out) }
         report.describe(origin, findings, edit out)
       }
-      :malformed(e) => out.complain("{origin.place(e.tile)}: {e.flaw.message}")
+      :malformed(e) => out.complain("{origin.place(e.tile)}: {e.flaw.message()}")
     }
   }
 

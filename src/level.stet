@@ -4,6 +4,7 @@ part level_proofs
 import masks
 import ./block
 import ./grid { Bitmap, Grid, Spot, Tile, has_tile, rows_are_apart, without_lowest, word_bits }
+import ./locks { Letter, LockWord, Locks, PlacedWord, door_symbol, key_symbol }
 import ./symbols
 
 pub type Level {
@@ -13,6 +14,7 @@ pub type Level {
   pub readonly solid: Bitmap,  // These can be stood on: walls, platforms and the bottom border.
   pub readonly gems: Bitmap,
   pub readonly exits: List<Exits>,
+  pub readonly locks: Locks,  // In `open` and `solid`, keys and doors count as air.
 }
   claim @open.size == (@grid.height + 2) * @grid.stride() + block.size
   claim @solid.size == @open.size and @gems.size == @open.size
@@ -26,11 +28,11 @@ pub type Level {
 Level is Equal
 
 // Gives up a level's lists, so that they can be reused.
-pub data Parts { open: Bitmap, solid: Bitmap, gems: Bitmap, exits: List<Exits> }
+pub data Parts { open: Bitmap, solid: Bitmap, gems: Bitmap, exits: List<Exits>, locks: Locks }
 
 pub fn Level.into_parts(take self) -> Parts {
-  Level { open, solid, gems, exits, .. } = take self
-  Parts { open, solid, gems, exits }
+  Level { open, solid, gems, exits, locks, .. } = take self
+  Parts { open, solid, gems, exits, locks }
 }
 
 // The open tiles are all on the map, and there's always somewhere to fall to or something to stand
@@ -62,12 +64,17 @@ pub spec fn has_exit(exits: [Exits], spot: Spot) -> Bool {
   any word in exits { word.has(spot) }
 }
 
-pub table Flaw | message: Str {
-  unknown_tile | "a tile has to be one of . # = * S E"
-  uneven_row   | "this row isn't as wide as the level's first"
-  second_start | "this level already has a start"
-  no_start     | "this level has no start (S)"
-  no_exit      | "this level has no exit (E)"
+pub type Flaw = unknown_tile | uneven_row | second_start | no_start | no_exit | no_key(Letter)
+
+pub fn Flaw.message(self) -> Text {
+  match self {
+    :unknown_tile => "a tile has to be one of . # = * S E a b c d A B C D"
+    :uneven_row => "this row isn't as wide as the level's first"
+    :second_start => "this level already has a start"
+    :no_start => "this level has no start (S)"
+    :no_exit => "this level has no exit (E)"
+    :no_key(letter) => "door {Char(door_symbol(letter))} has no key"
+  }
 }
 
 pub data Malformed { tile: Tile, flaw: Flaw }
@@ -92,6 +99,7 @@ pub type Draft {
 
 type RareTiles {
   exits: List<Exits> = [],
+  locks: List<PlacedWord> = [],
 
   // Each of these is the first of its kind.
   start: Tile? = none,
@@ -198,7 +206,13 @@ inline fn RareTiles.note_word(
   if exits != 0 { @exits.push(Exits { first, tiles: exits }) }
 
   var starts = matching(word, symbols.start)
-  unknown = classify(word).rare & ~exits & ~starts
+  var unknown = classify(word).rare & ~exits & ~starts
+  if unknown != 0 {
+    found = locks_in(word)
+    if found.keys | found.doors != 0 { @locks.push(PlacedWord { first, word: found }) }
+    unknown &= ~(found.keys | found.doors)
+  }
+
   if unknown != 0 and @unknown_tile is none { @unknown_tile = first.lowest_of(unknown) }
   prove every spot: Spot {
     (symbol_before(rows, end, spot) == 'S')
@@ -228,6 +242,11 @@ pub fn Draft.finish(take self) -> Level {
 
   proof has_some_exit(@rare.exits, @rows, @width)
   grid = Grid { width: @width, height: @height }
+  level_locks = Locks.of(grid, @rare.locks)
+  if locks.door_without_key(@rare.locks) is some(tile) {
+    fail Malformed { tile, flaw: :no_key(level_locks.letter_at(grid, tile)) }
+  }
+
   var level = Level {
     grid,
     start,
@@ -235,6 +254,7 @@ pub fn Draft.finish(take self) -> Level {
     solid: with_bottom_border(take @solid, grid, u64.max_value()),
     gems: with_bottom_border(take @gems, grid, 0),
     exits: take @rare.exits,
+    locks: level_locks,
   }
 
   if grid.bitmap_size() >= large_bitmap and @likely_height > 2 * @height {
@@ -335,7 +355,7 @@ inline fn word_from(text: [u8], column: Int) -> WordText {
   padded
 }
 
-// A rare tile is the start, an exit, or one that isn't known.
+// A rare tile is the start, an exit, a key, a door, or one that isn't known.
 data Classified { open: u64, solid: u64, gems: u64, rare: u64 }
 
 inline fn classify(word: WordText) -> Classified {
@@ -348,6 +368,19 @@ inline fn classify(word: WordText) -> Classified {
   solid = walls | matching(word, symbols.platform)
   gems = matching(word, symbols.gem)
   Classified { open: ~walls, solid, gems, rare: ~(solid | gems | matching(word, symbols.air)) }
+}
+
+inline fn locks_in(word: WordText) -> LockWord {
+  (a, door_a) = (matching(word, key_symbol(0)), matching(word, door_symbol(0)))
+  (b, door_b) = (matching(word, key_symbol(1)), matching(word, door_symbol(1)))
+  (c, door_c) = (matching(word, key_symbol(2)), matching(word, door_symbol(2)))
+  (d, door_d) = (matching(word, key_symbol(3)), matching(word, door_symbol(3)))
+  LockWord {
+    keys: a | b | c | d,
+    doors: door_a | door_b | door_c | door_d,
+    ones: b | door_b | d | door_d,
+    twos: c | door_c | d | door_d,
+  }
 }
 
 inline fn matching(word: WordText, symbol: u8) -> u64 {

@@ -54,7 +54,7 @@ test "any other byte is refused" {
     false
   }
 
-  expect is_accepted == ".#=*E".bytes.has(byte)
+  expect is_accepted == ".#=*Eabcd".bytes.has(byte)
 }
 
 test "of several flaws, an uneven row is given first, and then an unknown tile" {
@@ -64,4 +64,30 @@ test "of several flaws, an uneven row is given first, and then an unknown tile" 
   }
 
   expect parse("SS.\n.??") fails Malformed { tile: Tile { row: 1, column: 1 }, flaw: :unknown_tile }
+}
+
+test "keys and doors are kept with their letters, and count as air" {
+  left = each(0, 62, 64)
+  level = parse("{"#".repeat(left)}SabcdA\n{"#".repeat(left)}EDCBA.")
+  keys = level.grid.tiles(level.locks.keys)
+  doors = level.grid.tiles(level.locks.doors)
+  expect keys == List.filled_by(4, n => at(0, left + 1 + n))
+  expect doors == [at(0, left + 5)] + List.filled_by(4, n => at(1, left + 1 + n))
+  expect (keys + doors).map(tile => level.locks.letter_at(level.grid, tile))
+    == [0, 1, 2, 3, 0, 3, 2, 1, 0]
+  expect level.grid.tiles(level.open).size == 12
+  expect level.grid.tiles(level.ledges()) == List.filled_by(6, n => at(1, left + n))
+}
+
+test "the first door that has no key is refused, if the level has no other flaw" {
+  expect parse("SaAB.CE") fails Malformed { tile: Tile { row: 0, column: 3 }, flaw: :no_key(1) }
+  expect parse("SE{".".repeat(70)}AD\nB{".".repeat(72)}a") fails Malformed {
+    tile: Tile { row: 0, column: 73 },
+    flaw: :no_key(3),
+  }
+
+  expect parse("SAE?") fails Malformed { flaw: :unknown_tile, .. }
+  expect parse("SAES") fails Malformed { flaw: :second_start, .. }
+  expect parse("SA") fails Malformed { flaw: :no_exit, .. }
+  expect parse("SAE\n.") fails Malformed { flaw: :uneven_row, .. }
 }

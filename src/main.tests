@@ -153,7 +153,7 @@ test "bad input is reported, and the other levels are still checked" with scenar
     expect result.exit_code == 2
     expect result.stdout == run_command("check good").stdout
     expect result.stderr.lines() == [
-      "ledges: bad:3:2: a tile has to be one of . # = * S E",
+      "ledges: bad:3:2: a tile has to be one of . # = * S E a b c d A B C D",
       "ledges: \"missing\": no such file or folder",
       "ledges: stdin: there's no level in it",
     ]

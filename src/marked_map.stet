@@ -27,7 +27,7 @@ pub type MarkedMap { grid: Grid, ones: Bitmap, twos: Bitmap, fours: Bitmap, eigh
 // Turns the level's own bitmaps into the codes.
 pub simd fn MarkedMap.of(take level: Level, take floods: Floods) -> MarkedMap {
   (grid, start) = (level.grid, level.start)
-  Parts { open, solid, gems, exits } = level.into_parts()
+  Parts { open, solid, gems, exits, .. } = level.into_parts()
   Floods { reached, traps, .. } = take floods
   is_start_trapped = grid.has(traps, start)
   var map = MarkedMap { grid, ones: reached, twos: solid, fours: gems, eights: traps }

@@ -55,8 +55,8 @@ fn flaw(rows: [[u8]]) -> (Place, Text)? {
   }
 
   for row, tiles in rows {
-    if tiles.find_where(tile => not ".#=*SE".bytes.has(tile)) is some(column) {
-      return ((row, column), "a tile has to be one of . # = * S E")
+    if tiles.find_where(tile => not ".#=*SEabcdABCD".bytes.has(tile)) is some(column) {
+      return ((row, column), "a tile has to be one of . # = * S E a b c d A B C D")
     }
   }
 
@@ -64,6 +64,13 @@ fn flaw(rows: [[u8]]) -> (Place, Text)? {
   if world.find('S').is_empty() { return ((0, 0), "this level has no start (S)") }
   if world.find('S').get(1) is some(second) { return (second, "this level already has a start") }
   if world.find('E').is_empty() { return ((0, 0), "this level has no exit (E)") }
+  for door in world.find_any("ABCD") {
+    letter = rows[door.0][door.1]
+    if world.find(letter.lower_ascii()).is_empty() {
+      return (door, "door {Char(letter)} has no key")
+    }
+  }
+
   none
 }
 

@@ -167,7 +167,7 @@ def levels_decided_by_their_last_row(ending):
             "#": f"stdin:{first}: ok: {verdict} 0 gems reachable, 0 traps\n",
             "*": f"stdin:{last}:1: unreachable gem\n"
             f"stdin:{first}: FAILED: {verdict} 1 gem reachable, 0 traps\n",
-            "?": f"ledges: stdin:{last}:1: a tile has to be one of . # = * S E\n",
+            "?": f"ledges: stdin:{last}:1: a tile has to be one of . # = * S E a b c d A B C D\n",
         }[corner]
     return ending.join(lines), expected
 
