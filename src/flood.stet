@@ -14,7 +14,7 @@ import ./block { Block }
 import ./course {
   Course, Way, direction_of, flight_is_move, move_is_walk_or_flight, spreads, stays_near,
 }
-import ./grid { Bitmap, Grid, Spot, has_tile, word_bits }
+import ./grid { Bitmap, Grid, Spot, Tile, has_tile, word_bits }
 import ./ledge
 import ./level { Level, has_exit, is_enclosed }
 import ./rules { can_escape, is_reachable, world_of }
@@ -97,6 +97,36 @@ pub simd fn to_exits(level: Level, among: [u64], jump_height: JumpHeight) -> Bit
   terrain.flood(edit reached, edit agenda)
   proof escapes_are_due(level, jump_height, among, terrain.course())
   reached
+}
+
+// Adds to `reached` every tile that can be got to from it or, going backward, that leads to it. A
+// tile may be neither open nor solid. Then nobody can stand on it, or fall past it.
+pub simd fn spread(
+  grid: Grid,
+  open: [u64],
+  solid: [u64],
+  jump_height: JumpHeight,
+  way: Way,
+  edit reached: [u64],
+) {
+  var agenda = Agenda.new(grid)
+  for row in 0..grid.height {
+    for at in 0..grid.stride() {
+      first = Tile { row, column: at * word_bits }
+      if grid.word_with(reached, first) != 0 { agenda.add_tile(first) }
+    }
+  }
+
+  terrain = Terrain {
+    open,
+    solid,
+    jump_height,
+    way,
+    grid: proof_only(grid),
+    seeds: proof_only(reached),
+  }
+
+  terrain.flood(edit reached, edit agenda)
 }
 
 type Terrain {

@@ -1,4 +1,3 @@
-import ./grid { Tile }
 import ./plain_search { Place, World }
 import ./random_maps
 import ./sample_levels { exit_tiles, parse }
@@ -123,4 +122,36 @@ test "the flood from the exits matches the plain search" (
     tile = open[Int(pick) % open.size]
     expect escapes.has((tile.row, tile.column)) == world.can_escape((tile.row, tile.column))
   }
+}
+
+// Spreads from one tile, with the level's gems neither open nor solid.
+fn spread_around_gems(text: Str, way: Way, from: Tile) -> Set<Place> {
+  parsed = parse(text)
+  open = List.filled_by(parsed.open.size, at => parsed.open[at] & ~parsed.gems[at])
+  var reached = parsed.grid.empty_bitmap()
+  parsed.grid.add_to_word(edit reached, from, from.bit())
+  spread(parsed.grid, open, parsed.solid, 3, way, edit reached)
+  places(parsed, reached)
+}
+
+test "nobody stands on a tile that's neither open nor solid, or falls past it" {
+  text = "S#\n*E"
+  expect spread_around_gems(text, :forward, Tile { row: 0, column: 0 }) == Set.of([(0, 0)])
+  expect spread_around_gems(text, :backward, Tile { row: 1, column: 1 }) == Set.of([(1, 1)])
+  expect spread_around_gems("S.\n*E", :forward, Tile { row: 0, column: 0 }) == Set.of([(0, 0)])
+}
+
+test "spreading from the start or the exits gives what their floods do" (
+  seed: u64,
+  jump_height: TestedHeight,
+) {
+  parsed = parse(random_maps.scattered(seed))
+  grid = parsed.grid
+  var reached = grid.empty_bitmap(), escapes = grid.empty_bitmap()
+  grid.add_to_word(edit reached, parsed.start, parsed.start.bit())
+  for exit in exit_tiles(parsed) { grid.add_to_word(edit escapes, exit, exit.bit()) }
+  spread(grid, parsed.open, parsed.solid, jump_height, :forward, edit reached)
+  spread(grid, parsed.open, parsed.solid, jump_height, :backward, edit escapes)
+  expect reached == from_start(parsed, jump_height)
+  expect escapes == to_exits(parsed, parsed.open, jump_height)
 }

@@ -121,8 +121,9 @@ inline fn Terrain.fall(self, row: Row, edit reached: [u64], edit arriving: Block
   }
 
   row.add(players, edit reached)
-  unreached = row.load(@open, 1).within(row.inside).outside(row.load(reached, 1))
-  arriving = players.outside(ledges).widened().within(unreached)
+  below = row.load(@open, 1).within(row.inside)
+  unreached = below.outside(row.load(reached, 1))
+  arriving = players.outside(ledges).within(below).widened().within(unreached)
   done = Visit { ..Visit.of(players.outside(before), arriving), needs_other_move: has_landed }
   spec change = Change {
     course: @course(),
@@ -136,7 +137,7 @@ inline fn Terrain.fall(self, row: Row, edit reached: [u64], edit arriving: Block
   prove has_only_due(@course(), reached)
   prove change.is_reported()
   prove change.walks_all()
-  proof carries(change, players.outside(ledges), Block.full(), unreached)
+  proof carries(change, players.outside(ledges), below, unreached)
   proof stays_on_map(change, arriving)
   done
 }
