@@ -106,7 +106,7 @@ pub inline fn Block.widened(self) -> Block {
   Block.of(k => widened_word(before.words[k], @words[k], after.words[k]))
 }
 
-inline fn widened_word(before: u64, word: u64, after: u64) -> u64 {
+pub inline fn widened_word(before: u64, word: u64, after: u64) -> u64 {
   claim every bit in 0..64 {
     has_bit(result, bit)
       == (has_bit(word, bit - 1)

@@ -15,6 +15,9 @@ pub type KeySet = Int where 0 <= it < set_count
 
 pub inline fn holds(keys: KeySet, letter: Letter) -> Bool { (keys >> letter) & 1 == 1 }
 
+// Adds the letter if it isn't held, and removes it if it is.
+pub inline fn toggled(keys: KeySet, letter: Letter) -> KeySet { keys ^ (1 << letter) }
+
 // The keys and doors in one word of a row. `ones` and `twos` have the two bits of their letters.
 pub data LockWord { keys: u64, doors: u64, ones: u64, twos: u64 }
 
@@ -32,6 +35,9 @@ inline fn LockWord.lacking(self, keys: KeySet) -> u64 {
 }
 
 pub inline fn LockWord.shut_doors(self, keys: KeySet) -> u64 { @doors & @lacking(keys) }
+
+// Nobody is in these tiles with just those keys: a door is shut, and a key would be picked up.
+pub inline fn LockWord.barred(self, keys: KeySet) -> u64 { (@keys | @doors) & @lacking(keys) }
 
 // A word that has a key or a door. `first` is the tile of its lowest bit.
 pub data PlacedWord { first: Tile, word: LockWord }
@@ -55,6 +61,15 @@ pub fn Locks.of(grid: Grid, words: [PlacedWord]) -> Locks {
 }
 
 pub fn Locks.is_empty(self) -> Bool { @keys.is_empty() }
+
+pub inline fn Locks.word_with(self, grid: Grid, tile: Tile) -> LockWord {
+  LockWord {
+    keys: grid.word_with(@keys, tile),
+    doors: grid.word_with(@doors, tile),
+    ones: grid.word_with(@ones, tile),
+    twos: grid.word_with(@twos, tile),
+  }
+}
 
 // Returns the letter of the key or the door in a tile.
 pub fn Locks.letter_at(self, grid: Grid, tile: Tile) -> Letter {
