@@ -109,6 +109,20 @@ pub inline fn Grid.add_to_word(self, edit bitmap: [u64], tile: Tile, bits: u64) 
   bitmap[@word_of(tile)] |= bits
 }
 
+// Makes a bitmap whose first rows have the words that `word` gives for the tiles that they begin
+// at.
+pub inline fn Grid.bitmap_of(self, rows: Size, word: fn(Tile) -> u64) -> Bitmap {
+  var bitmap = @empty_bitmap()
+  for row in 0..rows {
+    for at in 0..@stride() {
+      first = Tile { row, column: at * word_bits }
+      @add_to_word(edit bitmap, first, word(first))
+    }
+  }
+
+  bitmap
+}
+
 // The bitmap has nothing in its borders.
 pub spec fn Grid.holds(self, bitmap: [u64]) -> Bool {
   every spot: Spot {

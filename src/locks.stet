@@ -15,6 +15,10 @@ pub type KeySet = Int where 0 <= it < set_count
 
 pub inline fn holds(keys: KeySet, letter: Letter) -> Bool { (keys >> letter) & 1 == 1 }
 
+pub inline fn key_count(keys: KeySet) -> Int {
+  Int(holds(keys, 0)) + Int(holds(keys, 1)) + Int(holds(keys, 2)) + Int(holds(keys, 3))
+}
+
 // Adds the letter if it isn't held, and removes it if it is.
 pub inline fn toggled(keys: KeySet, letter: Letter) -> KeySet { keys ^ (1 << letter) }
 

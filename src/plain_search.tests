@@ -129,9 +129,21 @@ pub fn World.traps(self) -> List<Place> {
 // Gives the same answer as `traps`, and is quick enough for a large map.
 pub fn World.traps_by_listed_moves(self) -> List<Place> { @stuck_holding().keys().sorted() }
 
-// Gives each trap tile, and the letters of each set of keys with which one can be stuck on it. It
-// lists every move that can be made from the start, and follows that list backward from the exits.
+// Gives each trap tile, and the letters of each set of keys with which one can be stuck on it.
 pub fn World.stuck_holding(self) -> Map<Place, List<Text>> {
+  (reached, escapes) = @reached_and_escapes()
+  var stuck = Map<Place, List<Text>>()
+  for player in reached {
+    if @is_standing(player) and not escapes.has(player) {
+      stuck.get_or_insert(player.place(), []).push(player.letters())
+    }
+  }
+
+  stuck
+}
+
+// Lists every move that can be made from the start, and follows that list backward from the exits.
+fn World.reached_and_escapes(self) -> (List<Player>, Set<Player>) {
   first = @start()
   var sources = Map<Player, List<Player>>(), waiting: List<Player> = [first]
   sources[first] = []
@@ -153,14 +165,24 @@ pub fn World.stuck_holding(self) -> Map<Place, List<Text>> {
     }
   }
 
-  var stuck = Map<Place, List<Text>>()
-  for player, _ in sources {
-    if not @is_standing(player) or escapes.has(player) { continue }
-    letters = List.filled_by(4, n => if player.keys[n] { "abcd"[n..n + 1] } else { "" })
-    stuck.get_or_insert(player.place(), []).push(letters.join(""))
-  }
+  (sources.keys(), escapes)
+}
 
-  stuck
+fn Player.letters(self) -> Text {
+  List.filled_by(4, n => if @keys[n] { "abcd"[n..n + 1] } else { "" }).join("")
+}
+
+// Leaves out anyone who's in the middle of a jump, since they may stop where they are.
+fn at_rest(players: [Player]) -> Set<(Place, Text)> {
+  Set.of(
+    players.filter(player => player.lift == 0).map(player => (player.place(), player.letters()))
+  )
+}
+
+pub fn World.players_from_start(self) -> Set<(Place, Text)> { at_rest(@search(@start()).keys()) }
+
+pub fn World.players_who_escape(self) -> Set<(Place, Text)> {
+  at_rest(@reached_and_escapes().1.keys())
 }
 
 test "the search opens a door only with its key" {

@@ -103,3 +103,41 @@ pub fn airy(seed: u64, jump_height: Int) -> Text {
   rows[height - 1][rng.below(width)] = 'S'
   rows.map(row => row.utf8_lossy()).join("\n")
 }
+
+// A small, mostly open map, in which a few keys matter. A word often ends inside it.
+pub fn room(seed: u64) -> Text {
+  var rng = random.new(seed)
+  (width, height) = (2 + rng.below(11), 1 + rng.below(10))
+  solid_percent = rng.below(35)
+  var tiles = List.filled_by(width * height, _ => if rng.below(100) < solid_percent {
+    "##=".bytes[rng.below(3)]
+  } else {
+    u8('.')
+  })
+
+  tiles[rng.below(tiles.size)] = '*'
+  start = rng.below(tiles.size)
+  tiles[(start + 1 + rng.below(tiles.size - 1)) % tiles.size] = 'E'
+  tiles[start] = 'S'
+  left = [0, 64 - rng.below(width + 1)][rng.below(2)]
+  walled_in(tiles.chunks(width).map(row => row.utf8_lossy()).join("\n"), left, top: 0)
+}
+
+// Turns some of a map's air into keys and doors, of one to four letters. Every door has a key, and
+// there's at least one key unless the map has no air.
+pub fn with_locks(text: Str, seed: u64) -> Text {
+  var rng = random.new(seed +% 1), tiles = copy text.bytes
+  var air = List.filled_by(tiles.size, at => at).filter(at => tiles[at] == '.')
+  rng.shuffle(edit air)
+  var letters = copy "abcd".bytes
+  rng.shuffle(edit letters)
+  letters.truncate([1, 2, 3, 4, 4, 4][rng.below(6)])
+  key_percent = [0, 15, 50][rng.below(3)]
+  for n, at in air.first_items(letters.size + rng.below(1 + air.size / 3)) {
+    letter = letters[n % letters.size]
+    is_key = n < letters.size or rng.below(100) < key_percent
+    tiles[at] = if is_key { letter } else { letter.upper_ascii() }
+  }
+
+  tiles.utf8_lossy()
+}
