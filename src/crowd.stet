@@ -27,6 +27,13 @@ pub inline fn Crowd.add(edit self, other: Crowd) {
   }
 }
 
+pub inline fn Crowd.remove(edit self, other: Crowd) {
+  for at in 0..@words.size {
+    (own, others) = (@words[at], other.words[at])
+    @words[at] = lanes_of(keys => own[keys] & ~others[keys])
+  }
+}
+
 // Everyone goes `rows_down`, and then may drift, and picks up the key in each tile on the way.
 // Going backward, it leaves those who could have got here that way.
 pub inline fn Crowd.step(edit self, level: Level, way: Way, rows_down: Int) {

@@ -1,6 +1,9 @@
 // Compares the two floods of a level, to find what's wrong with it.
 import ./flood { JumpHeight }
 import ./grid { Bitmap, Grid, Spot, Stretch, Tile, has_tile, is_in_stretch, is_listed }
+import ./key_flood
+import ./locks { KeySet, Letter, simplest_first }
+import ./players { Players }
 import ./rules { can_escape, is_lost_gem, is_reachable, is_trap }
 import ./level { Level }
 
@@ -8,6 +11,7 @@ pub data Floods {
   reached: Bitmap,
   traps: Bitmap,  // The player can come to stand on these, and then can't get to an exit.
   reaches_exit: Bool,
+  stuck: Players? = none,  // In a level that has keys, these are the players who stand in traps.
 }
 
 pub spec fn Floods.are_of(self, level: Level, jump_height: Int) -> Bool {
@@ -22,6 +26,8 @@ pub spec fn Floods.are_of(self, level: Level, jump_height: Int) -> Bool {
 pub simd fn Floods.of(level: Level, jump_height: JumpHeight) -> Floods {
   claim result.are_of(level, jump_height)
 
+  if not level.locks.is_empty() { return Floods.with_keys(level, jump_height) }
+
   reached = flood.from_start(level, jump_height)
 
   // No move leads out of the tiles that are reached, so the way to an exit lies among them.
@@ -32,6 +38,19 @@ pub simd fn Floods.of(level: Level, jump_height: JumpHeight) -> Floods {
   // The traps take the place of the escapes, to save a bitmap.
   turn_into_traps(level, reached, edit escapes)
   Floods { reached, traps: escapes, reaches_exit }
+}
+
+fn Floods.with_keys(level: Level, jump_height: JumpHeight) -> Floods {
+  var found = key_flood.from_start(level, jump_height)
+  reached = found.tiles()
+  escapes = key_flood.to_exits(level, found, jump_height)
+  found.keep_standing_outside(level, escapes)
+  Floods {
+    reached,
+    traps: found.tiles(),
+    reaches_exit: escapes.has_at(level.start, 0),
+    stuck: found,
+  }
 }
 
 inline fn turn_into_traps(level: Level, reached: [u64], edit escapes: [u64]) {
@@ -53,6 +72,8 @@ inline fn turn_into_traps(level: Level, reached: [u64], edit escapes: [u64]) {
   for at, edit word in traps { word = above_floors[at] & floors[at] & ~word }
 }
 
+pub data Key { tile: Tile, letter: Letter }
+
 // All that a level's report says. The lists are in reading order.
 pub data Findings {
   grid: Grid,
@@ -60,7 +81,10 @@ pub data Findings {
   reaches_exit: Bool,
   gem_count: Int,
   unreachable_gems: List<Tile>,
+  key_count: Int,
+  unreachable_keys: List<Key>,
   traps: List<Stretch>,
+  holdings: List<KeySet>,  // In a level that has keys, it has what's held in each trap.
 }
 
 // The gems and traps are exactly those that the rules give.
@@ -81,18 +105,47 @@ pub simd fn Findings.of(level: Level, floods: Floods) -> Findings {
     if floods.are_of(level, jump_height) { result.are_of(level, jump_height) }
   }
 
+  traps = level.grid.stretches(floods.traps)
   Findings {
     grid: level.grid,
     start: level.start,
     reaches_exit: floods.reaches_exit,
     gem_count: Int(level.gems.sum(word => word.count_ones())),
     unreachable_gems: level.grid.tiles(level.gems, excluded: floods.reached[..]),
-    traps: level.grid.stretches(floods.traps),
+    key_count: Int(level.locks.keys.sum(word => word.count_ones())),
+    unreachable_keys: unreachable_keys(level, floods.reached),
+    holdings: if floods.stuck is some(stuck) {
+      traps.map(trap => held_in(trap, stuck))
+    } else {
+      []
+    },
+    traps,
   }
 }
 
+fn unreachable_keys(level: Level, reached: [u64]) -> List<Key> {
+  if level.locks.is_empty() { return [] }
+
+  tiles = level.grid.tiles(level.locks.keys, excluded: reached)
+  tiles.map(tile => Key { tile, letter: level.locks.letter_at(level.grid, tile) })
+}
+
+// Returns the simplest set of keys with which one can be stuck on any of a trap's tiles.
+fn held_in(trap: Stretch, stuck: Players) -> KeySet {
+  for keys in simplest_first {
+    for column in trap.first.column..trap.first.column + trap.width {
+      if stuck.has_at(Tile { row: trap.first.row, column }, keys) { return keys }
+    }
+  }
+
+  panic("someone is stuck in every trap")
+}
+
 pub fn Findings.passes(self) -> Bool {
-  @reaches_exit and @unreachable_gems.is_empty() and @traps.is_empty()
+  @reaches_exit
+    and @unreachable_gems.is_empty()
+    and @unreachable_keys.is_empty()
+    and @traps.is_empty()
 }
 
 // Nobody who plays a level that passes can lose a gem to the map, or come to stand anywhere that

@@ -2,13 +2,20 @@ import ./plain_search { Place, World }
 import ./random_maps
 import ./sample_levels { parse }
 
-data Listed { gems: List<Place>, traps: List<Place>, reaches_exit: Bool, passes: Bool }
+data Listed {
+  gems: List<Place>,
+  keys: List<Place> = [],
+  traps: List<Place>,
+  reaches_exit: Bool,
+  passes: Bool,
+}
 
 fn check(text: Str, jump_height: JumpHeight = 3) -> Listed {
   parsed = parse(text)
   findings = Findings.of(parsed, Floods.of(parsed, jump_height))
   Listed {
     gems: findings.unreachable_gems.map(tile => (tile.row, tile.column)),
+    keys: findings.unreachable_keys.map(key => (key.tile.row, key.tile.column)),
     traps: findings.traps.flat_map(
       trap => List.filled_by(trap.width, n => (trap.first.row, trap.first.column + n))
     ),
@@ -122,4 +129,50 @@ test "every map of three by three matches the plain search" {
     text = tiles.chunks(3).map(row => "#".repeat(62) + row.utf8_lossy()).join("\n")
     expect check(text, jump_height: 1).traps == World.new(text, 1).traps()
   }
+}
+
+test "an unreachable key fails a level, even if it's a spare" {
+  expect check("SaAE#a")
+    == Listed { gems: [], keys: [(0, 5)], traps: [], reaches_exit: true, passes: false }
+}
+
+test "a tile is a trap with some keys, though it's safe with others" {
+  expect check("aS.#\n##.#\n##.#\n##.#\nEA.#", jump_height: 1)
+    == Listed { gems: [], traps: [(4, 2)], reaches_exit: true, passes: false }
+}
+
+test "sets of keys are tried by size, and then in alphabetical order" {
+  names = simplest_first.map(keys => "abcd".bytes.filter(key => locks.holds(keys, Int(key - 'a'))))
+  expect Set.of(names).size == 16 and names.map(name => (name.size, name)).is_sorted()
+}
+
+fn expect_plain_findings(text: Str, jump_height: JumpHeight, traps: [Place]) {
+  world = World.new(text, jump_height)
+  (gems, keys) = (world.unreachable_gems(), world.unreachable_keys())
+  reaches_exit = world.can_escape(world.find('S')[0])
+  passes = reaches_exit and gems.is_empty() and keys.is_empty() and traps.is_empty()
+  expect check(text, jump_height) == Listed { gems, keys, traps, reaches_exit, passes }
+}
+
+test "with keys and doors, the findings match the plain search exactly" (
+  seed: u64,
+  jump_height: TestedHeight,
+) {
+  set_time_limit(120s)
+  text = random_maps.with_locks(random_maps.room(seed), seed)
+  expect_plain_findings(text, jump_height, World.new(text, jump_height).traps())
+}
+
+test "with keys and doors, wide caves and high jumps match the plain search" {
+  set_time_limit(120s)
+  seed = each(0..12)
+  jump_height = [2, 3, 5, 11, 4, 30][seed % 6]
+  drawn = if seed % 2 == 0 {
+    random_maps.cave(u64(seed))
+  } else {
+    random_maps.walled_in(random_maps.airy(u64(seed), jump_height), left: 440, top: 58)
+  }
+
+  text = random_maps.with_locks(drawn, u64(seed))
+  expect_plain_findings(text, jump_height, World.new(text, jump_height).traps_by_listed_moves())
 }

@@ -19,6 +19,15 @@ pub inline fn key_count(keys: KeySet) -> Int {
   Int(holds(keys, 0)) + Int(holds(keys, 1)) + Int(holds(keys, 2)) + Int(holds(keys, 3))
 }
 
+// The sets with fewer keys come first, and those of one size are in alphabetical order.
+pub const simplest_first: [KeySet; set_count] = [
+  0b0000,
+  0b0001, 0b0010, 0b0100, 0b1000,
+  0b0011, 0b0101, 0b1001, 0b0110, 0b1010, 0b1100,
+  0b0111, 0b1011, 0b1101, 0b1110,
+  0b1111,
+]
+
 // Adds the letter if it isn't held, and removes it if it is.
 pub inline fn toggled(keys: KeySet, letter: Letter) -> KeySet { keys ^ (1 << letter) }
 

@@ -1,6 +1,7 @@
 // A set of players in a level that has keys. Each is a tile, and the keys that are held there.
 import ./crowd { Crowd, lanes_of }
 import ./grid { Bitmap, Grid, Tile, word_bits }
+import ./level { Level }
 import ./locks { KeySet, key_count, set_count }
 
 pub type Players { pub readonly grid: Grid, rows: List<Crowd> }
@@ -30,6 +31,23 @@ pub inline fn Players.add(edit self, more: Crowd) { @rows[more.row].add(more) }
 pub inline fn Players.holding(self, row: Int, count: Int) -> Crowd {
   wanted = lanes_of(keys => if key_count(keys) == count { u64.max_value() } else { 0 })
   Crowd { row, words: @rows[row].words.map(lanes => lanes_of(keys => lanes[keys] & wanted[keys])) }
+}
+
+// Keeps just those who have a floor, and aren't among the others.
+pub simd fn Players.keep_standing_outside(edit self, level: Level, others: Players) {
+  for row in 0..@grid.height {
+    @rows[row].remove(others.rows[row])
+    @rows[row].keep_standing(level, true)
+  }
+}
+
+// Returns the tiles that have a player, with any keys.
+pub fn Players.tiles(self) -> Bitmap {
+  @grid.bitmap_of(@grid.height, first => {
+    var word: u64 = 0
+    for keys in 0..set_count { word |= @word_with(first, keys) }
+    word
+  })
 }
 
 // Returns the tiles that have a player with just those keys.
