@@ -51,6 +51,8 @@ test "the marked map comes before the verdict" with scenarios {
 
 test "large counts are grouped by commas" with scenarios {
   with_tool(() => {
+    expect run_command("check -m off", input: "SE" + "a".repeat(1000)).stdout
+      == "stdin:1: ok: 1002 x 1, 0 of 0 gems reachable, 1,000 of 1,000 keys reachable, 0 traps\n"
     expect run_command("check -m off", input: "SE" + "*".repeat(1000)).stdout
       == "stdin:1: ok: 1002 x 1, 1,000 of 1,000 gems reachable, 0 traps\n"
   })
@@ -98,6 +100,18 @@ test "all that's printed is what the plain version prints" (seed: u64, style: u1
     columns: 10 + Int(style) % 131,
   }
 
+  with_tool(() => {
+    scenarios.write_file("levels", file)
+    expect run_command("check {options.arguments()} levels")
+      == plain_check.check("levels", file, options)
+  })
+}
+
+test "with keys and doors, it prints what the plain version does" (seed: u64, style: u16)
+    with scenarios {
+  set_time_limit(120s)
+  file = random_maps.file_with_locks(seed)
+  options = plain_check.Options { jump: 1 + Int(style) % 7, map: "off" }
   with_tool(() => {
     scenarios.write_file("levels", file)
     expect run_command("check {options.arguments()} levels")

@@ -88,19 +88,41 @@ fn describe(name: Str, drawing: Drawing, world: World) -> Text {
   lost_gems = world.unreachable_gems()
   for gem in lost_gems { text.add("{place(name, drawing, gem)}: unreachable gem\n") }
 
-  trapped = Set.of(world.traps_by_listed_moves())
-  traps = trapped.keys().filter(((row, column)) => not trapped.has((row, column - 1)))
+  lost_keys = world.unreachable_keys()
+  for key in lost_keys {
+    text.add("{place(name, drawing, key)}: unreachable key {Char(world.rows[key.0][key.1])}\n")
+  }
+
+  keys = world.find_any("abcd").size
+  trapped = world.stuck_holding()
+  traps = trapped.keys().sorted().filter(((row, column)) => not trapped.has((row, column - 1)))
   for (row, column) in traps {
-    var width = 1
-    while trapped.has((row, column + width)) { width += 1 }
-    text.add("{place(name, drawing, (row, column))}: trap, {width.with_noun("tile")} wide\n")
+    var width = 0, sets = List<Text>()
+    while trapped.get((row, column + width)) is some(more) {
+      sets.extend(more)
+      width += 1
+    }
+
+    held = sets.sorted().sorted_by(set => set.size)[0]
+    text.add("{place(name, drawing, (row, column))}: trap, {width.with_noun("tile")} wide")
+    text.add(
+      if keys == 0 {
+        "\n"
+      } else if held == "" {
+        ", holding no keys\n"
+      } else {
+        ", holding {held}\n"
+      }
+    )
   }
 
   gems = world.find('*').size
+  key_count = "{(keys - lost_keys.size).with_commas()} of {keys.with_noun("key")} reachable, "
   text
     + "{name}:{drawing.first_line}: {if text == "" { "ok" } else { "FAILED" }}: "
     + "{world.rows[0].size} x {world.rows.size}, "
     + "{(gems - lost_gems.size).with_commas()} of {gems.with_noun("gem")} reachable, "
+    + (if keys > 0 { key_count[..] } else { "" })
     + "{traps.size.with_noun("trap")}\n"
 }
 

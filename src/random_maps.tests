@@ -141,3 +141,17 @@ pub fn with_locks(text: Str, seed: u64) -> Text {
 
   tiles.utf8_lossy()
 }
+
+// A file of a few levels that have keys. In some, a key or another tile is overwritten.
+pub fn file_with_locks(seed: u64) -> List<u8> {
+  var rng = random.new(seed), bytes = List<u8>()
+  for _ in 0..=rng.below(3) {
+    level_seed = u64(rng.below(1 << 40))
+    drawn = if rng.below(4) == 0 { scattered(level_seed) } else { room(level_seed) }
+    bytes.extend(with_locks(drawn, level_seed) + "\n\n")
+  }
+
+  if rng.below(4) == 0 and bytes.find("abcd".bytes[rng.below(4)]) is some(key) { bytes[key] = '.' }
+  if rng.below(8) == 0 { bytes[rng.below(bytes.size)] = "\nSeDB".bytes[rng.below(5)] }
+  bytes
+}

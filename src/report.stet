@@ -1,6 +1,7 @@
 // Words a level's findings. Places are given as FILE:LINE:COLUMN, so that an editor can go to them.
 import ./findings { Findings }
 import ./grid { Tile }
+import ./locks { KeySet, holds, key_symbol, letter_count }
 import ./printout { Printout }
 
 // Where a level is: its file's name, and the line of its top row, counting from 1.
@@ -30,16 +31,25 @@ pub fn describe(origin: Origin, findings: Findings, edit out: Printout) {
     pass_on(edit text, edit out)
   }
 
-  for trap in findings.traps {
+  for key in findings.unreachable_keys {
+    origin.add_place(edit text, key.tile)
+    text.add(": unreachable key {Char(key_symbol(key.letter))}\n")
+    pass_on(edit text, edit out)
+  }
+
+  has_keys = findings.key_count > 0
+  for number, trap in findings.traps {
     origin.add_place(edit text, trap.first)
 
     // A level with no way out has thousands of traps, and `with_noun` allocates.
     if 1 < trap.width < 1000 {
-      text.add(": trap, {trap.width} tiles wide\n")
+      text.add(": trap, {trap.width} tiles wide")
     } else {
-      text.add(": trap, {trap.width.with_noun("tile")} wide\n")
+      text.add(": trap, {trap.width.with_noun("tile")} wide")
     }
 
+    if has_keys { add_holding(edit text, findings.holdings[number]) }
+    text.push('\n')
     pass_on(edit text, edit out)
   }
 
@@ -48,8 +58,20 @@ pub fn describe(origin: Origin, findings: Findings, edit out: Printout) {
   text.add("{origin.file}:{origin.first_line}: {verdict}: ")
   text.add("{findings.grid.width} x {findings.grid.height}, ")
   text.add("{reachable.with_commas()} of {findings.gem_count.with_noun("gem")} reachable, ")
+  if has_keys {
+    found = findings.key_count - findings.unreachable_keys.size
+    text.add("{found.with_commas()} of {findings.key_count.with_noun("key")} reachable, ")
+  }
+
   text.add("{findings.traps.size.with_noun("trap")}\n")
   out.add(text)
+}
+
+fn add_holding(edit text: Text, keys: KeySet) {
+  text.add(if keys == 0 { ", holding no keys" } else { ", holding " })
+  for letter in 0..letter_count {
+    if holds(keys, letter) { text.push_char(Char(key_symbol(letter))) }
+  }
 }
 
 // Keeps a long report from being held twice.
