@@ -2,18 +2,21 @@
 //
 // The map is drawn from bitmaps, so that the level's text needn't be kept.
 import ./findings { Floods }
-import ./grid { Bitmap, Grid, Tile, word_bits }
+import ./grid { Bitmap, Grid, Tile, without_lowest, word_bits }
 import ./level { Level, Parts }
+import ./locks { Locks, door_symbol, key_symbol }
 import ./printout { Printout }
 
 // Each tile has a code of four bits, which is its symbol's position here. Air that the player can
 // reach stays as it was drawn, so the dots show where they can go. The last eight are problems.
 const symbols: [u8; 16] = [
-  ' ', '.', '#', '=', '*', 'E', 'S', '?', '!', 'X', '$', 's', '?', '?', '?', '?',
+  ' ', '.', '#', '=', '*', 'E', 'S', ' ', '!', 'X', '$', 's', '?', ' ', ' ', ' ',
 ]
 
 const legend =
   ". reachable   * gem   ! unreachable gem   X trap   $ gem in a trap   s start in a trap"
+
+const key_legend = "a-d key   A-D door   ? unreachable key"
 
 const ruler_step = 10
 
@@ -21,17 +24,30 @@ pub type Panels = all | problems | off
 pub type PanelWidth = Int where it >= ruler_step
 pub data Style { panels: Panels, panel_width: PanelWidth }
 
-// There's a bitmap for each bit of the tiles' codes. The one for 8 has the problems.
-pub type MarkedMap { grid: Grid, ones: Bitmap, twos: Bitmap, fours: Bitmap, eights: Bitmap }
+// There's a bitmap for each bit of the tiles' codes. The one for 8 has the problems. Keys and
+// doors have no codes, and are written over the tiles that aren't problems.
+pub type MarkedMap {
+  grid: Grid,
+  ones: Bitmap,
+  twos: Bitmap,
+  fours: Bitmap,
+  eights: Bitmap,
+  locks: Locks,
+}
 
 // Turns the level's own bitmaps into the codes.
 pub simd fn MarkedMap.of(take level: Level, take floods: Floods) -> MarkedMap {
   (grid, start) = (level.grid, level.start)
-  Parts { open, solid, gems, exits, .. } = level.into_parts()
+  Parts { open, solid, gems, exits, locks } = level.into_parts()
   Floods { reached, traps, .. } = take floods
   is_start_trapped = grid.has(traps, start)
-  var map = MarkedMap { grid, ones: reached, twos: solid, fours: gems, eights: traps }
+  var map = MarkedMap { grid, ones: reached, twos: solid, fours: gems, eights: traps, locks }
   encode(open, edit map.ones, edit map.twos, edit map.fours, edit map.eights)
+  for at in 0..map.locks.keys.size {
+    // Keys were encoded as air, so `ones` has those that are reached.
+    map.set(at, map.locks.keys[at] & ~map.ones[at], symbol: '?')
+  }
+
   for word in exits { map.set(grid.word_of(word.first), word.tiles, symbol: 'E') }
   map.set(grid.word_of(start), start.bit(), symbol: if is_start_trapped { 's' } else { 'S' })
   map
@@ -86,6 +102,7 @@ pub fn MarkedMap.draw(self, first_line: Int, style: Style, edit out: Printout) {
   }
 
   if has_drawn { out.add("{legend}\n") }
+  if has_drawn and not @locks.is_empty() { out.add("{key_legend}\n") }
 }
 
 fn MarkedMap.has_problem(self, from: Int, width: Int) -> Bool {
@@ -138,6 +155,10 @@ fn MarkedMap.draw_panel(self, from: Int, width: Int, joints: Joints, edit out: P
   out.add_in_place(heading.size + rows_size + ending.size, word_bits + joint_copy, (edit panel) => {
     panel[..heading.size].copy_from(heading)
     @draw_rows(from, width, joints.text[joints.size..], joints.size, edit panel[heading.size..])
+    if not @locks.is_empty() {
+      @draw_locks(from, width, joints.size, edit panel[heading.size..])
+    }
+
     panel[heading.size + rows_size..][..ending.size].copy_from(ending)
   })
 }
@@ -170,6 +191,31 @@ simd fn MarkedMap.draw_rows(
       for k in 0..word_bits { line[k] = drawn[k] }
       written += line_size
     })
+  }
+}
+
+// Writes the letters of keys and doors over the rows that `draw_rows` wrote.
+fn MarkedMap.draw_locks(self, from: Size, width: Size, joint_size: Size, edit out: [u8]) {
+  shift = from % word_bits
+  for row in 0..@grid.height {
+    for offset in 0..width by word_bits {
+      first = Tile { row, column: from + offset }
+      at = @grid.word_of(first)
+      lettered = bits_from(@locks.keys, at, shift) | bits_from(@locks.doors, at, shift)
+      var rest = lettered & ~bits_from(@eights, at, shift)
+      while rest != 0 {
+        tile = first.lowest_of(rest)
+        if tile.column >= from + width { break }
+        letter = @locks.letter_at(@grid, tile)
+        out[row * (width + joint_size) + tile.column - from] = if @grid.has(@locks.keys, tile) {
+          key_symbol(letter)
+        } else {
+          door_symbol(letter)
+        }
+
+        rest = without_lowest(rest)
+      }
+    }
   }
 }
 

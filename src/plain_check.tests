@@ -134,6 +134,7 @@ fn marked_rows(world: World) -> List<List<u8>> {
   }
 
   for (row, column) in world.unreachable_gems() { rows[row][column] = '!' }
+  for (row, column) in world.unreachable_keys() { rows[row][column] = '?' }
   for (row, column) in world.traps_by_listed_moves() {
     rows[row][column] = match rows[row][column] {
       '*' => '$'
@@ -153,7 +154,7 @@ fn draw(world: World, first_line: Int, options: Options) -> Text {
   gutter = "{first_line + rows.size - 1}".size
   for from in 0..rows[0].size by options.columns {
     parts = rows.map(row => row[from..].first_items(options.columns))
-    has_problem = parts.any(part => part.any(tile => "!X$s".bytes.has(tile)))
+    has_problem = parts.any(part => part.any(tile => "!?X$s".bytes.has(tile)))
     if options.map == "problems" and not has_problem { continue }
 
     var ruler = ""
@@ -172,5 +173,7 @@ fn draw(world: World, first_line: Int, options: Options) -> Text {
   }
 
   if text == "" { return "" }
-  text + ". reachable   * gem   ! unreachable gem   X trap   $ gem in a trap   s start in a trap\n"
+  text += ". reachable   * gem   ! unreachable gem   X trap   $ gem in a trap   s start in a trap\n"
+  if not world.find_any("abcd").is_empty() { text += "a-d key   A-D door   ? unreachable key\n" }
+  text
 }
