@@ -36,48 +36,72 @@ def search(starts, neighbors):
 
 
 def plain_search(rows, jump):
-    """Returns the unreachable gems and the traps. It lists every move, a tile at a time, and
-    follows that list backward from the exits. A player is a row, a column, and the rows left of
-    a jump."""
+    """Returns the unreachable gems and keys, and the trap tiles with what's held in their traps. It
+    lists every move, a tile at a time, and follows that list backward from the exits. A player is a
+    row, a column, the rows left of a jump, and the letters of their keys."""
 
-    def tile(row, column):
-        return rows[row][column] if 0 <= row < len(rows) and 0 <= column < len(rows[0]) else "#"
+    def tile(row, column, keys):
+        it = rows[row][column] if 0 <= row < len(rows) and 0 <= column < len(rows[0]) else "#"
+        return "#" if it in "ABCD" and it.lower() not in keys else it
 
-    def find(symbol):
-        return {(r, c) for r, text in enumerate(rows) for c, it in enumerate(text) if it == symbol}
+    def find(symbols):
+        return {(r, c) for r, text in enumerate(rows) for c, it in enumerate(text) if it in symbols}
+
+    def enter(row, column, lift, keys):
+        it = tile(row, column, keys)
+        if it in "abcd":
+            keys = "".join(sorted({it, *keys}))
+        return [] if it == "#" else [(row, column, lift, keys)]
+
+    def drift(players):
+        places = [(r, c + by, *rest) for r, c, *rest in players for by in (-1, 0, 1)]
+        return [player for place in places for player in enter(*place)]
+
+    def is_standing(row, column, lift, keys):
+        return lift == 0 and tile(row + 1, column, keys) in "#="
 
     sources = {}
 
     def moves(player):
-        row, column, lift = player
+        row, column, lift, keys = player
         if lift > 0:
-            found = [(row, column, 0)]
-            if tile(row - 1, column) != "#":
-                found += [(row - 1, column + step, lift - 1) for step in (-1, 0, 1)]
-        elif tile(row + 1, column) in "#=":
-            found = [(row, column, jump), (row, column - 1, 0), (row, column + 1, 0)]
+            found = [(row, column, 0, keys), *drift(enter(row - 1, column, lift - 1, keys))]
+        elif is_standing(*player):
+            found = [(row, column, jump, keys), *drift([player])]
         else:
-            found = [(row + 1, column + step, 0) for step in (-1, 0, 1)]
-        found = [move for move in found if tile(*move[:2]) != "#"]
+            found = drift(enter(row + 1, column, 0, keys))
         for move in found:
             sources.setdefault(move, []).append(player)
         return found
 
-    reached = search([(*start, 0) for start in find("S")], moves)
-    at_exits = [player for player in reached if tile(*player[:2]) == "E"]
+    reached = search([(*start, 0, "") for start in find("S")], moves)
+    at_exits = [player for player in reached if rows[player[0]][player[1]] == "E"]
     escapes = search(at_exits, lambda player: sources.get(player, []))
-    traps = {(r, c) for r, c, lift in reached - escapes if lift == 0 and tile(r + 1, c) in "#="}
-    return find("*") - {player[:2] for player in reached}, traps
+    stuck = {}
+    for player in reached - escapes:
+        if is_standing(*player):
+            stuck.setdefault(player[:2], []).append(player[3])
+
+    def trap_tiles_beside(place):
+        return {(place[0], place[1] - 1), (place[0], place[1] + 1)} & stuck.keys()
+
+    traps = {}
+    for place in stuck:
+        if place not in traps:
+            trap = search([place], trap_tiles_beside)
+            held = min((keys for it in trap for keys in stuck[it]), key=lambda it: (len(it), it))
+            traps.update(dict.fromkeys(trap, held))
+    return find("*abcd") - {player[:2] for player in reached}, traps
 
 
 def reported(report):
-    gems = re.findall(r":(\d+):(\d+): unreachable gem", report)
-    traps = re.findall(r":(\d+):(\d+): trap, ([\d,]+) ", report)
+    lost = re.findall(r":(\d+):(\d+): unreachable ", report)
+    traps = re.findall(r":(\d+):(\d+): trap, ([\d,]+) tiles? wide(?:, holding ([a-d]+))?", report)
     return (
-        {(int(line) - 1, int(column) - 1) for line, column in gems},
+        {(int(line) - 1, int(column) - 1) for line, column in lost},
         {
-            (int(line) - 1, int(column) - 1 + offset)
-            for line, column, width in traps
+            (int(line) - 1, int(column) - 1 + offset): held
+            for line, column, width, held in traps
             for offset in range(int(width.replace(",", "")))
         },
     )
@@ -106,6 +130,27 @@ def a_large_cave_matches_the_plain_search():
         gems, traps = plain_search(rows, jump)
         assert gems and traps and "no exit" not in report
         assert reported(report) == (gems, traps), f"with a jump of {jump}"
+
+
+def with_locks(rows, rng, keys, doors):
+    """Turns that many tiles of air into keys, and that many into doors, of each letter."""
+    tiles = list("\n".join(rows))
+    letters = list("abcd" * keys + "ABCD" * doors)
+    while letters:
+        at = rng.randrange(len(tiles))
+        if tiles[at] == ".":
+            tiles[at] = letters.pop()
+    return "".join(tiles).splitlines()
+
+
+def wide_levels_with_keys_match_the_plain_search():
+    for jump, keys in ((4, 3), (5, 60)):
+        _, text = run("generate", f"--seed={jump}", "--width=2000", "--flaws=50")
+        rows = with_locks(text.splitlines()[1:], random.Random(jump), keys, doors=500)
+        _, report = run("check", f"--jump={jump}", text="\n".join(rows))
+        lost, traps = plain_search(rows, jump)
+        assert lost and len(set(traps.values())) > 2
+        assert reported(report) == (lost, traps), f"with a jump of {jump}"
 
 
 def write_long_file(name):
@@ -211,45 +256,73 @@ def dozens_of_wide_levels_take_seconds():
     assert code == 0 and report.count(": ok: 8000 x 40") == 60
 
 
+def dozens_of_wide_levels_with_keys_take_seconds():
+    # Under an open sky, each of the 16 sets of keys can be carried everywhere.
+    for jump, stories in ((3, 25), (64, 10)):
+        air = "." * WIDTH
+        rows = [air] + [air, air, "..==." * (WIDTH // 5)] * stories + [air, "SE".ljust(WIDTH, ".")]
+        text = "\n".join(with_locks(rows, random.Random(4), keys=200, doors=200)) + "\n\n"
+        code, report = check_in_seconds(text * 36, f"--jump={jump}")
+        assert code == 0 and report.count("800 of 800 keys reachable, 0 traps") == 36
+
+
 def check_two_dozen(rows):
     code, report = check_in_seconds(("\n".join(rows) + "\n\n") * 24)
     assert code == 0 and report.count(": ok: ") == 24
 
 
-def levels_that_wind_up_and_down_take_seconds():
-    # The only route climbs and drops through the whole height, every four columns.
+def with_optional_keys(rows):
+    """Moves the start to a new passage below the level, from which any of the keys can be taken."""
+    width = len(rows[0])
+    passage = ["=#a#b#c#d", "........S"]
+    return [*rows[:-1], rows[-1].replace("S", "."), *[row.ljust(width, "#") for row in passage]]
+
+
+def winding_up_and_down(width, height):
+    """The only route climbs and drops through the whole height, every four columns."""
+    last = height - 1
     shafts = [
-        ("=" if row % 2 else ".") + ("." if row == 0 else "#") + "." + ("." if row == 99 else "#")
-        for row in range(100)
+        ("=" if row % 2 else ".") + ("." if row == 0 else "#") + "." + ("." if row == last else "#")
+        for row in range(height)
     ]
-    rows = [row * (WIDTH // 4) for row in shafts]
+    rows = [row * (width // 4) for row in shafts]
     rows[-1] = "S" + rows[-1][1:-1] + "E"
-    check_two_dozen(rows)
+    return rows
 
 
-def levels_that_wind_from_side_to_side_take_seconds():
-    # The only route crosses the whole width on each floor, over a hurdle every four columns.
-    ceiling = "#" * (WIDTH - 1) + "="
+def winding_from_side_to_side(width, floors):
+    """The only route crosses the whole width on each floor, over a hurdle every four columns."""
+    ceiling = "#" * (width - 1) + "="
     rows = []
-    for floor in range(25):
-        rows += [ceiling[::-1] if floor % 2 else ceiling, "." * WIDTH, "..#." * (WIDTH // 4)]
+    for floor in range(floors):
+        rows += [ceiling[::-1] if floor % 2 else ceiling, "." * width, "..#." * (width // 4)]
     rows[1] = rows[1][:-1] + "E"
     rows[-1] = "S" + rows[-1][1:]
-    check_two_dozen(rows)
+    return rows
+
+
+def levels_that_wind_take_seconds():
+    check_two_dozen(winding_up_and_down(WIDTH, 100))
+    check_two_dozen(winding_from_side_to_side(WIDTH, 25))
+
+    # These are flooded 16 times over, and scripts are run on a build that has no vector code.
+    check_two_dozen(with_optional_keys(winding_up_and_down(2000, 24)))
+    check_two_dozen(with_optional_keys(winding_from_side_to_side(2000, 5)))
 
 
 def one_ledge_may_be_millions_of_tiles_long():
     half = "." * 5_000_000
     code, report = check_in_seconds(f"*{half}S{half}E#*", "--map=off")
-    assert code == 1 and reported(report) == ({(0, 2 * len(half) + 4)}, set())
+    assert code == 1 and reported(report) == ({(0, 2 * len(half) + 4)}, {})
 
 
 wide_levels_match_the_plain_search()
 a_large_cave_matches_the_plain_search()
+wide_levels_with_keys_match_the_plain_search()
 cores_share_a_long_file_and_print_it_in_order()
 any_number_of_cores_read_each_level_in_full()
 a_redirected_file_that_grows_does_not_pass()
 dozens_of_wide_levels_take_seconds()
-levels_that_wind_up_and_down_take_seconds()
-levels_that_wind_from_side_to_side_take_seconds()
+dozens_of_wide_levels_with_keys_take_seconds()
+levels_that_wind_take_seconds()
 one_ledge_may_be_millions_of_tiles_long()
