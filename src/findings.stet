@@ -72,8 +72,6 @@ inline fn turn_into_traps(level: Level, reached: [u64], edit escapes: [u64]) {
   for at, edit word in traps { word = above_floors[at] & floors[at] & ~word }
 }
 
-pub data Key { tile: Tile, letter: Letter }
-
 // All that a level's report says. The lists are in reading order.
 pub data Findings {
   grid: Grid,
@@ -81,11 +79,13 @@ pub data Findings {
   reaches_exit: Bool,
   gem_count: Int,
   unreachable_gems: List<Tile>,
-  key_count: Int,
-  unreachable_keys: List<Key>,
   traps: List<Stretch>,
-  holdings: List<KeySet>,  // In a level that has keys, it has what's held in each trap.
+  keys: Box<KeyFindings>?,  // Only a level that has keys has these.
 }
+
+// `holdings` has what's held in each trap.
+pub data KeyFindings { count: Int, unreachable: List<Key>, holdings: List<KeySet> }
+pub data Key { tile: Tile, letter: Letter }
 
 // The gems and traps are exactly those that the rules give.
 pub spec fn Findings.are_of(self, level: Level, jump_height: Int) -> Bool {
@@ -112,22 +112,23 @@ pub simd fn Findings.of(level: Level, floods: Floods) -> Findings {
     reaches_exit: floods.reaches_exit,
     gem_count: Int(level.gems.sum(word => word.count_ones())),
     unreachable_gems: level.grid.tiles(level.gems, excluded: floods.reached[..]),
-    key_count: Int(level.locks.keys.sum(word => word.count_ones())),
-    unreachable_keys: unreachable_keys(level, floods.reached),
-    holdings: if floods.stuck is some(stuck) {
-      traps.map(trap => held_in(trap, stuck))
+    keys: if floods.stuck is some(stuck) {
+      Box.of(KeyFindings.of(level, floods.reached, traps, stuck))
     } else {
-      []
+      none
     },
     traps,
   }
 }
 
-fn unreachable_keys(level: Level, reached: [u64]) -> List<Key> {
-  if level.locks.is_empty() { return [] }
-
-  tiles = level.grid.tiles(level.locks.keys, excluded: reached)
-  tiles.map(tile => Key { tile, letter: level.locks.letter_at(level.grid, tile) })
+fn KeyFindings.of(level: Level, reached: [u64], traps: [Stretch], stuck: Players) -> KeyFindings {
+  keys = level.locks.keys(level.grid)
+  tiles = level.grid.tiles(keys, excluded: reached)
+  KeyFindings {
+    count: Int(keys.sum(word => word.count_ones())),
+    unreachable: tiles.map(tile => Key { tile, letter: level.locks.letter_at(level.grid, tile) }),
+    holdings: traps.map(trap => held_in(trap, stuck)),
+  }
 }
 
 // Returns the simplest set of keys with which one can be stuck on any of a trap's tiles.
@@ -142,10 +143,8 @@ fn held_in(trap: Stretch, stuck: Players) -> KeySet {
 }
 
 pub fn Findings.passes(self) -> Bool {
-  @reaches_exit
-    and @unreachable_gems.is_empty()
-    and @unreachable_keys.is_empty()
-    and @traps.is_empty()
+  has_lost_key = @keys is some(keys) and not keys.unreachable.is_empty()
+  @reaches_exit and @unreachable_gems.is_empty() and not has_lost_key and @traps.is_empty()
 }
 
 // Nobody who plays a level that passes can lose a gem to the map, or come to stand anywhere that

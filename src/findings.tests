@@ -15,7 +15,8 @@ fn check(text: Str, jump_height: JumpHeight = 3) -> Listed {
   findings = Findings.of(parsed, Floods.of(parsed, jump_height))
   Listed {
     gems: findings.unreachable_gems.map(tile => (tile.row, tile.column)),
-    keys: findings.unreachable_keys.map(key => (key.tile.row, key.tile.column)),
+    keys: findings.keys.map(keys => keys.unreachable.map(key => (key.tile.row, key.tile.column)))
+      else [],
     traps: findings.traps.flat_map(
       trap => List.filled_by(trap.width, n => (trap.first.row, trap.first.column + n))
     ),

@@ -69,8 +69,10 @@ test "of several flaws, an uneven row is given first, and then an unknown tile" 
 test "keys and doors are kept with their letters, and count as air" {
   left = each(0, 62, 64)
   level = parse("{"#".repeat(left)}SabcdA\n{"#".repeat(left)}EDCBA.")
-  keys = level.grid.tiles(level.locks.keys)
-  doors = level.grid.tiles(level.locks.doors)
+  keys = level.grid.tiles(level.locks.keys(level.grid))
+  doors = level.grid.tiles(
+    level.grid.bitmap_of(2, first => level.locks.word_with(level.grid, first).doors)
+  )
   expect keys == List.filled_by(4, n => at(0, left + 1 + n))
   expect doors == [at(0, left + 5)] + List.filled_by(4, n => at(1, left + 1 + n))
   expect (keys + doors).map(tile => level.locks.letter_at(level.grid, tile))

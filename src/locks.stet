@@ -55,38 +55,44 @@ pub inline fn LockWord.barred(self, keys: KeySet) -> u64 { (@keys | @doors) & @l
 // A word that has a key or a door. `first` is the tile of its lowest bit.
 pub data PlacedWord { first: Tile, word: LockWord }
 
-// The bitmaps are empty lists if a level has no keys or doors, so that they cost it nothing.
-pub data Locks { keys: Bitmap = [], doors: Bitmap = [], ones: Bitmap = [], twos: Bitmap = [] }
+// The words are laid out as a bitmap's are. A level with no keys or doors has none, to cost
+// nothing.
+pub type Locks { words: List<LockWord> }
 
-pub fn Locks.of(grid: Grid, words: [PlacedWord]) -> Locks {
-  if words.is_empty() { return Locks {} }
+Locks is Equal
 
-  empty = grid.empty_bitmap()
-  var locks = Locks { keys: empty, doors: empty, ones: empty, twos: empty }
-  for placed in words {
-    grid.add_to_word(edit locks.keys, placed.first, placed.word.keys)
-    grid.add_to_word(edit locks.doors, placed.first, placed.word.doors)
-    grid.add_to_word(edit locks.ones, placed.first, placed.word.ones)
-    grid.add_to_word(edit locks.twos, placed.first, placed.word.twos)
-  }
+pub fn Locks.of(grid: Grid, placed_words: [PlacedWord]) -> Locks {
+  if placed_words.is_empty() { return Locks { words: [] } }
 
-  locks
+  var words = List.filled(grid.bitmap_size(), LockWord { keys: 0, doors: 0, ones: 0, twos: 0 })
+  for placed in placed_words { words[grid.word_of(placed.first)] = placed.word }
+  Locks { words }
 }
 
-pub fn Locks.is_empty(self) -> Bool { @keys.is_empty() }
+pub fn Locks.is_empty(self) -> Bool { @words.is_empty() }
 
 pub inline fn Locks.word_with(self, grid: Grid, tile: Tile) -> LockWord {
-  LockWord {
-    keys: grid.word_with(@keys, tile),
-    doors: grid.word_with(@doors, tile),
-    ones: grid.word_with(@ones, tile),
-    twos: grid.word_with(@twos, tile),
-  }
+  @words[grid.word_of(tile)]
+}
+
+pub fn Locks.keys(self, grid: Grid) -> Bitmap {
+  grid.bitmap_of(grid.height, first => @word_with(grid, first).keys)
 }
 
 // Returns the letter of the key or the door in a tile.
 pub fn Locks.letter_at(self, grid: Grid, tile: Tile) -> Letter {
-  Int(grid.has(@ones, tile)) + 2 * Int(grid.has(@twos, tile))
+  word = @word_with(grid, tile)
+  Int(word.ones & tile.bit() != 0) + 2 * Int(word.twos & tile.bit() != 0)
+}
+
+// Returns the symbol of the key or the door in a tile.
+pub fn Locks.symbol_at(self, grid: Grid, tile: Tile) -> u8 {
+  letter = @letter_at(grid, tile)
+  if @word_with(grid, tile).keys & tile.bit() != 0 {
+    key_symbol(letter)
+  } else {
+    door_symbol(letter)
+  }
 }
 
 // Returns the first door that has no key of its letter, given the words in reading order.

@@ -4,7 +4,7 @@
 import ./findings { Floods }
 import ./grid { Bitmap, Grid, Tile, without_lowest, word_bits }
 import ./level { Level, Parts }
-import ./locks { Locks, door_symbol, key_symbol }
+import ./locks { Locks }
 import ./printout { Printout }
 
 // Each tile has a code of four bits, which is its symbol's position here. Air that the player can
@@ -43,9 +43,9 @@ pub simd fn MarkedMap.of(take level: Level, take floods: Floods) -> MarkedMap {
   is_start_trapped = grid.has(traps, start)
   var map = MarkedMap { grid, ones: reached, twos: solid, fours: gems, eights: traps, locks }
   encode(open, edit map.ones, edit map.twos, edit map.fours, edit map.eights)
-  for at in 0..map.locks.keys.size {
+  if not map.locks.is_empty() {
     // Keys were encoded as air, so `ones` has those that are reached.
-    map.set(at, map.locks.keys[at] & ~map.ones[at], symbol: '?')
+    for at, keys in map.locks.keys(grid) { map.set(at, keys & ~map.ones[at], symbol: '?') }
   }
 
   for word in exits { map.set(grid.word_of(word.first), word.tiles, symbol: 'E') }
@@ -196,24 +196,17 @@ simd fn MarkedMap.draw_rows(
 
 // Writes the letters of keys and doors over the rows that `draw_rows` wrote.
 fn MarkedMap.draw_locks(self, from: Size, width: Size, joint_size: Size, edit out: [u8]) {
-  shift = from % word_bits
   for row in 0..@grid.height {
-    for offset in 0..width by word_bits {
-      first = Tile { row, column: from + offset }
-      at = @grid.word_of(first)
-      lettered = bits_from(@locks.keys, at, shift) | bits_from(@locks.doors, at, shift)
-      var rest = lettered & ~bits_from(@eights, at, shift)
+    for column in from / word_bits * word_bits..from + width by word_bits {
+      first = Tile { row, column }
+      word = @locks.word_with(@grid, first)
+      var rest = (word.keys | word.doors) & ~@grid.word_with(@eights, first)
       while rest != 0 {
         tile = first.lowest_of(rest)
-        if tile.column >= from + width { break }
-        letter = @locks.letter_at(@grid, tile)
-        out[row * (width + joint_size) + tile.column - from] = if @grid.has(@locks.keys, tile) {
-          key_symbol(letter)
-        } else {
-          door_symbol(letter)
-        }
-
         rest = without_lowest(rest)
+        if from <= tile.column < from + width {
+          out[row * (width + joint_size) + tile.column - from] = @locks.symbol_at(@grid, tile)
+        }
       }
     }
   }

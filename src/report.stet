@@ -31,13 +31,14 @@ pub fn describe(origin: Origin, findings: Findings, edit out: Printout) {
     pass_on(edit text, edit out)
   }
 
-  for key in findings.unreachable_keys {
-    origin.add_place(edit text, key.tile)
-    text.add(": unreachable key {Char(key_symbol(key.letter))}\n")
-    pass_on(edit text, edit out)
+  if findings.keys is some(keys) {
+    for key in keys.unreachable {
+      origin.add_place(edit text, key.tile)
+      text.add(": unreachable key {Char(key_symbol(key.letter))}\n")
+      pass_on(edit text, edit out)
+    }
   }
 
-  has_keys = findings.key_count > 0
   for number, trap in findings.traps {
     origin.add_place(edit text, trap.first)
 
@@ -48,7 +49,7 @@ pub fn describe(origin: Origin, findings: Findings, edit out: Printout) {
       text.add(": trap, {trap.width.with_noun("tile")} wide")
     }
 
-    if has_keys { add_holding(edit text, findings.holdings[number]) }
+    if findings.keys is some(keys) { add_holding(edit text, keys.holdings[number]) }
     text.push('\n')
     pass_on(edit text, edit out)
   }
@@ -58,9 +59,9 @@ pub fn describe(origin: Origin, findings: Findings, edit out: Printout) {
   text.add("{origin.file}:{origin.first_line}: {verdict}: ")
   text.add("{findings.grid.width} x {findings.grid.height}, ")
   text.add("{reachable.with_commas()} of {findings.gem_count.with_noun("gem")} reachable, ")
-  if has_keys {
-    found = findings.key_count - findings.unreachable_keys.size
-    text.add("{found.with_commas()} of {findings.key_count.with_noun("key")} reachable, ")
+  if findings.keys is some(keys) {
+    found = keys.count - keys.unreachable.size
+    text.add("{found.with_commas()} of {keys.count.with_noun("key")} reachable, ")
   }
 
   text.add("{findings.traps.size.with_noun("trap")}\n")
