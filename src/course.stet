@@ -50,9 +50,9 @@ pub spec fn Course.launches(self, move: Move, spot: Spot) -> Bool {
 
 pub spec fn Course.steps(self, move: Move, from: Spot, to: Spot) -> Bool {
   is_drift(from, to, direction_of(@way, move).rows) and @world.is_open(to) and match (@way, move) {
-    (:forward, :fall) => true
+    (:forward, :fall) => @world.is_open(from.moved(1, 0))
     (:forward, :jump) => @world.is_open(from.moved(-1, 0))
-    (:backward, :fall) => not @world.is_standing(to)
+    (:backward, :fall) => not @world.is_standing(to) and @world.is_open(to.moved(1, 0))
     (:backward, :jump) => @world.is_open(to.moved(-1, 0))
   }
 }

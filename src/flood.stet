@@ -16,7 +16,7 @@ import ./course {
 }
 import ./grid { Bitmap, Grid, Spot, Tile, has_tile, word_bits }
 import ./ledge
-import ./level { Level, has_exit, is_enclosed }
+import ./level { Level, has_exit }
 import ./rules { can_escape, is_reachable, world_of }
 import ./strips { Row, has_strip, is_in_strip, left_of, strip_spacing }
 
@@ -92,7 +92,6 @@ pub simd fn to_exits(level: Level, among: [u64], jump_height: JumpHeight) -> Bit
     seeds: proof_only(reached),
   }
 
-  proof rules.encloses_region(world, among)
   proof begins(terrain.course(), agenda)
   terrain.flood(edit reached, edit agenda)
   proof escapes_are_due(level, jump_height, among, terrain.course())
@@ -109,14 +108,16 @@ pub simd fn spread(
   way: Way,
   edit reached: [u64],
 ) {
-  var agenda = Agenda.new(grid)
-  for row in 0..grid.height {
-    for at in 0..grid.stride() {
-      first = Tile { row, column: at * word_bits }
-      if grid.word_with(reached, first) != 0 { agenda.add_tile(first) }
-    }
+  spec world = rules.World { grid, open, solid, jump_height }
+  proved require grid.holds(open) and every spot: Spot {
+    if world.has(reached, spot) { world.is_open(spot) }
   }
 
+  claim every spot: Spot {
+    world.has(reached, spot) == Course { world, way, seeds: old reached }.is_due(spot)
+  }
+
+  var agenda = agenda_for(grid, reached)
   terrain = Terrain {
     open,
     solid,
@@ -126,7 +127,31 @@ pub simd fn spread(
     seeds: proof_only(reached),
   }
 
+  proof begins(terrain.course(), agenda)
   terrain.flood(edit reached, edit agenda)
+}
+
+// Returns an agenda on which all the tiles are pending.
+fn agenda_for(grid: Grid, tiles: [u64]) -> Agenda {
+  proved require grid.holds(tiles)
+  claim result.stride == grid.stride() and result.height == grid.height
+  claim are_pending(grid, tiles, result)
+
+  var agenda = Agenda.new(grid)
+  for row in 0..grid.height {
+    invariant agenda.stride == grid.stride() and agenda.height == grid.height
+    invariant are_pending_before(grid, tiles, agenda, Spot { row, column: 0 })
+
+    for at in 0..grid.stride() {
+      invariant agenda.stride == grid.stride() and agenda.height == grid.height
+      invariant are_pending_before(grid, tiles, agenda, Spot { row, column: at * word_bits })
+
+      first = Tile { row, column: at * word_bits }
+      if grid.word_with(tiles, first) != 0 { agenda.add_tile(first) }
+    }
+  }
+
+  agenda
 }
 
 type Terrain {

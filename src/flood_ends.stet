@@ -115,7 +115,7 @@ proof fn is_complete(course: Course, reached: [u64], agenda: Agenda) {
 proof fn begins(course: Course, agenda: Agenda) {
   spec world = course.world
 
-  require is_enclosed(world.grid, world.open, world.solid), 1 <= world.jump_height <= word_bits
+  require world.grid.holds(world.open), 1 <= world.jump_height <= word_bits
   require agenda.stride == world.grid.stride(), agenda.height == world.grid.height
   require every spot: Spot {
     if world.has(course.seeds, spot) { world.is_open(spot) }
@@ -136,6 +136,20 @@ spec fn are_pending(grid: Grid, tiles: [u64], agenda: Agenda) -> Bool {
   every chore: Chore {
     every spot: Spot {
       if has_tile(tiles, grid.stride(), spot)
+          and has_strip(grid.stride(), chore.strip)
+          and spot.row == chore.row
+          and is_in_strip(chore.strip, spot.column) {
+        agenda.has(chore)
+      }
+    }
+  }
+}
+
+spec fn are_pending_before(grid: Grid, tiles: [u64], agenda: Agenda, end: Spot) -> Bool {
+  every chore: Chore {
+    every spot: Spot {
+      if has_tile(tiles, grid.stride(), spot)
+          and spot.is_before(end)
           and has_strip(grid.stride(), chore.strip)
           and spot.row == chore.row
           and is_in_strip(chore.strip, spot.column) {

@@ -292,6 +292,7 @@ inline fn Terrain.undo_fall(self, row: Row, edit reached: [u64], edit arriving: 
   prove every tile in 0..strip_width {
     passable.has(tile)
       == (@course().world.is_open(change.ahead(tile))
+        and @course().world.is_open(row.spot(tile))
         and not @course().world.is_standing(change.ahead(tile))
         and not change.has(change.ahead(tile)))
   }

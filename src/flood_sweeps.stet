@@ -91,7 +91,7 @@ spec fn Front.is_well_aimed(self, course: Course) -> Bool {
 
 spec fn Progress.is_on_track(self, chores: Chores) -> Bool {
   world = @course.world
-  is_enclosed(world.grid, world.open, world.solid)
+  world.grid.holds(world.open)
     and 1 <= world.jump_height <= word_bits
     and chores.agenda.stride == world.grid.stride()
     and chores.agenda.height == world.grid.height

@@ -68,7 +68,7 @@ spec fn are_due(course: Course, row: Row, tiles: Block) -> Bool {
 
 spec fn can_visit(course: Course, move: Move, row: Row, state: State) -> Bool {
   has_row(course, row)
-    and is_enclosed(course.world.grid, course.world.open, course.world.solid)
+    and course.world.grid.holds(course.world.open)
     and has_only_due(course, state.reached)
     and state.flyers.are_nested(course.longest(move))
     and every tile in 0..strip_width {
@@ -293,7 +293,7 @@ proof fn carries(change: Change, leaving: Block, from: Block, into: Block) {
 proof fn stays_on_map(change: Change, going_on: Block) {
   spec world = change.course.world
 
-  require is_enclosed(world.grid, world.open, world.solid)
+  require world.grid.holds(world.open)
   require every tile in 0..strip_width {
     if going_on.has(tile) { world.is_open(change.ahead(tile)) }
   }

@@ -20,9 +20,14 @@ pub spec fn Spot.moved(self, rows: Int, columns: Int) -> Spot {
   Spot { row: @row + rows, column: @column + columns }
 }
 
+// It comes first in reading order.
+pub spec fn Spot.is_before(self, other: Spot) -> Bool {
+  @row < other.row or (@row == other.row and @column < other.column)
+}
+
 pub spec fn Tile.spot(self) -> Spot { Spot { row: @row, column: @column } }
 
-spec fn word_at(stride: Int, spot: Spot) -> Int {
+pub spec fn word_at(stride: Int, spot: Spot) -> Int {
   (spot.row + 1) * stride + spot.column / word_bits
 }
 

@@ -4,7 +4,9 @@ part level_proofs
 import masks
 import ./block
 import ./grid { Bitmap, Grid, Spot, Tile, has_tile, rows_are_apart, without_lowest, word_bits }
-import ./locks { Letter, LockWord, Locks, PlacedWord, door_symbol, key_symbol }
+import ./locks {
+  Letter, Lock, LockWord, Locks, PlacedWord, door_symbol, has_key_in, key_symbol, no_lock,
+}
 import ./symbols
 
 pub type Level {
@@ -24,6 +26,10 @@ pub type Level {
     if has_tile(@gems, @grid.stride(), spot) { has_tile(@open, @grid.stride(), spot) }
   }
   claim every word in @exits { word.is_in(@grid) }
+  claim @locks.at(@grid, @start.spot()) == no_lock()
+  claim every spot: Spot {
+    if @locks.at(@grid, spot).is_key { has_tile(@open, @grid.stride(), spot) }
+  }
 
 Level is Equal
 
@@ -213,6 +219,7 @@ inline fn RareTiles.note_word(
     unknown &= ~(found.keys | found.doors)
   }
 
+  prove are_the_locks(@locks, rows, width, end)
   if unknown != 0 and @unknown_tile is none { @unknown_tile = first.lowest_of(unknown) }
   prove every spot: Spot {
     (symbol_before(rows, end, spot) == 'S')
@@ -243,6 +250,11 @@ pub fn Draft.finish(take self) -> Level {
   proof has_some_exit(@rare.exits, @rows, @width)
   grid = Grid { width: @width, height: @height }
   level_locks = Locks.of(grid, @rare.locks)
+  prove every spot: Spot {
+    level_locks.at(grid, spot) == lock_of(symbol_at(@rows, spot))
+  }
+
+  proof pairs_doors(@rare.locks, @rows, @width)
   if locks.door_without_key(@rare.locks) is some(tile) {
     fail Malformed { tile, flaw: :no_key(level_locks.letter_at(grid, tile)) }
   }
@@ -371,6 +383,8 @@ inline fn classify(word: WordText) -> Classified {
 }
 
 inline fn locks_in(word: WordText) -> LockWord {
+  claim every k in 0..word_bits { result.lock(k) == lock_of(word[k]) }
+
   (a, door_a) = (matching(word, key_symbol(0)), matching(word, door_symbol(0)))
   (b, door_b) = (matching(word, key_symbol(1)), matching(word, door_symbol(1)))
   (c, door_c) = (matching(word, key_symbol(2)), matching(word, door_symbol(2)))

@@ -34,9 +34,34 @@ pub spec fn is_on_map(rows: [List<u8>], spot: Spot) -> Bool {
   0 <= spot.row < rows.size and 0 <= spot.column < rows[spot.row].size
 }
 
-spec fn is_known(symbol: u8) -> Bool { is_ordinary(symbol) or symbol is 'S' | 'E' }
+spec fn is_known(symbol: u8) -> Bool {
+  is_ordinary(symbol) or symbol is 'S' | 'E' | 'a'..='d' | 'A'..='D'
+}
 
-// Every tile is a known one, and there's one start and at least one exit.
+pub spec fn lock_of(symbol: u8) -> Lock {
+  match symbol {
+    'a'..='d' => Lock { is_key: true, is_door: false, letter: Int(symbol) - 'a' }
+    'A'..='D' => Lock { is_key: false, is_door: true, letter: Int(symbol) - 'A' }
+    else => no_lock()
+  }
+}
+
+spec fn has_key(rows: [List<u8>], letter: Int) -> Bool {
+  any spot: Spot {
+    lock_of(symbol_at(rows, spot)) == Lock { is_key: true, is_door: false, letter }
+  }
+}
+
+spec fn every_door_has_key(rows: [List<u8>]) -> Bool {
+  opaque
+
+  every spot: Spot {
+    lock = lock_of(symbol_at(rows, spot))
+    if lock.is_door { has_key(rows, lock.letter) }
+  }
+}
+
+// Every tile is a known one, there's one start and at least one exit, and every door has a key.
 pub spec fn is_well_formed(rows: [List<u8>]) -> Bool {
   (every spot: Spot { is_known(symbol_at(rows, spot)) })
     and (any spot: Spot { symbol_at(rows, spot) == 'S' })
@@ -46,6 +71,7 @@ pub spec fn is_well_formed(rows: [List<u8>]) -> Bool {
       }
     })
     and (any spot: Spot { symbol_at(rows, spot) == 'E' })
+    and every_door_has_key(rows)
 }
 
 // The level has just the tiles that the text does.
@@ -58,6 +84,7 @@ pub spec fn Level.is_drawn_by(self, rows: [List<u8>]) -> Bool {
       has_tile(@open, stride, spot) == (symbol != '#')
         and has_tile(@gems, stride, spot) == (symbol == '*')
         and has_exit(@exits, spot) == (symbol == 'E')
+        and @locks.at(@grid, spot) == lock_of(symbol)
         and (spot == @start.spot()) == (symbol == 'S')
         and if symbol != '#' {
           has_tile(@solid, stride, spot.moved(1, 0))
@@ -108,6 +135,7 @@ spec fn symbol_before(rows: [List<u8>], end: Spot, spot: Spot) -> u8 {
 // These are the rare tiles that come before `end`.
 spec fn RareTiles.are_in(self, rows: [List<u8>], width: Int, end: Spot) -> Bool {
   are_the_exits(@exits, rows, width, end)
+    and are_the_locks(@locks, rows, width, end)
     and is_the_unknown(@unknown_tile, rows, end)
     and are_the_starts(@start, @second_start, rows, end)
 }
@@ -121,6 +149,24 @@ spec fn are_the_exits(exits: [Exits], rows: [List<u8>], width: Int, end: Spot) -
   })
     and every spot: Spot {
       has_exit(exits, spot) == (symbol_before(rows, end, spot) == 'E')
+    }
+}
+
+spec fn are_the_locks(words: [PlacedWord], rows: [List<u8>], width: Int, end: Spot) -> Bool {
+  opaque
+
+  (every placed in words {
+    0 <= placed.first.row < rows.size
+      and 0 <= placed.first.column < width
+      and placed.first.column % word_bits == 0
+      and every spot: Spot {
+        if placed.covers(spot) { placed.lock_at(spot) == lock_of(symbol_at(rows, spot)) }
+      }
+  })
+    and every spot: Spot {
+      if lock_of(symbol_before(rows, end, spot)) != no_lock() {
+        any placed in words { placed.covers(spot) }
+      }
     }
 }
 
@@ -163,6 +209,31 @@ proof fn has_some_exit(exits: [Exits], rows: [List<u8>], width: Int) {
   if exits.first() is some(word) {
     prove has_exit(exits, word.first.spot().moved(0, word.tiles.trailing_zeros()))
   }
+}
+
+proof fn pairs_doors(words: [PlacedWord], rows: [List<u8>], width: Int) {
+  require are_the_locks(words, rows, width, Spot { row: rows.size, column: 0 })
+  claim every_door_has_key(rows) == every placed in words {
+    every bit in 0..word_bits {
+      if placed.word.lock(bit).is_door { has_key_in(words, placed.word.lock(bit).letter) }
+    }
+  }
+
+  prove every placed in words {
+    every bit in 0..word_bits {
+      placed.word.lock(bit) == lock_of(symbol_at(rows, placed.first.spot().moved(0, bit)))
+    }
+  }
+
+  prove every spot: Spot {
+    if lock_of(symbol_at(rows, spot)) != no_lock() {
+      any placed in words {
+        placed.covers(spot) and placed.lock_at(spot) == lock_of(symbol_at(rows, spot))
+      }
+    }
+  }
+
+  prove every letter in 0..4 { has_key_in(words, letter) == has_key(rows, letter) }
 }
 
 proof fn ignores_later_rows(rare: RareTiles, rows: [List<u8>], text: [u8]) {

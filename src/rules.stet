@@ -3,7 +3,7 @@
 part rules_proofs
 
 import ./grid { Grid, Spot, has_tile }
-import ./level { Level, has_exit, is_enclosed }
+import ./level { Level, has_exit }
 
 pub spec data World { grid: Grid, open: List<u64>, solid: List<u64>, jump_height: Int }
 
@@ -48,9 +48,8 @@ pub spec fn World.is_move(self, from: Spot, to: Spot) -> Bool {
   rows_up = from.row - to.row
   is_walk = to == from.moved(0, -1) or to == from.moved(0, 1)
   is_jump = 1 <= rows_up <= @jump_height and @can_rise(from, to, rows_up)
-  @is_open(from)
-    and @is_open(to)
-    and if @is_standing(from) { is_walk or is_jump } else { is_drift(from, to, 1) }
+  is_fall = @is_open(from.moved(1, 0)) and is_drift(from, to, 1)
+  @is_open(from) and @is_open(to) and if @is_standing(from) { is_walk or is_jump } else { is_fall }
 }
 
 pub spec data Route { spots: List<Spot> }

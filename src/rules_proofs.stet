@@ -150,11 +150,6 @@ pub proof fn gets_within(world: World, among: [u64], from: Spot, to: Spot) {
   }
 }
 
-pub proof fn encloses_region(world: World, among: [u64]) {
-  require world.is_region(among), is_enclosed(world.grid, world.open, world.solid)
-  claim is_enclosed(world.grid, among, world.solid)
-}
-
 // No move leads out of the tiles that can be reached.
 pub proof fn reaches_region(level: Level, jump_height: Int, reached: [u64]) {
   spec world = world_of(level, jump_height)
