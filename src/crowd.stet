@@ -6,6 +6,7 @@ import ./course { Way }
 import ./grid { Spot, Tile, has_tile, word_bits }
 import ./key_rules { Player, lock_at, steps }
 import ./level { Level }
+import ./rules
 import ./locks { KeySet, LockWord, flipped, letter_count, set_count, toggled }
 
 // One word of a row, for each set of keys.

@@ -108,6 +108,27 @@ proof fn steps_forward(
       moved.has(player) == first.has(shifted(player, -rows_down, 0))
     }
   }
+
+  prove every from: Player {
+    every drifter: Player {
+      middle = from.entering(level, from.spot.moved(rows_down, 0))
+      to = drifter.entering(level, drifter.spot)
+      if from.fits(level)
+          and middle.fits(level)
+          and to.fits(level)
+          and drifter.keys == middle.keys
+          and rules.is_drift(middle.spot, drifter.spot, 0) {
+        steps(level, from, to, rows_down)
+      }
+    }
+  }
+
+  prove every drifter: Player {
+    to = drifter.entering(level, drifter.spot)
+    if drifted.has(drifter) and to.fits(level) {
+      any from: Player { first.has(from) and steps(level, from, to, rows_down) }
+    }
+  }
 }
 
 proof fn steps_backward(

@@ -114,12 +114,45 @@ pub inline fn Grid.add_to_word(self, edit bitmap: [u64], tile: Tile, bits: u64) 
   bitmap[@word_of(tile)] |= bits
 }
 
+pub spec fn Grid.is_in_rows(self, rows: Int, spot: Spot) -> Bool {
+  0 <= spot.row < rows and 0 <= spot.column < word_bits * @stride()
+}
+
 // Makes a bitmap whose first rows have the words that `word` gives for the tiles that they begin
 // at.
 pub inline fn Grid.bitmap_of(self, rows: Size, word: fn(Tile) -> u64) -> Bitmap {
+  claim result.size == @bitmap_size()
+  claim every spot: Spot {
+    has_tile(result, @stride(), spot)
+      == (@is_in_rows(rows, spot)
+        and has_bit(
+          word(Tile { row: spot.row, column: spot.column / word_bits * word_bits }),
+          spot.column % word_bits,
+        ))
+  }
+
   var bitmap = @empty_bitmap()
   for row in 0..rows {
+    invariant every spot: Spot {
+      has_tile(bitmap, @stride(), spot)
+        == (@is_in_rows(row, spot)
+          and has_bit(
+            word(Tile { row: spot.row, column: spot.column / word_bits * word_bits }),
+            spot.column % word_bits,
+          ))
+    }
+
     for at in 0..@stride() {
+      invariant every spot: Spot {
+        has_tile(bitmap, @stride(), spot)
+          == (@is_in_rows(row + 1, spot)
+            and spot.is_before(Spot { row, column: at * word_bits })
+            and has_bit(
+              word(Tile { row: spot.row, column: spot.column / word_bits * word_bits }),
+              spot.column % word_bits,
+            ))
+      }
+
       first = Tile { row, column: at * word_bits }
       @add_to_word(edit bitmap, first, word(first))
     }

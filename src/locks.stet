@@ -122,6 +122,8 @@ pub fn Locks.is_empty(self) -> Bool {
   @words.is_empty()
 }
 
+pub fn Locks.cover(self, grid: Grid) -> Bool { @words.size == grid.bitmap_size() }
+
 pub inline fn Locks.word_with(self, grid: Grid, tile: Tile) -> LockWord {
   claim if 0 <= tile.column < word_bits * grid.stride() {
     every bit in 0..word_bits {
@@ -133,6 +135,12 @@ pub inline fn Locks.word_with(self, grid: Grid, tile: Tile) -> LockWord {
 }
 
 pub fn Locks.keys(self, grid: Grid) -> Bitmap {
+  require @cover(grid)
+  claim every spot: Spot {
+    has_tile(result, grid.stride(), spot)
+      == (grid.is_in_rows(grid.height, spot) and @at(grid, spot).is_key)
+  }
+
   grid.bitmap_of(grid.height, first => @word_with(grid, first).keys)
 }
 
