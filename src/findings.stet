@@ -2,9 +2,10 @@
 import ./flood { JumpHeight }
 import ./grid { Bitmap, Grid, Spot, Stretch, Tile, has_tile, is_in_stretch, is_listed }
 import ./key_flood
-import ./locks { KeySet, Letter, simplest_first }
+import ./key_rules { Game, Player, has_no_locks, lock_at }
+import ./locks { KeySet, Letter, is_simpler, set_count, simplest_first }
 import ./players { Players }
-import ./rules { can_escape, is_lost_gem, is_reachable, is_trap }
+import ./rules
 import ./level { Level }
 
 pub data Floods {
@@ -15,11 +16,16 @@ pub data Floods {
 }
 
 pub spec fn Floods.are_of(self, level: Level, jump_height: Int) -> Bool {
+  game = Game { level, jump_height }
   level.grid.holds(@traps)
-    and @reaches_exit == can_escape(level, jump_height, level.start.spot())
-    and every spot: Spot {
-      has_tile(@reached, level.grid.stride(), spot) == is_reachable(level, jump_height, spot)
-        and has_tile(@traps, level.grid.stride(), spot) == is_trap(level, jump_height, spot)
+    and @reaches_exit == game.can_escape(game.start())
+    and (every spot: Spot {
+      has_tile(@reached, level.grid.stride(), spot) == game.is_reachable(spot)
+        and has_tile(@traps, level.grid.stride(), spot) == game.is_trap(spot)
+    })
+    and match @stuck {
+      some(stuck) => every player: Player { stuck.has(player) == game.is_stuck(player) }
+      none => has_no_locks(level)
     }
 }
 
@@ -28,6 +34,7 @@ pub simd fn Floods.of(level: Level, jump_height: JumpHeight) -> Floods {
 
   if not level.locks.is_empty() { return Floods.with_keys(level, jump_height) }
 
+  proof key_rules.needs_no_keys(Game { level, jump_height })
   reached = flood.from_start(level, jump_height)
 
   // No move leads out of the tiles that are reached, so the way to an exit lies among them.
@@ -41,10 +48,27 @@ pub simd fn Floods.of(level: Level, jump_height: JumpHeight) -> Floods {
 }
 
 fn Floods.with_keys(level: Level, jump_height: JumpHeight) -> Floods {
+  spec game = Game { level, jump_height }
+  claim result.are_of(level, jump_height)
+
   var found = key_flood.from_start(level, jump_height)
   reached = found.tiles()
   escapes = key_flood.to_exits(level, found, jump_height)
+
+  // Any exit that a player who's reached can get to is reached too.
+  prove every player: Player {
+    if game.can_reach(player) { escapes.has(player) == game.can_escape(player) }
+  } by {
+    prove every exit: Player {
+      if game.can_get(player, exit) { game.can_reach(exit) }
+    } by {
+      key_rules.joins(game, game.start(), player, exit)
+    }
+  }
+
+  proof key_rules.can_stay(game, game.start())
   found.keep_standing_outside(level, escapes)
+  prove every player: Player { found.has(player) == game.is_stuck(player) }
   Floods {
     reached,
     traps: found.tiles(),
@@ -87,16 +111,34 @@ pub data Findings {
 pub data KeyFindings { count: Int, unreachable: List<Key>, holdings: List<KeySet> }
 pub data Key { tile: Tile, letter: Letter }
 
-// The gems and traps are exactly those that the rules give.
+// The gems, keys and traps are exactly those that the rules give.
 pub spec fn Findings.are_of(self, level: Level, jump_height: Int) -> Bool {
-  @reaches_exit == can_escape(level, jump_height, level.start.spot())
-    and (every spot: Spot {
-      is_listed(@unreachable_gems, spot) == is_lost_gem(level, jump_height, spot)
-    })
-    and (every spot: Spot {
-      is_in_stretch(@traps, spot) == is_trap(level, jump_height, spot)
-    })
-    and every trap in @traps { trap.width > 0 }
+  game = Game { level, jump_height }
+  @reaches_exit == game.can_escape(game.start())
+    and (every spot: Spot { is_listed(@unreachable_gems, spot) == game.is_lost_gem(spot) })
+    and (every spot: Spot { is_in_stretch(@traps, spot) == game.is_trap(spot) })
+    and (every trap in @traps { trap.width > 0 })
+    and match @keys {
+      some(keys) => keys.are_of(game, @traps)
+      none => has_no_locks(level)
+    }
+}
+
+pub spec fn KeyFindings.are_of(self, game: Game, traps: [Stretch]) -> Bool {
+  (every spot: Spot {
+    (any key in @unreachable { key.tile.spot() == spot }) == game.is_lost_key(spot)
+  })
+    and (every key in @unreachable { key.letter == lock_at(game.level, key.tile.spot()).letter })
+    and @holdings.size == traps.size
+    and every at in 0..traps.size { is_simplest_in(game, traps[at], @holdings[at]) }
+}
+
+// One can be stuck somewhere in the trap with those keys, and nowhere in it with a simpler set.
+pub spec fn is_simplest_in(game: Game, trap: Stretch, keys: Int) -> Bool {
+  (any spot: Spot { trap.has(spot) and game.is_stuck(Player { spot, keys }) })
+    and every player: Player {
+      if trap.has(player.spot) and game.is_stuck(player) { not is_simpler(player.keys, keys) }
+    }
 }
 
 pub simd fn Findings.of(level: Level, floods: Floods) -> Findings {
@@ -122,24 +164,75 @@ pub simd fn Findings.of(level: Level, floods: Floods) -> Findings {
 }
 
 fn KeyFindings.of(level: Level, reached: [u64], traps: [Stretch], stuck: Players) -> KeyFindings {
+  claim every jump_height: JumpHeight {
+    game = Game { level, jump_height }
+    if (every spot: Spot {
+      has_tile(reached, level.grid.stride(), spot) == game.is_reachable(spot)
+    }) and (every player: Player { stuck.has(player) == game.is_stuck(player) }) {
+      result.are_of(game, traps)
+    }
+  }
+
   keys = level.locks.keys(level.grid)
   tiles = level.grid.tiles(keys, excluded: reached)
+  prove every tile in tiles { is_listed(tiles, tile.spot()) }
+  unreachable = tiles.map(tile => Key { tile, letter: level.locks.letter_at(level.grid, tile) })
+  prove every at in 0..tiles.size { unreachable[at].tile == tiles[at] }
+  prove every spot: Spot {
+    (any key in unreachable { key.tile.spot() == spot }) == is_listed(tiles, spot)
+  }
+
+  prove every spot: Spot {
+    has_tile(keys, level.grid.stride(), spot) == lock_at(level, spot).is_key
+  }
+
   KeyFindings {
     count: Int(keys.sum(word => word.count_ones())),
-    unreachable: tiles.map(tile => Key { tile, letter: level.locks.letter_at(level.grid, tile) }),
+    unreachable,
     holdings: traps.map(trap => held_in(trap, stuck)),
   }
 }
 
 // Returns the simplest set of keys with which one can be stuck on any of a trap's tiles.
 fn held_in(trap: Stretch, stuck: Players) -> KeySet {
-  for keys in simplest_first {
-    for column in trap.first.column..trap.first.column + trap.width {
-      if stuck.has_at(Tile { row: trap.first.row, column }, keys) { return keys }
+  claim any spot: Spot { trap.has(spot) and stuck.has(Player { spot, keys: result }) }
+  claim every player: Player {
+    if trap.has(player.spot) and stuck.has(player) { not is_simpler(player.keys, result) }
+  } by {
+    prove every at in 0..set_count {
+      if 0 <= player.keys < set_count and is_simpler(player.keys, simplest_first[at]) {
+        any k in 0..at { simplest_first[k] == player.keys }
+      }
+    } by {
+      locks.are_simplest_first(player.keys, at)
     }
   }
 
+  for at, keys in simplest_first {
+    invariant every player: Player {
+      if trap.has(player.spot) and stuck.has(player) {
+        every k in 0..at { simplest_first[k] != player.keys }
+      }
+    }
+
+    if is_stuck_in(trap, stuck, keys) { return keys }
+  }
+
   panic("someone is stuck in every trap")
+}
+
+fn is_stuck_in(trap: Stretch, stuck: Players, keys: KeySet) -> Bool {
+  claim result == any spot: Spot { trap.has(spot) and stuck.has(Player { spot, keys }) }
+
+  for column in trap.first.column..trap.first.column + trap.width {
+    invariant every spot: Spot {
+      if trap.has(spot) and spot.column < column { not stuck.has(Player { spot, keys }) }
+    }
+
+    if stuck.has_at(Tile { row: trap.first.row, column }, keys) { return true }
+  }
+
+  false
 }
 
 pub fn Findings.passes(self) -> Bool {
@@ -147,17 +240,24 @@ pub fn Findings.passes(self) -> Bool {
   @reaches_exit and @unreachable_gems.is_empty() and not has_lost_key and @traps.is_empty()
 }
 
-// Nobody who plays a level that passes can lose a gem to the map, or come to stand anywhere that
-// has no way out. And a level that's like that does pass.
+// Nobody who plays a level that passes can lose a gem or a key to the map, or come to stand
+// anywhere that has no way out. And a level that's like that does pass.
 pub proof fn passes_only_if_sound(findings: Findings, level: Level, jump_height: Int) {
+  spec game = Game { level, jump_height }
+
   require findings.are_of(level, jump_height)
+
   claim findings.passes()
-    == (can_escape(level, jump_height, level.start.spot()) and every spot: Spot {
-      not is_lost_gem(level, jump_height, spot) and not is_trap(level, jump_height, spot)
+    == (game.can_escape(game.start()) and every spot: Spot {
+      not game.is_lost_gem(spot) and not game.is_lost_key(spot) and not game.is_trap(spot)
     })
 
   if findings.unreachable_gems.first() is some(gem) {
     prove is_listed(findings.unreachable_gems, gem.spot())
+  }
+
+  if findings.keys is some(keys) and keys.unreachable.first() is some(key) {
+    prove game.is_lost_key(key.tile.spot())
   }
 
   if findings.traps.first() is some(trap) { prove is_in_stretch(findings.traps, trap.first.spot()) }

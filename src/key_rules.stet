@@ -4,7 +4,7 @@ part key_rules_proofs
 
 import ./grid { Spot, has_tile }
 import ./level { Level, has_exit }
-import ./locks { Lock, count_of, flipped, is_held, set_count }
+import ./locks { Lock, count_of, flipped, is_held, no_lock, set_count }
 import ./rules { World, is_drift }
 
 pub spec data Player { spot: Spot, keys: Int }

@@ -242,3 +242,101 @@ pub proof fn route_is_run(game: Game, world: World, keys: Int, from: Spot, to: S
     follows(game, Run { players }, first, last)
   }
 }
+
+pub spec fn has_no_locks(level: Level) -> Bool {
+  every spot: Spot { lock_at(level, spot) == no_lock() }
+}
+
+proof fn gains_no_keys(level: Level, from: Player, to: Player, rows_down: Int, times: Int) {
+  require has_no_locks(level)
+  claim if keeps_stepping(level, from, to, rows_down, times) { to.keys == from.keys }
+  decreases times
+
+  if times > 0 {
+    gains_no_keys(level, from.after_step(level, rows_down, -1), to, rows_down, times - 1)
+    gains_no_keys(level, from.after_step(level, rows_down, 0), to, rows_down, times - 1)
+    gains_no_keys(level, from.after_step(level, rows_down, 1), to, rows_down, times - 1)
+  }
+}
+
+proof fn run_is_route(game: Game, run: Run, from: Player, to: Player, at: Int) {
+  spec world = rules.world_of(game.level, game.jump_height)
+
+  require has_no_locks(game.level), game.looks_like(world, 0)
+  require game.is_run(run.players, from, to), from.keys == 0, 0 <= at < run.players.size
+
+  claim run.players[at].keys == 0 and world.can_get(from.spot, run.players[at].spot)
+
+  decreases at
+
+  if at == 0 {
+    rules.can_stay(world, from.spot)
+  } else {
+    (last, next) = (run.players[at - 1], run.players[at])
+    run_is_route(game, run, from, to, at - 1)
+    prove every rows in 1..=game.jump_height {
+      if keeps_stepping(game.level, last, next, -1, rows) { next.keys == 0 }
+    } by {
+      gains_no_keys(game.level, last, next, -1, rows)
+    }
+
+    prove game.is_move(last, next)
+    prove next.keys == 0
+    moves_alike(game, world, 0, last.spot, next.spot)
+    if last != next { rules.adds_last_move(world, from.spot, last.spot, next.spot) }
+  }
+}
+
+// A level with no keys or doors is judged just as rules.stet would judge it.
+pub proof fn needs_no_keys(game: Game) {
+  spec (level, jump_height) = (game.level, game.jump_height)
+  spec world = rules.world_of(level, jump_height)
+
+  require has_no_locks(level)
+
+  claim game.can_escape(game.start()) == rules.can_escape(level, jump_height, level.start.spot())
+  claim every spot: Spot {
+    game.is_reachable(spot) == rules.is_reachable(level, jump_height, spot)
+  }
+
+  claim every spot: Spot {
+    game.is_trap(spot) == rules.is_trap(level, jump_height, spot)
+  }
+
+  prove game.looks_like(world, 0)
+  prove every from: Spot {
+    every to: Player {
+      game.can_get(Player { spot: from, keys: 0 }, to)
+        == (to.keys == 0 and world.can_get(from, to.spot))
+    }
+  } by {
+    first = Player { spot: from, keys: 0 }
+    route_is_run(game, world, 0, from, to.spot)
+    prove every run: Run {
+      if game.is_run(run.players, first, to) { to.keys == 0 and world.can_get(from, to.spot) }
+    } by {
+      run_is_route(game, run, first, to, run.players.size - 1)
+    }
+  }
+
+  prove every spot: Spot {
+    game.can_escape(Player { spot, keys: 0 }) == rules.can_escape(level, jump_height, spot)
+  } by {
+    prove every exit: Spot {
+      world.can_get(spot, exit)
+        == game.can_get(Player { spot, keys: 0 }, Player { spot: exit, keys: 0 })
+    }
+  }
+
+  prove every spot: Spot {
+    game.can_reach(Player { spot, keys: 0 }) == rules.is_reachable(level, jump_height, spot)
+  }
+
+  prove every spot: Spot {
+    if rules.is_reachable(level, jump_height, spot) { world.is_open(spot) }
+  }
+
+  prove every spot: Spot {
+    game.is_stuck(Player { spot, keys: 0 }) == rules.is_trap(level, jump_height, spot)
+  }
+}

@@ -83,3 +83,22 @@ pub spec fn has_key_in(words: [PlacedWord], letter: Int) -> Bool {
     }
   }
 }
+
+// One set has fewer keys or, if they have as many, it comes first alphabetically.
+pub spec fn is_simpler(one: Int, other: Int) -> Bool {
+  count_of(one) < count_of(other)
+    or (count_of(one) == count_of(other) and any letter in 0..letter_count {
+      is_held(one, letter)
+        and not is_held(other, letter)
+        and every earlier in 0..letter { is_held(one, earlier) == is_held(other, earlier) }
+    })
+}
+
+pub proof fn are_simplest_first(keys: KeySet, at: Int) {
+  require 0 <= at < set_count
+  claim if is_simpler(keys, simplest_first[at]) {
+    any k in 0..at { simplest_first[k] == keys }
+  } by {
+    cases at
+  }
+}

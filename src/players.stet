@@ -39,7 +39,7 @@ pub inline fn Players.word_with(self, tile: Tile, keys: KeySet) -> u64 {
 }
 
 pub inline fn Players.has_at(self, tile: Tile, keys: KeySet) -> Bool {
-  claim if tile.column >= 0 { result == @has(Player { spot: tile.spot(), keys }) }
+  claim result == @has(Player { spot: tile.spot(), keys })
 
   @word_with(tile, keys) & tile.bit() != 0
 }

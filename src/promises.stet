@@ -1,47 +1,35 @@
 // What a level designer relies on, worded without the rules of movement. A slip that was made both
-// in rules.stet and in the floods would have to keep these true as well. `is_reachable` is
-// just what flood.from_start returns. Nothing here is compiled.
+// in key_rules.stet and in the floods would have to keep these true as well. `can_reach` is just
+// what the flood from the start returns. Nothing here is compiled.
 import ./findings { Findings, passes_only_if_sound }
-import ./flood { JumpHeight }
-import ./grid { Spot }
+import ./grid { Spot, has_tile }
+import ./key_rules { Game, Player, keeps_stepping, steps }
 import ./level { Level }
-import ./rules { World, can_escape, is_reachable, is_trap, world_of }
 
-// There's ledge all the way between two columns of a row.
-spec fn is_ledge(world: World, row: Int, from: Int, to: Int) -> Bool {
-  every column in min(from, to)..=max(from, to) { world.is_standing(Spot { row, column }) }
+spec fn player_at(row: Int, column: Int, keys: Int) -> Player {
+  Player { spot: Spot { row, column }, keys }
+}
+
+// For a player with those keys, there's ledge all the way between two columns of a row.
+spec fn is_ledge(level: Level, keys: Int, row: Int, from: Int, to: Int) -> Bool {
+  every column in min(from, to)..=max(from, to) {
+    player_at(row, column, keys).fits(level) and player_at(row, column, keys).has_floor(level)
+  }
 }
 
 // A ledge is reached whole or not at all, however many words and strips it spans.
-pub proof fn covers_whole_ledge(
-  level: Level,
-  jump_height: JumpHeight,
-  row: Int,
-  from: Int,
-  to: Int,
-) {
-  spec world = world_of(level, jump_height)
-
-  require is_ledge(world, row, from, to)
-
-  claim if is_reachable(level, jump_height, Spot { row, column: from }) {
-    is_reachable(level, jump_height, Spot { row, column: to })
-  }
-
-  if is_reachable(level, jump_height, Spot { row, column: from }) {
-    walks_along(world, level.start.spot(), row, from, to)
-  }
-}
-
-proof fn walks_along(world: World, start: Spot, row: Int, from: Int, to: Int) {
-  require is_ledge(world, row, from, to), world.can_get(start, Spot { row, column: from })
-  claim world.can_get(start, Spot { row, column: to })
+pub proof fn covers_whole_ledge(game: Game, keys: Int, row: Int, from: Int, to: Int) {
+  require is_ledge(game.level, keys, row, from, to)
+  claim if game.can_reach(player_at(row, from, keys)) { game.can_reach(player_at(row, to, keys)) }
   decreases (to - from).abs()
 
   if from != to {
     next = if from < to { from + 1 } else { from - 1 }
-    rules.adds_last_move(world, start, Spot { row, column: from }, Spot { row, column: next })
-    walks_along(world, start, row, next, to)
+    prove player_at(row, from, keys).fits(game.level)
+      and player_at(row, next, keys).fits(game.level)
+    prove steps(game.level, player_at(row, from, keys), player_at(row, next, keys), 0)
+    key_rules.adds_move(game, game.start(), player_at(row, from, keys), player_at(row, next, keys))
+    covers_whole_ledge(game, keys, row, next, to)
   }
 }
 
@@ -50,77 +38,77 @@ spec fn are_together(a: Spot, b: Spot, column: Int) -> Bool {
   (a.column < column) == (b.column < column)
 }
 
-spec fn is_walled(world: World, column: Int) -> Bool {
+spec fn is_walled(level: Level, column: Int) -> Bool {
   every spot: Spot {
-    if spot.column == column { not world.is_open(spot) }
+    if spot.column == column { not has_tile(level.open, level.grid.stride(), spot) }
   }
 }
 
 // Nothing leaks through a wall that runs from the top of the map to the bottom, though it's only
-// one tile thick.
-pub proof fn stops_at_wall(level: Level, jump_height: JumpHeight, column: Int, spot: Spot) {
-  spec world = world_of(level, jump_height)
+// one tile thick, and whatever keys are held.
+pub proof fn stops_at_wall(game: Game, column: Int, player: Player) {
+  spec start = game.start()
 
-  require is_walled(world, column)
+  require is_walled(game.level, column)
 
-  claim if is_reachable(level, jump_height, spot) { are_together(level.start.spot(), spot, column) }
+  claim if game.can_reach(player) { are_together(start.spot, player.spot, column) }
 
-  prove every from: Spot {
-    every to: Spot {
-      if world.is_move(from, to) { are_together(from, to, column) }
+  prove every from: Player {
+    every to: Player {
+      if game.is_move(from, to) { are_together(from.spot, to.spot, column) }
     }
   } by {
-    rises_beside(world, column, from, to, from.row - to.row)
+    prove every rows in 1..=game.jump_height {
+      if keeps_stepping(game.level, from, to, -1, rows) { are_together(from.spot, to.spot, column) }
+    } by {
+      rises_beside(game.level, column, from, to, rows)
+    }
   }
 
-  prove every route: rules.Route {
-    if world.is_route(route.spots, level.start.spot(), spot) {
-      are_together(level.start.spot(), spot, column)
-    }
+  prove every run: key_rules.Run {
+    if game.is_run(run.players, start, player) { are_together(start.spot, player.spot, column) }
   } by {
-    prove every at in 0..route.spots.size {
-      are_together(level.start.spot(), route.spots[at], column)
-    }
+    prove every at in 0..run.players.size { are_together(start.spot, run.players[at].spot, column) }
   }
 }
 
-proof fn rises_beside(world: World, column: Int, from: Spot, to: Spot, rows: Int) {
-  require is_walled(world, column)
-  claim if world.is_open(from) and world.can_rise(from, to, rows) { are_together(from, to, column) }
+proof fn rises_beside(level: Level, column: Int, from: Player, to: Player, rows: Int) {
+  require is_walled(level, column)
+  claim if keeps_stepping(level, from, to, -1, rows) { are_together(from.spot, to.spot, column) }
   decreases rows
 
   if rows > 0 {
-    rises_beside(world, column, from.moved(-1, -1), to, rows - 1)
-    rises_beside(world, column, from.moved(-1, 0), to, rows - 1)
-    rises_beside(world, column, from.moved(-1, 1), to, rows - 1)
+    rises_beside(level, column, from.after_step(level, -1, -1), to, rows - 1)
+    rises_beside(level, column, from.after_step(level, -1, 0), to, rows - 1)
+    rises_beside(level, column, from.after_step(level, -1, 1), to, rows - 1)
   }
 }
 
-// In a level that passes, an exit can still be reached from wherever the player gets to. That
-// includes midair, where no trap is ever marked.
-pub proof fn nobody_gets_stuck(
-  level: Level,
-  jump_height: JumpHeight,
-  findings: Findings,
-  spot: Spot,
-) {
-  spec world = world_of(level, jump_height)
+// In a level that passes, an exit can still be reached from wherever the player gets to, whichever
+// keys they picked up on the way. That includes midair, where no trap is ever marked.
+pub proof fn nobody_gets_stuck(game: Game, findings: Findings, player: Player) {
+  spec level = game.level
 
-  require findings.are_of(level, jump_height), findings.passes()
-  require is_reachable(level, jump_height, spot), world.is_open(spot)
+  require findings.are_of(level, game.jump_height), findings.passes()
+  require game.can_reach(player), player.fits(level)
 
-  claim can_escape(level, jump_height, spot)
+  claim game.can_escape(player)
 
-  decreases level.grid.height - spot.row
+  decreases level.grid.height - player.spot.row
 
-  if not world.is_standing(spot) {
-    below = spot.moved(1, 0)
-    rules.adds_last_move(world, level.start.spot(), spot, below)
-    nobody_gets_stuck(level, jump_height, findings, below)
-    prove every exit: Spot {
-      if world.can_get(below, exit) { world.can_get(spot, exit) }
+  if player.has_floor(level) {
+    prove not game.is_trap(player.spot)
+  } else {
+    below = player.after_step(level, 1, 0)
+    prove steps(level, player, below, 1)
+    key_rules.adds_move(game, game.start(), player, below)
+    nobody_gets_stuck(game, findings, below)
+    key_rules.can_stay(game, player)
+    key_rules.adds_move(game, player, player, below)
+    prove every exit: Player {
+      if game.can_get(below, exit) { game.can_get(player, exit) }
     } by {
-      rules.adds_first_move(world, spot, below, exit)
+      key_rules.joins(game, player, below, exit)
     }
   }
 }

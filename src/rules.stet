@@ -1,5 +1,6 @@
-// The rules of movement, a tile at a time, as README.md gives them. The floods are proved against
-// these, so they mustn't use the floods' code. Nothing here is compiled.
+// The rules of movement, a tile at a time, while the player's keys stay the same. key_rules.stet
+// has the whole rules. The floods are proved against these, so they mustn't use the floods' code.
+// Nothing here is compiled.
 part rules_proofs
 
 import ./grid { Grid, Spot, has_tile }
@@ -76,10 +77,6 @@ pub spec fn can_escape(level: Level, jump_height: Int, spot: Spot) -> Bool {
   any exit: Spot {
     has_exit(level.exits, exit) and world_of(level, jump_height).can_get(spot, exit)
   }
-}
-
-pub spec fn is_lost_gem(level: Level, jump_height: Int, spot: Spot) -> Bool {
-  has_tile(level.gems, level.grid.stride(), spot) and not is_reachable(level, jump_height, spot)
 }
 
 pub spec fn is_trap(level: Level, jump_height: Int, spot: Spot) -> Bool {
