@@ -1,8 +1,8 @@
 # ledges
 
-Checks platform-game levels for gems that can't be reached and pits that can't be escaped. Each row
-is a bitmask, and one addition sends a carry along a whole ledge. One flood goes forward from the
-start, and another goes backward from the exit.
+Checks platform-game levels for gems and keys that can't be reached and pits that can't be escaped.
+Each row is a bitmask, and one addition sends a carry along a whole ledge. One flood goes forward
+from the start, and another goes backward from the exit.
 
     stet build -o tmp/ledges
     tmp/ledges check levels/keep.txt
@@ -55,6 +55,8 @@ malformed or can't be read, and 3 if the output couldn't be written.
 | `*` | A gem |
 | `S` | The start. A level has exactly one. |
 | `E` | An exit. A level has at least one. |
+| `a` `b` `c` `d` | A key |
+| `A` `B` `C` `D` | A door, which the key of its letter opens |
 
 A level's rows are all the same width. A file may have many levels, with empty lines or comments
 between them. A comment is a line that begins with `;`.
@@ -70,6 +72,40 @@ player is *standing* if there's a wall or a platform just below.
 So a jump of 3 climbs a wall of 3, and under open sky it clears a gap of 5. A gem or an exit is
 reached by being in its tile, even in midair. A *trap* is a tile where the player can come to stand,
 and from which no exit can be reached.
+
+## Keys and doors
+A level may have any number of keys and doors. A key needs no door, but a level is malformed if a
+door has no key of its letter.
+- The player starts with no keys. A key's tile is air, and being in it picks the key up, with no
+  choice, even partway through a jump or a fall. The jump carries on with the rows it has left.
+- A key is never lost or used up.
+- A door is a wall, which can be stood on, until the player holds its key. From that moment every
+  door of that letter is air, even for the drift that follows, and is no longer a floor.
+
+A gem, key or exit is reachable if some run from the start gets to its tile. An unreachable key
+fails the level, even if it's a spare. A tile is a trap if the player can come to stand there
+holding keys with which no exit can be reached, counting those they can still pick up. It's a trap
+even if it's safe with other keys. In levels/drop.txt, a player can take the drop and leave the key
+above:
+
+```text
+   1
+1 |a.S... ###|
+2 |#####..###|
+3 |#####..###|
+4 |#####..###|
+5 |#####XXA.E|
+
+. reachable   * gem   ! unreachable gem   X trap   $ gem in a trap   s start in a trap
+a-d key   A-D door   ? unreachable key
+levels/drop.txt:5:6: trap, 2 tiles wide, holding no keys
+levels/drop.txt:1: FAILED: 10 x 5, 0 of 0 gems reachable, 1 of 1 key reachable, 1 trap
+```
+
+A trap's line ends with what a stuck player holds, such as `holding bd`. Of all the sets with which
+one can be stuck on any of its tiles, that's the one with fewest keys, and then the first
+alphabetically. The dots show where the player can go with any keys that they can get. Keys and
+doors keep their letters, except that an unreachable key is `?`, and a tile that's a trap is `X`.
 
 ## Speed
 `check` reads, floods and draws levels on all cores, and prints them in order. It cuts a long file
@@ -90,24 +126,35 @@ four shared cores with AVX-512, and a jump of 3 or 6:
 The times vary that much with the machine's other work. Writing the maps to a file or a pipe takes
 about 1.5 times as long, and so does a processor that has only AVX2.
 
+A level that has keys is flooded once for each set of them, up to 16 times each way, and takes about
+five bytes of memory for each tile. Its time grows with the height of the jump. With all four
+letters scattered through them, the 60 levels of that load take 0.5 s with a jump of 3, and 2.4 s
+with a jump of 64. Sixty open levels of 8,000 by 200, each with 16,000 keys and doors, take 1.6 s
+and 10 s.
+
 ## What's proved, and what's tested
-src/rules.stet states the rules of movement a tile at a time. The proofs are against those, for a
-level of any size and a jump of any height from 1 to 64.
+src/key_rules.stet states the rules of movement a tile at a time, for a player who carries keys. The
+proofs are against those, for a level of any size and a jump of any height from 1 to 64.
 
 **Proved**
-- The gems and traps that are found are exactly those that the rules give, and so is whether an exit
-  can be reached. That covers walks, jumps and falls, both floods, and listing what they find
-  (src/flood.stet, src/findings.stet).
-- A level passes exactly when an exit and all its gems can be reached, and it has no trap. Then an
-  exit can still be reached from wherever the player gets to, even in midair (src/promises.stet).
-- A ledge is reached whole or not at all, however long it is, and nothing gets through a wall that
-  runs from the top of the map to the bottom (src/promises.stet).
+- The gems, keys and traps that are found are exactly those that the rules give, and so is whether
+  an exit can be reached. That covers walks, jumps and falls, picking keys up, both floods, and
+  listing what they find (src/flood.stet, src/key_flood.stet, src/findings.stet).
+- The keys that are found for a trap are a set with which one can be stuck in it, and no other such
+  set is smaller, or as small and earlier in the alphabet (src/findings.stet).
+- A level passes exactly when an exit and all its gems and keys can be reached, and it has no trap.
+  Then an exit can still be reached from wherever the player gets to, even in midair, in whatever
+  order they pick keys up (src/promises.stet).
+- In a level with no keys or doors, the same tiles are reachable, and the same are traps, as by the
+  rules without them in src/rules.stet (src/key_rules_proofs.stet).
+- With any one set of keys, a ledge is reached whole or not at all, however long it is. Nothing gets
+  through a wall of `#` that runs from the top of the map to the bottom (src/promises.stet).
 - In each block of 512 tiles, the carries reach a tile exactly when there's unbroken ledge between
   it and a player, so they never pass a wall or a gap. They finish, and don't panic
   (src/ledge.stet).
 - Each run of rows that the parser is given becomes one level, with just the tiles of its text. It's
-  refused exactly when it has an uneven row, an unknown tile, no exit, or other than one start
-  (src/parser.stet, src/level.stet).
+  refused exactly when it has an uneven row, an unknown tile, no exit, other than one start, or a
+  door with no key (src/parser.stet, src/level.stet).
 - A long file is only cut at the start of an empty line or a comment, and each cut comes within 8 MB
   of the first such line that it could use. Both assume that the file doesn't change meanwhile
   (src/cuts.stet).
@@ -121,16 +168,17 @@ finishes, or that it doesn't panic.
 - That the floods finish, and how fast.
 - That every byte of the input gets to the parser, that every level gets from there to the report,
   and that the pieces are printed in order, with the right line numbers.
-- All that's printed: the report's words and counts, the order of the gems and traps, joining a
-  trap's tiles into one, the messages about malformed levels, the marked map and the made-up levels.
-- That src/rules.stet says what "Movement" does above.
+- All that's printed: the report's words and counts, the order of the gems, keys and traps, joining
+  a trap's tiles into one, the messages about malformed levels and which door they name, the marked
+  map and the made-up levels.
+- That src/key_rules.stet says what "Movement" and "Keys and doors" do above.
 
 | Tests | What they do |
 |-|-|
-| src/findings.tests, src/flood.tests | Compare with a plain search that shares no code with the program or its rules: on random maps, thousands of tiny ones, caves, and tall maps for each height of jump |
+| src/findings.tests, src/flood.tests, src/key_flood.tests | Compare with a plain search that shares no code with the program or its rules: on random maps with and without keys, thousands of tiny ones, caves, and tall maps for each height of jump |
 | src/main.tests | Compare all that `check` prints with a plain version, on random files and damaged ones, and with reads and writes that fail |
 | src/input.tests | Change a file, named or redirected, before and between its pieces |
-| test/large.py | Compare with a plain search on levels 5,000 tiles wide, check a long file with `STET_CORES` from 1 to 16, and time dozens of wide and winding levels |
+| test/large.py | Compare with a plain search on levels 5,000 tiles wide, or 2,000 with keys, check a long file with `STET_CORES` from 1 to 16, and time dozens of wide and winding levels, with and without keys |
 
 **Checked at run time**
 - That a file's size and modification time are the same after each piece is read as they were when

@@ -1,0 +1,5 @@
+a.S....###
+#####..###
+#####..###
+#####..###
+#####..A.E
