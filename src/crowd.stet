@@ -55,10 +55,6 @@ pub inline fn Crowd.remove(edit self, other: Crowd) {
   }
 
   for at in 0..@words.size {
-    invariant every player: Player {
-      @has(player) == ((old self).has(player) and not (is_within(player, at) and other.has(player)))
-    }
-
     (own, others) = (@words[at], other.words[at])
     @words[at] = lanes_of(keys => own[keys] & ~others[keys])
   }
@@ -124,7 +120,6 @@ inline fn Crowd.toggle_keys(edit self, level: Level) {
   }
 
   for at in 0..@words.size {
-    invariant every k in at..@words.size { @words[k] == (old @words)[k] }
     invariant every player: Player {
       @has(player)
         == ((old self).has(player)
@@ -204,7 +199,6 @@ inline fn Crowd.widen(edit self) {
 
   var before = [u64(0); set_count]
   for at in 0..@words.size {
-    invariant every k in at..@words.size { @words[k] == (old @words)[k] }
     invariant every keys in 0..set_count {
       before[keys] == if at > 0 { (old @words)[at - 1][keys] } else { 0 }
     }

@@ -3,7 +3,7 @@ import ./flood { JumpHeight }
 import ./grid { Bitmap, Grid, Spot, Stretch, Tile, has_tile, is_in_stretch, is_listed }
 import ./key_flood
 import ./key_rules { Game, Player, has_no_locks, lock_at }
-import ./locks { KeySet, Letter, is_simpler, set_count, simplest_first }
+import ./locks { KeySet, Letter, is_simpler, simplest_first }
 import ./players { Players }
 import ./rules
 import ./level { Level }
@@ -66,7 +66,6 @@ fn Floods.with_keys(level: Level, jump_height: JumpHeight) -> Floods {
     }
   }
 
-  proof key_rules.can_stay(game, game.start())
   found.keep_standing_outside(level, escapes)
   prove every player: Player { found.has(player) == game.is_stuck(player) }
   Floods {
@@ -175,15 +174,9 @@ fn KeyFindings.of(level: Level, reached: [u64], traps: [Stretch], stuck: Players
 
   keys = level.locks.keys(level.grid)
   tiles = level.grid.tiles(keys, excluded: reached)
-  prove every tile in tiles { is_listed(tiles, tile.spot()) }
   unreachable = tiles.map(tile => Key { tile, letter: level.locks.letter_at(level.grid, tile) })
-  prove every at in 0..tiles.size { unreachable[at].tile == tiles[at] }
   prove every spot: Spot {
     (any key in unreachable { key.tile.spot() == spot }) == is_listed(tiles, spot)
-  }
-
-  prove every spot: Spot {
-    has_tile(keys, level.grid.stride(), spot) == lock_at(level, spot).is_key
   }
 
   KeyFindings {
@@ -198,23 +191,9 @@ fn held_in(trap: Stretch, stuck: Players) -> KeySet {
   claim any spot: Spot { trap.has(spot) and stuck.has(Player { spot, keys: result }) }
   claim every player: Player {
     if trap.has(player.spot) and stuck.has(player) { not is_simpler(player.keys, result) }
-  } by {
-    prove every at in 0..set_count {
-      if 0 <= player.keys < set_count and is_simpler(player.keys, simplest_first[at]) {
-        any k in 0..at { simplest_first[k] == player.keys }
-      }
-    } by {
-      locks.are_simplest_first(player.keys, at)
-    }
   }
 
-  for at, keys in simplest_first {
-    invariant every player: Player {
-      if trap.has(player.spot) and stuck.has(player) {
-        every k in 0..at { simplest_first[k] != player.keys }
-      }
-    }
-
+  for keys in simplest_first {
     if is_stuck_in(trap, stuck, keys) { return keys }
   }
 
@@ -225,10 +204,6 @@ fn is_stuck_in(trap: Stretch, stuck: Players, keys: KeySet) -> Bool {
   claim result == any spot: Spot { trap.has(spot) and stuck.has(Player { spot, keys }) }
 
   for column in trap.first.column..trap.first.column + trap.width {
-    invariant every spot: Spot {
-      if trap.has(spot) and spot.column < column { not stuck.has(Player { spot, keys }) }
-    }
-
     if stuck.has_at(Tile { row: trap.first.row, column }, keys) { return true }
   }
 

@@ -140,10 +140,8 @@ fn agenda_for(grid: Grid, tiles: [u64]) -> Agenda {
   var agenda = Agenda.new(grid)
   for row in 0..grid.height {
     invariant agenda.stride == grid.stride() and agenda.height == grid.height
-    invariant are_pending_before(grid, tiles, agenda, Spot { row, column: 0 })
 
     for at in 0..grid.stride() {
-      invariant agenda.stride == grid.stride() and agenda.height == grid.height
       invariant are_pending_before(grid, tiles, agenda, Spot { row, column: at * word_bits })
 
       first = Tile { row, column: at * word_bits }

@@ -89,7 +89,6 @@ proof fn is_complete(course: Course, reached: [u64], agenda: Agenda) {
 
   progress = Progress { course, reached, front: none }
   is_forward = course.way is :forward
-  prove progress.owes_nothing()
   prove every from: Spot {
     every to: Spot {
       if progress.has(from) and course.leads(from, to) { progress.has(to) }

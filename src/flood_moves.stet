@@ -284,10 +284,6 @@ inline fn Terrain.undo_fall(self, row: Row, edit reached: [u64], edit arriving: 
   prove has_only_due(@course(), reached)
   prove change.is_reported()
   prove change.walks_all()
-  prove every tile in 0..strip_width {
-    change.ahead(tile) == row.spot(tile).moved(-1, 0)
-      and change.ahead(tile).moved(1, 0) == row.spot(tile)
-  }
 
   prove every tile in 0..strip_width {
     passable.has(tile)

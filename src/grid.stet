@@ -133,15 +133,6 @@ pub inline fn Grid.bitmap_of(self, rows: Size, word: fn(Tile) -> u64) -> Bitmap 
 
   var bitmap = @empty_bitmap()
   for row in 0..rows {
-    invariant every spot: Spot {
-      has_tile(bitmap, @stride(), spot)
-        == (@is_in_rows(row, spot)
-          and has_bit(
-            word(Tile { row: spot.row, column: spot.column / word_bits * word_bits }),
-            spot.column % word_bits,
-          ))
-    }
-
     for at in 0..@stride() {
       invariant every spot: Spot {
         has_tile(bitmap, @stride(), spot)

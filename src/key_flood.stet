@@ -25,7 +25,6 @@ pub fn from_start(level: Level, jump_height: JumpHeight) -> Players {
 
   var reached = Players.nobody(level.grid)
   reached.add_to_word(level.start, 0, level.start.bit())
-  prove every player: Player { reached.has(player) == (player == game.start()) }
   prove reached.has(game.start())
   Search { level, jump_height, way: :forward }.spread(edit reached)
   reached
@@ -75,8 +74,8 @@ fn Search.spread(self, edit found: Players) {
     found.has(to) == any from: Player { (old found).has(from) and @plan().gets(from, to) }
   }
 
-  proof begins(@plan(), found)
   for round in 0..letter_count + 1 {
+    // Everyone who's found is due, and the earlier rounds have no move left to make.
     invariant @plan().extends(old found, found) and @plan().has_moved_on(found, round)
 
     count = if @way is :forward { round } else { letter_count - round }
@@ -98,7 +97,6 @@ fn Search.spread(self, edit found: Players) {
     if round < letter_count {
       @move_on(count, edit found)
       proof ends_round(@plan(), flooded, found, count)
-      proof extends_further(@plan(), old found, flooded, found)
     }
   }
 
@@ -117,11 +115,6 @@ fn Search.flood_with(self, keys: KeySet, edit found: Players) {
   proof begins(@plan(), found)
   if tiles.all(word => word == 0) {
     prove every spot: Spot { not has_tile(tiles, @level.grid.stride(), spot) }
-    prove every player: Player {
-      if found.has(player) { player.keys != keys }
-    } by {
-      prove not has_tile(tiles, @level.grid.stride(), player.spot)
-    }
 
     return
   }
@@ -207,7 +200,7 @@ inline fn Search.make(self, gait: Gait, movers: Crowd, edit found: Players) {
   var moving = copy movers
   if @way is :forward { moving.keep_standing(@level, gait.is_from_floor) }
   for taken in 0..gait.longest {
-    invariant moving.spans(@level) and moving.all_fit(@level)
+    // `moving` has taken just that many steps, and those who took no more have landed.
     invariant @plan().are_under_way(gait, movers, moving, taken)
     invariant @plan().has_made(gait, movers, old found, found, taken)
 

@@ -109,7 +109,6 @@ proof fn extends_further(plan: Plan, first: Players, middle: Players, last: Play
     }
   } by {
     key_rules.joins(plan.game, a, b, c)
-    key_rules.joins(plan.game, c, b, a)
   }
 }
 
@@ -140,7 +139,6 @@ proof fn leaves_round(plan: Plan, found: Players, count: Int) {
     }
   } by {
     leads_on(plan, from, to)
-    prove plan.is_flooded(found, from.keys)
   }
 }
 
@@ -150,7 +148,6 @@ proof fn ends_round(plan: Plan, before: Players, after: Players, count: Int) {
   require plan.has_moved(before, after, count, before.grid.height)
   claim plan.extends(before, after) and plan.has_moved_on(after, plan.round_of(count) + 1)
 
-  begins(plan, before)
   prove every from: Player {
     every to: Player {
       if plan.leads(from, to) { to.fits(plan.game.level) and plan.gets(from, to) }
@@ -230,8 +227,6 @@ proof fn floods_one_set(plan: Plan, course: Course, keys: Int, before: Players, 
   } by {
     rules.can_stay(world, from.spot)
     key_rules.moves_alike(plan.game, world, keys, from.spot, to.spot)
-    key_rules.moves_alike(plan.game, world, keys, to.spot, from.spot)
-    prove if before.has(from) { world.has(course.seeds, from.spot) }
     if from != to { courses.spreads(course, from.spot, to.spot) }
   }
 }
@@ -284,7 +279,6 @@ proof fn flies_on(plan: Plan, gait: Gait, from: Player, to: Player, times: Int) 
   }
 
   key_rules.steps_last(plan.game.level, from, to, gait.rows_down, times + 1)
-  key_rules.steps_first(plan.game.level, to, from, gait.rows_down, times + 1)
 }
 
 proof fn go_on(plan: Plan, gait: Gait, movers: Crowd, before: Crowd, after: Crowd, times: Int) {

@@ -52,12 +52,6 @@ pub proof fn steps_first(level: Level, from: Player, to: Player, rows_down: Int,
   claim keeps_stepping(level, from, to, rows_down, times) == any next: Player {
     steps(level, from, next, rows_down) and keeps_stepping(level, next, to, rows_down, times - 1)
   }
-
-  prove every next: Player {
-    if steps(level, from, next, rows_down) {
-      next == from.after_step(level, rows_down, next.spot.column - from.spot.column)
-    }
-  }
 }
 
 // Steps can be taken apart from their end, as well as from their start.
@@ -71,15 +65,6 @@ pub proof fn steps_last(level: Level, from: Player, to: Player, rows_down: Int, 
 
   steps_first(level, from, to, rows_down, times)
   if times > 1 {
-    prove every last: Player {
-      keeps_stepping(level, from, last, rows_down, times - 1) == any next: Player {
-        steps(level, from, next, rows_down)
-          and keeps_stepping(level, next, last, rows_down, times - 2)
-      }
-    } by {
-      steps_first(level, from, last, rows_down, times - 1)
-    }
-
     prove every next: Player {
       keeps_stepping(level, next, to, rows_down, times - 1) == any last: Player {
         keeps_stepping(level, next, last, rows_down, times - 2)
@@ -108,7 +93,6 @@ proof fn step_keeps_keys(level: Level, from: Player, to: Player, rows_down: Int)
 
   claim keeps_keys(from, halfway) and keeps_keys(halfway, to) and keeps_keys(from, to)
 
-  entering_keeps_keys(level, from, halfway.spot)
   entering_keeps_keys(level, halfway, to.spot)
 }
 
@@ -321,19 +305,10 @@ pub proof fn needs_no_keys(game: Game) {
 
   prove every spot: Spot {
     game.can_escape(Player { spot, keys: 0 }) == rules.can_escape(level, jump_height, spot)
-  } by {
-    prove every exit: Spot {
-      world.can_get(spot, exit)
-        == game.can_get(Player { spot, keys: 0 }, Player { spot: exit, keys: 0 })
-    }
   }
 
   prove every spot: Spot {
     game.can_reach(Player { spot, keys: 0 }) == rules.is_reachable(level, jump_height, spot)
-  }
-
-  prove every spot: Spot {
-    if rules.is_reachable(level, jump_height, spot) { world.is_open(spot) }
   }
 
   prove every spot: Spot {

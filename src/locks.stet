@@ -93,18 +93,13 @@ pub fn Locks.of(grid: Grid, placed_words: [PlacedWord]) -> Locks {
   if placed_words.is_empty() { return Locks { words: [] } }
 
   var words = List.filled(grid.bitmap_size(), LockWord { keys: 0, doors: 0, ones: 0, twos: 0 })
-  for at, placed in placed_words {
-    invariant every spot: Spot {
-      is_among(lock_in(words, grid, spot), placed_words[..at], spot)
-    }
-
+  for placed in placed_words {
     spec before = words
     words[grid.word_of(placed.first)] = placed.word
     prove every spot: Spot {
       lock_in(words, grid, spot)
         == if placed.covers(spot) { placed.lock_at(spot) } else { lock_in(before, grid, spot) }
     } by {
-      rows_are_apart(grid.stride(), spot.row, placed.first.row)
       rows_are_apart(grid.stride(), placed.first.row, spot.row)
     }
   }

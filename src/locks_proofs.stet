@@ -93,12 +93,3 @@ pub spec fn is_simpler(one: Int, other: Int) -> Bool {
         and every earlier in 0..letter { is_held(one, earlier) == is_held(other, earlier) }
     })
 }
-
-pub proof fn are_simplest_first(keys: KeySet, at: Int) {
-  require 0 <= at < set_count
-  claim if is_simpler(keys, simplest_first[at]) {
-    any k in 0..at { simplest_first[k] == keys }
-  } by {
-    cases at
-  }
-}

@@ -155,8 +155,6 @@ pub fn Players.add_tiles(edit self, tiles: [u64], keys: KeySet) {
   claim @gains(old self, tiles, keys, Spot { row: @grid.height, column: 0 })
 
   for row in 0..@grid.height {
-    invariant @gains(old self, tiles, keys, Spot { row, column: 0 })
-
     for at in 0..@grid.stride() {
       invariant @gains(old self, tiles, keys, Spot { row, column: at * word_bits })
 

@@ -25,8 +25,6 @@ pub proof fn covers_whole_ledge(game: Game, keys: Int, row: Int, from: Int, to: 
 
   if from != to {
     next = if from < to { from + 1 } else { from - 1 }
-    prove player_at(row, from, keys).fits(game.level)
-      and player_at(row, next, keys).fits(game.level)
     prove steps(game.level, player_at(row, from, keys), player_at(row, next, keys), 0)
     key_rules.adds_move(game, game.start(), player_at(row, from, keys), player_at(row, next, keys))
     covers_whole_ledge(game, keys, row, next, to)
