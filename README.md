@@ -126,11 +126,11 @@ four shared cores with AVX-512, and a jump of 3 or 6:
 The times vary that much with the machine's other work. Writing the maps to a file or a pipe takes
 about 1.5 times as long, and so does a processor that has only AVX2.
 
-A level that has keys is flooded once for each set of them, up to 16 times each way, and takes about
-five bytes of memory for each tile. Its time grows with the height of the jump. With all four
-letters scattered through them, the 60 levels of that load take 0.5 s with a jump of 3, and 2.4 s
-with a jump of 64. Sixty open levels of 8,000 by 200, each with 16,000 keys and doors, take 1.6 s
-and 10 s.
+A level that has keys is flooded once for each set of them, up to 16 times each way. It takes about
+six bytes of memory for each tile, or more if it's very narrow or has only a few rows, and its time
+grows with the height of the jump. With all four letters scattered through them, the 60 different
+levels of that load take about 0.6 s with a jump of 3, and 2.7 s with a jump of 64. Sixty open
+levels of 8,000 by 200, each with 16,000 keys and doors, take about 2 s and 11 s.
 
 ## What's proved, and what's tested
 src/key_rules.stet states the rules of movement a tile at a time, for a player who carries keys. The
