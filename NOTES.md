@@ -1,22 +1,29 @@
 # Notes
 
 ## Open questions
-None.
+1. With `--only`, should a level be `ok` if all its problems are in other columns? The ticket
+   narrows the verdict's counts, but doesn't say that `ok`, `FAILED` or the exit code change, and
+   none of its cases has such a level. So rule 5 stands: the level is `FAILED` and the run exits
+   with 1, even though no problem is listed.
 
 ## Rules that must always hold
 1. A gem or a key is reported exactly when a tile-by-tile search from the start, which carries its
-   keys along, can't reach it.
+   keys along, can't reach it, and it's in the range of any `--only`.
 2. A tile is reported as a trap exactly when the player can come to stand on it holding keys with
    which that search finds no exit from there. So in a level that passes, no order of picking up
-   keys leaves a player stuck.
+   keys leaves a player stuck. `--only` leaves out just the traps that have no tile in its range.
 3. Walking covers the whole ledge, in both directions, however many words of the row it spans.
 4. Walking never leaks through a wall or over a gap.
 5. A level passes only if it was read in full, its exit and all its gems and keys can be reached,
-   and it has no trap. A malformed map is refused, and never guessed at.
+   and it has no trap, whatever `--only` shows of it. A malformed map is refused, and never guessed
+   at.
 6. Dozens of levels, each thousands of tiles wide, are checked in seconds, however they wind, and
    even if they use all four letters.
 7. Keys and doors cost nothing in a well-formed level that has none: they add nothing to what's
    printed, or to the time that it takes.
+8. In the range of `--only`, the gems, keys, traps and marks are exactly those that a run without it
+   shows there.
+9. `--only` costs nothing in a run that doesn't give it.
 
 ## Other rules that a user would notice
 - An exit doesn't end the level. The player may walk past it, so gems and keys beyond it count as
@@ -36,6 +43,10 @@ None.
 - Lines may end in LF or CR LF. A space isn't a tile, so a line of spaces is refused.
 - A malformed level or an unreadable file gets one message, and the other levels are still checked.
   A file with no level in it is bad input. The run exits with the highest code that it met.
+- A malformed level gets its message even if the flaw is outside the range of `--only`.
+- The numbers of `--only` are plain digits, with no sign or space, and may be of any size. The
+  verdict gives them without leading zeros.
+- `generate` without `--check` prints whole levels. It ignores a valid `--only`, as it does `--map`.
 - Levels are printed in the order of the input, and the output is the same on any number of cores.
 - The same seed and options always make the same level, and each level of a batch has the next seed.
 - Levels are made up for a jump of 3, whatever `--jump` says. With `--flaws 0` they all pass at that
