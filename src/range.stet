@@ -1,4 +1,5 @@
 // The columns that `--only` asks to be shown.
+import ./grid { Stretch, Tile }
 
 // `from` and `to` count from 1, and both are included. A number that's too large for a Size is held
 // as the largest, which is also past every level's edge, so `label` has the range as asked for.
@@ -23,4 +24,14 @@ pub Range is FromText {
       label: "{from}-{to}",
     }
   }
+}
+
+// Returns the range's columns in a level of that width. They count from 0, and the second is left
+// out.
+pub fn Range.clipped(self, width: Size) -> (Size, Size) { (min(@from - 1, width), min(@to, width)) }
+
+pub fn Range.has(self, tile: Tile) -> Bool { @from - 1 <= tile.column < @to }
+
+pub fn Range.meets(self, stretch: Stretch) -> Bool {
+  stretch.first.column < @to and stretch.first.column + stretch.width >= @from
 }
