@@ -6,6 +6,7 @@ import ./grid { Bitmap, Grid, Tile, without_lowest, word_bits }
 import ./level { Level, Parts }
 import ./locks { Locks }
 import ./printout { Printout }
+import ./range { Range }
 
 // Each tile has a code of four bits, which is its symbol's position here. Air that the player can
 // reach stays as it was drawn, so the dots show where they can go. The last eight are problems.
@@ -22,7 +23,7 @@ const ruler_step = 10
 
 pub type Panels = all | problems | off
 pub type PanelWidth = Int where it >= ruler_step
-pub data Style { panels: Panels, panel_width: PanelWidth }
+pub data Style { panels: Panels, panel_width: PanelWidth, only: Range? = none }
 
 // There's a bitmap for each bit of the tiles' codes. The one for 8 has the problems. Keys and
 // doors have no codes, and are written over the tiles that aren't problems.
@@ -93,9 +94,15 @@ pub fn MarkedMap.draw(self, first_line: Int, style: Style, edit out: Printout) {
   if style.panels is :off { return }
 
   joints = Joints.new(first_line, @grid.height)
+  (first, end) = if style.only is some(range) {
+    range.clipped(@grid.width)
+  } else {
+    (0, @grid.width)
+  }
+
   var has_drawn = false
-  for from in 0..@grid.width by style.panel_width {
-    width = min(style.panel_width, @grid.width - from)
+  for from in first..end by style.panel_width {
+    width = min(style.panel_width, end - from)
     if style.panels is :problems and not @has_problem(from, width) { continue }
     @draw_panel(from, width, joints, edit out)
     has_drawn = true
