@@ -1,6 +1,7 @@
 // Checks one piece of the input, and words all that has to be printed about it. Cores do this side
 // by side.
 import io
+import ./excerpt
 import ./findings { Findings, Floods }
 import ./flood { JumpHeight }
 import ./input { Job }
@@ -48,7 +49,8 @@ pub fn text(name: Str, file: [u8], settings: Settings) -> Checked {
   word(judge(parser.parse(file), settings), name, 0, settings.style)
 }
 
-type Verdict = flooded(Findings, MarkedMap?) | malformed(Malformed)
+// The findings are the whole level's. With `--only`, an excerpt of them follows.
+type Verdict = flooded(Findings, Box<Findings>?, MarkedMap?) | malformed(Malformed)
 data Judged { lines_before: Int, verdict: Verdict }
 
 fn judge(take piece: Piece, settings: Settings) -> List<Judged> {
@@ -66,7 +68,7 @@ fn judge(take piece: Piece, settings: Settings) -> List<Judged> {
 fn verdict(take parsed: Parsed, settings: Settings) -> Verdict {
   claim match old parsed {
     :sound(level) =>
-      result is :flooded(findings, _) and findings.are_of(level, settings.jump_height)
+      result is :flooded(findings, _, _) and findings.are_of(level, settings.jump_height)
     :malformed(e) => result is :malformed(reported) and reported == e
   }
 
@@ -74,8 +76,9 @@ fn verdict(take parsed: Parsed, settings: Settings) -> Verdict {
     :sound(level) => {
       floods = Floods.of(level, settings.jump_height)
       findings = Findings.of(level, floods)
-      if settings.style.panels is :off { return :flooded(findings, none) }
-      :flooded(findings, MarkedMap.of(level, floods))
+      in_range = settings.style.only.map(range => Box.of(excerpt.of(findings, level, range)))
+      if settings.style.panels is :off { return :flooded(findings, in_range, none) }
+      :flooded(findings, in_range, MarkedMap.of(level, floods))
     }
     :malformed(e) => :malformed(e)
   }
@@ -83,17 +86,22 @@ fn verdict(take parsed: Parsed, settings: Settings) -> Verdict {
 
 fn word(levels: [Judged], name: Str, lines_before: Int, style: Style) -> Checked {
   claim result.has_failed_level == any judged in levels {
-    judged.verdict is :flooded(findings, _) and not findings.passes()
+    judged.verdict is :flooded(findings, _, _) and not findings.passes()
   }
 
   var out = Printout.new(), has_failed_level = false
   for judged in levels {
     origin = Origin { file: name, first_line: lines_before + judged.lines_before + 1 }
     match judged.verdict {
-      :flooded(findings, map) => {
-        if not findings.passes() { has_failed_level = true }
+      :flooded(findings, in_range, map) => {
+        passes = findings.passes()
+        if not passes { has_failed_level = true }
         if map is some(marked) { marked.draw(origin.first_line, style, edit out) }
-        report.describe(origin, findings, edit out)
+        if in_range is some(shown) {
+          report.describe(origin, shown, style.only, passes, edit out)
+        } else {
+          report.describe(origin, findings, none, passes, edit out)
+        }
       }
       :malformed(e) => out.complain("{origin.place(e.tile)}: {e.flaw.message()}")
     }

@@ -10,12 +10,14 @@ import ./generate
 import ./input { Input, Source }
 import ./line_counts { Ledger, LineCounts }
 import ./marked_map
+import ./range { Range }
 
 // Checks platform-game levels for gems that can't be reached and pits that can't be escaped.
 data Options {
   jump: JumpHeight = 3,                  // how many rows a jump rises
   map: marked_map.Panels = :all,         // which panels of the marked map to print
   columns: marked_map.PanelWidth = 100,  // how many tiles wide a panel is
+  only: Range?,                          // show just these columns, such as 120-180
   command: Command,
 }
 
@@ -40,7 +42,11 @@ type Count = Int where it >= 1
 Batch is cli.Cli { count as "-n --count", flaws as "--flaws PERCENT" }
 
 Options is cli.Cli {
-  jump as "-j --jump ROWS", map as "-m --map", columns as "-c --columns", command as "COMMAND"
+  jump as "-j --jump ROWS",
+  map as "-m --map",
+  columns as "-c --columns",
+  only as "--only FROM-TO",
+  command as "COMMAND"
 }
 
 // A run exits with the highest code that it met.
@@ -150,7 +156,7 @@ fn make_up(batch: Batch, settings: Settings) -> Outcome {
 
 fn main() -> u8 {
   options = cli.read<Options>("ledges") catch e { return cli.report(e) }
-  style = marked_map.Style { panels: options.map, panel_width: options.columns }
+  style = marked_map.Style { panels: options.map, panel_width: options.columns, only: options.only }
   settings = Settings { jump_height: options.jump, style }
   outcome = match options.command {
     :check(files) => check_files(files, settings)

@@ -451,3 +451,238 @@ test "a door with no key is refused, and the other levels are checked" with scen
     expect check_level("--map off ", level) == CommandResult { stdout, stderr, exit_code: 2 }
   })
 }
+
+// Worked examples of `--only`.
+
+const legend =
+  ". reachable   * gem   ! unreachable gem   X trap   $ gem in a trap   s start in a trap"
+
+const two_pits = """
+  ..*.............*.............
+  ..............................
+  ..............................
+  ..............................
+  .S..........*.............*..E
+  ######..##########...#########
+  ######..##########...#########
+  ######..##########...#########
+  ######..##########.*.#########
+  ##############################
+
+  """
+
+test "the report and the map show just the range" with scenarios {
+  stdout = """
+        11        21
+     1 |      !       |
+     2 |..............|
+     3 |..............|
+     4 |..............|
+     5 |..*...........|
+     6 |########...###|
+     7 |########...###|
+     8 |########...###|
+     9 |########X$X###|
+    10 |##############|
+
+    {legend}
+    level.txt:1:17: unreachable gem
+    level.txt:9:19: trap, 3 tiles wide
+    level.txt:1: FAILED: 30 x 10, columns 11-24, 2 of 3 gems reachable, 1 trap
+
+    """
+  with_tool(() => {
+    expect check_level("--only 11-24 ", two_pits) == CommandResult { stdout, exit_code: 1 }
+  })
+}
+
+test "a level that passes gives the range's counts" with scenarios {
+  level = """
+    ........*...........
+    .S..*.......*..*...E
+    #########..#########
+    ####################
+
+    """
+  stdout = """
+       5
+    1 |....*.....|
+    2 |*.......*.|
+    3 |#####..###|
+    4 |##########|
+
+    {legend}
+    level.txt:1: ok: 20 x 4, columns 5-14, 3 of 3 gems reachable, 0 traps
+
+    """
+  with_tool(() => {
+    expect check_level("--only 5-14 ", level) == CommandResult { stdout }
+  })
+}
+
+test "a trap is listed whole if one of its tiles is in the range" with scenarios {
+  stdout = """
+    level.txt:9:19: trap, 3 tiles wide
+    level.txt:1: FAILED: 30 x 10, columns 20-20, 1 of 1 gem reachable, 1 trap
+
+    """
+  with_tool(() => {
+    expect check_level("--only 20-20 --map off ", two_pits)
+      == CommandResult { stdout, exit_code: 1 }
+  })
+}
+
+test "keys, and what's held in a trap, are shown for the range" with scenarios {
+  level = """
+    a.S.......#b
+    #####....###
+    #####....###
+    #####....###
+    #####....A.E
+
+    """
+  stdout = """
+       8
+    1 |   #?|
+    2 |..###|
+    3 |..###|
+    4 |..###|
+    5 |XXA.E|
+
+    {legends}
+    level.txt:1:12: unreachable key b
+    level.txt:5:6: trap, 4 tiles wide, holding no keys
+    level.txt:1: FAILED: 12 x 5, columns 8-12, 0 of 0 gems reachable, 0 of 1 key reachable, 1 trap
+
+    """
+  with_tool(() => {
+    expect check_level("--only 8-12 ", level) == CommandResult { stdout, exit_code: 1 }
+  })
+}
+
+test "panels begin at the range, which may run past the edge" with scenarios {
+  stdout = """
+        9
+     1 |        ! |
+     2 |..........|
+     3 |..........|
+     4 |..........|
+     5 |....*.....|
+     6 |##########|
+     7 |##########|
+     8 |##########|
+     9 |##########|
+    10 |##########|
+
+        19
+     1 |          |
+     2 |..........|
+     3 |..........|
+     4 |..........|
+     5 |........*.|
+     6 |...#######|
+     7 |...#######|
+     8 |...#######|
+     9 |X$X#######|
+    10 |##########|
+
+    {legend}
+    level.txt:1:17: unreachable gem
+    level.txt:9:19: trap, 3 tiles wide
+    level.txt:1: FAILED: 30 x 10, columns 9-500, 3 of 4 gems reachable, 1 trap
+
+    """
+  with_tool(() => {
+    expect check_level("--only 9-500 --map problems --columns 10 ", two_pits)
+      == CommandResult { stdout, exit_code: 1 }
+  })
+}
+
+test "a level that ends before the range has no map, and counts nothing" with scenarios {
+  level = """
+    S.*E
+
+    a.S.......#b
+    #####....###
+    #####....###
+    #####....###
+    #####....A.E
+
+    """
+  stdout = """
+    level.txt:1: ok: 4 x 1, columns 7-9, 0 of 0 gems reachable, 0 traps
+       7
+    3 |   |
+    4 |...|
+    5 |...|
+    6 |...|
+    7 |XXX|
+
+    {legends}
+    level.txt:7:6: trap, 4 tiles wide, holding no keys
+    level.txt:3: FAILED: 12 x 5, columns 7-9, 0 of 0 gems reachable, 0 of 0 keys reachable, 1 trap
+
+    """
+  with_tool(() => {
+    expect check_level("--only 7-9 ", level) == CommandResult { stdout, exit_code: 1 }
+  })
+}
+
+test "a start with no way out is reported from outside the range" with scenarios {
+  level = """
+    .......#......
+    .S..*..#.*.*.E
+    ##############
+
+    """
+  stdout = """
+       6
+    1 |..#  |
+    2 |XX# !|
+    3 |#####|
+
+    {legend}
+    level.txt:2:2: no exit can be reached from the start
+    level.txt:2:10: unreachable gem
+    level.txt:2:1: trap, 7 tiles wide
+    level.txt:1: FAILED: 14 x 3, columns 6-10, 0 of 1 gem reachable, 1 trap
+
+    """
+  with_tool(() => {
+    expect check_level("--only 6-10 ", level) == CommandResult { stdout, exit_code: 1 }
+  })
+}
+
+test "a bad range is refused, with the option's name" with scenarios {
+  command = each("check good", "generate --check")
+  only = each("--only 9-3", "--only 0-3", "--only 3", "--only -1-3", "--only=", "--only")
+  with_tool(() => {
+    result = run_command("{command} {only}")
+    expect result.exit_code == 2 and result.stdout == "" and result.stderr.contains("--only")
+  })
+}
+
+test "a level still fails if its gem, key or trap is outside the range" with scenarios {
+  (level, counts) = each(
+    ("SE#*", "4 x 1, columns 1-2, 0 of 0 gems reachable"),
+    ("SE#a", "4 x 1, columns 1-2, 0 of 0 gems reachable, 0 of 0 keys reachable"),
+    ("SE.\n##.\n##.\n##.\n##.", "3 x 5, columns 1-2, 0 of 0 gems reachable"),
+  )
+  stdout = "level.txt:1: FAILED: {counts}, 0 traps\n"
+  with_tool(() => {
+    expect check_level("--only 1-2 --map problems ", level)
+      == CommandResult { stdout, exit_code: 1 }
+  })
+}
+
+test "a range applies to made-up levels that are checked, and not to those that are printed"
+    with scenarios {
+  with_tool(() => {
+    saved = run_command("generate --seed 7 --width 200")
+    expect run_command("generate --seed 7 --width 200 --only 120-180") == saved
+    scenarios.write_file("seed-7", saved.stdout)
+    checked = run_command("generate --seed 7 --width 200 --check --only 120-180")
+    expect checked.stdout.contains(": 200 x 16, columns 120-180, ")
+    expect checked == run_command("check --only 120-180 seed-7")
+  })
+}

@@ -3,6 +3,7 @@ import ./findings { Findings }
 import ./grid { Tile }
 import ./locks { KeySet, holds, key_symbol, letter_count }
 import ./printout { Printout }
+import ./range { Range }
 
 // Where a level is: its file's name, and the line of its top row, counting from 1.
 pub data Origin { file: Str, first_line: Int }
@@ -17,8 +18,15 @@ fn Origin.add_place(self, edit text: Text, tile: Tile) {
   text.add("{@file}:{@first_line + tile.row}:{tile.column + 1}")
 }
 
-// Adds a line for each problem, and then one with the verdict.
-pub fn describe(origin: Origin, findings: Findings, edit out: Printout) {
+// Adds a line for each problem, and then one with the verdict. With a range, `findings` has
+// just what's in it, but `passes` is still about the whole level.
+pub fn describe(
+  origin: Origin,
+  findings: Findings,
+  only: Range?,
+  passes: Bool,
+  edit out: Printout,
+) {
   var text = ""
   if not findings.reaches_exit {
     origin.add_place(edit text, findings.start)
@@ -54,10 +62,11 @@ pub fn describe(origin: Origin, findings: Findings, edit out: Printout) {
     pass_on(edit text, edit out)
   }
 
-  verdict = if findings.passes() { "ok" } else { "FAILED" }
+  verdict = if passes { "ok" } else { "FAILED" }
   reachable = findings.gem_count - findings.unreachable_gems.size
   text.add("{origin.file}:{origin.first_line}: {verdict}: ")
   text.add("{findings.grid.width} x {findings.grid.height}, ")
+  if only is some(range) { text.add("columns {range}, ") }
   text.add("{reachable.with_commas()} of {findings.gem_count.with_noun("gem")} reachable, ")
   if findings.keys is some(keys) {
     found = keys.count - keys.unreachable.size
