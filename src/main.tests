@@ -1,4 +1,5 @@
 // These tests run the real main on a simulated machine.
+import random
 import system { FakeLog }
 import server/scenarios { CommandResult, run_command, start_command }
 import ./input { Label }
@@ -115,6 +116,21 @@ test "with keys and doors, it prints what the plain version does" (seed: u64, st
   set_time_limit(120s)
   file = random_maps.file_with_locks(seed)
   options = options_from(style)
+  with_tool(() => {
+    scenarios.write_file("levels", file)
+    expect run_command("check {options.arguments()} levels")
+      == plain_check.check("levels", file, options)
+  })
+}
+
+// Most ranges begin inside the levels, which are up to 131 tiles wide, and many near a word's end.
+test "with a range, it prints what the plain version does" (seed: u64, style: u16) with scenarios {
+  set_time_limit(120s)
+  var rng = random.new(seed +% 2)
+  file = if rng.below(2) == 0 { random_maps.file(seed) } else { random_maps.file_with_locks(seed) }
+  from = [1 + rng.below(12), 56 + rng.below(16), 1 + rng.below(135)][rng.below(3)]
+  to = from + rng.below([1, 8, 150][rng.below(3)])
+  options = plain_check.Options { ..options_from(style), only: (from, to) }
   with_tool(() => {
     scenarios.write_file("levels", file)
     expect run_command("check {options.arguments()} levels")

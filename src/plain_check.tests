@@ -3,9 +3,17 @@
 import server/scenarios { CommandResult }
 import ./plain_search { Place, World }
 
-pub data Options { jump: Int = 3, map: Text = "all", columns: Int = 100 }
+pub data Options { jump: Int = 3, map: Text = "all", columns: Int = 100, only: (Int, Int)? = none }
 
-pub fn Options.arguments(self) -> Text { "--jump {@jump} --map {@map} --columns {@columns}" }
+pub fn Options.arguments(self) -> Text {
+  only = if @only is some((from, to)) { " --only {from}-{to}" } else { "" }
+  "--jump {@jump} --map {@map} --columns {@columns}{only}"
+}
+
+fn Options.shows(self, tile: Place) -> Bool {
+  (from, to) = @only else return true
+  from <= tile.1 + 1 <= to
+}
 
 data Drawing { first_line: Int, rows: List<[u8]> }
 
@@ -21,7 +29,7 @@ pub fn check(name: Str, file: [u8], options: Options) -> CommandResult {
     }
 
     world = World { rows: drawing.rows.map(row => copy row), jump_height: options.jump }
-    report = describe(name, drawing, world)
+    report = describe(name, drawing, world, options)
     stdout.add(draw(world, drawing.first_line, options) + report)
     if report.contains(": FAILED: ") { has_failed = true }
   }
@@ -78,35 +86,41 @@ fn place(name: Str, drawing: Drawing, tile: Place) -> Text {
   "{name}:{drawing.first_line + tile.0}:{tile.1 + 1}"
 }
 
-fn describe(name: Str, drawing: Drawing, world: World) -> Text {
+fn describe(name: Str, drawing: Drawing, world: World, options: Options) -> Text {
   var text = ""
   start = world.find('S')[0]
   if not world.can_escape(start) {
     text.add("{place(name, drawing, start)}: no exit can be reached from the start\n")
   }
 
-  lost_gems = world.unreachable_gems()
+  all_lost_gems = world.unreachable_gems()
+  lost_gems = all_lost_gems.filter(gem => options.shows(gem))
   for gem in lost_gems { text.add("{place(name, drawing, gem)}: unreachable gem\n") }
 
-  lost_keys = world.unreachable_keys()
+  all_lost_keys = world.unreachable_keys()
+  lost_keys = all_lost_keys.filter(key => options.shows(key))
   for key in lost_keys {
     text.add("{place(name, drawing, key)}: unreachable key {Char(world.rows[key.0][key.1])}\n")
   }
 
-  keys = world.find_any("abcd").size
+  has_keys = not world.find_any("abcd").is_empty()
   trapped = world.stuck_holding()
   traps = trapped.keys().sorted().filter(((row, column)) => not trapped.has((row, column - 1)))
+  var listed_traps = 0
   for (row, column) in traps {
-    var width = 0, sets = List<Text>()
+    var width = 0, sets = List<Text>(), is_shown = false
     while trapped.get((row, column + width)) is some(more) {
       sets.extend(more)
+      if options.shows((row, column + width)) { is_shown = true }
       width += 1
     }
 
+    if not is_shown { continue }
+    listed_traps += 1
     held = sets.sorted().sorted_by(set => set.size)[0]
     text.add("{place(name, drawing, (row, column))}: trap, {width.with_noun("tile")} wide")
     text.add(
-      if keys == 0 {
+      if not has_keys {
         "\n"
       } else if held == "" {
         ", holding no keys\n"
@@ -116,14 +130,17 @@ fn describe(name: Str, drawing: Drawing, world: World) -> Text {
     )
   }
 
-  gems = world.find('*').size
+  passes = text == "" and all_lost_gems.is_empty() and all_lost_keys.is_empty() and traps.is_empty()
+  gems = world.find('*').count(gem => options.shows(gem))
+  keys = world.find_any("abcd").count(key => options.shows(key))
   key_count = "{(keys - lost_keys.size).with_commas()} of {keys.with_noun("key")} reachable, "
   text
-    + "{name}:{drawing.first_line}: {if text == "" { "ok" } else { "FAILED" }}: "
+    + "{name}:{drawing.first_line}: {if passes { "ok" } else { "FAILED" }}: "
     + "{world.rows[0].size} x {world.rows.size}, "
+    + (if options.only is some((from, to)) { "columns {from}-{to}, " } else { "" })
     + "{(gems - lost_gems.size).with_commas()} of {gems.with_noun("gem")} reachable, "
-    + (if keys > 0 { key_count[..] } else { "" })
-    + "{traps.size.with_noun("trap")}\n"
+    + (if has_keys { key_count[..] } else { "" })
+    + "{listed_traps.with_noun("trap")}\n"
 }
 
 fn marked_rows(world: World) -> List<List<u8>> {
@@ -152,8 +169,11 @@ fn draw(world: World, first_line: Int, options: Options) -> Text {
   var text = ""
   rows = marked_rows(world)
   gutter = "{first_line + rows.size - 1}".size
-  for from in 0..rows[0].size by options.columns {
-    parts = rows.map(row => row[from..].first_items(options.columns))
+  shown =
+    List.filled_by(rows[0].size, column => column).filter(column => options.shows((0, column)))
+  for panel in shown.chunks(options.columns) {
+    from = panel[0]
+    parts = rows.map(row => row[from..][..panel.size])
     has_problem = parts.any(part => part.any(tile => "!?X$s".bytes.has(tile)))
     if options.map == "problems" and not has_problem { continue }
 

@@ -153,6 +153,41 @@ def wide_levels_with_keys_match_the_plain_search():
         assert reported(report) == (lost, traps), f"with a jump of {jump}"
 
 
+def marked_rows(report):
+    """Joins the panels of one level's map."""
+    rows = {}
+    for line, tiles in re.findall(r"^ *(\d+) \|(.*)\|$", report, re.MULTILINE):
+        rows.setdefault(line, []).append(tiles)
+    return ["".join(parts) for parts in rows.values()]
+
+
+def problems_between(report, first, last):
+    found = []
+    for line in report.splitlines():
+        problem = re.match(r"stdin:\d+:(\d+): (?:trap, ([\d,]+))?", line)
+        if problem:
+            column, width = int(problem[1]), int((problem[2] or "1").replace(",", ""))
+            if "no exit" in line or (column <= last and first < column + width):
+                found.append(line)
+    return found
+
+
+def a_range_shows_what_a_whole_run_shows_there():
+    rng = random.Random(5)
+    _, text = run("generate", "--seed=4", f"--width={WIDTH}", "--flaws=50")
+    plain = text.splitlines()[1:]
+    for rows in (plain, with_locks(plain, rng, keys=60, doors=500)):
+        text = "\n".join(rows)
+        code, whole = run("check", "--jump=5", text=text)
+        assert code == 1
+        for first in (1, 512, 513, WIDTH, *rng.sample(range(1, WIDTH), 6)):
+            last = first + rng.choice([0, 63, 700, 2 * WIDTH])
+            code, part = run("check", "--jump=5", f"--only={first}-{last}", text=text)
+            assert code == 1, (first, last)
+            assert marked_rows(part) == [row[first - 1 : last] for row in marked_rows(whole)]
+            assert problems_between(part, 1, WIDTH) == problems_between(whole, first, last)
+
+
 def write_long_file(name):
     """Writes levels of many sizes. Returns what checking each alone, on the same lines, prints."""
     rng = random.Random(2)
@@ -254,6 +289,8 @@ def dozens_of_wide_levels_take_seconds():
     _, text = run("generate", "--count=60", "--width=8000", "--height=40", "--flaws=0")
     code, report = check_in_seconds(text)
     assert code == 0 and report.count(": ok: 8000 x 40") == 60
+    code, report = check_in_seconds(text, "--only=2-7999")
+    assert code == 0 and report.count(": ok: 8000 x 40, columns 2-7999") == 60
 
 
 def dozens_of_wide_levels_with_keys_take_seconds():
@@ -314,11 +351,14 @@ def one_ledge_may_be_millions_of_tiles_long():
     half = "." * 5_000_000
     code, report = check_in_seconds(f"*{half}S{half}E#*", "--map=off")
     assert code == 1 and reported(report) == ({(0, 2 * len(half) + 4)}, {})
+    code, report = check_in_seconds(f"*{half}S{half}E#*", "--only=10000004-99999999999999999999")
+    assert code == 1 and marked_rows(report) == ["#!"] and "0 of 1 gem reachable" in report
 
 
 wide_levels_match_the_plain_search()
 a_large_cave_matches_the_plain_search()
 wide_levels_with_keys_match_the_plain_search()
+a_range_shows_what_a_whole_run_shows_there()
 cores_share_a_long_file_and_print_it_in_order()
 any_number_of_cores_read_each_level_in_full()
 a_redirected_file_that_grows_does_not_pass()
