@@ -72,6 +72,13 @@ fn verdict(take parsed: Parsed, settings: Settings) -> Verdict {
     :malformed(e) => result is :malformed(reported) and reported == e
   }
 
+  claim if result is :flooded(findings, in_range, _) {
+    match settings.style.only {
+      some(range) => in_range is some(part) and excerpt.is_excerpt(part, findings, range)
+      none => in_range is none
+    }
+  }
+
   match take parsed {
     :sound(level) => {
       floods = Floods.of(level, settings.jump_height)
