@@ -42,9 +42,47 @@ That last line takes under a tenth of a second. `tmp/ledges generate --help` lis
 | `--jump ROWS` | How high a jump is, from 1 to 64. It's 3 by default. |
 | `--map all`, `problems` or `off` | Which panels of the marked map are printed |
 | `--columns N` | How wide a panel is. It's 100 by default. |
+| `--only FROM-TO` | Which columns are shown, such as `120-180`. It's all of them by default. |
 
 It exits with 0 if every level passes, 1 if one fails, 2 for a bad option or for input that's
 malformed or can't be read, and 3 if the output couldn't be written.
+
+## One stretch of a level
+`--only` narrows the map and the report to some columns of every level, for `check` and
+`generate --check`. They count from 1, and both ends are included.
+
+    tmp/ledges check --only 25-32 levels/keep.txt
+
+```text
+    25
+ 2 |        |
+ 3 |.       |
+ 4 |..      |
+ 5 |........|
+ 6 |........|
+ 7 |........|
+ 8 |........|
+ 9 |.....###|
+10 |##...###|
+11 |##...###|
+12 |##...###|
+13 |##X$X###|
+14 |########|
+
+. reachable   * gem   ! unreachable gem   X trap   $ gem in a trap   s start in a trap
+levels/keep.txt:13:27: trap, 3 tiles wide
+levels/keep.txt:2: FAILED: 46 x 13, columns 25-32, 1 of 1 gem reachable, 1 trap
+```
+
+- The player still starts at `S` and roams the whole level, so the marks are those of a whole run.
+- Unreachable gems and keys are listed if they're in the range. A trap is listed if any of its tiles
+  is, with its own first tile, full width and keys. A start from which no exit can be reached is
+  reported wherever it is.
+- The verdict counts just the range's gems and keys, and the listed traps. But **`ok`, `FAILED` and
+  the exit code are still about the whole level.** If one is `FAILED` with no problem listed, its
+  problems are in other columns.
+- The first panel begins at FROM. TO may be past a level's right edge. If FROM is too, that level
+  has no map, and its counts are zero.
 
 ## Maps
 | Tile | Meaning |
@@ -145,6 +183,10 @@ proofs are against those, for a level of any size and a jump of any height from 
 - A level passes exactly when an exit and all its gems and keys can be reached, and it has no trap.
   Then an exit can still be reached from wherever the player gets to, even in midair, in whatever
   order they pick keys up (src/promises.stet).
+- With `--only`, the unreachable gems and keys that are kept for the report are exactly the whole
+  level's that are in the range. The traps are exactly those with a tile in it, each with its own
+  first tile, width and keys (src/excerpt.stet). Whether a level fails the run is decided from all
+  of its findings, whatever the range (src/check.stet).
 - In a level with no keys or doors, the same tiles are reachable, and the same are traps, as by the
   rules without them in src/rules.stet (src/key_rules_proofs.stet).
 - With any one set of keys, a ledge is reached whole or not at all, however long it is. Nothing gets
@@ -170,15 +212,16 @@ finishes, or that it doesn't panic.
   and that the pieces are printed in order, with the right line numbers.
 - All that's printed: the report's words and counts, the order of the gems, keys and traps, joining
   a trap's tiles into one, the messages about malformed levels and which door they name, the marked
-  map and the made-up levels.
+  map and the made-up levels. That includes a range's counts and its map.
+- Reading the numbers of `--only`.
 - That src/key_rules.stet says what "Movement" and "Keys and doors" do above.
 
 | Tests | What they do |
 |-|-|
 | src/findings.tests, src/flood.tests, src/key_flood.tests | Compare with a plain search that shares no code with the program or its rules: on random maps with and without keys, thousands of tiny ones, caves, and tall maps for each height of jump |
-| src/main.tests | Compare all that `check` prints with a plain version, on random files and damaged ones, and with reads and writes that fail |
+| src/main.tests | Compare all that `check` prints with a plain version, on random files and damaged ones, with and without `--only`, and with reads and writes that fail |
 | src/input.tests | Change a file, named or redirected, before and between its pieces |
-| test/large.py | Compare with a plain search on levels 5,000 tiles wide, or 2,000 with keys, check a long file with `STET_CORES` from 1 to 16, and time dozens of wide and winding levels, with and without keys |
+| test/large.py | Compare with a plain search on levels 5,000 tiles wide, or 2,000 with keys, compare `--only` with whole runs, check a long file with `STET_CORES` from 1 to 16, and time dozens of wide and winding levels, with and without keys |
 
 **Checked at run time**
 - That a file's size and modification time are the same after each piece is read as they were when
