@@ -175,45 +175,48 @@ src/key_rules.stet states the rules of movement a tile at a time, for a player w
 proofs are against those, for a level of any size and a jump of any height from 1 to 64.
 
 **Proved**
-- The gems, keys and traps that are found are exactly those that the rules give, and so is whether
-  an exit can be reached. That covers walks, jumps and falls, picking keys up, both floods, and
-  listing what they find (src/flood.stet, src/key_flood.stet, src/findings.stet).
-- The keys that are found for a trap are a set with which one can be stuck in it, and no other such
-  set is smaller, or as small and earlier in the alphabet (src/findings.stet).
-- A level passes exactly when an exit and all its gems and keys can be reached, and it has no trap.
-  Then an exit can still be reached from wherever the player gets to, even in midair, in whatever
-  order they pick keys up (src/promises.stet).
-- With `--only`, the unreachable gems and keys that are kept for the report are exactly the whole
-  level's that are in the range. The traps are exactly those with a tile in it, each with its own
-  first tile, width and keys (src/excerpt.stet). Whether a level fails the run is decided from all
-  of its findings, whatever the range (src/check.stet).
-- In a level with no keys or doors, the same tiles are reachable, and the same are traps, as by the
-  rules without them in src/rules.stet (src/key_rules_proofs.stet).
-- With any one set of keys, a ledge is reached whole or not at all, however long it is. Nothing gets
-  through a wall of `#` that runs from the top of the map to the bottom (src/promises.stet).
+- The unreachable gems and keys that are found, and the trap tiles, are exactly those that the rules
+  give. So is whether an exit can be reached (src/flood.stet, src/key_flood.stet, src/findings.stet).
+- A player can be stuck in a trap holding the keys that are found for it. No other such set is
+  smaller, or as small and earlier in the alphabet (src/findings.stet).
+- A level passes exactly when an exit and each gem and key can be reached, and it has no trap,
+  whatever `--only` shows (src/findings.stet, src/check.stet). That doesn't mean that one run can
+  collect every gem and key.
+- In a level that passes, an exit can be reached from wherever the player gets to, even in midair,
+  in whatever order they pick keys up (src/promises.stet).
+- `--only` keeps exactly the unreachable gems and keys that are in its range, and the traps that
+  have a tile in it. Each trap keeps its first tile, width and keys (src/excerpt.stet).
+- The rules for keys change nothing in a level that has no keys or doors. Its reachable tiles and
+  traps are those that the simpler rules in src/rules.stet give (src/key_rules_proofs.stet).
+- A player who reaches a ledge reaches all of it, however long it is. Here a ledge also ends at a
+  shut door, or at a key that they don't hold yet (src/promises.stet).
+- Nothing gets through a wall of `#` that runs from the top of the map to the bottom
+  (src/promises.stet).
 - In each block of 512 tiles, the carries reach a tile exactly when there's unbroken ledge between
   it and a player, so they never pass a wall or a gap. They finish, and don't panic
   (src/ledge.stet).
-- Each run of rows that the parser is given becomes one level, with just the tiles of its text. It's
-  refused exactly when it has an uneven row, an unknown tile, no exit, other than one start, or a
-  door with no key (src/parser.stet, src/level.stet).
-- A long file is only cut at the start of an empty line or a comment, and each cut comes within 8 MB
-  of the first such line that it could use. Both assume that the file doesn't change meanwhile
-  (src/cuts.stet).
-- Once a piece of the input has been printed with a failed level, a complaint or a failed read, no
-  later piece can make the run pass (src/main.stet).
+- Each group of rows that the parser is given becomes one level, with just the tiles of its text.
+  It's refused exactly when it has an uneven row, an unknown tile, no exit, no start, a second
+  start, or a door with no key (src/parser.stet, src/level.stet).
+- A long file that's named on the command line is only cut into pieces between levels. Each cut
+  comes within 8 MB of the first place that it could use. Both assume that the file doesn't change
+  meanwhile (src/cuts.stet).
+- Once a failed level, a malformed level or a failed read has been reported, no later piece of the
+  input can make the run pass (src/main.stet).
 
 Apart from the carries, those proofs are about calls that return. They don't show that a flood
 finishes, or that it doesn't panic.
 
 **Only tested**
 - That the floods finish, and how fast.
-- That every byte of the input gets to the parser, that every level gets from there to the report,
-  and that the pieces are printed in order, with the right line numbers.
-- All that's printed: the report's words and counts, the order of the gems, keys and traps, joining
-  a trap's tiles into one, the messages about malformed levels and which door they name, the marked
-  map and the made-up levels. That includes a range's counts and its map.
-- Reading the numbers of `--only`.
+- That pipes and standard input, even from `< file`, are only cut between levels.
+- That every byte of the input gets to the parser, that every level then gets its report or its
+  message, and that those are printed in order, with the right line numbers.
+- All that's printed, with or without `--only`: the report's words, counts and order, listing each
+  problem just once, joining a trap's tiles into one, the messages about malformed levels, the
+  marked map and the made-up levels.
+- Reading the options, such as `--jump` and `--only`, and passing them on to the proved code.
+- The exit code.
 - That src/key_rules.stet says what "Movement" and "Keys and doors" do above.
 
 | Tests | What they do |
