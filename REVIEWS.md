@@ -11,7 +11,7 @@ No bug was found.
 - **Reading.** About 4,000 long files gave the same output whether named, piped or redirected. They
   had comments as wide as their rows, stray bytes and cut endings. Links, named pipes, odd file
   names, 5,000 files at once, a two-minute pause in the input or output, a full disk and the
-  program's own output as its input were all handled or refused. So were 18 malformed ranges.
+  program's own output as its input were all handled or refused. All 21 bad ranges were refused.
 - **Files that change.** A named file that's cut, replaced, moved or removed during a run is refused.
 - **Made-up levels.** All 12,000 with `--flaws 0` passed. Another 12,000 with `--flaws 100`, and the
   extreme seeds, caused no panic.
