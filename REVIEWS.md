@@ -32,3 +32,73 @@ NOTES.md gives each of these as a rule, so they aren't counted as bugs.
 
 The gaps that the owner settled in the ticket "Keys and doors" behave as NOTES.md says. For example,
 that same level is `ok` if its last row is missing or commented out.
+
+## 2027-01-06, a second review, at d8e14dd
+Two bugs were found. Neither gives a wrong verdict or exit code.
+
+### Bug 1: winding levels with tall ladders take minutes with a high jump
+**Input.** This script makes levels of 8,011 by 197. Each has four keys that the player may take or
+leave, and then 80 towers. In each tower, they climb a ladder of platforms, and wind down through
+stories of low hurdles.
+
+```python
+import sys
+def tower(y):
+    if y == 0: return "." * 99 + "#"
+    if y == 196: return "=#" + "." * 98
+    if y % 3 == 0: return "=#" + "." * 97 + "#"
+    if y % 3 == 1: return "=#" + ".#" * 49
+    return "=#." + "#" * 97 if y % 6 == 5 else "=" + "#" * 97 + ".#"
+hall = {195: "..a.b.c.d.", 196: "S........."}
+rows = [hall.get(y, "#" * 10) + tower(y) * 80 + "#E"[y == 196] for y in range(197)]
+print(("\n".join(rows) + "\n\n") * int(sys.argv[1]))
+```
+
+    python3 towers.py 36 > tmp/towers.txt
+    tmp/main check --map off --jump 64 tmp/towers.txt
+
+**The right answer** is 36 `ok` lines, in seconds. Rule 6 of NOTES.md says that dozens of wide levels
+are checked in seconds, "however they wind, and even if they use all four letters". README.md allows
+a jump of 64, and the slowest time that it gives for one is 11 s, for sixty levels of this size.
+
+**The program** printed the right lines, but took **over four minutes** on four idle cores.
+
+| Jump | One level | 36 levels | 36 levels, with air for the keys |
+|-|-|-|-|
+| 3 | 1.1 s | 10 s | 0.6 s |
+| 16 | 3.5 s | 33 s | not timed |
+| 64 | 25 s | 251 s | 17 s |
+
+A plain tile-by-tile search in C, which carries its keys and searches both ways, took 2.8 s for one
+of these levels with a jump of 64. That's about nine times as fast. The level was built to be hard,
+and no other shape of its size took over 3.4 s.
+
+### Bug 2 (minor): a character that isn't ASCII is reported as an uneven row, in the wrong place
+**Input.** `printf 'S.×.E\n#####\n' | tmp/main check`, in UTF-8.
+
+**The right answer** is `stdin:1:3: a tile has to be one of …`, as it is for `S.x.E`. Both rows have
+five characters, and the `×` is the only flaw.
+
+**The program** said `stdin:2:6: this row isn't as wide as the level's first`. Nothing is wrong with
+row 2, and it has no column 6. Likewise, if a no-break space replaces the tile at 2:10 of
+levels/keep.txt, the message is about 3:47. If the character is in a later row, the line is right,
+but the column and the reason aren't. The level is rightly refused, but its designer isn't told what
+to mend.
+
+### What else was tried
+- **Speed.** 25 other levels with all four keys, with jumps from 1 to 64: hurdles, upright snakes,
+  diagonal shafts, checkered platforms and open air, from 8,000 by 200 to 40 by 200,000. The slowest
+  took 7.4 s.
+- **Interruptions.** Five signals, sent while it read, printed or made levels up, never gave exit
+  code 0. Stopping and resuming it changed nothing. A terminal that hung up, or a socket that was
+  reset, in the middle of a level gave 2. So did appending the output to the file being checked.
+- **Streams.** Terminals, sockets, non-blocking pipes, closed streams, `- -`, a folder as input and a
+  path of 1,200 bytes were all handled or refused. So were UTF-16, byte order marks and CR alone.
+  100,000 verdicts and messages kept their order in one slow pipe.
+- **Limits.** A 4.5 GB file of 50,001 levels took under 15 MB, named or piped. Line numbers were right
+  past 4.4 billion. Running out of memory, or of open files with up to 256 cores, gave a message and
+  a failing exit code.
+- **Made-up levels.** With `--flaws 0`, 180 that were 50,000 wide passed with jumps of 3, 4 and 64, and
+  so did 9,900 of the smallest. `generate --check` matched `generate | check` for 200 seeds.
+
+There's nothing new for the owner to decide. The first review's three questions still stand.
