@@ -1,0 +1,40 @@
+"""Makes levels of winding towers, which are the slowest kind to flood."""
+from dataclasses import dataclass
+
+
+@dataclass(frozen=True)
+class Towers:
+    """A hall has four keys, which the player may take or leave. In each of the towers that follow,
+    they climb a ladder of platforms, and wind down through stories of hurdles. The level passes if
+    a jump is as high as a hurdle, and as a step of the ladder."""
+
+    room: int = 97  # This is a story's width.
+    hurdle: int = 1  # This is a hurdle's height.
+    headroom: int = 1  # This many rows of air are above a hurdle.
+    gap: int = 1  # This many columns of air are between two hurdles.
+    step: int = 1  # The ladder's platforms are this many rows apart.
+    shaft: int = 0  # This many columns of air are beside the ladder.
+    floor: str = "#"
+
+    def tower_row(self, row, height):
+        story_height = self.headroom + self.hurdle + 1
+        story, depth = divmod(row, story_height)
+        if depth < self.headroom or story == (height - 1) // story_height:
+            room = "." * self.room
+        elif depth < story_height - 1:
+            room = (("." * self.gap + "#") * self.room)[: self.room - 1] + "."
+        else:
+            floor = self.floor * (self.room - 1)
+            room = "." + floor if story % 2 else floor + "."
+        ladder = "=" if row > 0 and (row - 1) % self.step == 0 else "."
+        shaft = ".="[row == 1] * self.shaft
+        return ladder + shaft + "#."[row == 0] + room + "#."[row == height - 1]
+
+    def text(self, width=8011, height=197):
+        hall = {height - 2: "..a.b.c.d.", height - 1: "S........."}
+        rows = []
+        for row in range(height):
+            tower, is_last = self.tower_row(row, height), row == height - 1
+            tiles = hall.get(row, "#" * 10) + tower * ((width - 11) // len(tower))
+            rows.append(tiles.ljust(width - 1, "#."[is_last]) + "#E"[is_last])
+        return "\n".join(rows) + "\n\n"
