@@ -16,6 +16,22 @@ class Towers:
     shaft: int = 0  # This many columns of air are beside the ladder.
     floor: str = "#"
 
+    @staticmethod
+    def drawn(rng, jump):
+        def up_to(limit):
+            """Small numbers are likelier."""
+            return round(limit ** rng.random())
+
+        return Towers(
+            room=2 + up_to(600),
+            hurdle=rng.choice([1, up_to(jump), jump]),
+            headroom=rng.choice([1, 1, up_to(64)]),
+            gap=rng.choice([1, 1, up_to(8)]),
+            step=rng.choice([1, up_to(jump)]),
+            shaft=rng.choice([0, up_to(8)]),
+            floor=rng.choice("#="),
+        )
+
     def tower_row(self, row, height):
         story_height = self.headroom + self.hurdle + 1
         story, depth = divmod(row, story_height)

@@ -6,6 +6,7 @@ of the processor time that the plainest towers take with the lowest jump. In a f
 those take about 8 s on four cores.
 """
 import os
+import random
 import resource
 import subprocess
 
@@ -34,4 +35,12 @@ def wide_towers_are_quick_with_the_highest_jump():
     expect_quick([(Towers(), 64)], width=8011)
 
 
+def towers_of_any_measurements_are_quick_with_any_jump():
+    # The time goes with the width, so a few strips stand for many.
+    rng = random.Random(1)
+    jumps = [64] * 20 + [1, 2, 3, *rng.sample(range(4, 64), 7)]
+    expect_quick([(Towers.drawn(rng, jump), jump) for jump in jumps], width=1011)
+
+
 wide_towers_are_quick_with_the_highest_jump()
+towers_of_any_measurements_are_quick_with_any_jump()
