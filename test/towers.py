@@ -15,6 +15,7 @@ class Towers:
     step: int = 1  # The ladder's platforms are this many rows apart.
     shaft: int = 0  # This many columns of air are beside the ladder.
     floor: str = "#"
+    has_stairs: bool = False  # Stairs under an open sky take the place of the ladder.
 
     @staticmethod
     def drawn(rng, jump):
@@ -30,6 +31,7 @@ class Towers:
             step=rng.choice([1, up_to(jump)]),
             shaft=rng.choice([0, up_to(8)]),
             floor=rng.choice("#="),
+            has_stairs=rng.random() < 0.3,
         )
 
     def tower_row(self, row, height):
@@ -43,6 +45,9 @@ class Towers:
             floor = self.floor * (self.room - 1)
             room = "." + floor if story % 2 else floor + "."
         ladder = "=" if row > 0 and (row - 1) % self.step == 0 else "."
+        if self.has_stairs:
+            tops = reversed(range(1, height, self.step))
+            ladder = "." + "".join(".#"[row >= top] for top in tops)
         shaft = ".="[row == 1] * self.shaft
         return ladder + shaft + "#."[row == 0] + room + "#."[row == height - 1]
 

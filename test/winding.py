@@ -35,6 +35,11 @@ def wide_towers_are_quick_with_the_highest_jump():
     expect_quick([(Towers(), 64)], width=8011)
 
 
+def jumps_over_old_ground_are_quick():
+    # Each hop goes up through the stories above it, or shares its row with a stair under the sky.
+    expect_quick([(Towers(floor="="), 64), (Towers(room=250, has_stairs=True), 64)], width=1011)
+
+
 def towers_of_any_measurements_are_quick_with_any_jump():
     # The time goes with the width, so a few strips stand for many.
     rng = random.Random(1)
@@ -43,4 +48,5 @@ def towers_of_any_measurements_are_quick_with_any_jump():
 
 
 wide_towers_are_quick_with_the_highest_jump()
+jumps_over_old_ground_are_quick()
 towers_of_any_measurements_are_quick_with_any_jump()
