@@ -3,7 +3,7 @@
 import io
 import ./excerpt
 import ./findings { Findings, Floods }
-import ./flood { JumpHeight }
+import ./jumpers { JumpHeight }
 import ./input { Job }
 import ./level { Malformed }
 import ./line_counts { LineCounts }

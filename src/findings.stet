@@ -1,5 +1,6 @@
 // Compares the two floods of a level, to find what's wrong with it.
-import ./flood { JumpHeight }
+import ./flood
+import ./jumpers { JumpHeight }
 import ./grid { Bitmap, Grid, Spot, Stretch, Tile, has_tile, is_in_stretch, is_listed }
 import ./key_flood
 import ./key_rules { Game, Player, has_no_locks, lock_at }

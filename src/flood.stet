@@ -15,17 +15,11 @@ import ./course {
   Course, Way, direction_of, flight_is_move, move_is_walk_or_flight, spreads, stays_near,
 }
 import ./grid { Bitmap, Grid, Spot, Tile, has_tile, word_bits }
+import ./jumpers { JumpHeight, Jumpers, Step, can_stop_sooner }
 import ./ledge
 import ./level { Level, has_exit }
 import ./rules { can_escape, is_reachable, world_of }
 import ./strips { Row, has_strip, is_in_strip, left_of, strip_spacing }
-
-// How many rows a jump can rise. It drifts at most as many columns, so it fits in a strip.
-pub type JumpHeight = Int where 1 <= it <= word_bits
-
-// Item n has the tiles of those who can keep jumping for more than n rows. So each item includes
-// the next, and they're all empty between sweeps.
-type Jumpers = [Block; word_bits]
 
 // Returns every tile that the player can get to from the start, standing or in the air.
 pub simd fn from_start(level: Level, jump_height: JumpHeight) -> Bitmap {
@@ -165,7 +159,7 @@ inline fn Terrain.flood(self, edit reached: [u64], edit agenda: Agenda) {
   proved require is_between_sweeps(@course(), reached, agenda)
   claim every spot: Spot { @course().world.has(reached, spot) == @course().is_due(spot) }
 
-  var jumpers: Jumpers = [Block.empty(); word_bits]
+  var jumpers = Jumpers.nobody(@jump_height)
   while agenda.next_place() is some(place) {
     // All the work that's left is on the agenda, and nobody's in midair.
     invariant is_between_sweeps(@course(), reached, agenda) and are_empty(jumpers)
@@ -186,7 +180,7 @@ inline fn Terrain.sweep(
   edit jumpers: Jumpers,
 ) {
   proved require is_between_sweeps(@course(), reached, agenda) and are_empty(jumpers)
-  proved require agenda.has_patch(place.strip, place.depth)
+  proved require agenda.has_patch(place.strip, place.depth) and jumpers.height == @jump_height
   claim is_between_sweeps(@course(), reached, agenda) and are_empty(jumpers)
   claim agenda.has_patch(place.strip, place.depth)
 

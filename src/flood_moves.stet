@@ -11,6 +11,7 @@ inline fn Terrain.visit(
   edit arriving: Block,
   edit jumpers: Jumpers,
 ) -> Visit {
+  proved require jumpers.height == @jump_height
   proved require can_visit(@course(), move, row, state_in(move, reached, arriving, jumpers))
   claim is_visit(
     @course(),
@@ -149,6 +150,7 @@ inline fn Terrain.jump(
   edit arriving: Block,
   edit jumpers: Jumpers,
 ) -> Visit {
+  proved require jumpers.height == @jump_height
   proved require @way is :forward
     and can_visit(@course(), :jump, row, jumping(reached, arriving, jumpers))
   claim is_visit(
@@ -171,9 +173,8 @@ inline fn Terrain.jump(
   fresh = players.outside(before)
   leaving = (if row.is_pending { players } else { fresh }).within(ledges)
   above = row.load(@open, -1).within(row.inside)
-  rising = jumpers[0].union(leaving).within(above)
   @fly_on(edit arriving, edit jumpers, leaving, from: above, into: above)
-  done = Visit.of(fresh, rising)
+  done = Visit.of(fresh, arriving)
   spec change = Change {
     course: @course(),
     move: :jump,
@@ -186,8 +187,14 @@ inline fn Terrain.jump(
   prove has_only_due(@course(), reached)
   prove change.is_reported()
   prove change.walks_all()
+  prove every tile in 0..strip_width {
+    if arriving.has(tile) { above.has(tile) }
+  } by {
+    prove Flyers { arriving, jumpers }.has(tile, 0) == arriving.has(tile)
+  }
+
   proof carries(change, leaving, above, above)
-  proof stays_on_map(change, rising)
+  proof stays_on_map(change, arriving)
   done
 }
 
@@ -201,22 +208,12 @@ inline fn Terrain.fly_on(
   from: Block,
   into: Block,
 ) {
-  proved require Flyers { arriving, jumpers }.are_nested(@jump_height)
+  proved require jumpers.height == @jump_height
   claim Flyers { arriving, jumpers }.come_from(old jumpers, leaving, from, into, @jump_height)
   claim Flyers { arriving, jumpers }.are_nested(@jump_height)
 
-  arriving = jumpers[0].union(leaving).within(from).widened().within(into)
-  for n in 1..@jump_height {
-    invariant every k in n - 1..word_bits { jumpers[k] == (old jumpers)[k] }
-    invariant every k in 0..n - 1 {
-      every tile in 0..strip_width {
-        jumpers[k].has(tile)
-          == (into.has(tile) and drifts_to(old jumpers, leaving, from, tile, k + 1))
-      }
-    }
-
-    jumpers[n - 1] = jumpers[n].union(leaving).within(from).widened().within(into)
-  }
+  proof can_stop_sooner(jumpers)
+  arriving = jumpers.fly_on(Step { leaving, from, into })
 }
 
 inline fn Terrain.undo_fall(self, row: Row, edit reached: [u64], edit arriving: Block) -> Visit {
@@ -305,6 +302,7 @@ inline fn Terrain.undo_jump(
   edit arriving: Block,
   edit jumpers: Jumpers,
 ) -> Visit {
+  proved require jumpers.height == @jump_height
   proved require @way is :backward
     and can_visit(@course(), :jump, row, jumping(reached, arriving, jumpers))
   claim is_visit(

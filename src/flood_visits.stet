@@ -9,15 +9,11 @@ spec fn Terrain.course(self) -> Course {
 }
 
 // Those who are in midair, about to enter a row.
-spec data Flyers { arriving: Block, jumpers: List<Block> }
+spec data Flyers { arriving: Block, jumpers: Jumpers? }
 
 // Someone at this tile flies on for just that many rows.
 spec fn Flyers.has(self, tile: Int, rows: Int) -> Bool {
-  if rows == 0 {
-    @arriving.has(tile)
-  } else {
-    @jumpers.get(rows - 1) is some(block) and block.has(tile)
-  }
+  if rows == 0 { @arriving.has(tile) } else { @jumpers is some(all) and all.has(tile, rows) }
 }
 
 // Nobody flies too far, and anyone could stop sooner. So if nobody's arriving, there's nobody at
@@ -35,14 +31,14 @@ spec fn Flyers.are_nested(self, longest: Int) -> Bool {
 spec data State { reached: List<u64>, flyers: Flyers }
 
 spec fn falling(reached: [u64], arriving: Block) -> State {
-  State { reached, flyers: Flyers { arriving, jumpers: [] } }
+  State { reached, flyers: Flyers { arriving, jumpers: none } }
 }
 
-spec fn jumping(reached: [u64], arriving: Block, jumpers: [Block]) -> State {
+spec fn jumping(reached: [u64], arriving: Block, jumpers: Jumpers) -> State {
   State { reached, flyers: Flyers { arriving, jumpers } }
 }
 
-spec fn state_in(move: Move, reached: [u64], arriving: Block, jumpers: [Block]) -> State {
+spec fn state_in(move: Move, reached: [u64], arriving: Block, jumpers: Jumpers) -> State {
   if move is :fall { falling(reached, arriving) } else { jumping(reached, arriving, jumpers) }
 }
 
@@ -216,11 +212,11 @@ proof fn spreads_sideways(course: Course, row: Row) {
   }
 }
 
-spec fn sets_off(jumpers: [Block], leaving: Block, from: Block, tile: Int, rows: Int) -> Bool {
-  from.has(tile) and (leaving.has(tile) or (jumpers.get(rows) is some(block) and block.has(tile)))
+spec fn sets_off(jumpers: Jumpers?, leaving: Block, from: Block, tile: Int, rows: Int) -> Bool {
+  from.has(tile) and (leaving.has(tile) or (jumpers is some(all) and all.has(tile, rows + 1)))
 }
 
-spec fn drifts_to(jumpers: [Block], leaving: Block, from: Block, tile: Int, rows: Int) -> Bool {
+spec fn drifts_to(jumpers: Jumpers?, leaving: Block, from: Block, tile: Int, rows: Int) -> Bool {
   sets_off(jumpers, leaving, from, tile - 1, rows)
     or sets_off(jumpers, leaving, from, tile, rows)
     or sets_off(jumpers, leaving, from, tile + 1, rows)
@@ -255,7 +251,7 @@ spec fn Change.is_gate(self, from: Block, into: Block) -> Bool {
 
 spec fn Flyers.come_from(
   self,
-  jumpers: [Block],
+  jumpers: Jumpers?,
   leaving: Block,
   from: Block,
   into: Block,

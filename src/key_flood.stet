@@ -9,7 +9,8 @@ part key_flood_proofs
 
 import ./course as courses { Course, Way }
 import ./crowd { Crowd, steps_by }
-import ./flood { JumpHeight }
+import ./flood
+import ./jumpers { JumpHeight }
 import ./grid { Bitmap, Spot, has_tile }
 import ./key_rules { Game, Player, keeps_stepping }
 import ./level { Level, has_exit }

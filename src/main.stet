@@ -5,7 +5,7 @@ import io
 import printf
 import system
 import ./check { Checked, Settings }
-import ./flood { JumpHeight }
+import ./jumpers { JumpHeight }
 import ./generate
 import ./input { Input, Source }
 import ./line_counts { Ledger, LineCounts }
