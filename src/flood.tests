@@ -56,6 +56,12 @@ test "a platform lets the player up, and not down" {
   expect not reaches_exit(["S", "=", "E"])
 }
 
+test "a jump goes on through air that's reached, and from a ledge that's reached" {
+  // The fall from the start reaches the air, and then the ledge, before any jump does.
+  expect reaches_exit(["#E", "S.", "..", ".."])
+  expect reaches_exit(["#E", "#.", "S.", "..", ".=", ".."])
+}
+
 test "a fall drifts one column for each row" {
   expect reaches_exit(["S...", "....", "..E.", "....", "....", "....", "...."])
   expect not reaches_exit(["S...", "....", "...E", "....", "....", "....", "...."])

@@ -173,7 +173,10 @@ inline fn Terrain.jump(
   fresh = players.outside(before)
   leaving = (if row.is_pending { players } else { fresh }).within(ledges)
   above = row.load(@open, -1).within(row.inside)
-  @fly_on(edit arriving, edit jumpers, leaving, from: above, into: above)
+
+  // A jump needn't be followed onto a ledge that's reached, since a whole one is made from there.
+  passable = above.outside(row.load(reached, -1).within(row.load(@solid)))
+  @fly_on(edit arriving, edit jumpers, leaving, from: above, into: passable)
   done = Visit.of(fresh, arriving)
   spec change = Change {
     course: @course(),
@@ -193,7 +196,7 @@ inline fn Terrain.jump(
     prove Flyers { arriving, jumpers }.has(tile, 0) == arriving.has(tile)
   }
 
-  proof carries(change, leaving, above, above)
+  proof carries(change, leaving, above, passable)
   proof stays_on_map(change, arriving)
   done
 }

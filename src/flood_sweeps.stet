@@ -33,7 +33,8 @@ spec fn Progress.has_flown(self, strip: Int, move: Move, spot: Spot, rows: Int) 
   every drift in -1..=1 {
     next = @course.next(move, spot, drift)
     if @course.steps(move, spot, next) and is_in_strip(strip, next.column) {
-      (stops_at_reached(@course, move) and @has(next)) or @has_flown(strip, move, next, rows - 1)
+      (stops_if_reached(@course, move, next) and @has(next))
+        or @has_flown(strip, move, next, rows - 1)
     }
   }
 }
@@ -225,7 +226,7 @@ proof fn is_carried(change: Change, spot: Spot, rows: Int) {
   prove every drift in -1..=1 {
     next = change.course.next(change.move, spot, drift)
     if change.course.steps(change.move, spot, next) and is_in_strip(change.row.strip, next.column) {
-      (stops_at_reached(change.course, change.move) and change.has(next))
+      (stops_if_reached(change.course, change.move, next) and change.has(next))
         or change.later().has_flown(change.row.strip, change.move, next, rows - 1)
     }
   } by {

@@ -116,8 +116,12 @@ spec fn Change.walks_all(self) -> Bool {
 spec fn Change.ahead(self, tile: Int) -> Spot { @course.next(@move, @row.spot(tile), 0) }
 
 // A flight can be dropped at a reached tile if it ends there, or if another is launched from there.
-spec fn stops_at_reached(course: Course, move: Move) -> Bool {
-  move is :fall or course.way is :backward
+spec fn stops_if_reached(course: Course, move: Move, spot: Spot) -> Bool {
+  move is :fall or course.way is :backward or course.world.is_standing(spot)
+}
+
+spec fn Change.can_drop(self, next: Int) -> Bool {
+  stops_if_reached(@course, @move, @ahead(next)) and @has(@ahead(next))
 }
 
 // Everyone who flies on, and everyone who's launched, gets to the next row.
@@ -130,7 +134,7 @@ spec fn Change.carries_all(self) -> Bool {
           @has(from) and @course.launches(@move, from) and (@row.is_pending or not @had(from))
         if @course.steps(@move, from, @ahead(next))
             and (is_launched or @before.flyers.has(tile, rows + 1)) {
-          @after.flyers.has(next, rows) or (stops_at_reached(@course, @move) and @has(@ahead(next)))
+          @after.flyers.has(next, rows) or @can_drop(next)
         }
       }
     }
@@ -243,7 +247,7 @@ spec fn Change.is_gate(self, from: Block, into: Block) -> Bool {
       if from.has(tile) and into.has(next) {
         steps == (-1 <= next - tile <= 1)
       } else {
-        not steps or (stops_at_reached(@course, @move) and @has(@ahead(next)))
+        not steps or @can_drop(next)
       }
     }
   }
