@@ -15,6 +15,7 @@ import ./course {
   Course, Way, direction_of, flight_is_move, move_is_walk_or_flight, spreads, stays_near,
 }
 import ./grid { Bitmap, Grid, Spot, Tile, has_tile, word_bits }
+import ./jump_log { JumpLog }
 import ./jumpers { JumpHeight, Jumpers, Step, can_stop_sooner }
 import ./ledge
 import ./level { Level, has_exit }
@@ -156,19 +157,22 @@ type Terrain {
 }
 
 inline fn Terrain.flood(self, edit reached: [u64], edit agenda: Agenda) {
-  proved require is_between_sweeps(@course(), reached, agenda)
-  claim every spot: Spot { @course().world.has(reached, spot) == @course().is_due(spot) }
-
-  var jumpers = Jumpers.nobody(@jump_height)
-  while agenda.next_place() is some(place) {
-    // All the work that's left is on the agenda, and nobody's in midair.
-    invariant is_between_sweeps(@course(), reached, agenda) and are_empty(jumpers)
-
-    @sweep(:fall, place, edit reached, edit agenda, edit jumpers)
-    @sweep(:jump, place, edit reached, edit agenda, edit jumpers)
+  proved require every log: JumpLog {
+    if log.is_empty() { is_between_sweeps(@course(), reached, agenda, log) }
   }
 
-  proof is_complete(@course(), reached, agenda)
+  claim every spot: Spot { @course().world.has(reached, spot) == @course().is_due(spot) }
+
+  var jumpers = Jumpers.nobody(@jump_height), log = JumpLog.new(@jump_height)
+  while agenda.next_place() is some(place) {
+    // All the work that's left is on the agenda, and nobody's in midair.
+    invariant is_between_sweeps(@course(), reached, agenda, log) and are_empty(jumpers)
+
+    @sweep(:fall, place, edit reached, edit agenda, edit jumpers, edit log)
+    @sweep(:jump, place, edit reached, edit agenda, edit jumpers, edit log)
+  }
+
+  proof is_complete(@course(), reached, agenda, log)
 }
 
 inline fn Terrain.sweep(
@@ -178,10 +182,11 @@ inline fn Terrain.sweep(
   edit reached: [u64],
   edit agenda: Agenda,
   edit jumpers: Jumpers,
+  edit log: JumpLog,
 ) {
-  proved require is_between_sweeps(@course(), reached, agenda) and are_empty(jumpers)
+  proved require is_between_sweeps(@course(), reached, agenda, log) and are_empty(jumpers)
   proved require agenda.has_patch(place.strip, place.depth) and jumpers.height == @jump_height
-  claim is_between_sweeps(@course(), reached, agenda) and are_empty(jumpers)
+  claim is_between_sweeps(@course(), reached, agenda, log) and are_empty(jumpers)
   claim agenda.has_patch(place.strip, place.depth)
 
   begun = agenda.begin_sweep(place, move, direction_of(@way, move))
@@ -192,18 +197,21 @@ inline fn Terrain.sweep(
     old agenda,
     agenda,
     begun,
+    log,
   )
   var sweep = copy begun else return
   loop {
     // All the work that's left is on the agenda, in the sweep's hands or in midair.
-    invariant is_sweeping(@course(), state_in(move, reached, arriving, jumpers), agenda, sweep)
+    invariant is_sweeping(@course(), state_in(move, reached, arriving, jumpers), agenda, sweep, log)
     invariant move is :jump or are_empty(jumpers)
 
-    row = sweep.current()
+    var row = sweep.current()
+    spec logged = log
+    if move is :jump and row.is_pending { row.jumped = log.note(row, reached) }
     spec before = state_in(move, reached, arriving, jumpers)
     spec held = agenda
     spec was = sweep
-    proof is_ready(@course(), row, before, agenda, sweep)
+    proof is_ready(@course(), row, before, agenda, sweep, logged)
     done = @visit(move, row, edit reached, edit arriving, edit jumpers)
     has_next = sweep.advance(edit agenda, done)
     spec after = state_in(move, reached, arriving, jumpers)
@@ -211,8 +219,10 @@ inline fn Terrain.sweep(
       Change { course: @course(), move, row, before, after, done },
       held,
       was,
+      logged,
       agenda,
       sweep,
+      log,
       has_next,
     )
     if not has_next { return }

@@ -83,8 +83,9 @@ proof fn misses_no_move(progress: Progress, from: Spot, to: Spot) {
   }
 }
 
-proof fn is_complete(course: Course, reached: [u64], agenda: Agenda) {
-  require is_between_sweeps(course, reached, agenda), every chore: Chore { not agenda.has(chore) }
+proof fn is_complete(course: Course, reached: [u64], agenda: Agenda, log: JumpLog) {
+  require is_between_sweeps(course, reached, agenda, log),
+    every chore: Chore { not agenda.has(chore) }
   claim every spot: Spot { course.world.has(reached, spot) == course.is_due(spot) }
 
   progress = Progress { course, reached, front: none }
@@ -122,7 +123,9 @@ proof fn begins(course: Course, agenda: Agenda) {
 
   require are_pending(world.grid, course.seeds, agenda)
 
-  claim is_between_sweeps(course, course.seeds, agenda)
+  claim every log: JumpLog {
+    if log.is_empty() { is_between_sweeps(course, course.seeds, agenda, log) }
+  }
 
   prove every spot: Spot {
     if world.has(course.seeds, spot) { course.is_due(spot) }

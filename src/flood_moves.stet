@@ -171,7 +171,8 @@ inline fn Terrain.jump(
 
   row.add(players, edit reached)
   fresh = players.outside(before)
-  leaving = (if row.is_pending { players } else { fresh }).within(ledges)
+  leaving =
+    (if row.is_pending { players.outside(row.jumped).union(fresh) } else { fresh }).within(ledges)
   above = row.load(@open, -1).within(row.inside)
 
   // A jump needn't be followed onto a ledge that's reached, since a whole one is made from there.
@@ -326,7 +327,12 @@ inline fn Terrain.undo_jump(
   }
 
   // A jump needn't be followed through a tile that's reached, since a whole one is undone from it.
-  leaving = if row.is_pending { before.within(open).union(fresh) } else { fresh }
+  leaving = if row.is_pending {
+    before.within(open).outside(row.jumped).union(fresh)
+  } else {
+    fresh
+  }
+
   passable = row.load(@open, 1).within(open).outside(row.load(reached, 1))
   @fly_on(edit arriving, edit jumpers, leaving, from: Block.full(), into: passable)
   done = Visit.of(fresh, arriving)

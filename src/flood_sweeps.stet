@@ -58,7 +58,7 @@ spec fn covers(course: Course, chore: Chore, spot: Spot) -> Bool {
     and is_in_strip(chore.strip, spot.column)
 }
 
-spec data Chores { agenda: Agenda, sweep: Sweep? }
+spec data Chores { agenda: Agenda, sweep: Sweep?, log: JumpLog }
 
 spec fn Chores.has(self, chore: Chore) -> Bool {
   @agenda.has(chore) or (@sweep is some(sweep) and sweep.has(chore))
@@ -71,6 +71,21 @@ spec fn Progress.owes_only(self, chores: Chores) -> Bool {
   every chore: Chore {
     every spot: Spot {
       if covers(@course, chore, spot) and @has(spot) { chores.has(chore) or @has_done(chore, spot) }
+    }
+  }
+}
+
+spec fn jumps_from(strip: Int, spot: Spot) -> Chore {
+  Chore { strip, row: spot.row, duty: :make(:jump) }
+}
+
+// The log only has tiles that really have been jumped from.
+spec fn Progress.bears_out(self, log: JumpLog) -> Bool {
+  opaque
+
+  every strip: Int {
+    every spot: Spot {
+      if log.has(strip, spot) { @has_done(jumps_from(strip, spot), spot) }
     }
   }
 }
@@ -101,16 +116,23 @@ spec fn Progress.is_on_track(self, chores: Chores) -> Bool {
     })
     and has_only_due(@course, @reached)
     and @owes_only(chores)
+    and @bears_out(chores.log)
     and if @front is some(front) {
       front.flyers.are_nested(@course.longest(front.move)) and front.is_well_aimed(@course)
     }
 }
 
-spec fn is_between_sweeps(course: Course, reached: [u64], agenda: Agenda) -> Bool {
-  Progress { course, reached, front: none }.is_on_track(Chores { agenda, sweep: none })
+spec fn is_between_sweeps(course: Course, reached: [u64], agenda: Agenda, log: JumpLog) -> Bool {
+  Progress { course, reached, front: none }.is_on_track(Chores { agenda, sweep: none, log })
 }
 
-spec fn is_sweeping(course: Course, state: State, agenda: Agenda, sweep: Sweep) -> Bool {
+spec fn is_sweeping(
+  course: Course,
+  state: State,
+  agenda: Agenda,
+  sweep: Sweep,
+  log: JumpLog,
+) -> Bool {
   front = Front {
     strip: sweep.strip,
     move: sweep.move,
@@ -118,7 +140,7 @@ spec fn is_sweeping(course: Course, state: State, agenda: Agenda, sweep: Sweep) 
     flyers: state.flyers,
   }
 
-  Progress { course, reached: state.reached, front }.is_on_track(Chores { agenda, sweep })
+  Progress { course, reached: state.reached, front }.is_on_track(Chores { agenda, sweep, log })
 }
 
 // It has lost no tile, and nobody who was in midair.
@@ -177,6 +199,7 @@ proof fn regroups(earlier: Progress, held: Chores, front: Front?, chores: Chores
     or ((if earlier.front is some(was) { was.is_empty() })
       and (if front is some(now) { now.is_empty() }))
   require chores.agenda.stride == held.agenda.stride and chores.agenda.height == held.agenda.height
+  require chores.log == held.log
   require every chore: Chore {
     if held.has(chore) { chores.has(chore) }
   }
@@ -210,7 +233,7 @@ spec fn Change.later(self) -> Progress {
 }
 
 spec fn Change.launches(self, spot: Spot) -> Bool {
-  @has(spot) and @course.launches(@move, spot) and (@row.is_pending or not @had(spot))
+  @has(spot) and @course.launches(@move, spot) and @owes_move(spot)
 }
 
 proof fn is_carried(change: Change, spot: Spot, rows: Int) {
@@ -277,7 +300,8 @@ proof fn does_chore(change: Change, chore: Chore, spot: Spot) {
     change.carries_all(),
     has_row(change.course, change.row)
   require covers(change.course, chore, spot), change.has(spot)
-  require change.is_told(chore) or not change.had(spot), not change.raises(chore)
+  require not change.had(spot) or (change.is_told(chore) and not change.has_jumped(spot))
+  require not change.raises(chore)
   claim change.later().has_done(chore, spot)
 
   left = left_of(chore.strip)
@@ -351,10 +375,52 @@ proof fn stays_well_aimed(change: Change) {
   }
 }
 
+// The visit only skips jumps that were in the log, and the log only gains those that it's told of.
+spec fn Change.keeps_log(self, before: JumpLog, after: JumpLog) -> Bool {
+  if @move is :jump and @row.is_pending {
+    after.has_noted(before, @row, @before.reached, @row.jumped)
+  } else {
+    after == before
+  }
+}
+
+proof fn logs_truly(change: Change, before: JumpLog, after: JumpLog) {
+  require change.is_reported(),
+    change.walks_all(),
+    change.carries_all(),
+    has_row(change.course, change.row)
+  require change.later().follows(change.earlier()), change.course.world.jump_height <= word_bits
+  require change.earlier().bears_out(before), change.keeps_log(before, after)
+
+  claim change.later().bears_out(after)
+  claim every spot: Spot {
+    chore = jumps_from(change.row.strip, spot)
+    if change.is_told(chore) and change.has_jumped(spot) { change.earlier().has_done(chore, spot) }
+  } by {
+    prove if spot.row == change.row.number {
+      spot == change.row.spot(spot.column - left_of(change.row.strip))
+    }
+  }
+
+  prove every strip: Int {
+    every spot: Spot {
+      if after.has(strip, spot) { change.later().has_done(jumps_from(strip, spot), spot) }
+    }
+  } by {
+    if before.has(strip, spot) {
+      stays_done(change.earlier(), change.later(), jumps_from(strip, spot), spot)
+    } else if after.has(strip, spot) {
+      prove spot == change.row.spot(spot.column - left_of(strip))
+      does_chore(change, jumps_from(strip, spot), spot)
+    }
+  }
+}
+
 // A visit keeps the invariant, if the agenda keeps the chores that it leaves or gives rise to.
 proof fn keeps_track(change: Change, held: Chores, chores: Chores) {
   require change.earlier().is_on_track(held), change.is_visit(), has_row(change.course, change.row)
   require chores.agenda.stride == held.agenda.stride and chores.agenda.height == held.agenda.height
+  require change.keeps_log(held.log, chores.log)
   require every chore: Chore {
     if (held.has(chore) and not change.is_told(chore)) or change.raises(chore) { chores.has(chore) }
   }
@@ -364,6 +430,7 @@ proof fn keeps_track(change: Change, held: Chores, chores: Chores) {
 
   loses_nobody(change)
   stays_well_aimed(change)
+  logs_truly(change, held.log, chores.log)
   prove every chore: Chore {
     every spot: Spot {
       if covers(change.course, chore, spot) and change.has(spot) and not chores.has(chore) {
@@ -372,7 +439,7 @@ proof fn keeps_track(change: Change, held: Chores, chores: Chores) {
     }
   } by {
     if covers(change.course, chore, spot) and change.has(spot) and not chores.has(chore) {
-      if change.had(spot) and not change.is_told(chore) {
+      if change.had(spot) and (not change.is_told(chore) or change.has_jumped(spot)) {
         stays_done(change.earlier(), change.later(), chore, spot)
       } else {
         does_chore(change, chore, spot)
@@ -381,15 +448,22 @@ proof fn keeps_track(change: Change, held: Chores, chores: Chores) {
   }
 }
 
-proof fn begins_sweep(course: Course, state: State, held: Agenda, agenda: Agenda, begun: Sweep?) {
-  require is_between_sweeps(course, state.reached, held), state.flyers.are_nested(0)
+proof fn begins_sweep(
+  course: Course,
+  state: State,
+  held: Agenda,
+  agenda: Agenda,
+  begun: Sweep?,
+  log: JumpLog,
+) {
+  require is_between_sweeps(course, state.reached, held, log), state.flyers.are_nested(0)
   require agenda.stride == held.stride, agenda.height == held.height
   require every chore: Chore {
-    if held.has(chore) { Chores { agenda, sweep: begun }.has(chore) }
+    if held.has(chore) { Chores { agenda, sweep: begun, log }.has(chore) }
   }
 
-  claim if begun is some(sweep) { is_sweeping(course, state, agenda, sweep) }
-  claim if begun is none { is_between_sweeps(course, state.reached, agenda) }
+  claim if begun is some(sweep) { is_sweeping(course, state, agenda, sweep, log) }
+  claim if begun is none { is_between_sweeps(course, state.reached, agenda, log) }
 
   front: Front? = if begun is some(sweep) {
     some(Front {
@@ -404,14 +478,21 @@ proof fn begins_sweep(course: Course, state: State, held: Agenda, agenda: Agenda
 
   regroups(
     Progress { course, reached: state.reached, front: none },
-    Chores { agenda: held, sweep: none },
+    Chores { agenda: held, sweep: none, log },
     front,
-    Chores { agenda, sweep: begun },
+    Chores { agenda, sweep: begun, log },
   )
 }
 
-proof fn is_ready(course: Course, row: Row, state: State, agenda: Agenda, sweep: Sweep) {
-  require is_sweeping(course, state, agenda, sweep), has_row(course, row)
+proof fn is_ready(
+  course: Course,
+  row: Row,
+  state: State,
+  agenda: Agenda,
+  sweep: Sweep,
+  log: JumpLog,
+) {
+  require is_sweeping(course, state, agenda, sweep, log), has_row(course, row)
   require row.strip == sweep.strip, row.number == sweep.row_number()
   claim can_visit(course, sweep.move, row, state)
 
@@ -437,11 +518,13 @@ proof fn moves_on(
   change: Change,
   agenda: Agenda,
   sweep: Sweep,
+  log: JumpLog,
   next_agenda: Agenda,
   next: Sweep,
+  next_log: JumpLog,
   has_next: Bool,
 ) {
-  require is_sweeping(change.course, change.before, agenda, sweep),
+  require is_sweeping(change.course, change.before, agenda, sweep, log),
     change.is_visit(),
     has_row(change.course, change.row)
   require change.move == sweep.move,
@@ -449,6 +532,7 @@ proof fn moves_on(
     change.row.number == sweep.row_number()
   require change.row.stride == sweep.stride, next.strip == sweep.strip, next.move == sweep.move
   require next_agenda.stride == agenda.stride, next_agenda.height == agenda.height
+  require change.keeps_log(log, next_log)
   require every chore: Chore {
     if sweep.is_at(chore) { change.is_told(chore) }
   }
@@ -460,14 +544,22 @@ proof fn moves_on(
     }
   }
 
-  claim if has_next { is_sweeping(change.course, change.after, next_agenda, next) }
+  claim if has_next {
+    is_sweeping(change.course, change.after, next_agenda, next, next_log)
+  }
+
   claim if not has_next {
-    is_between_sweeps(change.course, change.after.reached, next_agenda)
+    is_between_sweeps(change.course, change.after.reached, next_agenda, next_log)
       and change.after.flyers.are_nested(0)
   }
 
-  chores = Chores { agenda: next_agenda, sweep: if has_next { some(next) } else { none } }
+  chores = Chores {
+    agenda: next_agenda,
+    sweep: if has_next { some(next) } else { none },
+    log: next_log,
+  }
+
   front = Front { ..change.front_after(), row: next.row_number() }
-  keeps_track(change, Chores { agenda, sweep }, chores)
+  keeps_track(change, Chores { agenda, sweep, log }, chores)
   regroups(change.later(), chores, if has_next { some(front) } else { none }, chores)
 }

@@ -115,6 +115,15 @@ spec fn Change.walks_all(self) -> Bool {
 
 spec fn Change.ahead(self, tile: Int) -> Spot { @course.next(@move, @row.spot(tile), 0) }
 
+spec fn Change.has_jumped(self, spot: Spot) -> Bool {
+  @move is :jump and @row.jumped.has(spot.column - left_of(@row.strip))
+}
+
+// The move may not have been made from this tile of the row yet.
+spec fn Change.owes_move(self, spot: Spot) -> Bool {
+  not @had(spot) or (@row.is_pending and not @has_jumped(spot))
+}
+
 // A flight can be dropped at a reached tile if it ends there, or if another is launched from there.
 spec fn stops_if_reached(course: Course, move: Move, spot: Spot) -> Bool {
   move is :fall or course.way is :backward or course.world.is_standing(spot)
@@ -130,8 +139,7 @@ spec fn Change.carries_all(self) -> Bool {
     every next in 0..strip_width {
       every rows in 0..@course.longest(@move) {
         from = @row.spot(tile)
-        is_launched =
-          @has(from) and @course.launches(@move, from) and (@row.is_pending or not @had(from))
+        is_launched = @has(from) and @course.launches(@move, from) and @owes_move(from)
         if @course.steps(@move, from, @ahead(next))
             and (is_launched or @before.flyers.has(tile, rows + 1)) {
           @after.flyers.has(next, rows) or @can_drop(next)
@@ -231,11 +239,7 @@ spec fn Change.is_launch(self, leaving: Block) -> Bool {
   every tile in 0..strip_width {
     from = @row.spot(tile)
     can_launch = @has(from) and @course.launches(@move, from)
-    if leaving.has(tile) {
-      can_launch
-    } else {
-      not can_launch or (@had(from) and not @row.is_pending)
-    }
+    if leaving.has(tile) { can_launch } else { not can_launch or not @owes_move(from) }
   }
 }
 
