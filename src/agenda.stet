@@ -8,7 +8,7 @@ import ./block { Block, WordSet }
 import ./grid { Grid, Tile, word_bits }
 import ./strips { Row, has_strip, is_in_strip, strip_spacing }
 
-pub const patch_rows = 64
+const patch_rows = 64
 
 // The two kinds of sweep. Each makes its own move, and walks as well.
 pub type Move = fall | jump

@@ -163,7 +163,7 @@ inline fn Terrain.flood(self, edit reached: [u64], edit agenda: Agenda) {
 
   claim every spot: Spot { @course().world.has(reached, spot) == @course().is_due(spot) }
 
-  var jumpers = Jumpers.nobody(@jump_height), log = JumpLog.new(@jump_height)
+  var jumpers = Jumpers.nobody(@jump_height), log = JumpLog.new(agenda.height, @jump_height)
   while agenda.next_place() is some(place) {
     // All the work that's left is on the agenda, and nobody's in midair.
     invariant is_between_sweeps(@course(), reached, agenda, log) and are_empty(jumpers)
@@ -206,13 +206,17 @@ inline fn Terrain.sweep(
     invariant move is :jump or are_empty(jumpers)
 
     var row = sweep.current()
+    if move is :jump {
+      row.skipped = if row.is_pending { log.tiles_in(row) } else { row.load(reached) }
+    }
+
     spec logged = log
-    if move is :jump and row.is_pending { row.jumped = log.note(row, reached) }
     spec before = state_in(move, reached, arriving, jumpers)
     spec held = agenda
     spec was = sweep
     proof is_ready(@course(), row, before, agenda, sweep, logged)
     done = @visit(move, row, edit reached, edit arriving, edit jumpers)
+    if move is :jump { log.note(row, reached) }
     has_next = sweep.advance(edit agenda, done)
     spec after = state_in(move, reached, arriving, jumpers)
     proof moves_on(

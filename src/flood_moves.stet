@@ -172,7 +172,7 @@ inline fn Terrain.jump(
   row.add(players, edit reached)
   fresh = players.outside(before)
   leaving =
-    (if row.is_pending { players.outside(row.jumped).union(fresh) } else { fresh }).within(ledges)
+    (if row.is_pending { players.outside(row.skipped).union(fresh) } else { fresh }).within(ledges)
   above = row.load(@open, -1).within(row.inside)
 
   // A jump needn't be followed onto a ledge that's reached, since a whole one is made from there.
@@ -328,7 +328,7 @@ inline fn Terrain.undo_jump(
 
   // A jump needn't be followed through a tile that's reached, since a whole one is undone from it.
   leaving = if row.is_pending {
-    before.within(open).outside(row.jumped).union(fresh)
+    before.within(open).outside(row.skipped).union(fresh)
   } else {
     fresh
   }

@@ -300,7 +300,7 @@ proof fn does_chore(change: Change, chore: Chore, spot: Spot) {
     change.carries_all(),
     has_row(change.course, change.row)
   require covers(change.course, chore, spot), change.has(spot)
-  require not change.had(spot) or (change.is_told(chore) and not change.has_jumped(spot))
+  require not change.had(spot) or (change.is_told(chore) and not change.skips(spot))
   require not change.raises(chore)
   claim change.later().has_done(chore, spot)
 
@@ -375,12 +375,18 @@ proof fn stays_well_aimed(change: Change) {
   }
 }
 
-// The visit only skips jumps that were in the log, and the log only gains those that it's told of.
+// The visit skips what's in the log or, if its row isn't pending, all that was there before. The
+// log gains only what it doesn't skip.
 spec fn Change.keeps_log(self, before: JumpLog, after: JumpLog) -> Bool {
-  if @move is :jump and @row.is_pending {
-    after.has_noted(before, @row, @before.reached, @row.jumped)
-  } else {
-    after == before
+  if @move is :fall { return after == before }
+  after.has_noted(before, @row, @after.reached) and every tile in 0..strip_width {
+    if @row.is_pending {
+      @row.skipped.has(tile) == before.has(@row.strip, @row.spot(tile))
+    } else if @had(@row.spot(tile)) {
+      @row.skipped.has(tile)
+    } else {
+      true
+    }
   }
 }
 
@@ -395,7 +401,7 @@ proof fn logs_truly(change: Change, before: JumpLog, after: JumpLog) {
   claim change.later().bears_out(after)
   claim every spot: Spot {
     chore = jumps_from(change.row.strip, spot)
-    if change.is_told(chore) and change.has_jumped(spot) { change.earlier().has_done(chore, spot) }
+    if change.is_told(chore) and change.skips(spot) { change.earlier().has_done(chore, spot) }
   } by {
     prove if spot.row == change.row.number {
       spot == change.row.spot(spot.column - left_of(change.row.strip))
@@ -439,7 +445,7 @@ proof fn keeps_track(change: Change, held: Chores, chores: Chores) {
     }
   } by {
     if covers(change.course, chore, spot) and change.has(spot) and not chores.has(chore) {
-      if change.had(spot) and (not change.is_told(chore) or change.has_jumped(spot)) {
+      if change.had(spot) and (not change.is_told(chore) or change.skips(spot)) {
         stays_done(change.earlier(), change.later(), chore, spot)
       } else {
         does_chore(change, chore, spot)

@@ -115,13 +115,13 @@ spec fn Change.walks_all(self) -> Bool {
 
 spec fn Change.ahead(self, tile: Int) -> Spot { @course.next(@move, @row.spot(tile), 0) }
 
-spec fn Change.has_jumped(self, spot: Spot) -> Bool {
-  @move is :jump and @row.jumped.has(spot.column - left_of(@row.strip))
+spec fn Change.skips(self, spot: Spot) -> Bool {
+  @move is :jump and @row.skipped.has(spot.column - left_of(@row.strip))
 }
 
 // The move may not have been made from this tile of the row yet.
 spec fn Change.owes_move(self, spot: Spot) -> Bool {
-  not @had(spot) or (@row.is_pending and not @has_jumped(spot))
+  not @had(spot) or (@row.is_pending and not @skips(spot))
 }
 
 // A flight can be dropped at a reached tile if it ends there, or if another is launched from there.

@@ -14,19 +14,20 @@ fn row_at(strip: Int, number: Int) -> Row {
   }
 }
 
-fn all_reached() -> List<u64> { List.filled((patch_rows + 3) * stride, u64.max_value()) }
+fn reached_in_each_word(bits: u64) -> List<u64> { List.filled(4 * stride, bits) }
 
-test "a row's tiles are remembered as they were when it was noted" {
-  var log = JumpLog.new(64), reached = all_reached()
-  reached.fill(1)
-  for number in 0..patch_rows { expect log.note(row_at(0, number), reached) == Block.empty() }
-  for number in 0..patch_rows {
-    expect log.note(row_at(0, number), all_reached()) == Block.of(_ => 1)
-  }
+test "a row gathers the tiles that its visits didn't skip" {
+  var log = JumpLog.new(2, 64)
+  log.note(row_at(0, 1), reached_in_each_word(0b001))
+  log.note(Row { ..row_at(0, 1), skipped: Block.of(_ => 0b011) }, reached_in_each_word(0b111))
+  expect log.tiles_in(row_at(0, 1)) == Block.of(_ => 0b101)
+  expect log.tiles_in(row_at(0, 0)) == Block.empty()
 }
 
-test "a row isn't taken for one in another strip or patch" {
-  var log = JumpLog.new(64)
-  expect log.note(row_at(0, 0), all_reached()) == Block.empty()
-  expect log.note(each(row_at(1, 0), row_at(0, patch_rows)), all_reached()) == Block.empty()
+test "a row isn't taken for the same row of another strip" {
+  var log = JumpLog.new(2, 64)
+  log.note(row_at(0, 0), reached_in_each_word(0b01))
+  expect log.tiles_in(row_at(1, 0)) == Block.empty()
+  log.note(row_at(1, 0), reached_in_each_word(0b10))
+  expect log.tiles_in(row_at(1, 0)) == Block.of(_ => 0b10)
 }
