@@ -702,3 +702,29 @@ test "a range applies to made-up levels that are checked, and not to those that 
     expect checked == run_command("check --only 120-180 seed-7")
   })
 }
+
+// Worked examples of stray characters.
+
+const stray = "a tile has to be one of . # = * S E a b c d A B C D"
+
+test "a stray character is reported where it is, unless an earlier row is uneven" with scenarios {
+  (level, message) = each(
+    ("S.×.E\n#####\n", "1:3: {stray}"),
+    ("S...E \n#####\n", "1:6: {stray}"),
+    ("S.E\n####x\n", "2:5: {stray}"),
+    ("S...E\n####\n#×###\n", "2:5: this row isn't as wide as the level's first"),
+  )
+  with_tool(() => {
+    expect check_level("", level)
+      == CommandResult { stderr: "ledges: level.txt:{message}\n", exit_code: 2 }
+  })
+}
+
+test "a no-break space is reported where it is, and the next level is checked" with scenarios {
+  level = "; café\nS...E\n#\u{a0}###\n\nS.*.E\n"
+  stdout = "level.txt:5: ok: 5 x 1, 1 of 1 gem reachable, 0 traps\n"
+  stderr = "ledges: level.txt:3:2: {stray}\n"
+  with_tool(() => {
+    expect check_level("--map off ", level) == CommandResult { stdout, stderr, exit_code: 2 }
+  })
+}
