@@ -74,6 +74,39 @@ pub spec fn is_well_formed(rows: [List<u8>]) -> Bool {
     and every_door_has_key(rows)
 }
 
+// That many rows are as wide as the first, and have only tiles.
+spec fn are_tidy(rows: [List<u8>], count: Int) -> Bool {
+  every row in 0..min(count, rows.size) {
+    rows[row].size == rows[0].size and are_tiles(rows[row], rows[row].size)
+  }
+}
+
+// That many of the row's first characters are tiles, so each is one byte and one column.
+spec fn are_tiles(text: [u8], count: Int) -> Bool {
+  every column in 0..min(count, text.size) { is_known(text[column]) }
+}
+
+// It points at the row's first stray character or, if there's none, where it's too short or long.
+pub spec fn Malformed.is_first_in(self, text: [u8], width: Int) -> Bool {
+  column = @tile.column
+  match @flaw {
+    :unknown_tile =>
+      0 <= column < text.size and not is_known(text[column]) and are_tiles(text, column)
+    :uneven_row =>
+      text.size != width and column == min(text.size, width) and are_tiles(text, text.size)
+    else => false
+  }
+}
+
+// If any row has a stray character or is uneven, it's about the first such row. Otherwise it's
+// about neither.
+pub spec fn Malformed.blames_rightly(self, rows: [List<u8>]) -> Bool {
+  if @flaw is not :unknown_tile | :uneven_row { return are_tidy(rows, rows.size) }
+  0 <= @tile.row < rows.size
+    and are_tidy(rows, @tile.row)
+    and @is_first_in(rows[@tile.row], rows[0].size)
+}
+
 // The level has just the tiles that the text does.
 pub spec fn Level.is_drawn_by(self, rows: [List<u8>]) -> Bool {
   stride = @grid.stride()

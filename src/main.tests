@@ -123,6 +123,17 @@ test "with keys and doors, it prints what the plain version does" (seed: u64, st
   })
 }
 
+test "a mistyped level gets the message that the plain version gives" (seed: u64) with scenarios {
+  set_time_limit(120s)
+  file = random_maps.mistyped(seed)
+  options = plain_check.Options { map: "off" }
+  with_tool(() => {
+    scenarios.write_file("level", file)
+    expect run_command("check {options.arguments()} level")
+      == plain_check.check("level", file, options)
+  })
+}
+
 // Most ranges begin inside the levels, which are up to 131 tiles wide, and many near a word's end.
 test "with a range, it prints what the plain version does" (seed: u64, style: u16) with scenarios {
   set_time_limit(120s)

@@ -25,13 +25,14 @@ spec fn is_even(rows: [List<u8>]) -> Bool {
   every at in 0..rows.size { rows[at].size == rows[0].size }
 }
 
-// Just the malformed levels are refused, and the others have the tiles that their text does.
+// Just the malformed levels are refused, for the right reason, and the others have the tiles that
+// their text does.
 spec fn Parsed.is_of(self, rows: [List<u8>]) -> Bool {
   opaque
 
   match self {
     :sound(level) => is_well_formed(rows) and level.is_drawn_by(rows)
-    :malformed(_) => not (is_even(rows) and is_well_formed(rows))
+    :malformed(e) => not (is_even(rows) and is_well_formed(rows)) and e.blames_rightly(rows)
   }
 }
 

@@ -58,13 +58,13 @@ fn drawings(file: [u8]) -> List<Drawing> {
 }
 
 fn flaw(rows: [[u8]]) -> (Place, Text)? {
-  if rows.find_where(row => row.size != rows[0].size) is some(row) {
-    return ((row, min(rows[row].size, rows[0].size)), "this row isn't as wide as the level's first")
-  }
-
   for row, tiles in rows {
     if tiles.find_where(tile => not ".#=*SEabcdABCD".bytes.has(tile)) is some(column) {
       return ((row, column), "a tile has to be one of . # = * S E a b c d A B C D")
+    }
+
+    if tiles.size != rows[0].size {
+      return ((row, min(tiles.size, rows[0].size)), "this row isn't as wide as the level's first")
     }
   }
 

@@ -155,3 +155,18 @@ pub fn file_with_locks(seed: u64) -> List<u8> {
   if rng.below(8) == 0 { bytes[rng.below(bytes.size)] = "\nSeDB".bytes[rng.below(5)] }
   bytes
 }
+
+// A level with a few slips of the hand. Each adds, replaces or removes a character, and is often at
+// the end of a row.
+pub fn mistyped(seed: u64) -> List<u8> {
+  var rng = random.new(seed +% 3), rows = scattered(seed).lines().map(row => copy row.bytes)
+  typed = ["", "", ".", "#", "x", " ", "\t", "\r", "×", "\u{a0}", "\u{200b}", "\u{feff}", "💎"]
+  for _ in 0..=rng.below(3) {
+    edit row = rows[rng.below(rows.size)]
+    at = [rng.below(row.size + 1), row.size][rng.below(2)]
+    end = min(at + rng.below(2), row.size)
+    row = concat([row[..at], typed[rng.below(typed.size)], row[end..]])
+  }
+
+  rows.join(["\n", "\r\n"][rng.below(2)])
+}
