@@ -24,6 +24,8 @@
 8. In the range of `--only`, the gems, keys, traps and marks are exactly those that a run without it
    shows there.
 9. `--only` costs nothing in a run that doesn't give it.
+10. A message about a stray character or an uneven row points at the level's first row that has
+    either flaw.
 
 ## Other rules that a user would notice
 - An exit doesn't end the level. The player may walk past it, so gems and keys beyond it count as

@@ -99,6 +99,9 @@ levels/keep.txt:2: FAILED: 46 x 13, columns 25-32, 1 of 1 gem reachable, 1 trap
 A level's rows are all the same width. A file may have many levels, with empty lines or comments
 between them. A comment is a line that begins with `;`.
 
+A malformed level gets one message. Its first character that isn't a tile is reported at its own line
+and column, even if its row is too long or too short. But if an earlier row is uneven, that row is.
+
 ## Movement
 The player fills one tile, and can be in any tile but a wall. The map's four edges are walls. A
 player is *standing* if there's a wall or a platform just below.

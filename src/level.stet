@@ -5,7 +5,8 @@ import masks
 import ./block
 import ./grid { Bitmap, Grid, Spot, Tile, has_tile, rows_are_apart, without_lowest, word_bits }
 import ./locks {
-  Letter, Lock, LockWord, Locks, PlacedWord, door_symbol, has_key_in, key_symbol, no_lock,
+  Letter, Lock, LockWord, Locks, PlacedWord, door_symbol, has_key_in, key_symbol, letter_count,
+  no_lock,
 }
 import ./symbols
 
@@ -95,7 +96,8 @@ pub type Draft {
   solid: Bitmap = [],
   gems: Bitmap = [],
   rare: RareTiles = RareTiles {},
-  pub readonly uneven_row: Tile? = none,  // This is the first, and no row is added after it.
+  // This is what's wrong with the first uneven row. No row is added after it.
+  pub readonly uneven_row: Malformed? = none,
   pub readonly rows: ProofOnly<List<List<u8>>> = proof_only([]),
 }
   claim @rows.size == @height and every row in @rows { row.size == @width }
@@ -125,11 +127,15 @@ const large_bitmap = 256
 // Adds any line, which comes without its ending.
 pub fn Draft.add_row(edit self, text: [u8]) {
   claim (@uneven_row is none) == (old @uneven_row is none and text.size == @width)
-  claim if @uneven_row is none { @rows == old @rows + [text] }
+  claim @rows == if @uneven_row is none { old @rows + [text] } else { old @rows }
+  claim if old @uneven_row is not none { @uneven_row == old @uneven_row }
+  claim if old @uneven_row is none and @uneven_row is some(e) {
+    e.tile.row == @rows.size and e.is_first_in(text, @width)
+  }
 
   if @uneven_row is not none { return }
   if text.size != @width {
-    @uneven_row = Tile { row: @height, column: min(text.size, @width) }
+    @uneven_row = flaw_in_uneven_row(text, @height, @width)
     return
   }
 
@@ -139,6 +145,28 @@ pub fn Draft.add_row(edit self, text: [u8]) {
     @rare.note_row(text, @height, @rows)
     @height += 1
   }
+}
+
+// A stray character comes first, since it may be all that makes the row uneven.
+fn flaw_in_uneven_row(text: [u8], row: Size, width: Size) -> Malformed {
+  proved require text.size != width
+  claim result.tile.row == row and result.is_first_in(text, width)
+
+  if text.find_where(symbol => not is_tile(symbol)) is some(column) {
+    return Malformed { tile: Tile { row, column }, flaw: :unknown_tile }
+  }
+
+  Malformed { tile: Tile { row, column: min(text.size, width) }, flaw: :uneven_row }
+}
+
+fn is_tile(symbol: u8) -> Bool {
+  claim result == is_known(symbol)
+
+  [symbols.air, symbols.wall, symbols.platform, symbols.gem, symbols.start, symbols.exit].has(
+    symbol
+  )
+    or key_symbol(0) <= symbol <= key_symbol(letter_count - 1)
+    or door_symbol(0) <= symbol <= door_symbol(letter_count - 1)
 }
 
 // Takes the start of `text` as a row, if that's all air, walls, platforms and gems. Otherwise it
@@ -221,6 +249,7 @@ inline fn RareTiles.note_word(
 
   prove are_the_locks(@locks, rows, width, end)
   if unknown != 0 and @unknown_tile is none { @unknown_tile = first.lowest_of(unknown) }
+  prove is_the_unknown(@unknown_tile, rows, end)
   prove every spot: Spot {
     (symbol_before(rows, end, spot) == 'S')
       == (symbol_before(rows, first.spot(), spot) == 'S'
@@ -239,10 +268,20 @@ inline fn RareTiles.note_word(
 pub fn Draft.finish(take self) -> Level {
   claim succeeds == (old @uneven_row is none and is_well_formed(old @rows))
   claim if succeeds { result.is_drawn_by(old @rows) }
+  claim if fails Malformed(e) {
+    if old @uneven_row is some(uneven) and are_tidy(old @rows, (old @rows).size) {
+      e == uneven
+    } else {
+      e.blames_rightly(old @rows)
+    }
+  }
 
   corner = Tile { row: 0, column: 0 }
-  if @uneven_row is some(tile) { fail Malformed { tile, flaw: :uneven_row } }
+  proof finds_first_stray(@rare.unknown_tile, @rows, @width)
+
+  // The tiles that were noted all come before any uneven row.
   if @rare.unknown_tile is some(tile) { fail Malformed { tile, flaw: :unknown_tile } }
+  if @uneven_row is some(e) { fail e }
   start = @rare.start else fail Malformed { tile: corner, flaw: :no_start }
   if @rare.second_start is some(tile) { fail Malformed { tile, flaw: :second_start } }
   if @rare.exits.is_empty() { fail Malformed { tile: corner, flaw: :no_exit } }

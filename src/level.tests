@@ -57,12 +57,18 @@ test "any other byte is refused" {
   expect is_accepted == ".#=*Eabcd".bytes.has(byte)
 }
 
-test "of several flaws, an uneven row is given first, and then an unknown tile" {
+test "of several flaws, the first row that's uneven or has an unknown tile is given" {
   expect parse("SS?\n...\n..") fails Malformed {
-    tile: Tile { row: 2, column: 2 },
+    tile: Tile { row: 0, column: 2 },
+    flaw: :unknown_tile,
+  }
+
+  expect parse("SS.\n..\n..?") fails Malformed {
+    tile: Tile { row: 1, column: 2 },
     flaw: :uneven_row,
   }
 
+  expect parse("SS.\n.?") fails Malformed { tile: Tile { row: 1, column: 1 }, flaw: :unknown_tile }
   expect parse("SS.\n.??") fails Malformed { tile: Tile { row: 1, column: 1 }, flaw: :unknown_tile }
 }
 

@@ -75,7 +75,7 @@ pub spec fn is_well_formed(rows: [List<u8>]) -> Bool {
 }
 
 // That many rows are as wide as the first, and have only tiles.
-spec fn are_tidy(rows: [List<u8>], count: Int) -> Bool {
+pub spec fn are_tidy(rows: [List<u8>], count: Int) -> Bool {
   every row in 0..min(count, rows.size) {
     rows[row].size == rows[0].size and are_tiles(rows[row], rows[row].size)
   }
@@ -205,7 +205,9 @@ spec fn are_the_locks(words: [PlacedWord], rows: [List<u8>], width: Int, end: Sp
 
 spec fn is_the_unknown(unknown: Tile?, rows: [List<u8>], end: Spot) -> Bool {
   match unknown {
-    some(tile) => not is_known(symbol_before(rows, end, tile.spot()))
+    some(tile) => not is_known(symbol_before(rows, end, tile.spot())) and every spot: Spot {
+      if spot.is_before(tile.spot()) { is_known(symbol_before(rows, end, spot)) }
+    }
     none => every spot: Spot { is_known(symbol_before(rows, end, spot)) }
   }
 }
@@ -229,6 +231,20 @@ spec fn uncovers(rows: [List<u8>], first: Spot, word: WordText) -> Bool {
       after == word[bit] and symbol_before(rows, first, spot) == '#'
     } else {
       after == symbol_before(rows, first, spot)
+    }
+  }
+}
+
+proof fn finds_first_stray(unknown: Tile?, rows: [List<u8>], width: Int) {
+  require is_the_unknown(unknown, rows, Spot { row: rows.size, column: 0 })
+  require every row in rows { row.size == width }
+  claim (unknown is none) == are_tidy(rows, rows.size)
+  claim if unknown is some(tile) { Malformed { tile, flaw: :unknown_tile }.blames_rightly(rows) }
+
+  prove every row in 0..rows.size {
+    every column in 0..width {
+      rows[row][column]
+        == symbol_before(rows, Spot { row: rows.size, column: 0 }, Spot { row, column })
     }
   }
 }

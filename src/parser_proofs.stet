@@ -59,9 +59,14 @@ pub spec fn are_levels_before(entries: [Entry], lines: [List<u8>], end: Int) -> 
 }
 
 spec fn has_rows(draft: Draft, rows: [List<u8>]) -> Bool {
-  rows.size > 0
-    and rows[0].size == draft.width
-    and if draft.uneven_row is none { draft.rows == rows } else { not is_even(rows) }
+  rows.size > 0 and rows[0].size == draft.width and match draft.uneven_row {
+    none => draft.rows == rows
+    some(e) => not is_even(rows)
+      and e.tile.row == draft.rows.size
+      and draft.rows.size < rows.size
+      and draft.rows == rows[..draft.rows.size]
+      and e.is_first_in(rows[draft.rows.size], draft.width)
+  }
 }
 
 // The draft has been given all the lines from `from` on.
