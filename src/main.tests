@@ -739,3 +739,37 @@ test "a no-break space is reported where it is, and the next level is checked" w
     expect check_level("--map off ", level) == CommandResult { stdout, stderr, exit_code: 2 }
   })
 }
+
+// Worked examples of a level that fails outside the range.
+
+test "a level that fails with no problem listed says that it's outside the range" with scenarios {
+  stdout = """
+       1
+    1 |S.E|
+
+    {legend}
+    level.txt:1: this level fails outside columns 1-3
+    level.txt:1: FAILED: 5 x 1, columns 1-3, 0 of 0 gems reachable, 0 traps
+
+    """
+  with_tool(() => {
+    expect check_level("--only 1-3 ", "S.E#*\n") == CommandResult { stdout, exit_code: 1 }
+  })
+}
+
+test "a level that passes, or has a problem listed, doesn't say so" with scenarios {
+  level = "S....*..E\n\nS.E#b\n\nS...E#*...*\n\nS........E\n" + "#.########\n".repeat(4)
+  stdout = """
+    level.txt:1: ok: 9 x 1, columns 6-9, 1 of 1 gem reachable, 0 traps
+    level.txt:3: this level fails outside columns 6-9
+    level.txt:3: FAILED: 5 x 1, columns 6-9, 0 of 0 gems reachable, 0 of 0 keys reachable, 0 traps
+    level.txt:5:7: unreachable gem
+    level.txt:5: FAILED: 11 x 1, columns 6-9, 0 of 1 gem reachable, 0 traps
+    level.txt:7:1: no exit can be reached from the start
+    level.txt:7: FAILED: 10 x 5, columns 6-9, 0 of 0 gems reachable, 0 traps
+
+    """
+  with_tool(() => {
+    expect check_level("--map off --only 6-9 ", level) == CommandResult { stdout, exit_code: 1 }
+  })
+}
