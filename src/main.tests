@@ -149,6 +149,29 @@ test "with a range, it prints what the plain version does" (seed: u64, style: u1
   })
 }
 
+test "a report gives a reason exactly if its level fails, whatever the range" (seed: u64)
+    with scenarios {
+  set_time_limit(120s)
+  var rng = random.new(seed +% 2)
+  levels = List.filled_by(8, n => random_maps.room(seed +% u64(n)))
+  file =
+    levels.map(level => if rng.below(2) == 0 { random_maps.with_locks(level, seed) } else { level })
+  from = [1, 56][rng.below(2)] + rng.below(14)
+  with_tool(() => {
+    command = "check --map off --only {from}-{from + rng.below(8)}"
+    report = run_command(command, input: file.join("\n\n")).stdout
+    var verdicts = 0, has_reason = false
+    for line in report.lines() {
+      is_verdict = line.contains(": ok: ") or line.contains(": FAILED: ")
+      if is_verdict { expect has_reason == line.contains(": FAILED: ") }
+      verdicts += Int(is_verdict)
+      has_reason = not is_verdict
+    }
+
+    expect verdicts == levels.size
+  })
+}
+
 // Long comments make a file of many pieces that's still quick to check.
 test "long files and streams are printed in order, with the right lines" with scenarios {
   set_time_limit(120s)

@@ -131,6 +131,10 @@ fn describe(name: Str, drawing: Drawing, world: World, options: Options) -> Text
   }
 
   passes = text == "" and all_lost_gems.is_empty() and all_lost_keys.is_empty() and traps.is_empty()
+  if not passes and text == "" and options.only is some((from, to)) {
+    text = "{name}:{drawing.first_line}: this level fails outside columns {from}-{to}\n"
+  }
+
   gems = world.find('*').count(gem => options.shows(gem))
   keys = world.find_any("abcd").count(key => options.shows(key))
   key_count = "{(keys - lost_keys.size).with_commas()} of {keys.with_noun("key")} reachable, "
