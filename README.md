@@ -79,8 +79,8 @@ levels/keep.txt:2: FAILED: 46 x 13, columns 25-32, 1 of 1 gem reachable, 1 trap
   is, with its own first tile, full width and keys. A start from which no exit can be reached is
   reported wherever it is.
 - The verdict counts just the range's gems and keys, and the listed traps. But **`ok`, `FAILED` and
-  the exit code are still about the whole level.** If one is `FAILED` with no problem listed, its
-  problems are in other columns.
+  the exit code are still about the whole level.** If one fails with no problem listed, a line such
+  as `levels/keep.txt:2: this level fails outside columns 1-10` comes just before its verdict.
 - The first panel begins at FROM. TO may be past a level's right edge. If FROM is too, that level
   has no map, and its counts are zero.
 

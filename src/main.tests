@@ -718,7 +718,11 @@ test "a level still fails if its gem, key or trap is outside the range" with sce
     ("SE#a", "4 x 1, columns 1-2, 0 of 0 gems reachable, 0 of 0 keys reachable"),
     ("SE.\n##.\n##.\n##.\n##.", "3 x 5, columns 1-2, 0 of 0 gems reachable"),
   )
-  stdout = "level.txt:1: FAILED: {counts}, 0 traps\n"
+  stdout = """
+    level.txt:1: this level fails outside columns 1-2
+    level.txt:1: FAILED: {counts}, 0 traps
+
+    """
   with_tool(() => {
     expect check_level("--only 1-2 --map problems ", level)
       == CommandResult { stdout, exit_code: 1 }

@@ -62,6 +62,11 @@ pub fn describe(
     pass_on(edit text, edit out)
   }
 
+  // If the range by itself would pass, nothing was listed above.
+  if not passes and findings.passes() and only is some(range) {
+    text.add("{origin.file}:{origin.first_line}: this level fails outside columns {range}\n")
+  }
+
   verdict = if passes { "ok" } else { "FAILED" }
   reachable = findings.gem_count - findings.unreachable_gems.size
   text.add("{origin.file}:{origin.first_line}: {verdict}: ")
