@@ -249,7 +249,7 @@ inline fn RareTiles.note_word(
 
   prove are_the_locks(@locks, rows, width, end)
   if unknown != 0 and @unknown_tile is none { @unknown_tile = first.lowest_of(unknown) }
-  prove is_the_unknown(@unknown_tile, rows, end)
+  proof notes_unknown(old @unknown_tile, @unknown_tile, rows, first, word, unknown)
   prove every spot: Spot {
     (symbol_before(rows, end, spot) == 'S')
       == (symbol_before(rows, first.spot(), spot) == 'S'

@@ -204,6 +204,8 @@ spec fn are_the_locks(words: [PlacedWord], rows: [List<u8>], width: Int, end: Sp
 }
 
 spec fn is_the_unknown(unknown: Tile?, rows: [List<u8>], end: Spot) -> Bool {
+  opaque
+
   match unknown {
     some(tile) => not is_known(symbol_before(rows, end, tile.spot())) and every spot: Spot {
       if spot.is_before(tile.spot()) { is_known(symbol_before(rows, end, spot)) }
@@ -233,6 +235,26 @@ spec fn uncovers(rows: [List<u8>], first: Spot, word: WordText) -> Bool {
       after == symbol_before(rows, first, spot)
     }
   }
+}
+
+// `strays` has the word's unknown tiles. The lowest is the first, unless one came before the word.
+proof fn notes_unknown(
+  before: Tile?,
+  after: Tile?,
+  rows: [List<u8>],
+  first: Tile,
+  word: WordText,
+  strays: u64,
+) {
+  require is_the_unknown(before, rows, first.spot()), uncovers(rows, first.spot(), word)
+  require every k in 0..word_bits { has_bit(strays, k) == not is_known(word[k]) }
+  require if strays != 0 and before is none {
+    after is some(tile) and tile.spot() == first.spot().moved(0, strays.trailing_zeros())
+  } else {
+    after == before
+  }
+
+  claim is_the_unknown(after, rows, first.spot().moved(0, word_bits))
 }
 
 proof fn finds_first_stray(unknown: Tile?, rows: [List<u8>], width: Int) {
