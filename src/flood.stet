@@ -16,7 +16,7 @@ import ./course {
 }
 import ./grid { Bitmap, Grid, Spot, Tile, has_tile, word_bits }
 import ./jump_log { JumpLog }
-import ./jumpers { JumpHeight, Jumpers, Step, can_stop_sooner }
+import ./jumpers { JumpHeight, Jumpers, Step, can_stop_sooner, highest_low_jump }
 import ./ledge
 import ./level { Level, has_exit }
 import ./rules { can_escape, is_reachable, world_of }
@@ -200,13 +200,14 @@ inline fn Terrain.sweep(
     log,
   )
   var sweep = copy begun else return
+  is_logged = move is :jump and @jump_height > highest_low_jump
   loop {
     // All the work that's left is on the agenda, in the sweep's hands or in midair.
     invariant is_sweeping(@course(), state_in(move, reached, arriving, jumpers), agenda, sweep, log)
     invariant move is :jump or are_empty(jumpers)
 
     var row = sweep.current()
-    if move is :jump {
+    if is_logged {
       row.skipped = if row.is_pending { log.tiles_in(row) } else { row.load(reached) }
     }
 
@@ -216,7 +217,7 @@ inline fn Terrain.sweep(
     spec was = sweep
     proof is_ready(@course(), row, before, agenda, sweep, logged)
     done = @visit(move, row, edit reached, edit arriving, edit jumpers)
-    if move is :jump { log.note(row, reached) }
+    if is_logged { log.note(row, reached) }
     has_next = sweep.advance(edit agenda, done)
     spec after = state_in(move, reached, arriving, jumpers)
     proof moves_on(

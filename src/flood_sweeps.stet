@@ -375,19 +375,21 @@ proof fn stays_well_aimed(change: Change) {
   }
 }
 
-// The visit skips what's in the log or, if its row isn't pending, all that was there before. The
-// log gains only what it doesn't skip.
+// A visit that's logged skips what's in the log or, if its row isn't pending, all that was there
+// before. The log gains only what it doesn't skip.
 spec fn Change.keeps_log(self, before: JumpLog, after: JumpLog) -> Bool {
-  if @move is :fall { return after == before }
-  after.has_noted(before, @row, @after.reached) and every tile in 0..strip_width {
-    if @row.is_pending {
-      @row.skipped.has(tile) == before.has(@row.strip, @row.spot(tile))
-    } else if @had(@row.spot(tile)) {
-      @row.skipped.has(tile)
-    } else {
-      true
+  if after == before and @row.skipped == Block.empty() { return true }
+  @move is :jump
+    and after.has_noted(before, @row, @after.reached)
+    and every tile in 0..strip_width {
+      if @row.is_pending {
+        @row.skipped.has(tile) == before.has(@row.strip, @row.spot(tile))
+      } else if @had(@row.spot(tile)) {
+        @row.skipped.has(tile)
+      } else {
+        true
+      }
     }
-  }
 }
 
 proof fn logs_truly(change: Change, before: JumpLog, after: JumpLog) {

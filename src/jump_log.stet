@@ -26,7 +26,7 @@ pub spec fn JumpLog.is_empty(self) -> Bool {
   }
 }
 
-// For a low jump, it has no rows, and remembers nothing.
+// A low jump isn't logged, so it gets no rows.
 pub fn JumpLog.new(height: Int, jump_height: JumpHeight) -> JumpLog {
   claim result.is_empty()
 
@@ -46,7 +46,6 @@ pub inline fn JumpLog.note(edit self, row: Row, reached: [u64]) {
   proved require row.is_placed()
   claim @has_noted(old self, row, reached)
 
-  if @rows.is_empty() { return }
   tiles = row.load(reached).within(row.inside).outside(row.skipped).union(@tiles_in(row))
   @rows[row.number] = Entry { strip: row.strip, tiles }
 }
