@@ -17,8 +17,8 @@
 5. A level passes only if it was read in full, its exit and all its gems and keys can be reached,
    and it has no trap, whatever `--only` shows of it. A malformed map is refused, and never guessed
    at.
-6. Dozens of levels, each thousands of tiles wide, are checked in seconds, however they wind, and
-   even if they use all four letters.
+6. Dozens of levels, each thousands of tiles wide, are checked in seconds, however they wind, with
+   all four letters and any jump.
 7. Keys and doors cost nothing in a well-formed level that has none: they add nothing to what's
    printed, or to the time that it takes.
 8. In the range of `--only`, the gems, keys, traps and marks are exactly those that a run without it

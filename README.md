@@ -173,6 +173,15 @@ grows with the height of the jump. With all four letters scattered through them,
 levels of that load take about 0.6 s with a jump of 3, and 2.7 s with a jump of 64. Sixty open
 levels of 8,000 by 200, each with 16,000 keys and doors, take about 2 s and 11 s.
 
+The slowest levels that have been found are winding towers, where the player hops over thousands of
+hurdles with each of the 16 sets of keys. On four cores, 36 of them, each 8,011 by 197, take 9 to
+15 s with any jump. **The slowest time is about 17 s,** with a jump of 64, for the worst of some
+2,000 towers and other shapes of that size. A busy machine may take a third longer.
+
+    python3 slow/towers.py tmp/ledges
+
+A jump of over 8 takes another 72 bytes for each row of a level, to remember where it was made from.
+
 ## What's proved, and what's tested
 src/key_rules.stet states the rules of movement a tile at a time, for a player who carries keys. The
 proofs are against those, for a level of any size and a jump of any height from 1 to 64.
@@ -228,6 +237,7 @@ finishes, or that it doesn't panic.
 | src/main.tests | Compare all that `check` prints with a plain version, on random files and damaged ones, with and without `--only`, and with reads and writes that fail |
 | src/input.tests | Change a file, named or redirected, before and between its pieces |
 | test/large.py | Compare with a plain search on levels 5,000 tiles wide, or 2,000 with keys, compare `--only` with whole runs, check a long file with `STET_CORES` from 1 to 16, and time dozens of wide and winding levels, with and without keys |
+| test/winding.py, slow/towers.py | Time towers of many measurements, with jumps from 1 to 64. The second times 36 at full size, and is run by hand |
 
 **Checked at run time**
 - That a file's size and modification time are the same after each piece is read as they were when

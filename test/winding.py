@@ -1,9 +1,9 @@
 #!/usr/bin/env python3
 """Checks that the built program, $PROGRAM, takes about as long however a level winds.
 
-Machines differ, and scripts are run on a build that has no vector code. So the limit is a multiple
-of the processor time that the plainest towers take with the lowest jump. In a full build, 36 of
-those take about 8 s on four cores.
+Machines differ, and scripts may be run on a build that has no vector code. So the limit is a
+multiple of the processor time that the plainest towers take with the lowest jump. In a full build,
+36 of those take about 9 s on four cores.
 """
 import os
 import random
