@@ -1,10 +1,7 @@
 # Notes
 
 ## Open questions
-1. With `--only`, should a level be `ok` if all its problems are in other columns? The ticket
-   narrows the verdict's counts, but doesn't say that `ok`, `FAILED` or the exit code change, and
-   none of its cases has such a level. So rule 5 stands: the level is `FAILED` and the run exits
-   with 1, even though no problem is listed.
+None.
 
 ## Rules that must always hold
 1. A gem or a key is reported exactly when a tile-by-tile search from the start, which carries its
@@ -26,6 +23,7 @@
 9. `--only` costs nothing in a run that doesn't give it.
 10. A message about a stray character or an uneven row points at the level's first row that has
     either flaw.
+11. A level that fails has a line before its verdict that says why, whatever `--only` shows of it.
 
 ## Other rules that a user would notice
 - An exit doesn't end the level. The player may walk past it, so gems and keys beyond it count as
@@ -45,6 +43,7 @@
 - Lines may end in LF or CR LF. A space isn't a tile, so a line of spaces is refused.
 - A malformed level or an unreadable file gets one message, and the other levels are still checked.
   A file with no level in it is bad input. The run exits with the highest code that it met.
+- With `--only`, `ok`, `FAILED` and the exit code are about the whole level.
 - A malformed level gets its message even if the flaw is outside the range of `--only`.
 - The numbers of `--only` are plain digits, with no sign or space, and may be of any size. The
   verdict gives them without leading zeros.
@@ -57,7 +56,8 @@
   comes after any levels that were already reported, and the rest of that file is left out.
 - A file that changes while it's being read is bad input, even if it only grows, and whether it's
   named or given by `< file`. A change that keeps its size and modification time needn't be seen,
-  and isn't. Nor is one to standard input that another program has read part of, or that's open for
-  writing too.
+  and isn't.
+- Standard input that was partly read before, or is open for writing too, counts as a pipe. So a
+  change to it needn't be seen.
 - Each level is held in memory whole, and so is its marked map until it's printed.
   If memory runs out, the exit code is 102.

@@ -47,6 +47,9 @@ That last line takes under a tenth of a second. `tmp/ledges generate --help` lis
 It exits with 0 if every level passes, 1 if one fails, 2 for a bad option or for input that's
 malformed or can't be read, and 3 if the output couldn't be written.
 
+A file that changes while it's being read is refused. But standard input that was partly read
+before, or is open for writing too, counts as a pipe, so a change to it may not be seen.
+
 ## One stretch of a level
 `--only` narrows the map and the report to some columns of every level, for `check` and
 `generate --check`. They count from 1, and both ends are included.
@@ -99,8 +102,9 @@ levels/keep.txt:2: FAILED: 46 x 13, columns 25-32, 1 of 1 gem reachable, 1 trap
 A level's rows are all the same width. A file may have many levels, with empty lines or comments
 between them. A comment is a line that begins with `;`.
 
-A malformed level gets one message. Its first character that isn't a tile is reported at its own line
-and column, even if its row is too long or too short. But if an earlier row is uneven, that row is.
+A malformed level gets one message. Its first character that isn't a tile is reported at its own
+line and column, even if its row is too long or too short. But if an earlier row is uneven, that row
+is reported instead.
 
 ## Movement
 The player fills one tile, and can be in any tile but a wall. The map's four edges are walls. A
@@ -210,6 +214,8 @@ proofs are against those, for a level of any size and a jump of any height from 
 - Each group of rows that the parser is given becomes one level, with just the tiles of its text.
   It's refused exactly when it has an uneven row, an unknown tile, no exit, no start, a second
   start, or a door with no key (src/parser.stet, src/level.stet).
+- If one of those rows is uneven or has a stray character, the flaw that's found is in the first
+  such row. It's that row's first stray character, if it has one (src/parser.stet, src/level.stet).
 - A long file that's named on the command line is only cut into pieces between levels. Each cut
   comes within 8 MB of the first place that it could use. Both assume that the file doesn't change
   meanwhile (src/cuts.stet).
@@ -225,8 +231,8 @@ finishes, or that it doesn't panic.
 - That every byte of the input gets to the parser, that every level then gets its report or its
   message, and that those are printed in order, with the right line numbers.
 - All that's printed, with or without `--only`: the report's words, counts and order, listing each
-  problem just once, joining a trap's tiles into one, the messages about malformed levels, the
-  marked map and the made-up levels.
+  problem just once, joining a trap's tiles into one, saying that a level fails outside the range,
+  the messages about malformed levels, the marked map and the made-up levels.
 - Reading the options, such as `--jump` and `--only`, and passing them on to the proved code.
 - The exit code.
 - That src/key_rules.stet says what "Movement" and "Keys and doors" do above.
@@ -234,12 +240,12 @@ finishes, or that it doesn't panic.
 | Tests | What they do |
 |-|-|
 | src/findings.tests, src/flood.tests, src/key_flood.tests | Compare with a plain search that shares no code with the program or its rules: on random maps with and without keys, thousands of tiny ones, caves, and tall maps for each height of jump |
-| src/main.tests | Compare all that `check` prints with a plain version, on random files and damaged ones, with and without `--only`, and with reads and writes that fail |
+| src/main.tests | Compare all that `check` prints with a plain version, on random files and damaged or mistyped ones, with and without `--only`, and with reads and writes that fail |
 | src/input.tests | Change a file, named or redirected, before and between its pieces |
 | test/large.py | Compare with a plain search on levels 5,000 tiles wide, or 2,000 with keys, compare `--only` with whole runs, check a long file with `STET_CORES` from 1 to 16, and time dozens of wide and winding levels, with and without keys |
 | test/winding.py, slow/towers.py | Time towers of many measurements, with jumps from 1 to 64. The second times 36 at full size, and is run by hand |
 
 **Checked at run time**
 - That a file's size and modification time are the same after each piece is read as they were when
-  it was opened. That includes a file given by `< file`.
+  it was opened. That includes a file given by `< file`, unless it counts as a pipe.
 - Any index or sum that isn't proved.
