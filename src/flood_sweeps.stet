@@ -404,10 +404,6 @@ proof fn logs_truly(change: Change, before: JumpLog, after: JumpLog) {
   claim every spot: Spot {
     chore = jumps_from(change.row.strip, spot)
     if change.is_told(chore) and change.skips(spot) { change.earlier().has_done(chore, spot) }
-  } by {
-    prove if spot.row == change.row.number {
-      spot == change.row.spot(spot.column - left_of(change.row.strip))
-    }
   }
 
   prove every strip: Int {
@@ -418,7 +414,6 @@ proof fn logs_truly(change: Change, before: JumpLog, after: JumpLog) {
     if before.has(strip, spot) {
       stays_done(change.earlier(), change.later(), jumps_from(strip, spot), spot)
     } else if after.has(strip, spot) {
-      prove spot == change.row.spot(spot.column - left_of(strip))
       does_chore(change, jumps_from(strip, spot), spot)
     }
   }

@@ -161,14 +161,7 @@ proof fn moves_group(
 
   claim queue.has_moved(at + 1, after, arriving)
 
-  prove every tile: Int {
-    every rows: Int {
-      queue.brings(at + 1, tile, rows)
-        == (queue.brings(at, tile, rows)
-          or (rows <= rows_after and queue.step.takes(queue.group(at), tile)))
-    }
-  }
-
+  // Whoever has arrived already can go at least as far as this group.
   prove every tile: Int {
     every rows in 1..=rows_after {
       if queue.brings(at, tile, 0) { queue.brings(at, tile, rows) }
@@ -210,8 +203,6 @@ proof fn flew_high(step: Step, before: Jumpers, after: Groups, arriving: Block) 
       if rows < before.groups.rows_left[at] and step.takes(before.groups.tiles[at], tile) {
         queue.brings(queue.size(), tile, rows)
       }
-    } by {
-      prove queue.rows(at + 1) == before.groups.rows_left[at]
     }
   }
 }
