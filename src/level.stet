@@ -162,9 +162,8 @@ fn flaw_in_uneven_row(text: [u8], row: Size, width: Size) -> Malformed {
 fn is_tile(symbol: u8) -> Bool {
   claim result == is_known(symbol)
 
-  [symbols.air, symbols.wall, symbols.platform, symbols.gem, symbols.start, symbols.exit].has(
-    symbol
-  )
+  others = [symbols.air, symbols.wall, symbols.platform, symbols.gem, symbols.start, symbols.exit]
+  others.has(symbol)
     or key_symbol(0) <= symbol <= key_symbol(letter_count - 1)
     or door_symbol(0) <= symbol <= door_symbol(letter_count - 1)
 }
