@@ -800,3 +800,44 @@ test "a level that passes, or has a problem listed, doesn't say so" with scenari
     expect check_level("--map off --only 6-9 ", level) == CommandResult { stdout, exit_code: 1 }
   })
 }
+
+// A worked example of winding towers. test/winding.py times large ones.
+
+test "towers are climbed and wound down with the highest jump" with scenarios {
+  level = """
+    ##########...........#...........##
+    ##########=#.#.#.#.#.#=#.#.#.#.#.##
+    ##########=#########.#=#########.##
+    ##########=#.........#=#.........##
+    ####*#####=#.#.#.#.#.#=#.#.#*#.#.##
+    ##########=#.#########=#.##########
+    ##########=#.........#=#.........##
+    ##########=#.#.#.#.#.#=#.#.#.#.#.##
+    ##########=#########.#=#########.##
+    ..a.b.c.d.=#.........#=#.........##
+    S.........=#..........=#..........E
+
+    """
+  stdout = """
+        1         11        21        31
+     1 |##########...........#...........##|
+     2 |##########=#.#.#.#.#.#=#.#.#.#.#.##|
+     3 |##########=#########.#=#########.##|
+     4 |##########=#.........#=#.........##|
+     5 |####!#####=#.#.#.#.#.#=#.#.#*#.#.##|
+     6 |##########=#.#########=#.##########|
+     7 |##########=#.........#=#.........##|
+     8 |##########=#.#.#.#.#.#=#.#.#.#.#.##|
+     9 |##########=#########.#=#########.##|
+    10 |..a.b.c.d.=#.........#=#.........##|
+    11 |S.........=#..........=#..........E|
+
+    {legends}
+    level.txt:5:5: unreachable gem
+    level.txt:1: FAILED: 35 x 11, 1 of 2 gems reachable, 4 of 4 keys reachable, 0 traps
+
+    """
+  with_tool(() => {
+    expect check_level("--jump 64 ", level) == CommandResult { stdout, exit_code: 1 }
+  })
+}
