@@ -59,17 +59,22 @@ test "an exit that can only be touched while falling doesn't save the floor belo
     == Listed { gems: [], traps: [(3, 0)], reaches_exit: true, passes: false }
 }
 
+fn expect_plain_findings(text: Str, jump_height: JumpHeight, traps: [Place]) {
+  world = World.new(text, jump_height)
+  (gems, keys) = (world.unreachable_gems(), world.unreachable_keys())
+  reaches_exit = world.can_escape(world.find('S')[0])
+  passes = reaches_exit and gems.is_empty() and keys.is_empty() and traps.is_empty()
+  expect check(text, jump_height) == Listed { gems, keys, traps, reaches_exit, passes }
+}
+
 type TestedHeight = Int where 1 <= it <= 5
 
 test "the gems and traps match the plain search exactly" (seed: u64, jump_height: TestedHeight) {
   set_time_limit(120s)
   text = random_maps.scattered(seed)
   world = World.new(text, jump_height)
-  gems = world.unreachable_gems()
   traps = world.traps()
-  reaches_exit = world.can_escape(world.find('S')[0])
-  passes = reaches_exit and gems.is_empty() and traps.is_empty()
-  expect check(text, jump_height) == Listed { gems, traps, reaches_exit, passes }
+  expect_plain_findings(text, jump_height, traps)
   expect world.traps_by_listed_moves() == traps
 }
 
@@ -145,14 +150,6 @@ test "a tile is a trap with some keys, though it's safe with others" {
 test "sets of keys are tried by size, and then in alphabetical order" {
   names = simplest_first.map(keys => "abcd".bytes.filter(key => locks.holds(keys, Int(key - 'a'))))
   expect Set.of(names).size == 16 and names.map(name => (name.size, name)).is_sorted()
-}
-
-fn expect_plain_findings(text: Str, jump_height: JumpHeight, traps: [Place]) {
-  world = World.new(text, jump_height)
-  (gems, keys) = (world.unreachable_gems(), world.unreachable_keys())
-  reaches_exit = world.can_escape(world.find('S')[0])
-  passes = reaches_exit and gems.is_empty() and keys.is_empty() and traps.is_empty()
-  expect check(text, jump_height) == Listed { gems, keys, traps, reaches_exit, passes }
 }
 
 test "with keys and doors, the findings match the plain search exactly" (

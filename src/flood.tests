@@ -1,6 +1,6 @@
 import ./plain_search { Place, World }
 import ./random_maps
-import ./sample_levels { exit_tiles, parse }
+import ./sample_levels { agreed_answer, exit_tiles, parse }
 
 fn places(parsed: Level, bitmap: [u64]) -> Set<Place> {
   found = parsed.grid.tiles(bitmap)
@@ -8,21 +8,11 @@ fn places(parsed: Level, bitmap: [u64]) -> Set<Place> {
   Set.of(found.map(tile => (tile.row, tile.column)))
 }
 
-// Says whether the exit can be reached. It checks that both floods give that answer, wherever the
-// level lies across a word boundary, and when it's mirrored.
 fn reaches_exit(rows: [Str], jump_height: JumpHeight = 3) -> Bool {
-  var answers = Set<Bool>()
-  for padding in 50..=64 {
-    for drawn in [rows.map(row => copy row.bytes), rows.map(row => row.bytes.reversed())] {
-      parsed = parse(drawn.map(row => "#".repeat(padding) + row.utf8_lossy()).join("\n"))
-      exit = exit_tiles(parsed)[0]
-      answers.add(parsed.grid.has(from_start(parsed, jump_height), exit))
-      answers.add(parsed.grid.has(to_exits(parsed, parsed.open, jump_height), parsed.start))
-    }
-  }
-
-  expect answers.size == 1
-  answers.has(true)
+  agreed_answer(rows, (parsed, exit) => [
+    parsed.grid.has(from_start(parsed, jump_height), exit),
+    parsed.grid.has(to_exits(parsed, parsed.open, jump_height), parsed.start),
+  ])
 }
 
 test "walking stops at a wall, and at a gap" {

@@ -1,6 +1,6 @@
 import ./plain_search { Place, World }
 import ./random_maps
-import ./sample_levels { parse }
+import ./sample_levels { agreed_answer, parse }
 
 // Lists the players' places, each with the letters of its keys.
 fn listed(found: Players) -> Set<(Place, Text)> {
@@ -15,22 +15,14 @@ fn listed(found: Players) -> Set<(Place, Text)> {
   all
 }
 
-// Says whether the exit can be reached. It checks that both floods give that answer, wherever the
-// level lies across a word boundary, and when it's mirrored.
 fn reaches_exit(rows: [Str], jump_height: JumpHeight = 3) -> Bool {
-  var answers = Set<Bool>()
-  for padding in 58..=64 {
-    for drawn in [rows.map(row => copy row.bytes), rows.map(row => row.bytes.reversed())] {
-      parsed = parse(drawn.map(row => "#".repeat(padding) + row.utf8_lossy()).join("\n"))
-      exit = sample_levels.exit_tiles(parsed)[0]
-      reached = from_start(parsed, jump_height)
-      answers.add(listed(reached).any(((place, _)) => place == (exit.row, exit.column)))
-      answers.add(to_exits(parsed, reached, jump_height).has_at(parsed.start, 0))
-    }
-  }
-
-  expect answers.size == 1
-  answers.has(true)
+  agreed_answer(rows, (parsed, exit) => {
+    reached = from_start(parsed, jump_height)
+    [
+      listed(reached).any(((place, _)) => place == (exit.row, exit.column)),
+      to_exits(parsed, reached, jump_height).has_at(parsed.start, 0),
+    ]
+  })
 }
 
 test "a door opens only to its own key, which is never used up" {

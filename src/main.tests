@@ -11,6 +11,16 @@ fn with_tool(scene: fn()) {
   scenarios.run(main, autostart: false, files: [("good", "S*E\n"), ("bad", "\nSE\n#?\n")], scene)
 }
 
+fn check_level(level: Str, options: Str = "") -> CommandResult {
+  scenarios.write_file("level.txt", level)
+  run_command("check {options} level.txt")
+}
+
+const legend =
+  ". reachable   * gem   ! unreachable gem   X trap   $ gem in a trap   s start in a trap"
+
+const key_legend = "a-d key   A-D door   ? unreachable key"
+
 test "levels come from files or standard input" with scenarios {
   with_tool(() => {
     verdict = "1: ok: 3 x 1, 1 of 1 gem reachable, 0 traps\n"
@@ -92,6 +102,14 @@ test "the printed gems and traps are the plain search's" (seed: u64) with scenar
   })
 }
 
+fn expect_plain_output(file: [u8], options: plain_check.Options) {
+  with_tool(() => {
+    scenarios.write_file("levels", file)
+    expect run_command("check {options.arguments()} levels")
+      == plain_check.check("levels", file, options)
+  })
+}
+
 fn options_from(style: u16) -> plain_check.Options {
   plain_check.Options {
     jump: 1 + Int(style) % 7,
@@ -102,36 +120,18 @@ fn options_from(style: u16) -> plain_check.Options {
 
 test "all that's printed is what the plain version prints" (seed: u64, style: u16) with scenarios {
   set_time_limit(120s)
-  file = random_maps.file(seed)
-  options = options_from(style)
-  with_tool(() => {
-    scenarios.write_file("levels", file)
-    expect run_command("check {options.arguments()} levels")
-      == plain_check.check("levels", file, options)
-  })
+  expect_plain_output(random_maps.file(seed), options_from(style))
 }
 
 test "with keys and doors, it prints what the plain version does" (seed: u64, style: u16)
     with scenarios {
   set_time_limit(120s)
-  file = random_maps.file_with_locks(seed)
-  options = options_from(style)
-  with_tool(() => {
-    scenarios.write_file("levels", file)
-    expect run_command("check {options.arguments()} levels")
-      == plain_check.check("levels", file, options)
-  })
+  expect_plain_output(random_maps.file_with_locks(seed), options_from(style))
 }
 
 test "a mistyped level gets the message that the plain version gives" (seed: u64) with scenarios {
   set_time_limit(120s)
-  file = random_maps.mistyped(seed)
-  options = plain_check.Options { map: "off" }
-  with_tool(() => {
-    scenarios.write_file("level", file)
-    expect run_command("check {options.arguments()} level")
-      == plain_check.check("level", file, options)
-  })
+  expect_plain_output(random_maps.mistyped(seed), plain_check.Options { map: "off" })
 }
 
 // Most ranges begin inside the levels, which are up to 131 tiles wide, and many near a word's end.
@@ -141,12 +141,7 @@ test "with a range, it prints what the plain version does" (seed: u64, style: u1
   file = if rng.below(2) == 0 { random_maps.file(seed) } else { random_maps.file_with_locks(seed) }
   from = [1 + rng.below(12), 56 + rng.below(16), 1 + rng.below(135)][rng.below(3)]
   to = from + rng.below([1, 8, 150][rng.below(3)])
-  options = plain_check.Options { ..options_from(style), only: (from, to) }
-  with_tool(() => {
-    scenarios.write_file("levels", file)
-    expect run_command("check {options.arguments()} levels")
-      == plain_check.check("levels", file, options)
-  })
+  expect_plain_output(file, plain_check.Options { ..options_from(style), only: (from, to) })
 }
 
 test "a report gives a reason exactly if its level fails, whatever the range" (seed: u64)
@@ -302,27 +297,18 @@ test "a level that can't be made is refused" with scenarios {
 
 // Worked examples of keys and doors.
 
-fn check_level(options: Str, level: Str) -> CommandResult {
-  scenarios.write_file("level.txt", level)
-  run_command("check {options}level.txt")
-}
-
-const legends = """
-  . reachable   * gem   ! unreachable gem   X trap   $ gem in a trap   s start in a trap
-  a-d key   A-D door   ? unreachable key
-  """
-
 test "a key opens its door" with scenarios {
   level = "S.a.A*E\n"
   stdout = """
        1
     1 |S.a.A*E|
 
-    {legends}
+    {legend}
+    {key_legend}
     level.txt:1: ok: 7 x 1, 1 of 1 gem reachable, 1 of 1 key reachable, 0 traps
 
     """
-  with_tool(() => { expect check_level("", level) == CommandResult { stdout } })
+  with_tool(() => { expect check_level(level) == CommandResult { stdout } })
 }
 
 test "a key behind its own door can't be reached" with scenarios {
@@ -331,7 +317,8 @@ test "a key behind its own door can't be reached" with scenarios {
        1
     1 |sXA ?!E|
 
-    {legends}
+    {legend}
+    {key_legend}
     level.txt:1:1: no exit can be reached from the start
     level.txt:1:6: unreachable gem
     level.txt:1:5: unreachable key a
@@ -340,7 +327,7 @@ test "a key behind its own door can't be reached" with scenarios {
 
     """
   with_tool(() => {
-    expect check_level("", level) == CommandResult { stdout, exit_code: 1 }
+    expect check_level(level) == CommandResult { stdout, exit_code: 1 }
   })
 }
 
@@ -361,13 +348,14 @@ test "a one-way drop strands a player who left the key above" with scenarios {
     4 |#####..###|
     5 |#####XXA.E|
 
-    {legends}
+    {legend}
+    {key_legend}
     level.txt:5:6: trap, 2 tiles wide, holding no keys
     level.txt:1: FAILED: 10 x 5, 0 of 0 gems reachable, 1 of 1 key reachable, 1 trap
 
     """
   with_tool(() => {
-    expect check_level("", level) == CommandResult { stdout, exit_code: 1 }
+    expect check_level(level) == CommandResult { stdout, exit_code: 1 }
   })
 }
 
@@ -398,7 +386,7 @@ test "a door is a floor until its key is picked up" with scenarios {
 
     """
   with_tool(() => {
-    expect check_level("--map off ", level) == CommandResult { stdout, exit_code: 1 }
+    expect check_level(level, "--map off") == CommandResult { stdout, exit_code: 1 }
   })
 }
 
@@ -419,7 +407,7 @@ test "a jump goes on past a key, and loses the floor that it left" with scenario
 
     """
   with_tool(() => {
-    expect check_level("--map off ", level) == CommandResult { stdout, exit_code: 1 }
+    expect check_level(level, "--map off") == CommandResult { stdout, exit_code: 1 }
   })
 }
 
@@ -440,13 +428,14 @@ test "a trap gives the fewest keys, and then the first alphabetically" with scen
     4 |.#####.###|
     5 |XXXXXXXXBE|
 
-    {legends}
+    {legend}
+    {key_legend}
     level.txt:5:1: trap, 8 tiles wide, holding a
     level.txt:1: FAILED: 10 x 5, 0 of 0 gems reachable, 2 of 2 keys reachable, 1 trap
 
     """
   with_tool(() => {
-    expect check_level("", level) == CommandResult { stdout, exit_code: 1 }
+    expect check_level(level) == CommandResult { stdout, exit_code: 1 }
   })
 }
 
@@ -477,14 +466,15 @@ test "an unreachable key is a problem on the map" with scenarios {
     5 |##|
     6 |##|
 
-    {legends}
+    {legend}
+    {key_legend}
     level.txt:4:22: unreachable key d
     level.txt:6:7: trap, 1 tile wide, holding bd
     level.txt:1: FAILED: 22 x 6, 1 of 1 gem reachable, 4 of 5 keys reachable, 1 trap
 
     """
   with_tool(() => {
-    expect check_level("--map problems --columns 10 ", level)
+    expect check_level(level, "--map problems --columns 10")
       == CommandResult { stdout, exit_code: 1 }
   })
 }
@@ -498,14 +488,11 @@ test "a door with no key is refused, and the other levels are checked" with scen
     """
   stderr = "ledges: level.txt:1:4: door B has no key\n"
   with_tool(() => {
-    expect check_level("--map off ", level) == CommandResult { stdout, stderr, exit_code: 2 }
+    expect check_level(level, "--map off") == CommandResult { stdout, stderr, exit_code: 2 }
   })
 }
 
 // Worked examples of `--only`.
-
-const legend =
-  ". reachable   * gem   ! unreachable gem   X trap   $ gem in a trap   s start in a trap"
 
 const two_pits = """
   ..*.............*.............
@@ -542,7 +529,7 @@ test "the report and the map show just the range" with scenarios {
 
     """
   with_tool(() => {
-    expect check_level("--only 11-24 ", two_pits) == CommandResult { stdout, exit_code: 1 }
+    expect check_level(two_pits, "--only 11-24") == CommandResult { stdout, exit_code: 1 }
   })
 }
 
@@ -566,7 +553,7 @@ test "a level that passes gives the range's counts" with scenarios {
 
     """
   with_tool(() => {
-    expect check_level("--only 5-14 ", level) == CommandResult { stdout }
+    expect check_level(level, "--only 5-14") == CommandResult { stdout }
   })
 }
 
@@ -577,8 +564,7 @@ test "a trap is listed whole if one of its tiles is in the range" with scenarios
 
     """
   with_tool(() => {
-    expect check_level("--only 20-20 --map off ", two_pits)
-      == CommandResult { stdout, exit_code: 1 }
+    expect check_level(two_pits, "--only 20-20 --map off") == CommandResult { stdout, exit_code: 1 }
   })
 }
 
@@ -599,14 +585,15 @@ test "keys, and what's held in a trap, are shown for the range" with scenarios {
     4 |..###|
     5 |XXA.E|
 
-    {legends}
+    {legend}
+    {key_legend}
     level.txt:1:12: unreachable key b
     level.txt:5:6: trap, 4 tiles wide, holding no keys
     level.txt:1: FAILED: 12 x 5, columns 8-12, 0 of 0 gems reachable, 0 of 1 key reachable, 1 trap
 
     """
   with_tool(() => {
-    expect check_level("--only 8-12 ", level) == CommandResult { stdout, exit_code: 1 }
+    expect check_level(level, "--only 8-12") == CommandResult { stdout, exit_code: 1 }
   })
 }
 
@@ -643,7 +630,7 @@ test "panels begin at the range, which may run past the edge" with scenarios {
 
     """
   with_tool(() => {
-    expect check_level("--only 9-500 --map problems --columns 10 ", two_pits)
+    expect check_level(two_pits, "--only 9-500 --map problems --columns 10")
       == CommandResult { stdout, exit_code: 1 }
   })
 }
@@ -668,13 +655,14 @@ test "a level that ends before the range has no map, and counts nothing" with sc
     6 |...|
     7 |XXX|
 
-    {legends}
+    {legend}
+    {key_legend}
     level.txt:7:6: trap, 4 tiles wide, holding no keys
     level.txt:3: FAILED: 12 x 5, columns 7-9, 0 of 0 gems reachable, 0 of 0 keys reachable, 1 trap
 
     """
   with_tool(() => {
-    expect check_level("--only 7-9 ", level) == CommandResult { stdout, exit_code: 1 }
+    expect check_level(level, "--only 7-9") == CommandResult { stdout, exit_code: 1 }
   })
 }
 
@@ -699,7 +687,7 @@ test "a start with no way out is reported from outside the range" with scenarios
 
     """
   with_tool(() => {
-    expect check_level("--only 6-10 ", level) == CommandResult { stdout, exit_code: 1 }
+    expect check_level(level, "--only 6-10") == CommandResult { stdout, exit_code: 1 }
   })
 }
 
@@ -724,8 +712,7 @@ test "a level still fails if its gem, key or trap is outside the range" with sce
 
     """
   with_tool(() => {
-    expect check_level("--only 1-2 --map problems ", level)
-      == CommandResult { stdout, exit_code: 1 }
+    expect check_level(level, "--only 1-2 --map problems") == CommandResult { stdout, exit_code: 1 }
   })
 }
 
@@ -753,7 +740,7 @@ test "a stray character is reported where it is, unless an earlier row is uneven
     ("S...E\n####\n#×###\n", "2:5: this row isn't as wide as the level's first"),
   )
   with_tool(() => {
-    expect check_level("", level)
+    expect check_level(level)
       == CommandResult { stderr: "ledges: level.txt:{message}\n", exit_code: 2 }
   })
 }
@@ -763,7 +750,7 @@ test "a no-break space is reported where it is, and the next level is checked" w
   stdout = "level.txt:5: ok: 5 x 1, 1 of 1 gem reachable, 0 traps\n"
   stderr = "ledges: level.txt:3:2: {stray}\n"
   with_tool(() => {
-    expect check_level("--map off ", level) == CommandResult { stdout, stderr, exit_code: 2 }
+    expect check_level(level, "--map off") == CommandResult { stdout, stderr, exit_code: 2 }
   })
 }
 
@@ -780,7 +767,7 @@ test "a level that fails with no problem listed says that it's outside the range
 
     """
   with_tool(() => {
-    expect check_level("--only 1-3 ", "S.E#*\n") == CommandResult { stdout, exit_code: 1 }
+    expect check_level("S.E#*\n", "--only 1-3") == CommandResult { stdout, exit_code: 1 }
   })
 }
 
@@ -797,7 +784,7 @@ test "a level that passes, or has a problem listed, doesn't say so" with scenari
 
     """
   with_tool(() => {
-    expect check_level("--map off --only 6-9 ", level) == CommandResult { stdout, exit_code: 1 }
+    expect check_level(level, "--map off --only 6-9") == CommandResult { stdout, exit_code: 1 }
   })
 }
 
@@ -832,12 +819,13 @@ test "towers are climbed and wound down with the highest jump" with scenarios {
     10 |..a.b.c.d.=#.........#=#.........##|
     11 |S.........=#..........=#..........E|
 
-    {legends}
+    {legend}
+    {key_legend}
     level.txt:5:5: unreachable gem
     level.txt:1: FAILED: 35 x 11, 1 of 2 gems reachable, 4 of 4 keys reachable, 0 traps
 
     """
   with_tool(() => {
-    expect check_level("--jump 64 ", level) == CommandResult { stdout, exit_code: 1 }
+    expect check_level(level, "--jump 64") == CommandResult { stdout, exit_code: 1 }
   })
 }

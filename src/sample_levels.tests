@@ -16,3 +16,18 @@ pub fn exit_tiles(level: Level) -> List<Tile> {
   for word in level.exits { exits[level.grid.word_of(word.first)] |= word.tiles }
   level.grid.tiles(exits)
 }
+
+// Says whether the exit can be reached. `ask` gives each flood's answer for a level and its exit.
+// They all have to agree, wherever the level lies across a word boundary, and when it's mirrored.
+pub fn agreed_answer(rows: [Str], ask: fn(Level, Tile) -> [Bool; 2]) -> Bool {
+  var answers = Set<Bool>()
+  for padding in 50..=64 {
+    for drawn in [rows.map(row => copy row.bytes), rows.map(row => row.bytes.reversed())] {
+      parsed = parse(drawn.map(row => "#".repeat(padding) + row.utf8_lossy()).join("\n"))
+      answers.extend(ask(parsed, exit_tiles(parsed)[0]))
+    }
+  }
+
+  expect answers.size == 1
+  answers.has(true)
+}
