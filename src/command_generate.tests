@@ -39,3 +39,39 @@ test "a range applies to made-up levels that are checked, and not to those that 
     expect checked == run_command("check --only 120-180 seed-7")
   })
 }
+
+test "a seed always makes the same level" with scenarios {
+  stdout = """
+    ; seed 7
+    .........*..............................
+    ........................................
+    ........................................
+    ........................................
+    ...............#######..................
+    ........===....#.....#..................
+    .S.............#..*...........*.......E.
+    ########################################
+    ########################################
+    ########################################
+    ########################################
+    ########################################
+    ; seed 8
+    ........................................
+    .........*..............................
+    ........................................
+    ........................................
+    ...............#######..................
+    ........===....#.....#..................
+    .S.............#..*..#................E.
+    ########################################
+    ########################################
+    ########################################
+    ########################################
+    ########################################
+
+    """
+  with_tool(() => {
+    expect run_command("generate --seed 7 --count 2 --width 40 --height 12 --flaws 50")
+      == CommandResult { stdout }
+  })
+}

@@ -280,3 +280,33 @@ test "a report gives a reason exactly if its level fails, whatever the range" (s
     expect verdicts == levels.size
   })
 }
+
+test "a range is given without its leading zeros" with scenarios {
+  level = "...SEa...\n" + "...###...\n".repeat(4)
+  stdout = """
+       8
+    1 |  |
+    2 |..|
+    3 |..|
+    4 |..|
+    5 |XX|
+
+    {legend}
+    {key_legend}
+    level.txt:5:7: trap, 3 tiles wide, holding a
+    level.txt:1: FAILED: 9 x 5, columns 8-20, 0 of 0 gems reachable, 0 of 0 keys reachable, 1 trap
+
+    """
+  with_tool(() => {
+    expect check_level(level, "--only 008-020") == CommandResult { stdout, exit_code: 1 }
+  })
+}
+
+test "a level is refused for a flaw that's outside the range" with scenarios {
+  stdout = "level.txt:3: ok: 6 x 1, columns 1-3, 1 of 1 gem reachable, 0 traps\n"
+  stderr = "ledges: level.txt:1:6: this level already has a start\n"
+  with_tool(() => {
+    expect check_level("S.E..S\n\nS.*E#E\n", "--map off --only 1-3")
+      == CommandResult { stdout, stderr, exit_code: 2 }
+  })
+}

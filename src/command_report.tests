@@ -90,3 +90,72 @@ test "towers are climbed and wound down with the highest jump" with scenarios {
     expect check_level(level, "--jump 64") == CommandResult { stdout, exit_code: 1 }
   })
 }
+
+test "a fall ends on a platform, in a file with a byte order mark and CR LF" with scenarios {
+  input = "\u{feff}; a fall onto a platform\r\nS..#.\r\n...#.\r\n..E#E\r\n===##\r\n.*.##\r\n"
+  stdout = """
+       1
+    2 |S..# |
+    3 |...# |
+    4 |..E#E|
+    5 |===##|
+    6 | ! ##|
+
+    {legend}
+    stdin:6:2: unreachable gem
+    stdin:2: FAILED: 5 x 5, 0 of 1 gem reachable, 0 traps
+
+    """
+  with_tool(() => {
+    expect run_command("check", input) == CommandResult { stdout, exit_code: 1 }
+  })
+}
+
+// A jump of 8 is the highest that jumpers.stet counts as low.
+test "jumps of 8 and 9 each climb a wall of their own height, and no higher" with scenarios {
+  walls = [8, 9, 10].map(height => ".E\n{".#\n".repeat(height - 1)}S#\n").join("\n")
+  with_8 = """
+    level.txt:1: ok: 2 x 9, 0 of 0 gems reachable, 0 traps
+    level.txt:20:1: no exit can be reached from the start
+    level.txt:20:1: trap, 1 tile wide
+    level.txt:11: FAILED: 2 x 10, 0 of 0 gems reachable, 1 trap
+    level.txt:32:1: no exit can be reached from the start
+    level.txt:32:1: trap, 1 tile wide
+    level.txt:22: FAILED: 2 x 11, 0 of 0 gems reachable, 1 trap
+
+    """
+  with_9 = """
+    level.txt:1: ok: 2 x 9, 0 of 0 gems reachable, 0 traps
+    level.txt:11: ok: 2 x 10, 0 of 0 gems reachable, 0 traps
+    level.txt:32:1: no exit can be reached from the start
+    level.txt:32:1: trap, 1 tile wide
+    level.txt:22: FAILED: 2 x 11, 0 of 0 gems reachable, 1 trap
+
+    """
+  with_tool(() => {
+    expect check_level(walls, "--jump 8 --map off")
+      == CommandResult { stdout: with_8, exit_code: 1 }
+    expect check_level(walls, "--jump 9 --map off")
+      == CommandResult { stdout: with_9, exit_code: 1 }
+  })
+}
+
+test "a gap of five is cleared, and a gap of six isn't" with scenarios {
+  gaps = [5, 6].map(width => {
+    air = ".".repeat(width)
+    ".{air}.\n".repeat(3) + "S{air}E\n" + "#{air}#\n".repeat(4)
+  })
+
+  stdout = """
+    level.txt:8:2: trap, 5 tiles wide
+    level.txt:1: FAILED: 7 x 8, 0 of 0 gems reachable, 1 trap
+    level.txt:13:1: no exit can be reached from the start
+    level.txt:13:1: trap, 1 tile wide
+    level.txt:17:2: trap, 6 tiles wide
+    level.txt:10: FAILED: 8 x 8, 0 of 0 gems reachable, 2 traps
+
+    """
+  with_tool(() => {
+    expect check_level(gaps.join("\n"), "--map off") == CommandResult { stdout, exit_code: 1 }
+  })
+}

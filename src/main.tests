@@ -72,6 +72,25 @@ test "bad input is reported, and the other levels are still checked" with scenar
   })
 }
 
+test "bad input outranks a failed level in the exit code" with scenarios {
+  stdout = """
+    good:1: ok: 3 x 1, 1 of 1 gem reachable, 0 traps
+    stdin:1:4: unreachable gem
+    stdin:1: FAILED: 4 x 1, 0 of 1 gem reachable, 0 traps
+
+    """
+  stderr = """
+    ledges: "missing": no such file or folder
+    ledges: empty: there's no level in it
+
+    """
+  with_tool(() => {
+    scenarios.write_file("empty", "; nothing yet\n")
+    expect run_command("check -m off good missing empty -", input: "SE#*")
+      == CommandResult { stdout, stderr, exit_code: 2 }
+  })
+}
+
 test "an input gets one message if it can't be read, and the rest of it is left out"
     with Log = FakeLog.new() {
   var run = Run {}
