@@ -182,7 +182,7 @@ hurdles with each of the 16 sets of keys. On four cores, 36 of them, each 8,011 
 15 s with any jump. **The slowest time is about 17 s,** with a jump of 64, for the worst of some
 2,000 towers and other shapes of that size. A busy machine may take a third longer.
 
-    python3 slow/towers.py tmp/ledges
+    python3 slow/time_towers.py tmp/ledges
 
 A jump of over 8 takes another 72 bytes for each row of a level, to remember where it was made from.
 
@@ -242,8 +242,8 @@ finishes, or that it doesn't panic.
 | src/findings.tests, src/flood.tests, src/key_flood.tests | Compare with a plain search that shares no code with the program or its rules: on random maps with and without keys, thousands of tiny ones, caves, and tall maps for each height of jump |
 | src/main.tests | Compare all that `check` prints with a plain version, on random files and damaged or mistyped ones, with and without `--only`, and with reads and writes that fail |
 | src/input.tests | Change a file, named or redirected, before and between its pieces |
-| test/large.py | Compare with a plain search on levels 5,000 tiles wide, or 2,000 with keys, compare `--only` with whole runs, check a long file with `STET_CORES` from 1 to 16, and time dozens of wide and winding levels, with and without keys |
-| test/winding.py, slow/towers.py | Time towers of many measurements, with jumps from 1 to 64. The second times 36 at full size, and is run by hand |
+| test/answers.py, test/cores.py, test/speed.py | Compare with a plain search on levels 5,000 tiles wide, or 2,000 with keys, compare `--only` with whole runs, check a long file with `STET_CORES` from 1 to 16, and time dozens of wide and winding levels, with and without keys |
+| test/winding.py, slow/time_towers.py | Time towers of many measurements, with jumps from 1 to 64. The second times 36 at full size, and is run by hand |
 
 **Checked at run time**
 - That a file's size and modification time are the same after each piece is read as they were when

@@ -1,16 +1,26 @@
 #!/usr/bin/env python3
-"""Checks that the built program, $PROGRAM, takes about as long however a level winds.
-
-Machines differ, and scripts may be run on a build that has no vector code. So the limit is a
-multiple of the processor time that the plainest towers take with the lowest jump. In a full build,
-36 of those take about 9 s on four cores.
-"""
+"""Checks that the built program is quick however a level winds."""
 import os
 import random
 import resource
 import subprocess
 
-from towers import Towers
+from level_makers import Towers, winding_from_side_to_side, winding_up_and_down, with_optional_keys
+from program import check_in_seconds
+
+
+def check_two_dozen(rows):
+    code, report = check_in_seconds(("\n".join(rows) + "\n\n") * 24)
+    assert code == 0 and report.count(": ok: ") == 24
+
+
+def levels_that_wind_take_seconds():
+    check_two_dozen(winding_up_and_down(5000, 100))
+    check_two_dozen(winding_from_side_to_side(5000, 25))
+
+    # These are flooded 16 times over, and scripts are run on a build that has no vector code.
+    check_two_dozen(with_optional_keys(winding_up_and_down(2000, 24)))
+    check_two_dozen(with_optional_keys(winding_from_side_to_side(2000, 5)))
 
 
 def seconds_to_pass(text, jump):
@@ -25,6 +35,9 @@ def seconds_to_pass(text, jump):
 
 
 def expect_quick(cases, width):
+    """Machines differ, and scripts may be run on a build that has no vector code. So the limit is a
+    multiple of the processor time that the plainest towers take with the lowest jump. In a full
+    build, 36 of those take about 9 s on four cores."""
     limit = 5 * seconds_to_pass(Towers().text(width), jump=1)
     for towers, jump in cases:
         seconds = seconds_to_pass(towers.text(width), jump)
@@ -47,6 +60,7 @@ def towers_of_any_measurements_are_quick_with_any_jump():
     expect_quick([(Towers.drawn(rng, jump), jump) for jump in jumps], width=1011)
 
 
+levels_that_wind_take_seconds()
 wide_towers_are_quick_with_the_highest_jump()
 jumps_over_old_ground_are_quick()
 towers_of_any_measurements_are_quick_with_any_jump()

@@ -1,7 +1,7 @@
 #!/usr/bin/env python3
-"""Times 36 levels of towers, each 8,011 by 197, on a full build: python3 slow/towers.py PROGRAM
+"""Times 36 full-size levels of towers on a full build: python3 slow/time_towers.py PROGRAM
 
-The first towers are the second review's, and the others are the slowest that have been found.
+The first towers are the plainest, and the others are the slowest that have been found.
 """
 import subprocess
 import sys
@@ -9,7 +9,7 @@ import time
 from pathlib import Path
 
 sys.path.insert(0, str(Path(__file__).parent.parent / "test"))
-from towers import Towers
+from level_makers import Towers
 
 COUNT = 36
 LIMIT_SECONDS = 40  # This is for four cores.

@@ -1,10 +1,53 @@
-"""Makes levels of winding towers, which are the slowest kind to flood."""
+"""Makes the levels that the scripts check and time."""
 from dataclasses import dataclass
+
+
+def with_locks(rows, rng, keys, doors):
+    """Turns that many tiles of air into keys, and that many into doors, of each letter."""
+    tiles = list("\n".join(rows))
+    letters = list("abcd" * keys + "ABCD" * doors)
+    while letters:
+        at = rng.randrange(len(tiles))
+        if tiles[at] == ".":
+            tiles[at] = letters.pop()
+    return "".join(tiles).splitlines()
+
+
+def with_optional_keys(rows):
+    """Moves the start to a new passage below the level, from which any of the keys can be taken."""
+    width = len(rows[0])
+    passage = ["=#a#b#c#d", "........S"]
+    return [*rows[:-1], rows[-1].replace("S", "."), *[row.ljust(width, "#") for row in passage]]
+
+
+def winding_up_and_down(width, height):
+    """The only route climbs and drops through the whole height, every four columns."""
+    last = height - 1
+    shafts = [
+        ("=" if row % 2 else ".") + ("." if row == 0 else "#") + "." + ("." if row == last else "#")
+        for row in range(height)
+    ]
+    rows = [row * (width // 4) for row in shafts]
+    rows[-1] = "S" + rows[-1][1:-1] + "E"
+    return rows
+
+
+def winding_from_side_to_side(width, floors):
+    """The only route crosses the whole width on each floor, over a hurdle every four columns."""
+    ceiling = "#" * (width - 1) + "="
+    rows = []
+    for floor in range(floors):
+        rows += [ceiling[::-1] if floor % 2 else ceiling, "." * width, "..#." * (width // 4)]
+    rows[1] = rows[1][:-1] + "E"
+    rows[-1] = "S" + rows[-1][1:]
+    return rows
 
 
 @dataclass(frozen=True)
 class Towers:
-    """A hall has four keys, which the player may take or leave. In each of the towers that follow,
+    """Winding towers are the slowest kind of level to flood.
+
+    A hall has four keys, which the player may take or leave. In each of the towers that follow,
     they climb a ladder of platforms, and wind down through stories of hurdles. The level passes if
     a jump is as high as a hurdle, and as a step of the ladder."""
 
