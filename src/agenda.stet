@@ -236,7 +236,6 @@ pub inline fn Sweep.current(self) -> Row {
     and result.strip == @strip
     and result.number == @row_number()
     and result.stride == @stride
-  claim result.skipped == Block.empty()
   claim every chore: Chore {
     if @is_at(chore) {
       result.is_pending and (chore.duty is not :walk or result.is_unwalked)

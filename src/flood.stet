@@ -16,7 +16,7 @@ import ./course {
 }
 import ./grid { Bitmap, Grid, Spot, Tile, has_tile, word_bits }
 import ./jump_log { JumpLog }
-import ./jumpers { JumpHeight, Jumpers, Step, can_stop_sooner, highest_low_jump }
+import ./jumpers { JumpHeight, Jumpers, Step, can_stop_sooner }
 import ./ledge
 import ./level { Level, has_exit }
 import ./rules { can_escape, is_reachable, world_of }
@@ -163,16 +163,16 @@ inline fn Terrain.flood(self, edit reached: [u64], edit agenda: Agenda) {
 
   claim every spot: Spot { @course().world.has(reached, spot) == @course().is_due(spot) }
 
-  var jumpers = Jumpers.nobody(@jump_height), log = JumpLog.new(agenda.height, @jump_height)
+  var jumpers = Jumpers.nobody(@jump_height, agenda.height)
   while agenda.next_place() is some(place) {
     // All the work that's left is on the agenda, and nobody's in midair.
-    invariant is_between_sweeps(@course(), reached, agenda, log) and are_empty(jumpers)
+    invariant is_between_sweeps(@course(), reached, agenda, jumpers.log()) and are_empty(jumpers)
 
-    @sweep(:fall, place, edit reached, edit agenda, edit jumpers, edit log)
-    @sweep(:jump, place, edit reached, edit agenda, edit jumpers, edit log)
+    @sweep(:fall, place, edit reached, edit agenda, edit jumpers)
+    @sweep(:jump, place, edit reached, edit agenda, edit jumpers)
   }
 
-  proof is_complete(@course(), reached, agenda, log)
+  proof is_complete(@course(), reached, agenda, jumpers.log())
 }
 
 inline fn Terrain.sweep(
@@ -182,11 +182,10 @@ inline fn Terrain.sweep(
   edit reached: [u64],
   edit agenda: Agenda,
   edit jumpers: Jumpers,
-  edit log: JumpLog,
 ) {
-  proved require is_between_sweeps(@course(), reached, agenda, log) and are_empty(jumpers)
+  proved require is_between_sweeps(@course(), reached, agenda, jumpers.log()) and are_empty(jumpers)
   proved require agenda.has_patch(place.strip, place.depth) and jumpers.height == @jump_height
-  claim is_between_sweeps(@course(), reached, agenda, log) and are_empty(jumpers)
+  claim is_between_sweeps(@course(), reached, agenda, jumpers.log()) and are_empty(jumpers)
   claim agenda.has_patch(place.strip, place.depth)
 
   begun = agenda.begin_sweep(place, move, direction_of(@way, move))
@@ -197,27 +196,27 @@ inline fn Terrain.sweep(
     old agenda,
     agenda,
     begun,
-    log,
+    jumpers.log(),
   )
   var sweep = copy begun else return
-  is_logged = move is :jump and @jump_height > highest_low_jump
   loop {
     // All the work that's left is on the agenda, in the sweep's hands or in midair.
-    invariant is_sweeping(@course(), state_in(move, reached, arriving, jumpers), agenda, sweep, log)
+    invariant is_sweeping(
+      @course(),
+      state_in(move, reached, arriving, jumpers),
+      agenda,
+      sweep,
+      jumpers.log(),
+    )
     invariant move is :jump or are_empty(jumpers)
 
-    var row = sweep.current()
-    if is_logged {
-      row.skipped = if row.is_pending { log.tiles_in(row) } else { row.load(reached) }
-    }
-
-    spec logged = log
+    row = sweep.current()
+    spec logged = jumpers.log()
     spec before = state_in(move, reached, arriving, jumpers)
     spec held = agenda
     spec was = sweep
     proof is_ready(@course(), row, before, agenda, sweep, logged)
     done = @visit(move, row, edit reached, edit arriving, edit jumpers)
-    if is_logged { log.note(row, reached) }
     has_next = sweep.advance(edit agenda, done)
     spec after = state_in(move, reached, arriving, jumpers)
     proof moves_on(
@@ -227,7 +226,7 @@ inline fn Terrain.sweep(
       logged,
       agenda,
       sweep,
-      log,
+      jumpers.log(),
       has_next,
     )
     if not has_next { return }

@@ -171,8 +171,8 @@ inline fn Terrain.jump(
 
   row.add(players, edit reached)
   fresh = players.outside(before)
-  leaving =
-    (if row.is_pending { players.outside(row.skipped).union(fresh) } else { fresh }).within(ledges)
+  ready = (if row.is_pending { players } else { fresh }).within(ledges)
+  leaving = jumpers.launch(row, ready)
   above = row.load(@open, -1).within(row.inside)
 
   // A jump needn't be followed onto a ledge that's reached, since a whole one is made from there.
@@ -197,6 +197,12 @@ inline fn Terrain.jump(
     prove Flyers { arriving, jumpers }.has(tile, 0) == arriving.has(tile)
   }
 
+  prove every tile in 0..strip_width {
+    above.has(tile) == @course().world.is_open(change.ahead(tile))
+      and passable.has(tile) == (above.has(tile) and not change.can_drop(tile))
+  }
+
+  proof launches_once(change, ready, leaving)
   proof carries(change, leaving, above, passable)
   proof stays_on_map(change, arriving)
   done
@@ -327,12 +333,8 @@ inline fn Terrain.undo_jump(
   }
 
   // A jump needn't be followed through a tile that's reached, since a whole one is undone from it.
-  leaving = if row.is_pending {
-    before.within(open).outside(row.skipped).union(fresh)
-  } else {
-    fresh
-  }
-
+  ready = if row.is_pending { before.within(open).union(fresh) } else { fresh }
+  leaving = jumpers.launch(row, ready)
   passable = row.load(@open, 1).within(open).outside(row.load(reached, 1))
   @fly_on(edit arriving, edit jumpers, leaving, from: Block.full(), into: passable)
   done = Visit.of(fresh, arriving)
@@ -359,6 +361,7 @@ inline fn Terrain.undo_jump(
     prove Flyers { arriving, jumpers }.has(tile, 0) == arriving.has(tile)
   }
 
+  proof launches_once(change, ready, leaving)
   proof carries(change, leaving, Block.full(), passable)
   proof stays_on_map(change, arriving)
   done

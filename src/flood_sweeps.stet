@@ -294,14 +294,18 @@ spec fn Change.raises(self, chore: Chore) -> Bool {
       or (chore.strip == @row.strip + 1 and has_bit(@done.changed, block.size - 1)))
 }
 
+spec fn Change.leaves_to_log(self, chore: Chore, spot: Spot) -> Bool {
+  chore == jumps_from(@row.strip, spot) and @skips(spot)
+}
+
 proof fn does_chore(change: Change, chore: Chore, spot: Spot) {
   require change.is_reported(),
     change.walks_all(),
     change.carries_all(),
     has_row(change.course, change.row)
   require covers(change.course, chore, spot), change.has(spot)
-  require not change.had(spot) or (change.is_told(chore) and not change.skips(spot))
-  require not change.raises(chore)
+  require not change.had(spot) or change.is_told(chore)
+  require not change.raises(chore), not change.leaves_to_log(chore, spot)
   claim change.later().has_done(chore, spot)
 
   left = left_of(chore.strip)
@@ -375,21 +379,9 @@ proof fn stays_well_aimed(change: Change) {
   }
 }
 
-// A visit that's logged skips what's in the log or, if its row isn't pending, all that was there
-// before. The log gains only what it doesn't skip.
+// A jump has the log in its state, and a fall leaves it alone.
 spec fn Change.keeps_log(self, before: JumpLog, after: JumpLog) -> Bool {
-  if after == before and @row.skipped == Block.empty() { return true }
-  @move is :jump
-    and after.has_noted(before, @row, @after.reached)
-    and every tile in 0..strip_width {
-      if @row.is_pending {
-        @row.skipped.has(tile) == before.has(@row.strip, @row.spot(tile))
-      } else if @had(@row.spot(tile)) {
-        @row.skipped.has(tile)
-      } else {
-        true
-      }
-    }
+  if @move is :jump { before == @before.log() and after == @after.log() } else { after == before }
 }
 
 proof fn logs_truly(change: Change, before: JumpLog, after: JumpLog) {
@@ -399,11 +391,13 @@ proof fn logs_truly(change: Change, before: JumpLog, after: JumpLog) {
     has_row(change.course, change.row)
   require change.later().follows(change.earlier()), change.course.world.jump_height <= word_bits
   require change.earlier().bears_out(before), change.keeps_log(before, after)
+  require change.logs_no_more()
 
   claim change.later().bears_out(after)
   claim every spot: Spot {
-    chore = jumps_from(change.row.strip, spot)
-    if change.is_told(chore) and change.skips(spot) { change.earlier().has_done(chore, spot) }
+    if change.skips(spot) {
+      change.earlier().has_done(jumps_from(change.row.strip, spot), spot)
+    }
   }
 
   prove every strip: Int {
@@ -442,7 +436,7 @@ proof fn keeps_track(change: Change, held: Chores, chores: Chores) {
     }
   } by {
     if covers(change.course, chore, spot) and change.has(spot) and not chores.has(chore) {
-      if change.had(spot) and (not change.is_told(chore) or change.skips(spot)) {
+      if (change.had(spot) and not change.is_told(chore)) or change.leaves_to_log(chore, spot) {
         stays_done(change.earlier(), change.later(), chore, spot)
       } else {
         does_chore(change, chore, spot)

@@ -30,6 +30,10 @@ spec fn Flyers.are_nested(self, longest: Int) -> Bool {
 
 spec data State { reached: List<u64>, flyers: Flyers }
 
+spec fn State.log(self) -> JumpLog {
+  if @flyers.jumpers is some(jumpers) { jumpers.log() } else { jump_log.blank() }
+}
+
 spec fn falling(reached: [u64], arriving: Block) -> State {
   State { reached, flyers: Flyers { arriving, jumpers: none } }
 }
@@ -115,13 +119,29 @@ spec fn Change.walks_all(self) -> Bool {
 
 spec fn Change.ahead(self, tile: Int) -> Spot { @course.next(@move, @row.spot(tile), 0) }
 
+// The log says that this tile has been jumped from already.
 spec fn Change.skips(self, spot: Spot) -> Bool {
-  @move is :jump and @row.skipped.has(spot.column - left_of(@row.strip))
+  @move is :jump and @before.log().has(@row.strip, spot)
 }
 
 // The move may not have been made from this tile of the row yet.
 spec fn Change.owes_move(self, spot: Spot) -> Bool {
-  not @had(spot) or (@row.is_pending and not @skips(spot))
+  (not @had(spot) or @row.is_pending) and not @skips(spot)
+}
+
+// The log only gains tiles that the visit has to jump from.
+spec fn Change.logs_no_more(self) -> Bool {
+  every strip: Int {
+    every spot: Spot {
+      if @after.log().has(strip, spot) and not @before.log().has(strip, spot) {
+        strip == @row.strip
+          and spot.row == @row.number
+          and is_in_strip(strip, spot.column)
+          and @has(spot)
+          and @owes_move(spot)
+      }
+    }
+  }
 }
 
 // A flight can be dropped at a reached tile if it ends there, or if another is launched from there.
@@ -176,6 +196,7 @@ spec fn Change.is_visit(self) -> Bool {
     and @walks_all()
     and @carries_all()
     and @carries_no_more()
+    and @logs_no_more()
     and @after.flyers.are_nested(@course.longest(@move))
     and if @done.goes_on { 0 <= @ahead(0).row < @course.world.grid.height }
 }
@@ -241,6 +262,21 @@ spec fn Change.is_launch(self, leaving: Block) -> Bool {
     can_launch = @has(from) and @course.launches(@move, from)
     if leaving.has(tile) { can_launch } else { not can_launch or not @owes_move(from) }
   }
+}
+
+// Those who are `ready` can be launched, and the visit is told of them or has just reached them.
+spec fn Change.has_ready(self, ready: Block) -> Bool {
+  every tile in 0..strip_width {
+    from = @row.spot(tile)
+    ready.has(tile)
+      == (@has(from) and @course.launches(@move, from) and (not @had(from) or @row.is_pending))
+  }
+}
+
+proof fn launches_once(change: Change, ready: Block, leaving: Block) {
+  require change.move is :jump, change.has_ready(ready)
+  require change.after.log().has_launched(change.before.log(), change.row, ready, leaving)
+  claim change.is_launch(leaving) and change.logs_no_more()
 }
 
 // The two masks let through the steps that are allowed, other than those that can be dropped.

@@ -4,9 +4,8 @@
 // and a high one may cross dozens of rows. A flood stays in one strip for long stretches, so each
 // row just remembers the last strip that it was swept in. Forgetting a jump only costs time.
 import ./block { Block }
-import ./grid { Spot, has_tile }
-import ./jumpers { JumpHeight, highest_low_jump }
-import ./strips { Row, is_in_strip, left_of }
+import ./grid { Spot }
+import ./strips { Row, left_of }
 
 pub type JumpLog { rows: List<Entry> }
 
@@ -26,40 +25,48 @@ pub spec fn JumpLog.is_empty(self) -> Bool {
   }
 }
 
-// A low jump isn't logged, so it gets no rows.
-pub fn JumpLog.new(height: Int, jump_height: JumpHeight) -> JumpLog {
+pub spec fn blank() -> JumpLog {
   claim result.is_empty()
 
-  if jump_height <= highest_low_jump { return JumpLog { rows: [] } }
-  JumpLog { rows: List.filled(height, Entry { strip: 0, tiles: Block.empty() }) }
+  JumpLog { rows: [] }
 }
 
-pub inline fn JumpLog.tiles_in(self, row: Row) -> Block {
-  claim every tile: Int { result.has(tile) == @has(row.strip, row.spot(tile)) }
+pub fn JumpLog.new(level_height: Int) -> JumpLog {
+  claim result.is_empty()
 
-  if @rows.get(row.number) is some(entry) and entry.strip == row.strip { return entry.tiles }
-  Block.empty()
+  JumpLog { rows: List.filled(level_height, Entry { strip: 0, tiles: Block.empty() }) }
 }
 
-// Adds the tiles that a visit to the row has jumped from, which are those that it didn't skip.
-pub inline fn JumpLog.note(edit self, row: Row, reached: [u64]) {
-  proved require row.is_placed()
-  claim @has_noted(old self, row, reached)
+// Adds tiles of a row, and returns those that weren't in the log already.
+pub inline fn JumpLog.add(edit self, row: Row, tiles: Block) -> Block {
+  claim @has_launched(old self, row, tiles, result)
 
-  tiles = row.load(reached).within(row.inside).outside(row.skipped).union(@tiles_in(row))
-  @rows[row.number] = Entry { strip: row.strip, tiles }
+  edit entry = @rows[row.number]
+  logged = if entry.strip == row.strip { copy entry.tiles } else { Block.empty() }
+  entry = Entry { strip: row.strip, tiles: logged.union(tiles) }
+  tiles.outside(logged)
 }
 
-pub spec fn JumpLog.has_noted(self, before: JumpLog, row: Row, reached: [u64]) -> Bool {
-  every strip: Int {
-    every spot: Spot {
-      if @has(strip, spot) and not before.has(strip, spot) {
-        strip == row.strip
-          and spot.row == row.number
-          and is_in_strip(strip, spot.column)
-          and has_tile(reached, row.stride, spot)
-          and not row.skipped.has(spot.column - left_of(strip))
+// Those who are `leaving` are the `ready` ones that weren't logged before. It has gained no others.
+pub spec fn JumpLog.has_launched(
+  self,
+  before: JumpLog,
+  row: Row,
+  ready: Block,
+  leaving: Block,
+) -> Bool {
+  opaque
+
+  (every tile: Int {
+    leaving.has(tile) == (ready.has(tile) and not before.has(row.strip, row.spot(tile)))
+  })
+    and every strip: Int {
+      every spot: Spot {
+        if @has(strip, spot) and not before.has(strip, spot) {
+          strip == row.strip
+            and spot.row == row.number
+            and leaving.has(spot.column - left_of(strip))
+        }
       }
     }
-  }
 }

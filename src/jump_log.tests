@@ -14,20 +14,19 @@ fn row_at(strip: Int, number: Int) -> Row {
   }
 }
 
-fn reached_in_each_word(bits: u64) -> List<u64> { List.filled(4 * stride, bits) }
+fn in_each_word(bits: u64) -> Block { Block.of(_ => bits) }
 
-test "a row gathers the tiles that its visits didn't skip" {
-  var log = JumpLog.new(2, 64)
-  log.note(row_at(0, 1), reached_in_each_word(0b001))
-  log.note(Row { ..row_at(0, 1), skipped: Block.of(_ => 0b011) }, reached_in_each_word(0b111))
-  expect log.tiles_in(row_at(0, 1)) == Block.of(_ => 0b101)
-  expect log.tiles_in(row_at(0, 0)) == Block.empty()
+test "a row gathers its tiles, and gives back just the new ones" {
+  var log = JumpLog.new(2)
+  expect log.add(row_at(0, 1), in_each_word(0b0001)) == in_each_word(0b0001)
+  expect log.add(row_at(0, 1), in_each_word(0b0100)) == in_each_word(0b0100)
+  expect log.add(row_at(0, 1), Block.full()) == in_each_word(~0b0101)
+  expect log.add(row_at(0, 0), Block.full()) == Block.full()
 }
 
 test "a row isn't taken for the same row of another strip" {
-  var log = JumpLog.new(2, 64)
-  log.note(row_at(0, 0), reached_in_each_word(0b01))
-  expect log.tiles_in(row_at(1, 0)) == Block.empty()
-  log.note(row_at(1, 0), reached_in_each_word(0b10))
-  expect log.tiles_in(row_at(1, 0)) == Block.of(_ => 0b10)
+  var log = JumpLog.new(2)
+  expect log.add(row_at(0, 0), in_each_word(0b101)) == in_each_word(0b101)
+  expect log.add(row_at(1, 0), in_each_word(0b110)) == in_each_word(0b110)
+  expect log.add(row_at(1, 0), Block.full()) == in_each_word(~0b110)
 }

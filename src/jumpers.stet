@@ -1,38 +1,58 @@
 // Holds those who are in the middle of a jump, as a sweep takes them from row to row.
 //
-// They're kept in groups, by how many more rows they can go. A low jump has a group for each number
-// of rows, which needs no branches. For a high jump, that would be dozens of groups in every row,
-// even for one hop over a hurdle. So it has a group for each row that someone jumped from, and
-// drops a group once later ones have all its tiles.
+// They're kept by how many more rows they can go. A low jump has a layer for each number of rows,
+// which needs no branches. For a high jump, that would be dozens of layers in every row, even for
+// one hop over a hurdle. So it has a group for each row that someone jumped from, and drops a group
+// once later ones have all its tiles. It also keeps a log, so as not to make a jump twice.
 part jumpers_proofs
 
 import ./block { Block }
 import ./grid { word_bits }
+import ./jump_log { JumpLog }
+import ./strips { Row }
 
 // How many rows a jump can rise. It drifts at most as many columns, so it fits in a strip.
 pub type JumpHeight = Int where 1 <= it <= word_bits
 
 // Up to this height, it's quicker to do a jump's spare work than to avoid it.
-pub const highest_low_jump = 8
+const highest_low_jump = 8
 
-pub type Jumpers { pub readonly height: JumpHeight, groups: Groups }
-  claim if @height <= highest_low_jump {
-    @groups.are_nested(@height)
-  } else {
-    @groups.are_in_order(@height)
+pub type Jumpers { pub readonly height: JumpHeight, kind: Kind }
+  claim match @kind {
+    :low(layers) => @height <= highest_low_jump and layers.are_nested(@height)
+    :high(groups, _) => groups.are_in_order(@height)
   }
 
-// In a low jump, group n has all who can go more than n rows, and only `tiles` is used. In a high
-// one, there are `count` groups, and those with the most rows left come first.
+type Kind = low(Layers) | high(Groups, JumpLog)
+
+// Layer n has all who can go more than n rows.
+data Layers { tiles: [Block; highest_low_jump] }
+
+// There are `count` groups, and those with the most rows left come first.
 data Groups { tiles: [Block; word_bits], rows_left: [Int; word_bits], count: Int }
 
-pub inline fn Jumpers.nobody(height: JumpHeight) -> Jumpers {
-  claim result.height == height and every tile: Int {
+pub inline fn Jumpers.nobody(height: JumpHeight, level_height: Int) -> Jumpers {
+  claim result.height == height and result.log().is_empty()
+  claim every tile: Int {
     every rows: Int { not result.has(tile, rows) }
   }
 
+  if height <= highest_low_jump {
+    return Jumpers { height, kind: :low(Layers { tiles: [Block.empty(); highest_low_jump] }) }
+  }
+
   groups = Groups { tiles: [Block.empty(); word_bits], rows_left: [0; word_bits], count: 0 }
-  Jumpers { height, groups }
+  Jumpers { height, kind: :high(groups, JumpLog.new(level_height)) }
+}
+
+// Returns those of a row's tiles that still have to be jumped from. The caller must then do so.
+pub inline fn Jumpers.launch(edit self, row: Row, ready: Block) -> Block {
+  claim @are_same_players(old self) and @log().has_launched((old self).log(), row, ready, result)
+
+  match edit @kind {
+    :low(_) => ready
+    :high(_, log) => log.add(row, ready)
+  }
 }
 
 // The step from one row into the next. Those who are `leaving` begin their jumps with it. Everyone
@@ -47,20 +67,26 @@ inline fn Step.taken_by(self, group: Block) -> Block {
 
 // Takes everyone into the next row, and returns the tiles that they come to.
 pub inline fn Jumpers.fly_on(edit self, step: Step) -> Block {
-  claim @have_taken(step, old self, result)
+  claim @have_taken(step, old self, result) and @log() == (old self).log()
 
-  if @height <= highest_low_jump {
-    arriving = @groups.fly_low(step, @height)
-    proof flew_low(step, old self, @groups, arriving)
-    arriving
-  } else {
-    arriving = @groups.fly_high(step, @height)
-    proof flew_high(step, old self, @groups, arriving)
-    arriving
+  match edit @kind {
+    :low(layers) => {
+      spec before = layers
+      arriving = layers.fly_on(step, @height)
+      proof flew_low(step, old self, before, layers, arriving)
+      arriving
+    }
+    :high(groups, log) => {
+      spec before = groups
+      arriving = groups.fly_on(step, @height)
+      proof flew_high(step, old self, before, groups, log, arriving)
+      arriving
+    }
   }
 }
 
-inline fn Groups.fly_low(edit self, step: Step, height: JumpHeight) -> Block {
+inline fn Layers.fly_on(edit self, step: Step, height: JumpHeight) -> Block {
+  proved require height <= highest_low_jump
   claim (old self).lead_to(result, 0, step)
   claim @have_shifted(old self, step, height - 1)
 
@@ -74,7 +100,7 @@ inline fn Groups.fly_low(edit self, step: Step, height: JumpHeight) -> Block {
   arriving
 }
 
-inline fn Groups.fly_high(edit self, step: Step, height: JumpHeight) -> Block {
+inline fn Groups.fly_on(edit self, step: Step, height: JumpHeight) -> Block {
   spec queue = Queue { step, height, groups: old self }
   proved require @are_in_order(height)
   claim @are_in_order(height) and queue.has_moved(old @count + 1, self, result)

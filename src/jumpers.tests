@@ -14,7 +14,9 @@ test "those who arrive are those whose jumps, each made alone, would" (
   seed: u64,
   height: JumpHeight,
 ) {
-  var rng = random.new(seed), jumpers = Jumpers.nobody(height), jumps = List<Block>()
+  var rng = random.new(seed)
+  var jumpers = Jumpers.nobody(height, level_height: 0)
+  var jumps = List<Block>()
   (leaving_percent, open_percent) = (1 + rng.below(10), 100 - rng.below(30))
   for row in 0..2 * height + 10 {
     step = Step {
@@ -35,10 +37,10 @@ test "those who arrive are those whose jumps, each made alone, would" (
 }
 
 test "a high jump keeps one group for a climb up a ladder" {
-  var jumpers = Jumpers.nobody(64)
+  var jumpers = Jumpers.nobody(64, level_height: 0)
   ladder = Block.of(k => if k == 0 { 1 } else { 0 })
   for _ in 0..100 {
     expect jumpers.fly_on(Step { leaving: ladder, from: ladder, into: ladder }) == ladder
-    expect jumpers.groups.count == 1
+    expect jumpers.kind is :high(groups, _) and groups.count == 1
   }
 }

@@ -1,16 +1,25 @@
-// What jumpers.stet's claims mean, and why both ways of grouping take a step alike.
+// What jumpers.stet's claims mean, and why both kinds of jump take a step alike.
 part of jumpers
 
 // Someone at this tile can go on for that many rows.
 pub spec fn Jumpers.has(self, tile: Int, rows: Int) -> Bool {
   opaque
 
-  0 < rows < @height
-    and if @height <= highest_low_jump {
-      @groups.tiles[rows - 1].has(tile)
-    } else {
-      @groups.has(tile, rows)
-    }
+  0 < rows < @height and match @kind {
+    :low(layers) => layers.tiles[rows - 1].has(tile)
+    :high(groups, _) => groups.has(tile, rows)
+  }
+}
+
+pub spec fn Jumpers.are_same_players(self, other: Jumpers) -> Bool {
+  @height == other.height and every tile: Int {
+    every rows: Int { @has(tile, rows) == other.has(tile, rows) }
+  }
+}
+
+// A low jump logs nothing.
+pub spec fn Jumpers.log(self) -> JumpLog {
+  if @kind is :high(_, log) { log } else { jump_log.blank() }
 }
 
 // Someone takes the step to this tile, and can then go on for that many rows.
@@ -55,10 +64,10 @@ spec fn Step.takes(self, group: Block, tile: Int) -> Bool {
 
 // Low jumps.
 
-spec fn Groups.are_nested(self, height: Int) -> Bool {
+spec fn Layers.are_nested(self, height: Int) -> Bool {
   opaque
 
-  every n in 0..word_bits {
+  every n in 0..highest_low_jump {
     every tile: Int {
       if @tiles[n].has(tile) {
         n < height - 1 and every fewer in 0..n { @tiles[fewer].has(tile) }
@@ -67,16 +76,16 @@ spec fn Groups.are_nested(self, height: Int) -> Bool {
   }
 }
 
-// The step takes group n, and those who are leaving, to just these tiles.
-spec fn Groups.lead_to(self, tiles: Block, n: Int, step: Step) -> Bool {
-  0 <= n < word_bits and every tile: Int {
+// The step takes layer n, and those who are leaving, to just these tiles.
+spec fn Layers.lead_to(self, tiles: Block, n: Int, step: Step) -> Bool {
+  0 <= n < highest_low_jump and every tile: Int {
     tiles.has(tile) == (step.takes(@tiles[n], tile) or step.takes(step.leaving, tile))
   }
 }
 
-// That many groups have been made from the ones after them, and the rest are as they were.
-spec fn Groups.have_shifted(self, before: Groups, step: Step, count: Int) -> Bool {
-  every n in 0..word_bits {
+// That many layers have been made from the ones after them, and the rest are as they were.
+spec fn Layers.have_shifted(self, before: Layers, step: Step, count: Int) -> Bool {
+  every n in 0..highest_low_jump {
     if n < count { before.lead_to(@tiles[n], n + 1, step) } else { @tiles[n] == before.tiles[n] }
   }
 }
@@ -175,20 +184,27 @@ proof fn moves_group(
   }
 }
 
-proof fn flew_low(step: Step, before: Jumpers, after: Groups, arriving: Block) {
-  require before.height <= highest_low_jump, before.groups.lead_to(arriving, 0, step)
-  require after.have_shifted(before.groups, step, before.height - 1)
+proof fn flew_low(step: Step, before: Jumpers, layers: Layers, after: Layers, arriving: Block) {
+  require before.kind == :low(layers), layers.lead_to(arriving, 0, step)
+  require after.have_shifted(layers, step, before.height - 1)
   claim after.are_nested(before.height)
-  claim Jumpers { ..before, groups: after }.have_taken(step, before, arriving)
+  claim Jumpers { ..before, kind: :low(after) }.have_taken(step, before, arriving)
 }
 
-proof fn flew_high(step: Step, before: Jumpers, after: Groups, arriving: Block) {
-  spec queue = Queue { step, height: before.height, groups: before.groups }
+proof fn flew_high(
+  step: Step,
+  before: Jumpers,
+  groups: Groups,
+  after: Groups,
+  log: JumpLog,
+  arriving: Block,
+) {
+  spec queue = Queue { step, height: before.height, groups }
 
-  require before.height > highest_low_jump, after.are_in_order(before.height)
+  require before.kind == :high(groups, log), after.are_in_order(before.height)
   require queue.has_moved(queue.size(), after, arriving)
 
-  claim Jumpers { ..before, groups: after }.have_taken(step, before, arriving)
+  claim Jumpers { ..before, kind: :high(after, log) }.have_taken(step, before, arriving)
 
   prove every tile: Int {
     every rows in 0..=word_bits {
@@ -199,8 +215,8 @@ proof fn flew_high(step: Step, before: Jumpers, after: Groups, arriving: Block) 
       queue.brings(queue.size(), tile, rows)
     }
 
-    prove every at in 0..before.groups.count {
-      if rows < before.groups.rows_left[at] and step.takes(before.groups.tiles[at], tile) {
+    prove every at in 0..groups.count {
+      if rows < groups.rows_left[at] and step.takes(groups.tiles[at], tile) {
         queue.brings(queue.size(), tile, rows)
       }
     }

@@ -32,10 +32,9 @@ pub data Row {
   number: Int,
   stride: Int,
   first_word: Int,
-  inside: Block,  // The last strip may run on into the next row, and this leaves that part out.
-  is_pending: Bool,  // It has tiles that this sweep's move hasn't been made from.
+  inside: Block,      // The last strip may run on into the next row, and this leaves that part out.
+  is_pending: Bool,   // It has tiles that this sweep's move hasn't been made from.
   is_unwalked: Bool,  // It has tiles that haven't been walked from. Only a fall is told so.
-  skipped: Block = Block.empty(),  // These needn't be jumped from again, even if it's pending.
 }
 
 pub spec fn Row.is_placed(self) -> Bool {
