@@ -1,7 +1,6 @@
 // Checks one piece of the input, and words all that has to be printed about it. Cores do this side
 // by side.
 import io
-import ./excerpt
 import ./findings { Findings, Floods }
 import ./jumpers { JumpHeight }
 import ./input { Job }
@@ -10,9 +9,10 @@ import ./line_counts { LineCounts }
 import ./marked_map { MarkedMap, Style }
 import ./parser { Parsed, Piece }
 import ./printout { Part, Printout }
-import ./report { Origin }
+import ./range { Range }
+import ./report { Origin, Report }
 
-pub data Settings { jump_height: JumpHeight, style: Style }
+pub data Settings { jump_height: JumpHeight, only: Range?, style: Style }
 
 pub data Checked { parts: List<Part>, has_level: Bool, has_failed_level: Bool }
 
@@ -41,16 +41,16 @@ pub fn run(take job: Job, settings: Settings) -> Done {
     result: :unreadable(io.Error { path: label.name, reason: :canceled }),
   }
 
-  Done { result: :checked(word(judged, label.name, lines_before, settings.style)), label }
+  Done { result: :checked(word(judged, label.name, lines_before, settings)), label }
 }
 
 // Checks a whole file that's in memory.
 pub fn text(name: Str, file: [u8], settings: Settings) -> Checked {
-  word(judge(parser.parse(file), settings), name, 0, settings.style)
+  word(judge(parser.parse(file), settings), name, 0, settings)
 }
 
-// The findings are the whole level's. With `--only`, an excerpt of them follows.
-type Verdict = flooded(Findings, Box<Findings>?, MarkedMap?) | malformed(Malformed)
+// There's no map if none is to be printed.
+type Verdict = flooded(report: Report, map: MarkedMap?) | malformed(Malformed)
 data Judged { lines_before: Int, verdict: Verdict }
 
 fn judge(take piece: Piece, settings: Settings) -> List<Judged> {
@@ -68,47 +68,39 @@ fn judge(take piece: Piece, settings: Settings) -> List<Judged> {
 fn verdict(take parsed: Parsed, settings: Settings) -> Verdict {
   claim match old parsed {
     :sound(level) =>
-      result is :flooded(findings, _, _) and findings.are_of(level, settings.jump_height)
+      result is :flooded(report, _) and report.findings.are_of(level, settings.jump_height)
     :malformed(e) => result is :malformed(reported) and reported == e
   }
 
-  claim if result is :flooded(findings, in_range, _) {
-    match settings.style.only {
-      some(range) => in_range is some(part) and excerpt.is_excerpt(part, findings, range)
-      none => in_range is none
-    }
-  }
+  claim if result is :flooded(report, _) { report.is_for(settings.only) }
 
   match take parsed {
     :sound(level) => {
       floods = Floods.of(level, settings.jump_height)
-      findings = Findings.of(level, floods)
-      in_range = settings.style.only.map(range => Box.of(excerpt.of(findings, level, range)))
-      if settings.style.panels is :off { return :flooded(findings, in_range, none) }
-      :flooded(findings, in_range, MarkedMap.of(level, floods))
+      report = Report.of(Findings.of(level, floods), level, settings.only)
+      if settings.style.panels is :off { return :flooded(report, none) }
+      :flooded(report, MarkedMap.of(level, floods))
     }
     :malformed(e) => :malformed(e)
   }
 }
 
-fn word(levels: [Judged], name: Str, lines_before: Int, style: Style) -> Checked {
+fn word(levels: [Judged], name: Str, lines_before: Int, settings: Settings) -> Checked {
   claim result.has_failed_level == any judged in levels {
-    judged.verdict is :flooded(findings, _, _) and not findings.passes()
+    judged.verdict is :flooded(report, _) and not report.findings.passes()
   }
 
   var out = Printout.new(), has_failed_level = false
   for judged in levels {
     origin = Origin { file: name, first_line: lines_before + judged.lines_before + 1 }
     match judged.verdict {
-      :flooded(findings, in_range, map) => {
-        passes = findings.passes()
-        if not passes { has_failed_level = true }
-        if map is some(marked) { marked.draw(origin.first_line, style, edit out) }
-        if in_range is some(shown) {
-          report.describe(origin, shown, style.only, passes, edit out)
-        } else {
-          report.describe(origin, findings, none, passes, edit out)
+      :flooded(report, map) => {
+        if not report.findings.passes() { has_failed_level = true }
+        if map is some(marked) {
+          marked.draw(origin.first_line, settings.only, settings.style, edit out)
         }
+
+        report.describe(origin, edit out)
       }
       :malformed(e) => out.complain("{origin.place(e.tile)}: {e.flaw.message()}")
     }

@@ -1,10 +1,10 @@
-import ./findings { Floods }
+import ./findings { Findings, Floods }
 import ./sample_levels { parse }
 
-fn found_in(text: Str, only: Str) -> Findings {
+fn found_in(text: Str, only: Str) -> Listing {
   parsed = parse(text)
   whole = Findings.of(parsed, Floods.of(parsed, 1))
-  of(whole, parsed, Range.read(only) else panic("that's no range"))
+  Excerpt.of(whole.listing, parsed, Range.read(only) else panic("that's no range")).listing
 }
 
 test "both ends of the range are included" {
@@ -38,12 +38,8 @@ test "a trap is kept whole, with its own keys, if any of its tiles is in the ran
 
   for (only, expected) in cases {
     found = found_in(two_pits, only)
-    keys = found.keys else panic("the level has a key")
-    expect keys.holdings.size == found.traps.size
-    expect expected == List.filled_by(
-      found.traps.size,
-      at => (found.traps[at].first.column + 1, found.traps[at].width, Int(keys.holdings[at])),
-    )
+    expect found.keys is not none
+    expect expected == found.traps.map(trap => (trap.first.column + 1, trap.width, Int(trap.held)))
   }
 }
 

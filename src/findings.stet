@@ -1,13 +1,14 @@
 // Compares the two floods of a level, to find what's wrong with it.
 import ./flood
 import ./jumpers { JumpHeight }
-import ./grid { Bitmap, Grid, Spot, Stretch, Tile, has_tile, is_in_stretch, is_listed }
+import ./grid { Bitmap, Grid, Spot, Tile, has_tile, is_listed }
 import ./key_flood
 import ./key_rules { Game, Player, has_no_locks, lock_at }
+import ./level { Level }
 import ./locks { KeySet, Letter, is_simpler, simplest_first }
 import ./players { Players }
 import ./rules
-import ./level { Level }
+import ./traps { Trap, is_in_trap }
 
 pub data Floods {
   reached: Bitmap,
@@ -96,48 +97,52 @@ inline fn turn_into_traps(level: Level, reached: [u64], edit escapes: [u64]) {
   for at, edit word in traps { word = above_floors[at] & floors[at] & ~word }
 }
 
-// All that a level's report says. The lists are in reading order.
-pub data Findings {
-  grid: Grid,
-  start: Tile,
-  reaches_exit: Bool,
+// All that's known of a whole level. This alone says whether it passes.
+pub data Findings { grid: Grid, start: Tile, reaches_exit: Bool, listing: Listing }
+
+// What a report lists and counts, for all of a level's columns or just some. The lists are in
+// reading order.
+pub data Listing {
   gem_count: Int,
   unreachable_gems: List<Tile>,
-  traps: List<Stretch>,
-  keys: Box<KeyFindings>?,  // Only a level that has keys has these.
+  traps: List<Trap>,
+  // Only a level that has keys has these. Without the Box, every listing would be larger, and a
+  // file of tiny levels about 5% slower.
+  keys: Box<KeyListing>?,
 }
 
-// `holdings` has what's held in each trap.
-pub data KeyFindings { count: Int, unreachable: List<Key>, holdings: List<KeySet> }
+pub data KeyListing { count: Int, unreachable: List<Key> }
 pub data Key { tile: Tile, letter: Letter }
 
-// The gems, keys and traps are exactly those that the rules give.
 pub spec fn Findings.are_of(self, level: Level, jump_height: Int) -> Bool {
   game = Game { level, jump_height }
-  @reaches_exit == game.can_escape(game.start())
-    and (every spot: Spot { is_listed(@unreachable_gems, spot) == game.is_lost_gem(spot) })
-    and (every spot: Spot { is_in_stretch(@traps, spot) == game.is_trap(spot) })
+  @reaches_exit == game.can_escape(game.start()) and @listing.is_of(game)
+}
+
+// The gems, keys and traps are exactly those that the rules give.
+pub spec fn Listing.is_of(self, game: Game) -> Bool {
+  (every spot: Spot { is_listed(@unreachable_gems, spot) == game.is_lost_gem(spot) })
+    and (every spot: Spot { is_in_trap(@traps, spot) == game.is_trap(spot) })
     and (every trap in @traps { trap.width > 0 })
     and match @keys {
-      some(keys) => keys.are_of(game, @traps)
-      none => has_no_locks(level)
+      some(keys) => keys.is_of(game) and every trap in @traps { holds_simplest(trap, game) }
+      none => has_no_locks(game.level)
     }
 }
 
-pub spec fn KeyFindings.are_of(self, game: Game, traps: [Stretch]) -> Bool {
+pub spec fn KeyListing.is_of(self, game: Game) -> Bool {
   (every spot: Spot {
     (any key in @unreachable { key.tile.spot() == spot }) == game.is_lost_key(spot)
-  })
-    and (every key in @unreachable { key.letter == lock_at(game.level, key.tile.spot()).letter })
-    and @holdings.size == traps.size
-    and every at in 0..traps.size { is_simplest_in(game, traps[at], @holdings[at]) }
+  }) and every key in @unreachable { key.letter == lock_at(game.level, key.tile.spot()).letter }
 }
 
-// One can be stuck somewhere in the trap with those keys, and nowhere in it with a simpler set.
-pub spec fn is_simplest_in(game: Game, trap: Stretch, keys: Int) -> Bool {
-  (any spot: Spot { trap.has(spot) and game.is_stuck(Player { spot, keys }) })
+// One can be stuck somewhere in the trap with its keys, and nowhere in it with a simpler set.
+pub spec fn holds_simplest(trap: Trap, game: Game) -> Bool {
+  (any spot: Spot {
+    trap.has(spot) and game.is_stuck(Player { spot, keys: trap.held })
+  })
     and every player: Player {
-      if trap.has(player.spot) and game.is_stuck(player) { not is_simpler(player.keys, keys) }
+      if trap.has(player.spot) and game.is_stuck(player) { not is_simpler(player.keys, trap.held) }
     }
 }
 
@@ -147,29 +152,25 @@ pub simd fn Findings.of(level: Level, floods: Floods) -> Findings {
     if floods.are_of(level, jump_height) { result.are_of(level, jump_height) }
   }
 
-  traps = level.grid.stretches(floods.traps)
-  Findings {
-    grid: level.grid,
-    start: level.start,
-    reaches_exit: floods.reaches_exit,
+  var found = traps.in_bitmap(level.grid, floods.traps)
+  if floods.stuck is some(stuck) { note_held_keys(edit found, stuck) }
+  listing = Listing {
     gem_count: Int(level.gems.sum(word => word.count_ones())),
     unreachable_gems: level.grid.tiles(level.gems, excluded: floods.reached[..]),
-    keys: if floods.stuck is some(stuck) {
-      Box.of(KeyFindings.of(level, floods.reached, traps, stuck))
-    } else {
-      none
-    },
-    traps,
+    traps: found,
+    keys: floods.stuck.map(_ => Box.of(KeyListing.of(level, floods.reached))),
   }
+
+  Findings { grid: level.grid, start: level.start, reaches_exit: floods.reaches_exit, listing }
 }
 
-fn KeyFindings.of(level: Level, reached: [u64], traps: [Stretch], stuck: Players) -> KeyFindings {
+fn KeyListing.of(level: Level, reached: [u64]) -> KeyListing {
   claim every jump_height: JumpHeight {
     game = Game { level, jump_height }
     if (every spot: Spot {
       has_tile(reached, level.grid.stride(), spot) == game.is_reachable(spot)
-    }) and (every player: Player { stuck.has(player) == game.is_stuck(player) }) {
-      result.are_of(game, traps)
+    }) {
+      result.is_of(game)
     }
   }
 
@@ -180,19 +181,38 @@ fn KeyFindings.of(level: Level, reached: [u64], traps: [Stretch], stuck: Players
     (any key in unreachable { key.tile.spot() == spot }) == is_listed(tiles, spot)
   }
 
-  KeyFindings {
-    count: Int(keys.sum(word => word.count_ones())),
-    unreachable,
-    holdings: traps.map(trap => held_in(trap, stuck)),
+  KeyListing { count: Int(keys.sum(word => word.count_ones())), unreachable }
+}
+
+spec fn is_simplest_among(stuck: Players, trap: Trap, keys: Int) -> Bool {
+  (any spot: Spot { trap.has(spot) and stuck.has(Player { spot, keys }) })
+    and every player: Player {
+      if trap.has(player.spot) and stuck.has(player) { not is_simpler(player.keys, keys) }
+    }
+}
+
+// Each has the tiles that it had before.
+spec fn are_in_place(after: [Trap], before: [Trap]) -> Bool {
+  after.size == before.size and every at in 0..after.size {
+    after[at].first == before[at].first and after[at].width == before[at].width
+  }
+}
+
+fn note_held_keys(edit found: [Trap], stuck: Players) {
+  claim are_in_place(found, old found)
+  claim every trap in found { is_simplest_among(stuck, trap, trap.held) }
+
+  for at in 0..found.size {
+    invariant are_in_place(found, old found)
+    invariant every k in 0..at { is_simplest_among(stuck, found[k], found[k].held) }
+
+    found[at].held = held_in(found[at], stuck)
   }
 }
 
 // Returns the simplest set of keys with which one can be stuck on any of a trap's tiles.
-fn held_in(trap: Stretch, stuck: Players) -> KeySet {
-  claim any spot: Spot { trap.has(spot) and stuck.has(Player { spot, keys: result }) }
-  claim every player: Player {
-    if trap.has(player.spot) and stuck.has(player) { not is_simpler(player.keys, result) }
-  }
+fn held_in(trap: Trap, stuck: Players) -> KeySet {
+  claim is_simplest_among(stuck, trap, result)
 
   for keys in simplest_first {
     if is_stuck_in(trap, stuck, keys) { return keys }
@@ -201,7 +221,7 @@ fn held_in(trap: Stretch, stuck: Players) -> KeySet {
   panic("someone is stuck in every trap")
 }
 
-fn is_stuck_in(trap: Stretch, stuck: Players, keys: KeySet) -> Bool {
+fn is_stuck_in(trap: Trap, stuck: Players, keys: KeySet) -> Bool {
   claim result == any spot: Spot { trap.has(spot) and stuck.has(Player { spot, keys }) }
 
   for column in trap.first.column..trap.first.column + trap.width {
@@ -211,10 +231,12 @@ fn is_stuck_in(trap: Stretch, stuck: Players, keys: KeySet) -> Bool {
   false
 }
 
-pub fn Findings.passes(self) -> Bool {
+pub fn Listing.has_problem(self) -> Bool {
   has_lost_key = @keys is some(keys) and not keys.unreachable.is_empty()
-  @reaches_exit and @unreachable_gems.is_empty() and not has_lost_key and @traps.is_empty()
+  not @unreachable_gems.is_empty() or has_lost_key or not @traps.is_empty()
 }
+
+pub fn Findings.passes(self) -> Bool { @reaches_exit and not @listing.has_problem() }
 
 // Nobody who plays a level that passes can lose a gem or a key to the map, or come to stand
 // anywhere that has no way out. And a level that's like that does pass.
@@ -228,13 +250,14 @@ pub proof fn passes_only_if_sound(findings: Findings, level: Level, jump_height:
       not game.is_lost_gem(spot) and not game.is_lost_key(spot) and not game.is_trap(spot)
     })
 
-  if findings.unreachable_gems.first() is some(gem) {
-    prove is_listed(findings.unreachable_gems, gem.spot())
+  listing = findings.listing
+  if listing.unreachable_gems.first() is some(gem) {
+    prove is_listed(listing.unreachable_gems, gem.spot())
   }
 
-  if findings.keys is some(keys) and keys.unreachable.first() is some(key) {
+  if listing.keys is some(keys) and keys.unreachable.first() is some(key) {
     prove game.is_lost_key(key.tile.spot())
   }
 
-  if findings.traps.first() is some(trap) { prove is_in_stretch(findings.traps, trap.first.spot()) }
+  if listing.traps.first() is some(trap) { prove is_in_trap(listing.traps, trap.first.spot()) }
 }

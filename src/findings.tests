@@ -13,11 +13,12 @@ data Listed {
 fn check(text: Str, jump_height: JumpHeight = 3) -> Listed {
   parsed = parse(text)
   findings = Findings.of(parsed, Floods.of(parsed, jump_height))
+  listing = findings.listing
   Listed {
-    gems: findings.unreachable_gems.map(tile => (tile.row, tile.column)),
-    keys: findings.keys.map(keys => keys.unreachable.map(key => (key.tile.row, key.tile.column)))
+    gems: listing.unreachable_gems.map(tile => (tile.row, tile.column)),
+    keys: listing.keys.map(keys => keys.unreachable.map(key => (key.tile.row, key.tile.column)))
       else [],
-    traps: findings.traps.flat_map(
+    traps: listing.traps.flat_map(
       trap => List.filled_by(trap.width, n => (trap.first.row, trap.first.column + n))
     ),
     reaches_exit: findings.reaches_exit,

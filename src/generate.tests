@@ -25,8 +25,8 @@ test "flaws make both traps and unreachable gems, and leave a way to the exit" {
   made = parsed(u32(each(0..10)), Plan { width: 1000, height: each(12, 40), flaw_percent: 100 })
   findings = Findings.of(made, Floods.of(made, jump))
   expect findings.reaches_exit
-  expect not findings.traps.is_empty()
-  expect not findings.unreachable_gems.is_empty()
+  expect not findings.listing.traps.is_empty()
+  expect not findings.listing.unreachable_gems.is_empty()
 }
 
 test "a made-up level's gems and traps match the plain search" {
@@ -38,5 +38,6 @@ test "a made-up level's gems and traps match the plain search" {
   findings = Findings.of(made, floods)
   world = World.new(level(seed, plan).utf8_lossy(), jump)
   expect made.grid.tiles(floods.traps).map(tile => (tile.row, tile.column)) == world.traps()
-  expect findings.unreachable_gems.map(tile => (tile.row, tile.column)) == world.unreachable_gems()
+  expect findings.listing.unreachable_gems.map(tile => (tile.row, tile.column))
+    == world.unreachable_gems()
 }

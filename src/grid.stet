@@ -183,47 +183,14 @@ pub inline fn Grid.tiles(self, bitmap: [u64], excluded: [u64]? = none) -> List<T
   tiles
 }
 
-// Tiles that are side by side in a row.
-pub data Stretch { first: Tile, width: Int }
-
-pub spec fn Stretch.has(self, spot: Spot) -> Bool {
-  spot.row == @first.row and 0 <= spot.column - @first.column < @width
-}
-
-pub spec fn is_in_stretch(stretches: [Stretch], spot: Spot) -> Bool {
-  any stretch in stretches { stretch.has(spot) }
-}
-
-// Groups a bitmap's tiles, in reading order.
-pub inline fn Grid.stretches(self, bitmap: [u64]) -> List<Stretch> {
-  proved require @holds(bitmap)
-  claim every spot: Spot {
-    is_in_stretch(result, spot) == has_tile(bitmap, @stride(), spot)
-  }
-
-  claim every stretch in result { stretch.width > 0 }
-
-  var found = List<Stretch>(), at = @stride()
-  while @next_word(bitmap, none, edit at) is some(word) {
-    invariant every spot: Spot {
-      is_in_stretch(found, spot)
-        == (has_tile(bitmap, @stride(), spot) and word_at(@stride(), spot) < at)
-    }
-
-    word.group_in(edit found)
-  }
-
-  found
-}
-
 // One word of a bitmap. `first` is the tile of its lowest bit.
-data Word { first: Tile, tiles: u64 }
+pub data Word { first: Tile, tiles: u64 }
 
-spec fn Word.has(self, spot: Spot) -> Bool {
+pub spec fn Word.has(self, spot: Spot) -> Bool {
   spot.row == @first.row and has_bit(@tiles, spot.column - @first.column)
 }
 
-spec fn is_kept(bitmap: [u64], excluded: [u64]?, stride: Int, spot: Spot) -> Bool {
+pub spec fn is_kept(bitmap: [u64], excluded: [u64]?, stride: Int, spot: Spot) -> Bool {
   has_tile(bitmap, stride, spot) and not (excluded is some(other) and has_tile(other, stride, spot))
 }
 
@@ -232,7 +199,7 @@ spec fn kept_word(bitmap: [u64], excluded: [u64]?, at: Int) -> u64 {
 }
 
 // Finds the first word from `at` on that has tiles which aren't excluded, and moves `at` past it.
-inline fn Grid.next_word(self, bitmap: [u64], excluded: [u64]?, edit at: Int) -> Word? {
+pub inline fn Grid.next_word(self, bitmap: [u64], excluded: [u64]?, edit at: Int) -> Word? {
   proved require @holds(bitmap) and at >= 0
   claim at >= old at
   claim every spot: Spot {
@@ -281,57 +248,6 @@ inline fn Word.list_in(self, edit tiles: List<Tile>) {
     rest.tiles = without_lowest(rest.tiles)
   }
 }
-
-inline fn Word.group_in(self, edit found: List<Stretch>) {
-  proved require every stretch in found { stretch.width > 0 }
-  claim every spot: Spot {
-    is_in_stretch(found, spot) == (is_in_stretch(old found, spot) or @has(spot))
-  }
-
-  claim every stretch in found { stretch.width > 0 }
-
-  var rest = self
-  while rest.tiles != 0 {
-    invariant every spot: Spot {
-      (is_in_stretch(found, spot) or rest.has(spot))
-        == (is_in_stretch(old found, spot) or @has(spot))
-    }
-
-    (width, others) = lowest_run(rest.tiles)
-    add_stretch(edit found, Stretch { first: @first.lowest_of(rest.tiles), width })
-    rest.tiles = others
-  }
-}
-
-// Returns the length of the lowest run of ones, and the bits without it, which a carry clears.
-inline fn lowest_run(bits: u64) -> (Int, u64) {
-  proved require bits != 0
-  claim result.0 > 0 and bits.trailing_zeros() + result.0 <= word_bits by bits
-  claim every bit in 0..word_bits {
-    has_bit(bits, bit) == (has_bit(result.1, bit) or 0 <= bit - bits.trailing_zeros() < result.0)
-  } by bits
-
-  carried = (bits | (bits - 1)) +% 1
-  (carried.trailing_zeros() - bits.trailing_zeros(), bits & carried)
-}
-
-// Joins the stretch to the last, if it follows on.
-inline fn add_stretch(edit found: List<Stretch>, next: Stretch) {
-  proved require next.width > 0 and every stretch in found { stretch.width > 0 }
-  claim every spot: Spot {
-    is_in_stretch(found, spot) == (is_in_stretch(old found, spot) or next.has(spot))
-  }
-
-  claim every stretch in found { stretch.width > 0 }
-
-  if edit found.last() is some(last) and last.next_tile() == next.first {
-    last.width += next.width
-  } else {
-    found.push(next)
-  }
-}
-
-fn Stretch.next_tile(self) -> Tile { Tile { ..@first, column: @first.column + @width } }
 
 pub proof fn rows_are_apart(stride: Int, upper: Int, lower: Int) {
   claim if stride >= 0 and upper < lower { (upper + 1) * stride + stride <= (lower + 1) * stride }

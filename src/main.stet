@@ -156,8 +156,8 @@ fn make_up(batch: Batch, settings: Settings) -> Outcome {
 
 fn main() -> u8 {
   options = cli.read<Options>("ledges") catch e { return cli.report(e) }
-  style = marked_map.Style { panels: options.map, panel_width: options.columns, only: options.only }
-  settings = Settings { jump_height: options.jump, style }
+  style = marked_map.Style { panels: options.map, panel_width: options.columns }
+  settings = Settings { jump_height: options.jump, only: options.only, style }
   outcome = match options.command {
     :check(files) => check_files(files, settings)
     :generate(batch) => make_up(batch, settings)

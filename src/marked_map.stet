@@ -23,7 +23,7 @@ const ruler_step = 10
 
 pub type Panels = all | problems | off
 pub type PanelWidth = Int where it >= ruler_step
-pub data Style { panels: Panels, panel_width: PanelWidth, only: Range? = none }
+pub data Style { panels: Panels, panel_width: PanelWidth }
 
 // There's a bitmap for each bit of the tiles' codes. The one for 8 has the problems. Keys and
 // doors have no codes, and are written over the tiles that aren't problems.
@@ -90,16 +90,11 @@ inline fn set_bits(edit word: u64, bits: u64, is_set: Bool) {
 
 // Adds the panels that the style asks for, and then a legend if there were any. Rows and columns
 // are labeled with their numbers in the file, as in the report.
-pub fn MarkedMap.draw(self, first_line: Int, style: Style, edit out: Printout) {
+pub fn MarkedMap.draw(self, first_line: Int, only: Range?, style: Style, edit out: Printout) {
   if style.panels is :off { return }
 
   joints = Joints.new(first_line, @grid.height)
-  (first, end) = if style.only is some(range) {
-    range.clipped(@grid.width)
-  } else {
-    (0, @grid.width)
-  }
-
+  (first, end) = if only is some(range) { range.clipped(@grid.width) } else { (0, @grid.width) }
   var has_drawn = false
   for from in first..end by style.panel_width {
     width = min(style.panel_width, end - from)

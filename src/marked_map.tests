@@ -7,9 +7,9 @@ fn drawn(text: Str, panels: Panels, panel_width: PanelWidth, only: Range? = none
   first_line = parser.parse(text).entries[0].lines_before + 1
   parsed = parse(text)
   var out = Printout.new()
-  style = Style { panels, panel_width, only }
+  style = Style { panels, panel_width }
   floods = Floods.of(parsed, 1)
-  MarkedMap.of(parsed, floods).draw(first_line, style, edit out)
+  MarkedMap.of(parsed, floods).draw(first_line, only, style, edit out)
   out.finish()
     .filter_map(part => if part is :page(page) { some(copy page) } else { none })
     .flatten()

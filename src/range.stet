@@ -1,5 +1,6 @@
 // The columns that `--only` asks to be shown.
-import ./grid { Spot, Stretch, Tile }
+import ./grid { Spot, Tile }
+import ./traps { Trap }
 
 // `from` and `to` count from 1, and both are included. A number that's too large for a Size is held
 // as the largest, which is also past every level's edge, so `label` has the range as asked for.
@@ -28,8 +29,8 @@ pub Range is FromText {
 
 pub spec fn Range.covers(self, spot: Spot) -> Bool { @from <= spot.column + 1 <= @to }
 
-pub spec fn Range.covers_part_of(self, stretch: Stretch) -> Bool {
-  any spot: Spot { stretch.has(spot) and @covers(spot) }
+pub spec fn Range.covers_part_of(self, trap: Trap) -> Bool {
+  any spot: Spot { trap.has(spot) and @covers(spot) }
 }
 
 // Returns the range's columns in a level of that width. They count from 0, and the second is left
@@ -38,10 +39,10 @@ pub fn Range.clipped(self, width: Size) -> (Size, Size) { (min(@from - 1, width)
 
 pub fn Range.has(self, tile: Tile) -> Bool { @from - 1 <= tile.column < @to }
 
-pub fn Range.meets(self, stretch: Stretch) -> Bool {
-  claim if stretch.width > 0 { result == @covers_part_of(stretch) }
+pub fn Range.meets(self, trap: Trap) -> Bool {
+  claim if trap.width > 0 { result == @covers_part_of(trap) }
 
-  spec nearest = Spot { row: stretch.first.row, column: max(stretch.first.column, @from - 1) }
-  prove if stretch.has(nearest) and @covers(nearest) { @covers_part_of(stretch) }
-  stretch.first.column < @to and stretch.first.column + stretch.width >= @from
+  spec nearest = Spot { row: trap.first.row, column: max(trap.first.column, @from - 1) }
+  prove if trap.has(nearest) and @covers(nearest) { @covers_part_of(trap) }
+  trap.first.column < @to and trap.first.column + trap.width >= @from
 }
