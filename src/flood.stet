@@ -14,7 +14,7 @@ import ./block { Block }
 import ./course {
   Course, Way, direction_of, flight_is_move, move_is_walk_or_flight, spreads, stays_near,
 }
-import ./grid { Bitmap, Grid, Spot, Tile, has_tile, word_bits }
+import ./grid { Bitmap, Grid, Spot, Tile, has_tile, is_in_word, word_bits }
 import ./jump_log { JumpLog }
 import ./jumpers { JumpHeight, Jumpers, Step, can_stop_sooner }
 import ./ledge
@@ -67,13 +67,13 @@ pub simd fn to_exits(level: Level, among: [u64], jump_height: JumpHeight) -> Bit
     invariant are_pending(level.grid, reached, agenda)
     invariant every spot: Spot {
       world.has(reached, spot)
-        == (world.has(among, spot) and any k in 0..at { level.exits[k].has(spot) })
+        == (world.has(among, spot) and any k in 0..at { is_in_word(level.exits[k], spot) })
     }
 
     level.grid.add_to_word(
       edit reached,
       exits.first,
-      level.grid.word_with(among, exits.first) & exits.tiles,
+      level.grid.word_with(among, exits.first) & exits.bits,
     )
     agenda.add_tile(exits.first)
   }

@@ -59,6 +59,24 @@ pub fn Grid.word_of(self, tile: Tile) -> Int {
   (tile.row + 1) * @stride() + tile.column / word_bits
 }
 
+// Something that's known of one word of a row. `first` is the tile of the word's lowest bit.
+pub data Placed<T> { first: Tile, bits: T }
+
+pub spec fn Placed.is_in(self, width: Int, height: Int) -> Bool {
+  0 <= @first.row < height and 0 <= @first.column < width and @first.column % word_bits == 0
+}
+
+pub spec fn Placed.covers(self, spot: Spot) -> Bool {
+  spot.row == @first.row and 0 <= spot.column - @first.column < word_bits
+}
+
+// One word of a bitmap.
+pub type Word = Placed<u64>
+
+pub spec fn is_in_word(word: Word, spot: Spot) -> Bool {
+  spot.row == word.first.row and has_bit(word.bits, spot.column - word.first.column)
+}
+
 pub fn Tile.bit(self) -> u64 {
   claim every bit in 0..word_bits { has_bit(result, bit) == (bit == @column % word_bits) } by bits
 
@@ -177,17 +195,10 @@ pub inline fn Grid.tiles(self, bitmap: [u64], excluded: [u64]? = none) -> List<T
         == (is_kept(bitmap, excluded, @stride(), spot) and word_at(@stride(), spot) < at)
     }
 
-    word.list_in(edit tiles)
+    list_word(edit tiles, word)
   }
 
   tiles
-}
-
-// One word of a bitmap. `first` is the tile of its lowest bit.
-pub data Word { first: Tile, tiles: u64 }
-
-pub spec fn Word.has(self, spot: Spot) -> Bool {
-  spot.row == @first.row and has_bit(@tiles, spot.column - @first.column)
 }
 
 pub spec fn is_kept(bitmap: [u64], excluded: [u64]?, stride: Int, spot: Spot) -> Bool {
@@ -205,7 +216,7 @@ pub inline fn Grid.next_word(self, bitmap: [u64], excluded: [u64]?, edit at: Int
   claim every spot: Spot {
     is_left = is_kept(bitmap, excluded, @stride(), spot) and word_at(@stride(), spot) >= old at
     if result is some(word) {
-      word.has(spot) == (is_left and word_at(@stride(), spot) < at)
+      is_in_word(word, spot) == (is_left and word_at(@stride(), spot) < at)
     } else {
       not is_left
     }
@@ -224,7 +235,7 @@ pub inline fn Grid.next_word(self, bitmap: [u64], excluded: [u64]?, edit at: Int
       k = occupied.trailing_zeros()
       first = Tile { row: (at + k) / stride - 1, column: (at + k) % stride * word_bits }
       at += k + 1
-      return Word { first, tiles: found.words[k] }
+      return Word { first, bits: found.words[k] }
     }
 
     at += block.size
@@ -233,19 +244,20 @@ pub inline fn Grid.next_word(self, bitmap: [u64], excluded: [u64]?, edit at: Int
   none
 }
 
-inline fn Word.list_in(self, edit tiles: List<Tile>) {
+inline fn list_word(edit tiles: List<Tile>, word: Word) {
   claim every spot: Spot {
-    is_listed(tiles, spot) == (is_listed(old tiles, spot) or @has(spot))
+    is_listed(tiles, spot) == (is_listed(old tiles, spot) or is_in_word(word, spot))
   }
 
-  var rest = self
-  while rest.tiles != 0 {
+  var rest = word
+  while rest.bits != 0 {
     invariant every spot: Spot {
-      (is_listed(tiles, spot) or rest.has(spot)) == (is_listed(old tiles, spot) or @has(spot))
+      (is_listed(tiles, spot) or is_in_word(rest, spot))
+        == (is_listed(old tiles, spot) or is_in_word(word, spot))
     }
 
-    tiles.push(@first.lowest_of(rest.tiles))
-    rest.tiles = without_lowest(rest.tiles)
+    tiles.push(word.first.lowest_of(rest.bits))
+    rest.bits = without_lowest(rest.bits)
   }
 }
 

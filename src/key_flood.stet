@@ -11,7 +11,7 @@ import ./course as courses { Course, Way }
 import ./crowd { Crowd, steps_by }
 import ./flood
 import ./jumpers { JumpHeight }
-import ./grid { Bitmap, Spot, has_tile }
+import ./grid { Bitmap, Spot, has_tile, is_in_word }
 import ./key_rules { Game, Player, keeps_stepping }
 import ./level { Level, has_exit }
 import ./locks { KeySet, count_of, key_count, letter_count, set_count }
@@ -47,7 +47,7 @@ pub fn to_exits(level: Level, reached: Players, jump_height: JumpHeight) -> Play
   for at, exits in level.exits {
     invariant escapes.grid == level.grid and every player: Player {
       escapes.has(player)
-        == (reached.has(player) and any k in 0..at { level.exits[k].has(player.spot) })
+        == (reached.has(player) and any k in 0..at { is_in_word(level.exits[k], player.spot) })
     }
 
     spec before = escapes
@@ -55,10 +55,10 @@ pub fn to_exits(level: Level, reached: Players, jump_height: JumpHeight) -> Play
       invariant escapes.grid == level.grid and every player: Player {
         escapes.has(player)
           == (before.has(player)
-            or (reached.has(player) and exits.has(player.spot) and player.keys < keys))
+            or (reached.has(player) and is_in_word(exits, player.spot) and player.keys < keys))
       }
 
-      escapes.add_to_word(exits.first, keys, reached.word_with(exits.first, keys) & exits.tiles)
+      escapes.add_to_word(exits.first, keys, reached.word_with(exits.first, keys) & exits.bits)
     }
   }
 

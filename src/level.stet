@@ -3,10 +3,12 @@ part level_proofs
 
 import masks
 import ./block
-import ./grid { Bitmap, Grid, Spot, Tile, has_tile, rows_are_apart, without_lowest, word_bits }
+import ./grid {
+  Bitmap, Grid, Placed, Spot, Tile, Word, has_tile, is_in_word, rows_are_apart, without_lowest,
+  word_bits,
+}
 import ./locks {
-  Letter, Lock, LockWord, Locks, PlacedWord, door_symbol, has_key_in, key_symbol, letter_count,
-  no_lock,
+  Letter, Lock, LockWord, Locks, door_symbol, has_key_in, key_symbol, letter_count, no_lock,
 }
 import ./symbols
 
@@ -16,7 +18,7 @@ pub type Level {
   pub readonly open: Bitmap,   // The player can be in these tiles, which are all but the walls.
   pub readonly solid: Bitmap,  // These can be stood on: walls, platforms and the bottom border.
   pub readonly gems: Bitmap,
-  pub readonly exits: List<Exits>,
+  pub readonly exits: List<Word>,
   pub readonly locks: Locks,  // In `open` and `solid`, keys and doors count as air.
 }
   claim @open.size == (@grid.height + 2) * @grid.stride() + block.size
@@ -26,7 +28,7 @@ pub type Level {
   claim every spot: Spot {
     if has_tile(@gems, @grid.stride(), spot) { has_tile(@open, @grid.stride(), spot) }
   }
-  claim every word in @exits { word.is_in(@grid) }
+  claim every word in @exits { word.is_in(@grid.width, @grid.height) }
   claim @locks.at(@grid, @start.spot()) == no_lock()
   claim every spot: Spot {
     if @locks.at(@grid, spot).is_key { has_tile(@open, @grid.stride(), spot) }
@@ -35,7 +37,7 @@ pub type Level {
 Level is Equal
 
 // Gives up a level's lists, so that they can be reused.
-pub data Parts { open: Bitmap, solid: Bitmap, gems: Bitmap, exits: List<Exits>, locks: Locks }
+pub data Parts { open: Bitmap, solid: Bitmap, gems: Bitmap, exits: List<Word>, locks: Locks }
 
 pub fn Level.into_parts(take self) -> Parts {
   Level { open, solid, gems, exits, locks, .. } = take self
@@ -54,21 +56,8 @@ pub spec fn is_enclosed(grid: Grid, open: [u64], solid: [u64]) -> Bool {
   }
 }
 
-// The exits in one word of a row. `first` is the tile of the word's lowest bit.
-pub data Exits { first: Tile, tiles: u64 }
-
-pub spec fn Exits.has(self, spot: Spot) -> Bool {
-  spot.row == @first.row and has_bit(@tiles, spot.column - @first.column)
-}
-
-pub spec fn Exits.is_in(self, grid: Grid) -> Bool {
-  0 <= @first.row < grid.height
-    and 0 <= @first.column < grid.width
-    and @first.column % word_bits == 0
-}
-
-pub spec fn has_exit(exits: [Exits], spot: Spot) -> Bool {
-  any word in exits { word.has(spot) }
+pub spec fn has_exit(exits: [Word], spot: Spot) -> Bool {
+  any word in exits { is_in_word(word, spot) }
 }
 
 pub type Flaw = unknown_tile | uneven_row | second_start | no_start | no_exit | no_key(Letter)
@@ -106,8 +95,8 @@ pub type Draft {
   claim @rare.are_in(@rows, @width, Spot { row: @height, column: 0 })
 
 type RareTiles {
-  exits: List<Exits> = [],
-  locks: List<PlacedWord> = [],
+  exits: List<Word> = [],
+  locks: List<Placed<LockWord>> = [],
 
   // Each of these is the first of its kind.
   start: Tile? = none,
@@ -236,13 +225,13 @@ inline fn RareTiles.note_word(
   spec end = first.spot().moved(0, word_bits)
   prove uncovers(rows, first.spot(), word)
   exits = matching(word, symbols.exit)
-  if exits != 0 { @exits.push(Exits { first, tiles: exits }) }
+  if exits != 0 { @exits.push(Word { first, bits: exits }) }
 
   var starts = matching(word, symbols.start)
   var unknown = classify(word).rare & ~exits & ~starts
   if unknown != 0 {
     found = locks_in(word)
-    if found.keys | found.doors != 0 { @locks.push(PlacedWord { first, word: found }) }
+    if found.keys | found.doors != 0 { @locks.push(Placed { first, bits: found }) }
     unknown &= ~(found.keys | found.doors)
   }
 

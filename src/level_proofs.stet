@@ -173,28 +173,21 @@ spec fn RareTiles.are_in(self, rows: [List<u8>], width: Int, end: Spot) -> Bool 
     and are_the_starts(@start, @second_start, rows, end)
 }
 
-spec fn are_the_exits(exits: [Exits], rows: [List<u8>], width: Int, end: Spot) -> Bool {
-  (every word in exits {
-    0 <= word.first.row < rows.size
-      and 0 <= word.first.column < width
-      and word.first.column % word_bits == 0
-      and word.tiles != 0
-  })
-    and every spot: Spot {
-      has_exit(exits, spot) == (symbol_before(rows, end, spot) == 'E')
-    }
+spec fn are_the_exits(exits: [Word], rows: [List<u8>], width: Int, end: Spot) -> Bool {
+  (every word in exits { word.is_in(width, rows.size) and word.bits != 0 }) and every spot: Spot {
+    has_exit(exits, spot) == (symbol_before(rows, end, spot) == 'E')
+  }
 }
 
-spec fn are_the_locks(words: [PlacedWord], rows: [List<u8>], width: Int, end: Spot) -> Bool {
+spec fn are_the_locks(words: [Placed<LockWord>], rows: [List<u8>], width: Int, end: Spot) -> Bool {
   opaque
 
   (every placed in words {
-    0 <= placed.first.row < rows.size
-      and 0 <= placed.first.column < width
-      and placed.first.column % word_bits == 0
-      and every spot: Spot {
-        if placed.covers(spot) { placed.lock_at(spot) == lock_of(symbol_at(rows, spot)) }
+    placed.is_in(width, rows.size) and every spot: Spot {
+      if placed.covers(spot) {
+        locks.lock_at(placed, spot) == lock_of(symbol_at(rows, spot))
       }
+    }
   })
     and every spot: Spot {
       if lock_of(symbol_before(rows, end, spot)) != no_lock() {
@@ -271,35 +264,35 @@ proof fn finds_first_stray(unknown: Tile?, rows: [List<u8>], width: Int) {
   }
 }
 
-proof fn has_some_exit(exits: [Exits], rows: [List<u8>], width: Int) {
+proof fn has_some_exit(exits: [Word], rows: [List<u8>], width: Int) {
   require are_the_exits(exits, rows, width, Spot { row: rows.size, column: 0 })
   claim if exits.size > 0 {
     any spot: Spot { symbol_at(rows, spot) == 'E' }
   }
 
   if exits.first() is some(word) {
-    prove has_exit(exits, word.first.spot().moved(0, word.tiles.trailing_zeros()))
+    prove has_exit(exits, word.first.spot().moved(0, word.bits.trailing_zeros()))
   }
 }
 
-proof fn pairs_doors(words: [PlacedWord], rows: [List<u8>], width: Int) {
+proof fn pairs_doors(words: [Placed<LockWord>], rows: [List<u8>], width: Int) {
   require are_the_locks(words, rows, width, Spot { row: rows.size, column: 0 })
   claim every_door_has_key(rows) == every placed in words {
     every bit in 0..word_bits {
-      if placed.word.lock(bit).is_door { has_key_in(words, placed.word.lock(bit).letter) }
+      if placed.bits.lock(bit).is_door { has_key_in(words, placed.bits.lock(bit).letter) }
     }
   }
 
   prove every placed in words {
     every bit in 0..word_bits {
-      placed.word.lock(bit) == lock_of(symbol_at(rows, placed.first.spot().moved(0, bit)))
+      placed.bits.lock(bit) == lock_of(symbol_at(rows, placed.first.spot().moved(0, bit)))
     }
   }
 
   prove every spot: Spot {
     if lock_of(symbol_at(rows, spot)) != no_lock() {
       any placed in words {
-        placed.covers(spot) and placed.lock_at(spot) == lock_of(symbol_at(rows, spot))
+        placed.covers(spot) and locks.lock_at(placed, spot) == lock_of(symbol_at(rows, spot))
       }
     }
   }

@@ -1,7 +1,7 @@
 // A level's keys and doors, and the sets of keys that a player can hold.
 part locks_proofs
 
-import ./grid { Bitmap, Grid, Spot, Tile, has_tile, rows_are_apart, word_at, word_bits }
+import ./grid { Bitmap, Grid, Placed, Spot, Tile, has_tile, rows_are_apart, word_at, word_bits }
 import ./symbols
 
 // 0 is for `a` and `A`, and 3 is for `d` and `D`.
@@ -76,17 +76,14 @@ pub inline fn LockWord.barred(self, keys: KeySet) -> u64 {
   (@keys | @doors) & @lacking(keys)
 }
 
-// A word that has a key or a door. `first` is the tile of its lowest bit.
-pub data PlacedWord { first: Tile, word: LockWord }
-
 // The words are laid out as a bitmap's are. A level with no keys or doors has none, to cost
 // nothing.
 pub type Locks { words: List<LockWord> }
 
 Locks is Equal
 
-pub fn Locks.of(grid: Grid, placed_words: [PlacedWord]) -> Locks {
-  proved require every placed in placed_words { placed.is_in(grid) }
+pub fn Locks.of(grid: Grid, placed_words: [Placed<LockWord>]) -> Locks {
+  proved require every placed in placed_words { placed.is_in(grid.width, grid.height) }
   claim result.is_empty() == placed_words.is_empty()
   claim every spot: Spot { is_among(result.at(grid, spot), placed_words, spot) }
 
@@ -95,10 +92,10 @@ pub fn Locks.of(grid: Grid, placed_words: [PlacedWord]) -> Locks {
   var words = List.filled(grid.bitmap_size(), LockWord { keys: 0, doors: 0, ones: 0, twos: 0 })
   for placed in placed_words {
     spec before = words
-    words[grid.word_of(placed.first)] = placed.word
+    words[grid.word_of(placed.first)] = placed.bits
     prove every spot: Spot {
       lock_in(words, grid, spot)
-        == if placed.covers(spot) { placed.lock_at(spot) } else { lock_in(before, grid, spot) }
+        == if placed.covers(spot) { lock_at(placed, spot) } else { lock_in(before, grid, spot) }
     } by {
       rows_are_apart(grid.stride(), placed.first.row, spot.row)
     }
@@ -158,10 +155,10 @@ pub fn Locks.symbol_at(self, grid: Grid, tile: Tile) -> u8 {
 }
 
 // Returns the first door that has no key of its letter, given the words in reading order.
-pub fn door_without_key(words: [PlacedWord]) -> Tile? {
+pub fn door_without_key(words: [Placed<LockWord>]) -> Tile? {
   claim (result is none) == every placed in words {
     every bit in 0..word_bits {
-      if placed.word.lock(bit).is_door { has_key_in(words, placed.word.lock(bit).letter) }
+      if placed.bits.lock(bit).is_door { has_key_in(words, placed.bits.lock(bit).letter) }
     }
   }
 
@@ -171,15 +168,15 @@ pub fn door_without_key(words: [PlacedWord]) -> Tile? {
     + 8 * Int(has_key(words, 3))
   prove every letter in 0..letter_count { is_held(found, letter) == has_key_in(words, letter) }
   for placed in words {
-    shut = placed.word.shut_doors(found)
+    shut = placed.bits.shut_doors(found)
     if shut != 0 { return placed.first.lowest_of(shut) }
   }
 
   none
 }
 
-fn has_key(words: [PlacedWord], letter: Letter) -> Bool {
+fn has_key(words: [Placed<LockWord>], letter: Letter) -> Bool {
   claim result == has_key_in(words, letter)
 
-  words.any(placed => placed.word.keys & placed.word.lettered(letter) != 0)
+  words.any(placed => placed.bits.keys & placed.bits.lettered(letter) != 0)
 }

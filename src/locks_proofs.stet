@@ -58,28 +58,20 @@ spec fn lock_in(words: [LockWord], grid: Grid, spot: Spot) -> Lock {
 
 pub spec fn Locks.at(self, grid: Grid, spot: Spot) -> Lock { lock_in(@words, grid, spot) }
 
-pub spec fn PlacedWord.is_in(self, grid: Grid) -> Bool {
-  0 <= @first.row < grid.height
-    and 0 <= @first.column < grid.width
-    and @first.column % word_bits == 0
+pub spec fn lock_at(placed: Placed<LockWord>, spot: Spot) -> Lock {
+  placed.bits.lock(spot.column - placed.first.column)
 }
-
-pub spec fn PlacedWord.covers(self, spot: Spot) -> Bool {
-  spot.row == @first.row and 0 <= spot.column - @first.column < word_bits
-}
-
-pub spec fn PlacedWord.lock_at(self, spot: Spot) -> Lock { @word.lock(spot.column - @first.column) }
 
 // One of the words gives the tile that lock, or none of them covers it and it has no lock.
-pub spec fn is_among(lock: Lock, words: [PlacedWord], spot: Spot) -> Bool {
-  (any placed in words { placed.covers(spot) and placed.lock_at(spot) == lock })
+pub spec fn is_among(lock: Lock, words: [Placed<LockWord>], spot: Spot) -> Bool {
+  (any placed in words { placed.covers(spot) and lock_at(placed, spot) == lock })
     or (lock == no_lock() and every placed in words { not placed.covers(spot) })
 }
 
-pub spec fn has_key_in(words: [PlacedWord], letter: Int) -> Bool {
+pub spec fn has_key_in(words: [Placed<LockWord>], letter: Int) -> Bool {
   any placed in words {
     any bit in 0..word_bits {
-      placed.word.lock(bit).is_key and placed.word.lock(bit).letter == letter
+      placed.bits.lock(bit).is_key and placed.bits.lock(bit).letter == letter
     }
   }
 }

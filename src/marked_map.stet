@@ -49,7 +49,7 @@ pub simd fn MarkedMap.of(take level: Level, take floods: Floods) -> MarkedMap {
     for at, keys in map.locks.keys(grid) { map.set(at, keys & ~map.ones[at], symbol: '?') }
   }
 
-  for word in exits { map.set(grid.word_of(word.first), word.tiles, symbol: 'E') }
+  for word in exits { map.set(grid.word_of(word.first), word.bits, symbol: 'E') }
   map.set(grid.word_of(start), start.bit(), symbol: if is_start_trapped { 's' } else { 'S' })
   map
 }

@@ -13,7 +13,7 @@ pub fn parse(text: [u8]) -> Level {
 
 pub fn exit_tiles(level: Level) -> List<Tile> {
   var exits = level.grid.empty_bitmap()
-  for word in level.exits { exits[level.grid.word_of(word.first)] |= word.tiles }
+  for word in level.exits { exits[level.grid.word_of(word.first)] |= word.bits }
   level.grid.tiles(exits)
 }
 

@@ -1,5 +1,5 @@
 // Joins the trap tiles that are side by side in a row, which are reported as one trap.
-import ./grid { Grid, Spot, Tile, Word, has_tile, without_lowest, word_at, word_bits }
+import ./grid { Grid, Spot, Tile, Word, has_tile, is_in_word, without_lowest, word_at, word_bits }
 import ./locks { KeySet }
 
 // `held` has the keys of a player who's stuck there.
@@ -38,20 +38,21 @@ pub inline fn in_bitmap(grid: Grid, bitmap: [u64]) -> List<Trap> {
 inline fn add_word(edit found: List<Trap>, word: Word) {
   proved require every trap in found { trap.width > 0 }
   claim every spot: Spot {
-    is_in_trap(found, spot) == (is_in_trap(old found, spot) or word.has(spot))
+    is_in_trap(found, spot) == (is_in_trap(old found, spot) or is_in_word(word, spot))
   }
 
   claim every trap in found { trap.width > 0 }
 
   var rest = word
-  while rest.tiles != 0 {
+  while rest.bits != 0 {
     invariant every spot: Spot {
-      (is_in_trap(found, spot) or rest.has(spot)) == (is_in_trap(old found, spot) or word.has(spot))
+      (is_in_trap(found, spot) or is_in_word(rest, spot))
+        == (is_in_trap(old found, spot) or is_in_word(word, spot))
     }
 
-    (width, others) = lowest_run(rest.tiles)
-    add_trap(edit found, Trap { first: word.first.lowest_of(rest.tiles), width })
-    rest.tiles = others
+    (width, others) = lowest_run(rest.bits)
+    add_trap(edit found, Trap { first: word.first.lowest_of(rest.bits), width })
+    rest.bits = others
   }
 }
 
