@@ -36,18 +36,17 @@ pub simd fn from_start(level: Level, jump_height: JumpHeight) -> Bitmap {
     has_tile(reached, level.grid.stride(), spot) == (spot == level.start.spot())
   }
 
-  terrain = Terrain {
-    open: level.open,
-    solid: level.solid,
+  spec seeds = reached
+  work_through(
+    level.grid,
+    level.open,
+    level.solid,
     jump_height,
-    way: :forward,
-    grid: proof_only(level.grid),
-    seeds: proof_only(reached),
-  }
-
-  proof begins(terrain.course(), agenda)
-  terrain.flood(edit reached, edit agenda)
-  prove has_tile(terrain.seeds, level.grid.stride(), level.start.spot())
+    :forward,
+    edit reached,
+    edit agenda,
+  )
+  prove has_tile(seeds, level.grid.stride(), level.start.spot())
   reached
 }
 
@@ -78,18 +77,9 @@ pub simd fn to_exits(level: Level, among: [u64], jump_height: JumpHeight) -> Bit
     agenda.add_tile(exits.first)
   }
 
-  terrain = Terrain {
-    open: among,
-    solid: level.solid,
-    jump_height,
-    way: :backward,
-    grid: proof_only(level.grid),
-    seeds: proof_only(reached),
-  }
-
-  proof begins(terrain.course(), agenda)
-  terrain.flood(edit reached, edit agenda)
-  proof escapes_are_due(level, jump_height, among, terrain.course())
+  spec course = Course { world: world.within(among), way: :backward, seeds: reached }
+  work_through(level.grid, among, level.solid, jump_height, :backward, edit reached, edit agenda)
+  proof escapes_are_due(level, jump_height, among, course)
   reached
 }
 
@@ -113,17 +103,7 @@ pub simd fn spread(
   }
 
   var agenda = agenda_for(grid, reached)
-  terrain = Terrain {
-    open,
-    solid,
-    jump_height,
-    way,
-    grid: proof_only(grid),
-    seeds: proof_only(reached),
-  }
-
-  proof begins(terrain.course(), agenda)
-  terrain.flood(edit reached, edit agenda)
+  work_through(grid, open, solid, jump_height, way, edit reached, edit agenda)
 }
 
 // Returns an agenda on which all the tiles are pending.
@@ -156,23 +136,48 @@ type Terrain {
   seeds: ProofOnly<List<u64>>,
 }
 
-inline fn Terrain.flood(self, edit reached: [u64], edit agenda: Agenda) {
-  proved require every log: JumpLog {
-    if log.is_empty() { is_between_sweeps(@course(), reached, agenda, log) }
+// Does what `spread` does, given an agenda on which the tiles that are reached so far are pending.
+inline fn work_through(
+  grid: Grid,
+  open: [u64],
+  solid: [u64],
+  jump_height: JumpHeight,
+  way: Way,
+  edit reached: [u64],
+  edit agenda: Agenda,
+) {
+  spec world = rules.World { grid, open, solid, jump_height }
+  proved require grid.holds(open) and every spot: Spot {
+    if world.has(reached, spot) { world.is_open(spot) }
   }
 
-  claim every spot: Spot { @course().world.has(reached, spot) == @course().is_due(spot) }
+  proved require agenda.stride == grid.stride() and agenda.height == grid.height
+  proved require are_pending(grid, reached, agenda)
+  claim every spot: Spot {
+    world.has(reached, spot) == Course { world, way, seeds: old reached }.is_due(spot)
+  }
 
-  var jumpers = Jumpers.nobody(@jump_height, agenda.height)
+  terrain = Terrain {
+    open,
+    solid,
+    jump_height,
+    way,
+    grid: proof_only(grid),
+    seeds: proof_only(reached),
+  }
+
+  spec course = terrain.course()
+  var jumpers = Jumpers.nobody(jump_height, agenda.height)
+  proof begins(course, agenda)
   while agenda.next_place() is some(place) {
     // All the work that's left is on the agenda, and nobody's in midair.
-    invariant is_between_sweeps(@course(), reached, agenda, jumpers.log()) and are_empty(jumpers)
+    invariant is_between_sweeps(course, reached, agenda, jumpers.log()) and are_empty(jumpers)
 
-    @sweep(:fall, place, edit reached, edit agenda, edit jumpers)
-    @sweep(:jump, place, edit reached, edit agenda, edit jumpers)
+    terrain.sweep(:fall, place, edit reached, edit agenda, edit jumpers)
+    terrain.sweep(:jump, place, edit reached, edit agenda, edit jumpers)
   }
 
-  proof is_complete(@course(), reached, agenda, jumpers.log())
+  proof is_complete(course, reached, agenda, jumpers.log())
 }
 
 inline fn Terrain.sweep(

@@ -49,8 +49,15 @@ pub fn Grid.stride(self) -> Int { @width.ceil_div(word_bits) }
 pub fn Grid.bitmap_size(self) -> Int { (@height + 2) * @stride() + block.size }
 
 pub fn Grid.empty_bitmap(self) -> Bitmap {
-  claim result.size == (@height + 2) * @stride() + block.size
+  claim result.size == @bitmap_size()
   claim every spot: Spot { not has_tile(result, @stride(), spot) }
+
+  // A whole block can be read from any word of the rows or their borders.
+  claim every spot: Spot {
+    if -1 <= spot.row <= @height and 0 <= spot.column < word_bits * @stride() {
+      word_at(@stride(), spot) + block.size <= result.size
+    }
+  }
 
   List.filled(@bitmap_size(), u64(0))
 }

@@ -2,7 +2,6 @@
 part level_proofs
 
 import masks
-import ./block
 import ./grid {
   Bitmap, Grid, Placed, Spot, Tile, Word, has_tile, is_in_word, rows_are_apart, without_lowest,
   word_bits,
@@ -21,7 +20,7 @@ pub type Level {
   pub readonly exits: List<Word>,
   pub readonly locks: Locks,  // In `open` and `solid`, keys and doors count as air.
 }
-  claim @open.size == (@grid.height + 2) * @grid.stride() + block.size
+  claim @open.size == @grid.bitmap_size()
   claim @solid.size == @open.size and @gems.size == @open.size
   claim is_enclosed(@grid, @open, @solid)
   claim has_tile(@open, @grid.stride(), @start.spot())
