@@ -212,7 +212,7 @@ proofs are against those, for a level of any size and a jump of any height from 
   it and a player, so they never pass a wall or a gap. They finish, and don't panic
   (src/ledge.stet).
 - Each group of rows that the parser is given becomes one level, with just the tiles of its text.
-  It's refused exactly when it has an uneven row, an unknown tile, no exit, no start, a second
+  It's refused exactly when it has an uneven row, a stray character, no exit, no start, a second
   start, or a door with no key (src/parser.stet, src/level.stet).
 - If one of those rows is uneven or has a stray character, the flaw that's found is in the first
   such row. It's that row's first stray character, if it has one (src/parser.stet, src/level.stet).

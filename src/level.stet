@@ -6,9 +6,7 @@ import ./grid {
   Bitmap, Grid, Placed, Spot, Tile, Word, has_tile, is_in_word, rows_are_apart, without_lowest,
   word_bits,
 }
-import ./locks {
-  Letter, Lock, LockWord, Locks, door_symbol, has_key_in, key_symbol, letter_count, no_lock,
-}
+import ./locks { Letter, Lock, LockWord, Locks, door_symbol, has_key_in, key_symbol, no_lock }
 import ./symbols
 
 pub type Level {
@@ -59,11 +57,11 @@ pub spec fn has_exit(exits: [Word], spot: Spot) -> Bool {
   any word in exits { is_in_word(word, spot) }
 }
 
-pub type Flaw = unknown_tile | uneven_row | second_start | no_start | no_exit | no_key(Letter)
+pub type Flaw = stray_character | uneven_row | second_start | no_start | no_exit | no_key(Letter)
 
 pub fn Flaw.message(self) -> Text {
   match self {
-    :unknown_tile => "a tile has to be one of . # = * S E a b c d A B C D"
+    :stray_character => "a tile has to be one of . # = * S E a b c d A B C D"
     :uneven_row => "this row isn't as wide as the level's first"
     :second_start => "this level already has a start"
     :no_start => "this level has no start (S)"
@@ -84,8 +82,9 @@ pub type Draft {
   solid: Bitmap = [],
   gems: Bitmap = [],
   rare: RareTiles = RareTiles {},
-  // This is what's wrong with the first uneven row. No row is added after it.
-  pub readonly uneven_row: Malformed? = none,
+  // No row is added once one has the wrong size. This is that row's flaw, which may be a stray
+  // character.
+  pub readonly stopped_by: Malformed? = none,
   pub readonly rows: ProofOnly<List<List<u8>>> = proof_only([]),
 }
   claim @rows.size == @height and every row in @rows { row.size == @width }
@@ -100,11 +99,11 @@ type RareTiles {
   // Each of these is the first of its kind.
   start: Tile? = none,
   second_start: Tile? = none,
-  unknown_tile: Tile? = none,
+  stray: Tile? = none,
 }
 
 pub fn Draft.new(width: Size, likely_height: Size = 0) -> Draft {
-  claim result.width == width and result.rows == [] and result.uneven_row is none
+  claim result.width == width and result.rows == [] and result.stopped_by is none
 
   Draft { width, likely_height }
 }
@@ -114,16 +113,16 @@ const large_bitmap = 256
 
 // Adds any line, which comes without its ending.
 pub fn Draft.add_row(edit self, text: [u8]) {
-  claim (@uneven_row is none) == (old @uneven_row is none and text.size == @width)
-  claim @rows == if @uneven_row is none { old @rows + [text] } else { old @rows }
-  claim if old @uneven_row is not none { @uneven_row == old @uneven_row }
-  claim if old @uneven_row is none and @uneven_row is some(e) {
+  claim (@stopped_by is none) == (old @stopped_by is none and text.size == @width)
+  claim @rows == if @stopped_by is none { old @rows + [text] } else { old @rows }
+  claim if old @stopped_by is not none { @stopped_by == old @stopped_by }
+  claim if old @stopped_by is none and @stopped_by is some(e) {
     e.tile.row == @rows.size and e.is_first_in(text, @width)
   }
 
-  if @uneven_row is not none { return }
+  if @stopped_by is not none { return }
   if text.size != @width {
-    @uneven_row = flaw_in_uneven_row(text, @height, @width)
+    @stopped_by = flaw_in_uneven_row(text, @height, @width)
     return
   }
 
@@ -140,36 +139,27 @@ fn flaw_in_uneven_row(text: [u8], row: Size, width: Size) -> Malformed {
   proved require text.size != width
   claim result.tile.row == row and result.is_first_in(text, width)
 
-  if text.find_where(symbol => not is_tile(symbol)) is some(column) {
-    return Malformed { tile: Tile { row, column }, flaw: :unknown_tile }
+  if first_stray(text) is some(column) {
+    return Malformed { tile: Tile { row, column }, flaw: :stray_character }
   }
 
   Malformed { tile: Tile { row, column: min(text.size, width) }, flaw: :uneven_row }
-}
-
-fn is_tile(symbol: u8) -> Bool {
-  claim result == is_known(symbol)
-
-  others = [symbols.air, symbols.wall, symbols.platform, symbols.gem, symbols.start, symbols.exit]
-  others.has(symbol)
-    or key_symbol(0) <= symbol <= key_symbol(letter_count - 1)
-    or door_symbol(0) <= symbol <= door_symbol(letter_count - 1)
 }
 
 // Takes the start of `text` as a row, if that's all air, walls, platforms and gems. Otherwise it
 // returns false, and leaves what it made of the row in the bitmaps, for the next one to overwrite.
 pub fn Draft.add_ordinary_row(edit self, text: [u8]) -> Bool {
   require text.size >= @width
-  claim @uneven_row == old @uneven_row
-  claim result == (@uneven_row is none and every column in 0..@width { is_ordinary(text[column]) })
+  claim @stopped_by == old @stopped_by
+  claim result == (@stopped_by is none and every column in 0..@width { is_ordinary(text[column]) })
   claim @rows == if result { old @rows + [text[..@width]] } else { old @rows }
-  claim if not result and @uneven_row is none {
+  claim if not result and @stopped_by is none {
     holds_next_row(@open, :open, @height, text[..@width])
       and holds_next_row(@solid, :solid, @height, text[..@width])
       and holds_next_row(@gems, :gems, @height, text[..@width])
   }
 
-  if @uneven_row is not none { return false }
+  if @stopped_by is not none { return false }
 
   stride = @width.ceil_div(word_bits)
   (from, to) = ((@height + 1) * stride, (@height + 2) * stride)
@@ -223,20 +213,14 @@ inline fn RareTiles.note_word(
 
   spec end = first.spot().moved(0, word_bits)
   prove uncovers(rows, first.spot(), word)
-  exits = matching(word, symbols.exit)
-  if exits != 0 { @exits.push(Word { first, bits: exits }) }
-
-  var starts = matching(word, symbols.start)
-  var unknown = classify(word).rare & ~exits & ~starts
-  if unknown != 0 {
-    found = locks_in(word)
-    if found.keys | found.doors != 0 { @locks.push(Placed { first, bits: found }) }
-    unknown &= ~(found.keys | found.doors)
-  }
-
+  rare = rare_in(word)
+  if rare.exits != 0 { @exits.push(Word { first, bits: rare.exits }) }
+  if rare.locks.keys | rare.locks.doors != 0 { @locks.push(Placed { first, bits: rare.locks }) }
   prove are_the_locks(@locks, rows, width, end)
-  if unknown != 0 and @unknown_tile is none { @unknown_tile = first.lowest_of(unknown) }
-  proof notes_unknown(old @unknown_tile, @unknown_tile, rows, first, word, unknown)
+  if rare.strays != 0 and @stray is none { @stray = first.lowest_of(rare.strays) }
+  proof notes_stray(old @stray, @stray, rows, first, word, rare.strays)
+
+  var starts = rare.starts
   prove every spot: Spot {
     (symbol_before(rows, end, spot) == 'S')
       == (symbol_before(rows, first.spot(), spot) == 'S'
@@ -253,10 +237,10 @@ inline fn RareTiles.note_word(
 }
 
 pub fn Draft.finish(take self) -> Level {
-  claim succeeds == (old @uneven_row is none and is_well_formed(old @rows))
+  claim succeeds == (old @stopped_by is none and is_well_formed(old @rows))
   claim if succeeds { result.is_drawn_by(old @rows) }
   claim if fails Malformed(e) {
-    if old @uneven_row is some(uneven) and are_tidy(old @rows, (old @rows).size) {
+    if old @stopped_by is some(uneven) and are_tidy(old @rows, (old @rows).size) {
       e == uneven
     } else {
       e.blames_rightly(old @rows)
@@ -264,11 +248,11 @@ pub fn Draft.finish(take self) -> Level {
   }
 
   corner = Tile { row: 0, column: 0 }
-  proof finds_first_stray(@rare.unknown_tile, @rows, @width)
+  proof finds_first_stray(@rare.stray, @rows, @width)
 
   // The tiles that were noted all come before any uneven row.
-  if @rare.unknown_tile is some(tile) { fail Malformed { tile, flaw: :unknown_tile } }
-  if @uneven_row is some(e) { fail e }
+  if @rare.stray is some(tile) { fail Malformed { tile, flaw: :stray_character } }
+  if @stopped_by is some(e) { fail e }
   start = @rare.start else fail Malformed { tile: corner, flaw: :no_start }
   if @rare.second_start is some(tile) { fail Malformed { tile, flaw: :second_start } }
   if @rare.exits.is_empty() { fail Malformed { tile: corner, flaw: :no_exit } }
@@ -393,7 +377,7 @@ inline fn word_from(text: [u8], column: Int) -> WordText {
   padded
 }
 
-// A rare tile is the start, an exit, a key, a door, or one that isn't known.
+// A rare tile is the start, an exit, a key, a door, or a stray character.
 data Classified { open: u64, solid: u64, gems: u64, rare: u64 }
 
 inline fn classify(word: WordText) -> Classified {
@@ -406,6 +390,39 @@ inline fn classify(word: WordText) -> Classified {
   solid = walls | matching(word, symbols.platform)
   gems = matching(word, symbols.gem)
   Classified { open: ~walls, solid, gems, rare: ~(solid | gems | matching(word, symbols.air)) }
+}
+
+// A word's rare tiles, by kind. A stray character is whatever isn't a tile.
+data RareWord { exits: u64, starts: u64, locks: LockWord, strays: u64 }
+
+inline fn rare_in(word: WordText) -> RareWord {
+  claim every k in 0..word_bits { has_bit(result.exits, k) == (word[k] == 'E') }
+  claim every k in 0..word_bits { has_bit(result.starts, k) == (word[k] == 'S') }
+  claim every k in 0..word_bits { result.locks.lock(k) == lock_of(word[k]) }
+  claim every k in 0..word_bits { has_bit(result.strays, k) == not is_tile(word[k]) }
+
+  (exits, starts) = (matching(word, symbols.exit), matching(word, symbols.start))
+  others = classify(word).rare & ~exits & ~starts
+  locks = if others == 0 { LockWord.empty() } else { locks_in(word) }
+  RareWord { exits, starts, locks, strays: others & ~(locks.keys | locks.doors) }
+}
+
+// Returns the column of a row's first stray character.
+simd fn first_stray(text: [u8]) -> Int? {
+  claim match result {
+    some(column) =>
+      0 <= column < text.size and not is_tile(text[column]) and are_tiles(text, column)
+    none => are_tiles(text, text.size)
+  }
+
+  for at in 0..text.size.ceil_div(word_bits) {
+    invariant are_tiles(text, at * word_bits)
+
+    strays = rare_in(word_from(text, at * word_bits)).strays
+    if strays != 0 { return at * word_bits + strays.trailing_zeros() }
+  }
+
+  none
 }
 
 inline fn locks_in(word: WordText) -> LockWord {

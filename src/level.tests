@@ -29,10 +29,14 @@ test "a row may end anywhere in a word" {
 }
 
 test "a malformed level is refused, at the tile that's wrong" {
-  expect parse("SE\n# ") fails Malformed { tile: Tile { row: 1, column: 1 }, flaw: :unknown_tile }
+  expect parse("SE\n# ") fails Malformed {
+    tile: Tile { row: 1, column: 1 },
+    flaw: :stray_character,
+  }
+
   expect parse("SE{".".repeat(70)}?") fails Malformed {
     tile: Tile { row: 0, column: 72 },
-    flaw: :unknown_tile,
+    flaw: :stray_character,
   }
 
   expect parse("SE\n#") fails Malformed { tile: Tile { row: 1, column: 1 }, flaw: :uneven_row }
@@ -57,10 +61,10 @@ test "any other byte is refused" {
   expect is_accepted == ".#=*Eabcd".bytes.has(byte)
 }
 
-test "of several flaws, the first row that's uneven or has an unknown tile is given" {
+test "of several flaws, the first row that's uneven or has a stray character is given" {
   expect parse("SS?\n...\n..") fails Malformed {
     tile: Tile { row: 0, column: 2 },
-    flaw: :unknown_tile,
+    flaw: :stray_character,
   }
 
   expect parse("SS.\n..\n..?") fails Malformed {
@@ -68,8 +72,15 @@ test "of several flaws, the first row that's uneven or has an unknown tile is gi
     flaw: :uneven_row,
   }
 
-  expect parse("SS.\n.?") fails Malformed { tile: Tile { row: 1, column: 1 }, flaw: :unknown_tile }
-  expect parse("SS.\n.??") fails Malformed { tile: Tile { row: 1, column: 1 }, flaw: :unknown_tile }
+  expect parse("SS.\n.?") fails Malformed {
+    tile: Tile { row: 1, column: 1 },
+    flaw: :stray_character,
+  }
+
+  expect parse("SS.\n.??") fails Malformed {
+    tile: Tile { row: 1, column: 1 },
+    flaw: :stray_character,
+  }
 }
 
 test "keys and doors are kept with their letters, and count as air" {
@@ -94,7 +105,7 @@ test "the first door that has no key is refused, if the level has no other flaw"
     flaw: :no_key(3),
   }
 
-  expect parse("SAE?") fails Malformed { flaw: :unknown_tile, .. }
+  expect parse("SAE?") fails Malformed { flaw: :stray_character, .. }
   expect parse("SAES") fails Malformed { flaw: :second_start, .. }
   expect parse("SA") fails Malformed { flaw: :no_exit, .. }
   expect parse("SAE\n.") fails Malformed { flaw: :uneven_row, .. }

@@ -34,7 +34,7 @@ pub spec fn is_on_map(rows: [List<u8>], spot: Spot) -> Bool {
   0 <= spot.row < rows.size and 0 <= spot.column < rows[spot.row].size
 }
 
-spec fn is_known(symbol: u8) -> Bool {
+spec fn is_tile(symbol: u8) -> Bool {
   is_ordinary(symbol) or symbol is 'S' | 'E' | 'a'..='d' | 'A'..='D'
 }
 
@@ -61,9 +61,9 @@ spec fn every_door_has_key(rows: [List<u8>]) -> Bool {
   }
 }
 
-// Every tile is a known one, there's one start and at least one exit, and every door has a key.
+// Every character is a tile, there's one start and at least one exit, and every door has a key.
 pub spec fn is_well_formed(rows: [List<u8>]) -> Bool {
-  (every spot: Spot { is_known(symbol_at(rows, spot)) })
+  (every spot: Spot { is_tile(symbol_at(rows, spot)) })
     and (any spot: Spot { symbol_at(rows, spot) == 'S' })
     and (every a: Spot {
       every b: Spot {
@@ -83,15 +83,15 @@ pub spec fn are_tidy(rows: [List<u8>], count: Int) -> Bool {
 
 // That many of the row's first characters are tiles, so each is one byte and one column.
 spec fn are_tiles(text: [u8], count: Int) -> Bool {
-  every column in 0..min(count, text.size) { is_known(text[column]) }
+  every column in 0..min(count, text.size) { is_tile(text[column]) }
 }
 
 // It points at the row's first stray character or, if there's none, where it's too short or long.
 pub spec fn Malformed.is_first_in(self, text: [u8], width: Int) -> Bool {
   column = @tile.column
   match @flaw {
-    :unknown_tile =>
-      0 <= column < text.size and not is_known(text[column]) and are_tiles(text, column)
+    :stray_character =>
+      0 <= column < text.size and not is_tile(text[column]) and are_tiles(text, column)
     :uneven_row =>
       text.size != width and column == min(text.size, width) and are_tiles(text, text.size)
     else => false
@@ -101,7 +101,7 @@ pub spec fn Malformed.is_first_in(self, text: [u8], width: Int) -> Bool {
 // If any row has a stray character or is uneven, it's about the first such row. Otherwise it's
 // about neither.
 pub spec fn Malformed.blames_rightly(self, rows: [List<u8>]) -> Bool {
-  if @flaw is not :unknown_tile | :uneven_row { return are_tidy(rows, rows.size) }
+  if @flaw is not :stray_character | :uneven_row { return are_tidy(rows, rows.size) }
   0 <= @tile.row < rows.size
     and are_tidy(rows, @tile.row)
     and @is_first_in(rows[@tile.row], rows[0].size)
@@ -169,7 +169,7 @@ spec fn symbol_before(rows: [List<u8>], end: Spot, spot: Spot) -> u8 {
 spec fn RareTiles.are_in(self, rows: [List<u8>], width: Int, end: Spot) -> Bool {
   are_the_exits(@exits, rows, width, end)
     and are_the_locks(@locks, rows, width, end)
-    and is_the_unknown(@unknown_tile, rows, end)
+    and is_the_stray(@stray, rows, end)
     and are_the_starts(@start, @second_start, rows, end)
 }
 
@@ -196,14 +196,14 @@ spec fn are_the_locks(words: [Placed<LockWord>], rows: [List<u8>], width: Int, e
     }
 }
 
-spec fn is_the_unknown(unknown: Tile?, rows: [List<u8>], end: Spot) -> Bool {
+spec fn is_the_stray(stray: Tile?, rows: [List<u8>], end: Spot) -> Bool {
   opaque
 
-  match unknown {
-    some(tile) => not is_known(symbol_before(rows, end, tile.spot())) and every spot: Spot {
-      if spot.is_before(tile.spot()) { is_known(symbol_before(rows, end, spot)) }
+  match stray {
+    some(tile) => not is_tile(symbol_before(rows, end, tile.spot())) and every spot: Spot {
+      if spot.is_before(tile.spot()) { is_tile(symbol_before(rows, end, spot)) }
     }
-    none => every spot: Spot { is_known(symbol_before(rows, end, spot)) }
+    none => every spot: Spot { is_tile(symbol_before(rows, end, spot)) }
   }
 }
 
@@ -230,8 +230,9 @@ spec fn uncovers(rows: [List<u8>], first: Spot, word: WordText) -> Bool {
   }
 }
 
-// `strays` has the word's unknown tiles. The lowest is the first, unless one came before the word.
-proof fn notes_unknown(
+// `strays` has the word's stray characters. The lowest is the first, unless one came before the
+// word.
+proof fn notes_stray(
   before: Tile?,
   after: Tile?,
   rows: [List<u8>],
@@ -239,22 +240,24 @@ proof fn notes_unknown(
   word: WordText,
   strays: u64,
 ) {
-  require is_the_unknown(before, rows, first.spot()), uncovers(rows, first.spot(), word)
-  require every k in 0..word_bits { has_bit(strays, k) == not is_known(word[k]) }
+  require is_the_stray(before, rows, first.spot()), uncovers(rows, first.spot(), word)
+  require every k in 0..word_bits { has_bit(strays, k) == not is_tile(word[k]) }
   require if strays != 0 and before is none {
     after is some(tile) and tile.spot() == first.spot().moved(0, strays.trailing_zeros())
   } else {
     after == before
   }
 
-  claim is_the_unknown(after, rows, first.spot().moved(0, word_bits))
+  claim is_the_stray(after, rows, first.spot().moved(0, word_bits))
 }
 
-proof fn finds_first_stray(unknown: Tile?, rows: [List<u8>], width: Int) {
-  require is_the_unknown(unknown, rows, Spot { row: rows.size, column: 0 })
+proof fn finds_first_stray(stray: Tile?, rows: [List<u8>], width: Int) {
+  require is_the_stray(stray, rows, Spot { row: rows.size, column: 0 })
   require every row in rows { row.size == width }
-  claim (unknown is none) == are_tidy(rows, rows.size)
-  claim if unknown is some(tile) { Malformed { tile, flaw: :unknown_tile }.blames_rightly(rows) }
+  claim (stray is none) == are_tidy(rows, rows.size)
+  claim if stray is some(tile) {
+    Malformed { tile, flaw: :stray_character }.blames_rightly(rows)
+  }
 
   prove every row in 0..rows.size {
     every column in 0..width {

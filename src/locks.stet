@@ -46,6 +46,8 @@ pub inline fn toggled(keys: KeySet, letter: Letter) -> KeySet {
 // The keys and doors in one word of a row. `ones` and `twos` have the two bits of their letters.
 pub data LockWord { keys: u64, doors: u64, ones: u64, twos: u64 }
 
+pub inline fn LockWord.empty() -> LockWord { LockWord { keys: 0, doors: 0, ones: 0, twos: 0 } }
+
 // Of the word's keys and doors, it returns those that have the letter. Its other bits are junk.
 pub inline fn LockWord.lettered(self, letter: Letter) -> u64 {
   claim every bit in 0..word_bits { has_bit(result, bit) == (@lock(bit).letter == letter) }
@@ -89,7 +91,7 @@ pub fn Locks.of(grid: Grid, placed_words: [Placed<LockWord>]) -> Locks {
 
   if placed_words.is_empty() { return Locks { words: [] } }
 
-  var words = List.filled(grid.bitmap_size(), LockWord { keys: 0, doors: 0, ones: 0, twos: 0 })
+  var words = List.filled(grid.bitmap_size(), LockWord.empty())
   for placed in placed_words {
     spec before = words
     words[grid.word_of(placed.first)] = placed.bits

@@ -59,7 +59,7 @@ pub spec fn are_levels_before(entries: [Entry], lines: [List<u8>], end: Int) -> 
 }
 
 spec fn has_rows(draft: Draft, rows: [List<u8>]) -> Bool {
-  rows.size > 0 and rows[0].size == draft.width and match draft.uneven_row {
+  rows.size > 0 and rows[0].size == draft.width and match draft.stopped_by {
     none => draft.rows == rows
     some(e) => not is_even(rows)
       and e.tile.row == draft.rows.size
