@@ -2,9 +2,9 @@
 // by side.
 import io
 import ./findings { Findings, Floods }
-import ./jumpers { JumpHeight }
+import ./flaws { Malformed }
 import ./input { Job }
-import ./level { Malformed }
+import ./jumpers { JumpHeight }
 import ./line_counts { LineCounts }
 import ./marked_map { MarkedMap, Style }
 import ./parser { Parsed, Piece }

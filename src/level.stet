@@ -1,13 +1,6 @@
-// Reads a tile map into bitmaps, a row at a time.
-part level_proofs
-
-import masks
-import ./grid {
-  Bitmap, Grid, Placed, Spot, Tile, Word, has_tile, is_in_word, rows_are_apart, without_lowest,
-  word_bits,
-}
-import ./locks { Letter, Lock, LockWord, Locks, door_symbol, has_key_in, key_symbol, no_lock }
-import ./symbols
+// A well-formed level, as bitmaps. draft.stet makes one from its text.
+import ./grid { Bitmap, Grid, Spot, Tile, Word, has_tile, is_in_word }
+import ./locks { Locks, no_lock }
 
 pub type Level {
   pub readonly grid: Grid,
@@ -18,27 +11,56 @@ pub type Level {
   pub readonly exits: List<Word>,
   pub readonly locks: Locks,  // In `open` and `solid`, keys and doors count as air.
 }
-  claim @open.size == @grid.bitmap_size()
-  claim @solid.size == @open.size and @gems.size == @open.size
-  claim is_enclosed(@grid, @open, @solid)
-  claim has_tile(@open, @grid.stride(), @start.spot())
-  claim every spot: Spot {
-    if has_tile(@gems, @grid.stride(), spot) { has_tile(@open, @grid.stride(), spot) }
-  }
-  claim every word in @exits { word.is_in(@grid.width, @grid.height) }
-  claim @locks.at(@grid, @start.spot()) == no_lock()
-  claim every spot: Spot {
-    if @locks.at(@grid, spot).is_key { has_tile(@open, @grid.stride(), spot) }
-  }
+  claim Parts {
+    grid: @grid,
+    start: @start,
+    open: @open,
+    solid: @solid,
+    gems: @gems,
+    exits: @exits,
+    locks: @locks,
+  }.fit_together()
 
 Level is Equal
 
-// Gives up a level's lists, so that they can be reused.
-pub data Parts { open: Bitmap, solid: Bitmap, gems: Bitmap, exits: List<Word>, locks: Locks }
+// A level's fields, which can be edited before it's made, and reused once it's done with.
+pub data Parts {
+  grid: Grid,
+  start: Tile,
+  open: Bitmap,
+  solid: Bitmap,
+  gems: Bitmap,
+  exits: List<Word>,
+  locks: Locks,
+}
+
+pub fn Level.of(take parts: Parts) -> Level {
+  proved require parts.fit_together()
+
+  Parts { grid, start, open, solid, gems, exits, locks } = take parts
+  Level { grid, start, open, solid, gems, exits, locks }
+}
 
 pub fn Level.into_parts(take self) -> Parts {
-  Level { open, solid, gems, exits, locks, .. } = take self
-  Parts { open, solid, gems, exits, locks }
+  Level { grid, start, open, solid, gems, exits, locks } = take self
+  Parts { grid, start, open, solid, gems, exits, locks }
+}
+
+pub spec fn Parts.fit_together(self) -> Bool {
+  stride = @grid.stride()
+  @open.size == @grid.bitmap_size()
+    and @solid.size == @open.size
+    and @gems.size == @open.size
+    and is_enclosed(@grid, @open, @solid)
+    and has_tile(@open, stride, @start.spot())
+    and (every spot: Spot {
+      if has_tile(@gems, stride, spot) { has_tile(@open, stride, spot) }
+    })
+    and (every word in @exits { word.is_in(@grid.width, @grid.height) })
+    and @locks.at(@grid, @start.spot()) == no_lock()
+    and every spot: Spot {
+      if @locks.at(@grid, spot).is_key { has_tile(@open, stride, spot) }
+    }
 }
 
 // The open tiles are all on the map, and there's always somewhere to fall to or something to stand
@@ -55,393 +77,4 @@ pub spec fn is_enclosed(grid: Grid, open: [u64], solid: [u64]) -> Bool {
 
 pub spec fn has_exit(exits: [Word], spot: Spot) -> Bool {
   any word in exits { is_in_word(word, spot) }
-}
-
-pub type Flaw = stray_character | uneven_row | second_start | no_start | no_exit | no_key(Letter)
-
-pub fn Flaw.message(self) -> Text {
-  match self {
-    :stray_character => "a tile has to be one of . # = * S E a b c d A B C D"
-    :uneven_row => "this row isn't as wide as the level's first"
-    :second_start => "this level already has a start"
-    :no_start => "this level has no start (S)"
-    :no_exit => "this level has no exit (E)"
-    :no_key(letter) => "door {Char(door_symbol(letter))} has no key"
-  }
-}
-
-pub data Malformed { tile: Tile, flaw: Flaw }
-
-// A level whose rows are still being read. Its bitmaps only grow by rows that are there, so one
-// long row can't ask for more memory than the text has tiles.
-pub type Draft {
-  pub readonly width: Size,
-  likely_height: Size,  // Room is made for this many rows, once the level turns out to be large.
-  height: Size = 0,
-  open: Bitmap = [],
-  solid: Bitmap = [],
-  gems: Bitmap = [],
-  rare: RareTiles = RareTiles {},
-  // No row is added once one has the wrong size. This is that row's flaw, which may be a stray
-  // character.
-  pub readonly stopped_by: Malformed? = none,
-  pub readonly rows: ProofOnly<List<List<u8>>> = proof_only([]),
-}
-  claim @rows.size == @height and every row in @rows { row.size == @width }
-  claim holds_rows(@open, :open, @rows, @width) and holds_rows(@solid, :solid, @rows, @width)
-  claim holds_rows(@gems, :gems, @rows, @width)
-  claim @rare.are_in(@rows, @width, Spot { row: @height, column: 0 })
-
-type RareTiles {
-  exits: List<Word> = [],
-  locks: List<Placed<LockWord>> = [],
-
-  // Each of these is the first of its kind.
-  start: Tile? = none,
-  second_start: Tile? = none,
-  stray: Tile? = none,
-}
-
-pub fn Draft.new(width: Size, likely_height: Size = 0) -> Draft {
-  claim result.width == width and result.rows == [] and result.stopped_by is none
-
-  Draft { width, likely_height }
-}
-
-// Bitmaps of this many words or more are costly to move as they grow.
-const large_bitmap = 256
-
-// Adds any line, which comes without its ending.
-pub fn Draft.add_row(edit self, text: [u8]) {
-  claim (@stopped_by is none) == (old @stopped_by is none and text.size == @width)
-  claim @rows == if @stopped_by is none { old @rows + [text] } else { old @rows }
-  claim if old @stopped_by is not none { @stopped_by == old @stopped_by }
-  claim if old @stopped_by is none and @stopped_by is some(e) {
-    e.tile.row == @rows.size and e.is_first_in(text, @width)
-  }
-
-  if @stopped_by is not none { return }
-  if text.size != @width {
-    @stopped_by = flaw_in_uneven_row(text, @height, @width)
-    return
-  }
-
-  if not @add_ordinary_row(text) {
-    proof ignores_later_rows(@rare, @rows, text)
-    @rows = proof_only(@rows + [text])
-    @rare.note_row(text, @height, @rows)
-    @height += 1
-  }
-}
-
-// A stray character comes first, since it may be all that makes the row uneven.
-fn flaw_in_uneven_row(text: [u8], row: Size, width: Size) -> Malformed {
-  proved require text.size != width
-  claim result.tile.row == row and result.is_first_in(text, width)
-
-  if first_stray(text) is some(column) {
-    return Malformed { tile: Tile { row, column }, flaw: :stray_character }
-  }
-
-  Malformed { tile: Tile { row, column: min(text.size, width) }, flaw: :uneven_row }
-}
-
-// Takes the start of `text` as a row, if that's all air, walls, platforms and gems. Otherwise it
-// returns false, and leaves what it made of the row in the bitmaps, for the next one to overwrite.
-pub fn Draft.add_ordinary_row(edit self, text: [u8]) -> Bool {
-  require text.size >= @width
-  claim @stopped_by == old @stopped_by
-  claim result == (@stopped_by is none and every column in 0..@width { is_ordinary(text[column]) })
-  claim @rows == if result { old @rows + [text[..@width]] } else { old @rows }
-  claim if not result and @stopped_by is none {
-    holds_next_row(@open, :open, @height, text[..@width])
-      and holds_next_row(@solid, :solid, @height, text[..@width])
-      and holds_next_row(@gems, :gems, @height, text[..@width])
-  }
-
-  if @stopped_by is not none { return false }
-
-  stride = @width.ceil_div(word_bits)
-  (from, to) = ((@height + 1) * stride, (@height + 2) * stride)
-  if @open.size < large_bitmap <= to and @likely_height > @height {
-    more = Grid { width: @width, height: @likely_height }.bitmap_size() - @open.size
-    @open.reserve_exact(more)
-    @solid.reserve_exact(more)
-    @gems.reserve_exact(more)
-  }
-
-  @open.grow_to(to, 0)
-  @solid.grow_to(to, 0)
-  @gems.grow_to(to, 0)
-  is_plain =
-    classify_row(text, @width, edit @open[from..to], edit @solid[from..to], edit @gems[from..to])
-  proof writes_row(old @open, @open, :open, @rows, text[..@width])
-  proof writes_row(old @solid, @solid, :solid, @rows, text[..@width])
-  proof writes_row(old @gems, @gems, :gems, @rows, text[..@width])
-  proof ignores_later_rows(@rare, @rows, text[..@width])
-  @rows = proof_only(if is_plain { @rows + [text[..@width]] } else { @rows })
-  @height += Int(is_plain)
-  is_plain
-}
-
-simd fn RareTiles.note_row(edit self, text: [u8], row: Size, rows: ProofOnly<List<List<u8>>>) {
-  proved require row < rows.size and rows[row] == text
-  proved require @are_in(rows, text.size, Spot { row, column: 0 })
-  claim @are_in(rows, text.size, Spot { row: row + 1, column: 0 })
-
-  for at in 0..text.size.ceil_div(word_bits) {
-    invariant @are_in(rows, text.size, Spot { row, column: at * word_bits })
-
-    first = Tile { row, column: at * word_bits }
-    @note_word(word_from(text, first.column), first, rows, proof_only(text.size))
-  }
-}
-
-inline fn RareTiles.note_word(
-  edit self,
-  word: WordText,
-  first: Tile,
-  rows: ProofOnly<List<List<u8>>>,
-  width: ProofOnly<Size>,
-) {
-  proved require 0 <= first.row < rows.size
-    and 0 <= first.column < width
-    and first.column % word_bits == 0
-  proved require every k in 0..word_bits { word[k] == symbol_at(rows, first.spot().moved(0, k)) }
-  proved require @are_in(rows, width, first.spot())
-  claim @are_in(rows, width, first.spot().moved(0, word_bits))
-
-  spec end = first.spot().moved(0, word_bits)
-  prove uncovers(rows, first.spot(), word)
-  rare = rare_in(word)
-  if rare.exits != 0 { @exits.push(Word { first, bits: rare.exits }) }
-  if rare.locks.keys | rare.locks.doors != 0 { @locks.push(Placed { first, bits: rare.locks }) }
-  prove are_the_locks(@locks, rows, width, end)
-  if rare.strays != 0 and @stray is none { @stray = first.lowest_of(rare.strays) }
-  proof notes_stray(old @stray, @stray, rows, first, word, rare.strays)
-
-  var starts = rare.starts
-  prove every spot: Spot {
-    (symbol_before(rows, end, spot) == 'S')
-      == (symbol_before(rows, first.spot(), spot) == 'S'
-        or (spot.row == first.row and has_bit(starts, spot.column - first.column)))
-  }
-
-  if starts != 0 and @start is none {
-    @start = first.lowest_of(starts)
-    starts = without_lowest(starts)
-  }
-
-  if starts != 0 and @second_start is none { @second_start = first.lowest_of(starts) }
-  prove are_the_starts(@start, @second_start, rows, end)
-}
-
-pub fn Draft.finish(take self) -> Level {
-  claim succeeds == (old @stopped_by is none and is_well_formed(old @rows))
-  claim if succeeds { result.is_drawn_by(old @rows) }
-  claim if fails Malformed(e) {
-    if old @stopped_by is some(uneven) and are_tidy(old @rows, (old @rows).size) {
-      e == uneven
-    } else {
-      e.blames_rightly(old @rows)
-    }
-  }
-
-  corner = Tile { row: 0, column: 0 }
-  proof finds_first_stray(@rare.stray, @rows, @width)
-
-  // The tiles that were noted all come before any uneven row.
-  if @rare.stray is some(tile) { fail Malformed { tile, flaw: :stray_character } }
-  if @stopped_by is some(e) { fail e }
-  start = @rare.start else fail Malformed { tile: corner, flaw: :no_start }
-  if @rare.second_start is some(tile) { fail Malformed { tile, flaw: :second_start } }
-  if @rare.exits.is_empty() { fail Malformed { tile: corner, flaw: :no_exit } }
-
-  proof has_some_exit(@rare.exits, @rows, @width)
-  grid = Grid { width: @width, height: @height }
-  level_locks = Locks.of(grid, @rare.locks)
-  prove every spot: Spot {
-    level_locks.at(grid, spot) == lock_of(symbol_at(@rows, spot))
-  }
-
-  proof pairs_doors(@rare.locks, @rows, @width)
-  if locks.door_without_key(@rare.locks) is some(tile) {
-    fail Malformed { tile, flaw: :no_key(level_locks.letter_at(grid, tile)) }
-  }
-
-  var level = Level {
-    grid,
-    start,
-    open: with_bottom_border(take @open, grid, 0),
-    solid: with_bottom_border(take @solid, grid, u64.max_value()),
-    gems: with_bottom_border(take @gems, grid, 0),
-    exits: take @rare.exits,
-    locks: level_locks,
-  }
-
-  if grid.bitmap_size() >= large_bitmap and @likely_height > 2 * @height {
-    level.open.shrink_to_fit()
-    level.solid.shrink_to_fit()
-    level.gems.shrink_to_fit()
-  }
-
-  level
-}
-
-// The border replaces any row that `add_ordinary_row` refused.
-fn with_bottom_border(take rows: Bitmap, grid: Grid, border: u64) -> Bitmap {
-  proved require rows.size >= (grid.height + 1) * grid.stride()
-  claim result.size == grid.bitmap_size()
-  claim every spot: Spot {
-    if spot.row < grid.height {
-      has_tile(result, grid.stride(), spot) == has_tile(rows, grid.stride(), spot)
-    }
-  }
-
-  claim every spot: Spot {
-    if spot.row >= grid.height and border == 0 { not has_tile(result, grid.stride(), spot) }
-  }
-
-  claim every spot: Spot {
-    if spot.row == grid.height and 0 <= spot.column < grid.width and border == u64.max_value() {
-      has_tile(result, grid.stride(), spot)
-    }
-  }
-
-  var bitmap = rows
-  bitmap.truncate(grid.word_of(Tile { row: grid.height, column: 0 }))
-  bitmap.grow_to(grid.bitmap_size(), border)
-  bitmap
-}
-
-// Returns whether the row has no rare tile. `text` may go on after the row.
-simd fn classify_row(
-  text: [u8],
-  width: Size,
-  edit open: [u64],
-  edit solid: [u64],
-  edit gems: [u64],
-) -> Bool {
-  require width <= text.size, open.size == width.ceil_div(word_bits)
-  require solid.size == open.size, gems.size == open.size
-  claim holds_row(open, :open, text[..width]) and holds_row(solid, :solid, text[..width])
-  claim holds_row(gems, :gems, text[..width])
-  claim result == every column in 0..width { is_ordinary(text[column]) }
-
-  var rare: u64 = 0
-  whole_words = width / word_bits
-  for at in 0..whole_words {
-    invariant every k in 0..at { holds_word(open[k], :open, text[..width], k) }
-    invariant every k in 0..at { holds_word(solid[k], :solid, text[..width], k) }
-    invariant every k in 0..at { holds_word(gems[k], :gems, text[..width], k) }
-    invariant (rare == 0) == every column in 0..at * word_bits { is_ordinary(text[column]) }
-
-    word = classify(whole_word(text[at * word_bits..]))
-    (open[at], solid[at], gems[at]) = (word.open, word.solid, word.gems)
-    rare |= word.rare
-  }
-
-  if whole_words < open.size {
-    word = classify(word_from(text, whole_words * word_bits))
-    in_row = (u64(1) << (width % word_bits)) - 1
-    open[whole_words] = word.open & in_row
-    solid[whole_words] = word.solid & in_row
-    gems[whole_words] = word.gems & in_row
-    rare |= word.rare & in_row
-  }
-
-  rare == 0
-}
-
-// The text of as many tiles as a word has.
-type WordText = [u8; word_bits]
-
-inline fn whole_word(text: [u8]) -> WordText {
-  require text.size >= word_bits
-  claim every k in 0..word_bits { result[k] == text[k] }
-
-  var word = [u8(0); word_bits]
-  for k in 0..word_bits { word[k] = text[k] }
-  word
-}
-
-// If the text ends too soon, walls fill the rest of the word.
-inline fn word_from(text: [u8], column: Int) -> WordText {
-  claim every k in 0..word_bits { result[k] == (text.get(column + k) else symbols.wall) }
-
-  rest = text[column..]
-  if rest.size >= word_bits { return whole_word(rest) }
-
-  var padded = [symbols.wall; word_bits]
-  padded[..rest.size].copy_from(rest)
-  padded
-}
-
-// A rare tile is the start, an exit, a key, a door, or a stray character.
-data Classified { open: u64, solid: u64, gems: u64, rare: u64 }
-
-inline fn classify(word: WordText) -> Classified {
-  claim every k in 0..word_bits { has_bit(result.open, k) == Layer.open.has(word[k]) }
-  claim every k in 0..word_bits { has_bit(result.solid, k) == Layer.solid.has(word[k]) }
-  claim every k in 0..word_bits { has_bit(result.gems, k) == Layer.gems.has(word[k]) }
-  claim every k in 0..word_bits { has_bit(result.rare, k) == not is_ordinary(word[k]) }
-
-  walls = matching(word, symbols.wall)
-  solid = walls | matching(word, symbols.platform)
-  gems = matching(word, symbols.gem)
-  Classified { open: ~walls, solid, gems, rare: ~(solid | gems | matching(word, symbols.air)) }
-}
-
-// A word's rare tiles, by kind. A stray character is whatever isn't a tile.
-data RareWord { exits: u64, starts: u64, locks: LockWord, strays: u64 }
-
-inline fn rare_in(word: WordText) -> RareWord {
-  claim every k in 0..word_bits { has_bit(result.exits, k) == (word[k] == 'E') }
-  claim every k in 0..word_bits { has_bit(result.starts, k) == (word[k] == 'S') }
-  claim every k in 0..word_bits { result.locks.lock(k) == lock_of(word[k]) }
-  claim every k in 0..word_bits { has_bit(result.strays, k) == not is_tile(word[k]) }
-
-  (exits, starts) = (matching(word, symbols.exit), matching(word, symbols.start))
-  others = classify(word).rare & ~exits & ~starts
-  locks = if others == 0 { LockWord.empty() } else { locks_in(word) }
-  RareWord { exits, starts, locks, strays: others & ~(locks.keys | locks.doors) }
-}
-
-// Returns the column of a row's first stray character.
-simd fn first_stray(text: [u8]) -> Int? {
-  claim match result {
-    some(column) =>
-      0 <= column < text.size and not is_tile(text[column]) and are_tiles(text, column)
-    none => are_tiles(text, text.size)
-  }
-
-  for at in 0..text.size.ceil_div(word_bits) {
-    invariant are_tiles(text, at * word_bits)
-
-    strays = rare_in(word_from(text, at * word_bits)).strays
-    if strays != 0 { return at * word_bits + strays.trailing_zeros() }
-  }
-
-  none
-}
-
-inline fn locks_in(word: WordText) -> LockWord {
-  claim every k in 0..word_bits { result.lock(k) == lock_of(word[k]) }
-
-  (a, door_a) = (matching(word, key_symbol(0)), matching(word, door_symbol(0)))
-  (b, door_b) = (matching(word, key_symbol(1)), matching(word, door_symbol(1)))
-  (c, door_c) = (matching(word, key_symbol(2)), matching(word, door_symbol(2)))
-  (d, door_d) = (matching(word, key_symbol(3)), matching(word, door_symbol(3)))
-  LockWord {
-    keys: a | b | c | d,
-    doors: door_a | door_b | door_c | door_d,
-    ones: b | door_b | d | door_d,
-    twos: c | door_c | d | door_d,
-  }
-}
-
-inline fn matching(word: WordText, symbol: u8) -> u64 {
-  claim every k in 0..word_bits { has_bit(result, k) == (word[k] == symbol) }
-
-  masks.bitmask_x64(k => word[k] == symbol)
 }

@@ -38,8 +38,7 @@ pub type MarkedMap {
 
 // Turns the level's own bitmaps into the codes.
 pub simd fn MarkedMap.of(take level: Level, take floods: Floods) -> MarkedMap {
-  (grid, start) = (level.grid, level.start)
-  Parts { open, solid, gems, exits, locks } = level.into_parts()
+  Parts { grid, start, open, solid, gems, exits, locks } = level.into_parts()
   Floods { reached, traps, .. } = take floods
   is_start_trapped = grid.has(traps, start)
   var map = MarkedMap { grid, ones: reached, twos: solid, fours: gems, eights: traps, locks }

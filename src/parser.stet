@@ -2,8 +2,11 @@
 // and keeps none of it.
 part parser_proofs
 
+import ./draft { Draft }
+import ./flaws { Malformed }
 import ./grid { word_bits }
-import ./level { Draft, Level, Malformed, is_well_formed }
+import ./level { Level }
+import ./map_format { is_drawn_by, is_well_formed }
 import ./symbols
 
 pub type Parsed = sound(Level) | malformed(Malformed)

@@ -31,7 +31,7 @@ spec fn Parsed.is_of(self, rows: [List<u8>]) -> Bool {
   opaque
 
   match self {
-    :sound(level) => is_well_formed(rows) and level.is_drawn_by(rows)
+    :sound(level) => is_well_formed(rows) and is_drawn_by(level, rows)
     :malformed(e) => not (is_even(rows) and is_well_formed(rows)) and e.blames_rightly(rows)
   }
 }

@@ -1,130 +1,5 @@
-// What level.stet's claims mean, and their lemmas. The symbols are spelled out here, as README.md
-// gives them, so that a slip in symbols.stet can't change both sides.
-part of level
-
-pub type Layer = open | solid | gems
-
-pub spec fn Layer.has(self, symbol: u8) -> Bool {
-  match self {
-    :open => symbol != '#'
-    :solid => symbol == '#' or symbol == '='
-    :gems => symbol == '*'
-  }
-}
-
-pub spec fn is_ordinary(symbol: u8) -> Bool { symbol is '.' | '#' | '=' | '*' }
-
-// `word` is the row's word number `at`.
-spec fn holds_word(word: u64, layer: Layer, row: [u8], at: Int) -> Bool {
-  every bit in 0..word_bits {
-    has_bit(word, bit) == (row.get(word_bits * at + bit) is some(symbol) and layer.has(symbol))
-  }
-}
-
-spec fn holds_row(words: [u64], layer: Layer, row: [u8]) -> Bool {
-  every at in 0..words.size { holds_word(words[at], layer, row, at) }
-}
-
-// Outside the map, there's only wall.
-pub spec fn symbol_at(rows: [List<u8>], spot: Spot) -> u8 {
-  if is_on_map(rows, spot) { rows[spot.row][spot.column] } else { '#' }
-}
-
-pub spec fn is_on_map(rows: [List<u8>], spot: Spot) -> Bool {
-  0 <= spot.row < rows.size and 0 <= spot.column < rows[spot.row].size
-}
-
-spec fn is_tile(symbol: u8) -> Bool {
-  is_ordinary(symbol) or symbol is 'S' | 'E' | 'a'..='d' | 'A'..='D'
-}
-
-pub spec fn lock_of(symbol: u8) -> Lock {
-  match symbol {
-    'a'..='d' => Lock { is_key: true, is_door: false, letter: Int(symbol) - 'a' }
-    'A'..='D' => Lock { is_key: false, is_door: true, letter: Int(symbol) - 'A' }
-    else => no_lock()
-  }
-}
-
-spec fn has_key(rows: [List<u8>], letter: Int) -> Bool {
-  any spot: Spot {
-    lock_of(symbol_at(rows, spot)) == Lock { is_key: true, is_door: false, letter }
-  }
-}
-
-spec fn every_door_has_key(rows: [List<u8>]) -> Bool {
-  opaque
-
-  every spot: Spot {
-    lock = lock_of(symbol_at(rows, spot))
-    if lock.is_door { has_key(rows, lock.letter) }
-  }
-}
-
-// Every character is a tile, there's one start and at least one exit, and every door has a key.
-pub spec fn is_well_formed(rows: [List<u8>]) -> Bool {
-  (every spot: Spot { is_tile(symbol_at(rows, spot)) })
-    and (any spot: Spot { symbol_at(rows, spot) == 'S' })
-    and (every a: Spot {
-      every b: Spot {
-        if symbol_at(rows, a) == 'S' and symbol_at(rows, b) == 'S' { a == b }
-      }
-    })
-    and (any spot: Spot { symbol_at(rows, spot) == 'E' })
-    and every_door_has_key(rows)
-}
-
-// That many rows are as wide as the first, and have only tiles.
-pub spec fn are_tidy(rows: [List<u8>], count: Int) -> Bool {
-  every row in 0..min(count, rows.size) {
-    rows[row].size == rows[0].size and are_tiles(rows[row], rows[row].size)
-  }
-}
-
-// That many of the row's first characters are tiles, so each is one byte and one column.
-spec fn are_tiles(text: [u8], count: Int) -> Bool {
-  every column in 0..min(count, text.size) { is_tile(text[column]) }
-}
-
-// It points at the row's first stray character or, if there's none, where it's too short or long.
-pub spec fn Malformed.is_first_in(self, text: [u8], width: Int) -> Bool {
-  column = @tile.column
-  match @flaw {
-    :stray_character =>
-      0 <= column < text.size and not is_tile(text[column]) and are_tiles(text, column)
-    :uneven_row =>
-      text.size != width and column == min(text.size, width) and are_tiles(text, text.size)
-    else => false
-  }
-}
-
-// If any row has a stray character or is uneven, it's about the first such row. Otherwise it's
-// about neither.
-pub spec fn Malformed.blames_rightly(self, rows: [List<u8>]) -> Bool {
-  if @flaw is not :stray_character | :uneven_row { return are_tidy(rows, rows.size) }
-  0 <= @tile.row < rows.size
-    and are_tidy(rows, @tile.row)
-    and @is_first_in(rows[@tile.row], rows[0].size)
-}
-
-// The level has just the tiles that the text does.
-pub spec fn Level.is_drawn_by(self, rows: [List<u8>]) -> Bool {
-  stride = @grid.stride()
-  rows.size == @grid.height
-    and (every row in rows { row.size == @grid.width })
-    and every spot: Spot {
-      symbol = symbol_at(rows, spot)
-      has_tile(@open, stride, spot) == (symbol != '#')
-        and has_tile(@gems, stride, spot) == (symbol == '*')
-        and has_exit(@exits, spot) == (symbol == 'E')
-        and @locks.at(@grid, spot) == lock_of(symbol)
-        and (spot == @start.spot()) == (symbol == 'S')
-        and if symbol != '#' {
-          has_tile(@solid, stride, spot.moved(1, 0))
-            == (symbol_at(rows, spot.moved(1, 0)) is '#' | '=')
-        }
-    }
-}
+// What draft.stet's own claims mean, and their lemmas.
+part of draft
 
 spec fn stride_of(width: Int) -> Int { (width + word_bits - 1) / word_bits }
 
