@@ -80,21 +80,6 @@ pub inline fn Block.is_empty(self) -> Bool {
   @occupied() == 0
 }
 
-// A word isn't zero exactly if it has a tile.
-pub proof fn occupied_words(tiles: Block) {
-  claim every k in 0..size {
-    if tiles.words[k] != 0 { tiles.has(64 * k + tiles.words[k].trailing_zeros()) }
-  }
-
-  claim every tile in 0..64 * size {
-    if tiles.has(tile) { tiles.words[tile / 64] != 0 }
-  }
-}
-
-pub proof fn lowest_bit(word: u64) {
-  claim if word != 0 { has_bit(word, word.trailing_zeros()) } by bits
-}
-
 // Adds the tiles that are one step to the left or right, except beyond the block's ends.
 pub inline fn Block.widened(self) -> Block {
   claim every tile in 0..64 * size {

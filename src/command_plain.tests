@@ -1,6 +1,6 @@
 // Compares what `check` prints with the plain version, on random levels.
 import random
-import server/scenarios { CommandResult, run_command }
+import server/scenarios { run_command }
 import ./command { with_tool }
 import ./plain_check
 import ./plain_search { Place, World }

@@ -3,7 +3,7 @@ part crowd_proofs
 
 import ./block
 import ./course { Way }
-import ./grid { Spot, Tile, has_tile, word_bits }
+import ./grid { Tile, word_bits }
 import ./key_rules { Player, lock_at, steps }
 import ./level { Level }
 import ./rules

@@ -10,7 +10,7 @@ import ./range { Range }
 
 // Each tile has a code of four bits, which is its symbol's position here. Air that the player can
 // reach stays as it was drawn, so the dots show where they can go. The last eight are problems.
-const symbols: [u8; 16] = [
+const symbols_by_code: [u8; 16] = [
   ' ', '.', '#', '=', '*', 'E', 'S', ' ', '!', 'X', '$', 's', '?', ' ', ' ', ' ',
 ]
 
@@ -76,7 +76,7 @@ inline fn encode(
 }
 
 inline fn MarkedMap.set(edit self, at: Int, tiles: u64, symbol: u8) {
-  code = symbols.find(symbol) else panic("a map has no such symbol")
+  code = symbols_by_code.find(symbol) else panic("a map has no such symbol")
   set_bits(edit @ones[at], tiles, code & 1 != 0)
   set_bits(edit @twos[at], tiles, code & 2 != 0)
   set_bits(edit @fours[at], tiles, code & 4 != 0)
@@ -121,7 +121,8 @@ fn MarkedMap.has_problem(self, from: Int, width: Int) -> Bool {
   false
 }
 
-// Returns 64 bits, beginning `shift` bits into the word `at`.
+// Returns 64 bits, beginning `shift` bits into the word `at`. The next word is shifted in two
+// steps, since a `shift` of 0 would move it by 64, which a single shift doesn't allow.
 inline fn bits_from(bitmap: [u64], at: Int, shift: Int) -> u64 {
   (bitmap[at] >> shift) | ((bitmap[at + 1] <<% 1) <<% (word_bits - 1 - shift))
 }
@@ -232,25 +233,18 @@ inline fn MarkedMap.each_row_from(self, column: Size, visit: fn([u8; word_bits])
   }
 }
 
+// Written this way, each `if` is one vector addition, with its word as the mask, and the lookup is
+// one shuffle. `+%` and `& 15` change nothing, but keep guards out of the vectors.
 inline fn symbols_of(ones: u64, twos: u64, fours: u64, eights: u64) -> [u8; word_bits] {
   var codes = [u8(0); word_bits], drawn = [u8(0); word_bits]
   for k in 0..word_bits {
     codes[k] = if (ones >> k) & 1 == 1 { 1 } else { 0 }
-  }
-
-  for k in 0..word_bits {
     codes[k] = if (twos >> k) & 1 == 1 { codes[k] +% 2 } else { codes[k] }
-  }
-
-  for k in 0..word_bits {
     codes[k] = if (fours >> k) & 1 == 1 { codes[k] +% 4 } else { codes[k] }
-  }
-
-  for k in 0..word_bits {
     codes[k] = if (eights >> k) & 1 == 1 { codes[k] +% 8 } else { codes[k] }
   }
 
-  for k in 0..word_bits { drawn[k] = symbols[Int(codes[k] & 15)] }
+  for k in 0..word_bits { drawn[k] = symbols_by_code[Int(codes[k] & 15)] }
   drawn
 }
 

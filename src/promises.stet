@@ -1,7 +1,7 @@
 // What a level designer relies on, worded without the rules of movement. A slip that was made both
 // in key_rules.stet and in the floods would have to keep these true as well. `can_reach` is just
 // what the flood from the start returns. Nothing here is compiled.
-import ./findings { Findings, passes_only_if_sound }
+import ./findings { Findings }
 import ./grid { Spot, has_tile }
 import ./key_rules { Game, Player, keeps_stepping, steps }
 import ./level { Level }

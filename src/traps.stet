@@ -1,5 +1,5 @@
 // Joins the trap tiles that are side by side in a row, which are reported as one trap.
-import ./grid { Grid, Spot, Tile, Word, has_tile, is_in_word, without_lowest, word_at, word_bits }
+import ./grid { Grid, Spot, Tile, Word, has_tile, is_in_word, word_at, word_bits }
 import ./locks { KeySet }
 
 // `held` has the keys of a player who's stuck there.
