@@ -177,9 +177,6 @@ fn KeyListing.of(level: Level, reached: [u64]) -> KeyListing {
   keys = level.locks.keys(level.grid)
   tiles = level.grid.tiles(keys, excluded: reached)
   unreachable = tiles.map(tile => Key { tile, letter: level.locks.letter_at(level.grid, tile) })
-  prove every spot: Spot {
-    (any key in unreachable { key.tile.spot() == spot }) == is_listed(tiles, spot)
-  }
 
   KeyListing { count: Int(keys.sum(word => word.count_ones())), unreachable }
 }
@@ -202,12 +199,7 @@ fn note_held_keys(edit found: [Trap], stuck: Players) {
   claim are_in_place(found, old found)
   claim every trap in found { is_simplest_among(stuck, trap, trap.held) }
 
-  for at in 0..found.size {
-    invariant are_in_place(found, old found)
-    invariant every k in 0..at { is_simplest_among(stuck, found[k], found[k].held) }
-
-    found[at].held = held_in(found[at], stuck)
-  }
+  for at in 0..found.size { found[at].held = held_in(found[at], stuck) }
 }
 
 // Returns the simplest set of keys with which one can be stuck on any of a trap's tiles.
@@ -251,6 +243,8 @@ pub proof fn passes_only_if_sound(findings: Findings, level: Level, jump_height:
     })
 
   listing = findings.listing
+
+  // A list that isn't empty has a first item, which shows that the level isn't sound.
   if listing.unreachable_gems.first() is some(gem) {
     prove is_listed(listing.unreachable_gems, gem.spot())
   }

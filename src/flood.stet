@@ -32,11 +32,7 @@ pub simd fn from_start(level: Level, jump_height: JumpHeight) -> Bitmap {
   var reached = level.grid.empty_bitmap(), agenda = Agenda.new(level.grid)
   level.grid.add_to_word(edit reached, level.start, level.start.bit())
   agenda.add_tile(level.start)
-  prove every spot: Spot {
-    has_tile(reached, level.grid.stride(), spot) == (spot == level.start.spot())
-  }
 
-  spec seeds = reached
   work_through(
     level.grid,
     level.open,
@@ -46,7 +42,6 @@ pub simd fn from_start(level: Level, jump_height: JumpHeight) -> Bitmap {
     edit reached,
     edit agenda,
   )
-  prove has_tile(seeds, level.grid.stride(), level.start.spot())
   reached
 }
 
@@ -63,6 +58,7 @@ pub simd fn to_exits(level: Level, among: [u64], jump_height: JumpHeight) -> Bit
 
   var reached = level.grid.empty_bitmap(), agenda = Agenda.new(level.grid)
   for at, exits in level.exits {
+    // The exits so far are reached, and their rows are on the agenda.
     invariant are_pending(level.grid, reached, agenda)
     invariant every spot: Spot {
       world.has(reached, spot)
@@ -114,8 +110,6 @@ fn agenda_for(grid: Grid, tiles: [u64]) -> Agenda {
 
   var agenda = Agenda.new(grid)
   for row in 0..grid.height {
-    invariant agenda.stride == grid.stride() and agenda.height == grid.height
-
     for at in 0..grid.stride() {
       invariant are_pending_before(grid, tiles, agenda, Spot { row, column: at * word_bits })
 
