@@ -4,8 +4,8 @@
 None.
 
 ## Rules that must always hold
-1. A gem or a key is unreachable exactly when a tile-by-tile search from the start, which carries its
-   keys along, can't reach it.
+1. A gem or a key is unreachable exactly when a tile-by-tile search from the start, which carries
+   its keys along, can't reach it.
 2. A tile is a trap exactly when the player can come to stand on it holding keys with which that
    search finds no exit from there. So in a level that passes, no order of picking up keys leaves a
    player stuck.
