@@ -4,8 +4,8 @@
 text map, and it tells you which gems and keys can't be reached, and where a player can get stuck.
 
 ## Checking a level
-Here is the level in levels/keep.txt. The player starts at `S`, collects the gems (`*`) and leaves by
-the exit (`E`). A `#` is a wall, and a `=` is a platform.
+Here is the level in levels/keep.txt. The player starts at `S`, collects the gems (`*`) and leaves
+by the exit (`E`). A `#` is a wall, and a `=` is a platform.
 
 ```text
 ; The pit is a row too deep, and the cellar has no door.
@@ -198,17 +198,18 @@ levels/keep.txt:2: FAILED: 46 x 13, columns 25-32, 1 of 1 gem reachable, 1 trap
 ## Speed and memory
 The program holds each row as a bitmask, so that one addition sends a carry along a whole ledge. It
 floods a level twice in that way: forward from the start, and backward from the exits. Levels are
-checked on all cores, and printed in order. The times here are for four cores with AVX-512, and a busy machine may take a third longer.
+checked on all cores, and printed in order. The times here are for four cores with AVX-512, and a
+busy machine may take a third longer.
 
 Ordinary levels are quick. Three thousand wide ones, which are 1.5 GB of text, take under a second
 and about 25 MB, since a long file is cut between levels and never held whole. They take about 1.5
 times as long on a processor that has only AVX2. `STET_CORES=1` keeps the program to one core, and
 to less memory.
 
-A level that has keys is flooded once for each set of them, up to 16 times each way. Sixty wide,
-open levels with all four letters take from half a second to 11 s, and the higher the jump, the
-longer. Such a level takes about six bytes of memory for each tile, or more if it's very narrow or
-has only a few rows.
+A level that has keys is flooded once for each set of them, up to 16 times each way. Unless they
+wind, sixty wide levels with all four letters take from half a second to 11 s, and the higher the
+jump, the longer. Such a level takes about six bytes of memory for each tile, or more if it's very
+narrow or has only a few rows.
 
 A jump of over 8 is followed in another way, which keeps winding levels quick and takes 72 more
 bytes for each row of a level. On ordinary levels, it makes a jump of 9 about 15% slower than the
@@ -224,15 +225,17 @@ These commands time the ordinary levels, and then the towers:
     python3 slow/time_towers.py tmp/ledges
 
 ## What's proved, and what's tested
-What the program finds in a level is proved to be right. How it prints that, and how fast it runs,
-are only tested. `stet prove` checks the proofs, and `stet test --thorough --scripts` runs the tests.
+It's proved that the program finds the right unreachable gems, unreachable keys and trap tiles, and
+passes the right levels. What it prints of them, and how fast it runs, are only tested. The command
+`stet prove` checks the proofs, and `stet test --thorough --scripts` runs the tests.
 
 The proofs are against src/key_rules.stet, which states the rules of movement a tile at a time, for
 a player who carries keys. They hold for a level of any size and a jump of any height from 1 to 64.
 
 **Proved**
 - The unreachable gems and keys that are found, and the trap tiles, are exactly those that the rules
-  give. So is whether an exit can be reached (src/flood.stet, src/key_flood.stet, src/findings.stet).
+  give. So is whether an exit can be reached (src/flood.stet, src/key_flood.stet,
+  src/findings.stet).
 - A player can be stuck in a trap holding the keys that are found for it. No other such set is
   smaller, or as small and earlier in the alphabet (src/findings.stet).
 - A level passes exactly when an exit and each gem and key can be reached, and it has no trap,
