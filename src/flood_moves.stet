@@ -173,6 +173,7 @@ inline fn Terrain.jump(
   fresh = players.outside(before)
   ready = (if row.is_pending { players } else { fresh }).within(ledges)
   leaving = jumpers.launch(row, ready)
+  spec logged = jumpers.log()
   above = row.load(@open, -1).within(row.inside)
 
   // A jump needn't be followed onto a ledge that's reached, since a whole one is made from there.
@@ -202,7 +203,7 @@ inline fn Terrain.jump(
       and passable.has(tile) == (above.has(tile) and not change.can_drop(tile))
   }
 
-  proof launches_once(change, ready, leaving)
+  proof launches_once(change, ready, leaving, (old jumpers).log(), logged)
   proof carries(change, leaving, above, passable)
   proof stays_on_map(change, arriving)
   done
@@ -221,6 +222,7 @@ inline fn Terrain.fly_on(
   proved require jumpers.height == @jump_height
   claim Flyers { arriving, jumpers }.come_from(old jumpers, leaving, from, into, @jump_height)
   claim Flyers { arriving, jumpers }.are_nested(@jump_height)
+  claim jumpers.log() == (old jumpers).log()
 
   proof can_stop_sooner(jumpers)
   arriving = jumpers.fly_on(Step { leaving, from, into })
@@ -335,6 +337,7 @@ inline fn Terrain.undo_jump(
   // A jump needn't be followed through a tile that's reached, since a whole one is undone from it.
   ready = if row.is_pending { before.within(open).union(fresh) } else { fresh }
   leaving = jumpers.launch(row, ready)
+  spec logged = jumpers.log()
   passable = row.load(@open, 1).within(open).outside(row.load(reached, 1))
   @fly_on(edit arriving, edit jumpers, leaving, from: Block.full(), into: passable)
   done = Visit.of(fresh, arriving)
@@ -361,7 +364,7 @@ inline fn Terrain.undo_jump(
     prove Flyers { arriving, jumpers }.has(tile, 0) == arriving.has(tile)
   }
 
-  proof launches_once(change, ready, leaving)
+  proof launches_once(change, ready, leaving, (old jumpers).log(), logged)
   proof carries(change, leaving, Block.full(), passable)
   proof stays_on_map(change, arriving)
   done

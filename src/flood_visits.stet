@@ -273,9 +273,16 @@ spec fn Change.has_ready(self, ready: Block) -> Bool {
   }
 }
 
-proof fn launches_once(change: Change, ready: Block, leaving: Block) {
+proof fn launches_once(
+  change: Change,
+  ready: Block,
+  leaving: Block,
+  before: JumpLog,
+  after: JumpLog,
+) {
   require change.move is :jump, change.has_ready(ready)
-  require change.after.log().has_launched(change.before.log(), change.row, ready, leaving)
+  require after.has_launched(before, change.row, ready, leaving)
+  require change.before.log() == before, change.after.log() == after
   claim change.is_launch(leaving) and change.logs_no_more()
 }
 

@@ -19,6 +19,8 @@ pub spec fn Jumpers.are_same_players(self, other: Jumpers) -> Bool {
 
 // A low jump logs nothing.
 pub spec fn Jumpers.log(self) -> JumpLog {
+  opaque
+
   if @kind is :high(_, log) { log } else { jump_log.blank() }
 }
 
